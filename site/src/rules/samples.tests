@@ -1,5 +1,7 @@
 // Values for the other tests to use.
 import ./genes { Genome, Pair }
+import ./isles { Isle }
+import ./parcel { Kind, Parcel }
 
 // Reads a genome such as "00 12 00 35 00 00", which has the two ranks for each feature.
 pub fn genome(ranks: Str) -> Genome {
@@ -7,4 +9,15 @@ pub fn genome(ranks: Str) -> Genome {
   for i, pair in ranks.words().list() { pairs[i] = Pair(Int(pair[0] - '0'), Int(pair[1] - '0')) }
 
   Genome { pairs }
+}
+
+// A parcel that has come by way of the islands with these numbers.
+pub fn parcel_of(kind: Kind, ranks: Str, route: [Int]) -> Parcel {
+  Parcel {
+    kind,
+    genome: genome(ranks),
+    generation: 2,
+    serial: 7,
+    route: route.map(number => Isle.numbered(number)),
+  }
 }
