@@ -59,6 +59,18 @@ pub fn Genome.hidden(self, feature: Feature) -> Gene {
   Gene { feature, rank: @pair(feature).hidden }
 }
 
+pub fn Genome.genes(self) -> List<Gene> {
+  claim every gene: Gene { result.has(gene) == @carries(gene) }
+
+  var found = List<Gene>()
+  for feature in Feature.all {
+    found.push(@shown(feature))
+    if @hidden(feature) != @shown(feature) { found.push(@hidden(feature)) }
+  }
+
+  found
+}
+
 pub fn Genome.is_child_of(self, mother: Genome, father: Genome) -> Bool {
   every i in 0..feature_count { @pairs[i].comes_from(mother.pairs[i], father.pairs[i]) }
 }

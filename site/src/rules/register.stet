@@ -51,6 +51,8 @@ pub fn Register.new(home: Isle) -> Register {
   Register { home, passports }
 }
 
+pub fn Register.size(self) -> Size { @passports.size }
+
 pub fn Register.breed(edit self, mother: Id, father: Id, luck: Luck) -> Id {
   require mother < @passports.size and father < @passports.size
   claim result == old @passports.size and @passports.size == result + 1

@@ -1,0 +1,112 @@
+// One player's island, and all that can be done there. A move that isn't possible changes nothing,
+// since another tab may have got there first.
+import json { Json }
+import ./genes { Gene, Genome, Luck }
+import ./herbarium { Herbarium }
+import ./isles { Isle }
+import ./plants { Plant }
+import ./register { Id, Passport, Register, wild_count }
+
+pub const bed_count = 8
+pub const seeds_in_a_pod = 3
+
+pub type Bed = Int where 0 <= it < bed_count
+
+pub type Island {
+  pub readonly register: Register,
+  pub readonly day: Int = 1,
+  pub readonly beds: [Plant?; bed_count],
+  pub readonly tin: List<Id> = [],
+  pub readonly herbarium: Herbarium,
+}
+  // Everything here has a passport.
+  claim every bed in @beds {
+    if bed is some(plant) {
+      plant.id < @register.size() and (plant.mate() else 0) < @register.size()
+    }
+  }
+  claim every seed in @tin { seed < @register.size() }
+  // Each form in the herbarium was pressed from a plant that shows it.
+  claim every pressing in @herbarium.pressings {
+    pressing.plant < @register.size()
+      and @register.passports[pressing.plant].genome.shows(pressing.gene)
+  }
+
+pub Island is Json
+
+// An island begins with its wild plants in flower.
+pub fn Island.new(home: Isle) -> Island {
+  var island = Island { register: Register(home), beds: [none; bed_count], herbarium: Herbarium() }
+  for id in 0..wild_count { island.beds[id] = Plant { id, stage: :blooming } }
+  island.press_blooms()
+  island
+}
+
+pub fn Island.home(self) -> Isle { @register.home }
+
+pub fn Island.passport(self, id: Id) -> read Passport { @register.passports[id] }
+
+pub fn Island.genome(self, id: Id) -> Genome { @register.passports[id].genome }
+
+pub fn Island.empty_bed(self) -> Bed? { @beds.find_where(bed => bed is none) }
+
+pub fn Island.is_in_flower(self, id: Id) -> Bool {
+  @beds.any(bed => bed is some(plant) and plant.id == id and plant.is_in_flower())
+}
+
+// Wild seed never runs out, so no mistake can leave an island with nothing to grow.
+pub fn Island.sow(edit self, bed: Bed, seed: Id) {
+  if @beds[bed] is not none or not (seed < wild_count or @tin.has(seed)) { return }
+  @tin.retain(other => other != seed)
+  @beds[bed] = Plant { id: seed, stage: :seedling }
+}
+
+pub fn Island.water(edit self, bed: Bed) {
+  if @beds[bed] is some(plant) and plant.stage == :dry_bud {
+    @beds[bed] = Plant { id: plant.id, stage: :watered_bud }
+  }
+}
+
+// A flower can take its own pollen, which is how a hidden gene is brought out.
+pub fn Island.pollinate(edit self, bed: Bed, father: Id) {
+  mother = @beds[bed] else return
+  if mother.stage != :blooming or not @is_in_flower(father) { return }
+  @beds[bed] = Plant { id: mother.id, stage: :pollinated(father) }
+}
+
+// Puts a ripe pod's seeds in the tin, and returns them.
+pub fn Island.harvest(edit self, bed: Bed, lucks: [Luck; seeds_in_a_pod]) -> List<Id> {
+  mother = @beds[bed] else return []
+  :ripe(father) = mother.stage else return []
+
+  var seeds = List<Id>()
+  for luck in lucks { seeds.push(@register.breed(mother.id, father, luck)) }
+  @tin.extend(seeds)
+  @beds[bed] = Plant { id: mother.id, stage: :blooming }
+  seeds
+}
+
+pub fn Island.dig_up(edit self, bed: Bed, id: Id) {
+  if @beds[bed]?.id == id { @beds[bed] = none }
+}
+
+pub fn Island.scatter(edit self, seeds: [Id]) { @tin.retain(seed => not seeds.has(seed)) }
+
+pub fn Island.sleep(edit self) {
+  @day += 1
+  for bed in 0..bed_count {
+    if @beds[bed] is some(plant) {
+      @beds[bed] = Plant { id: plant.id, stage: plant.stage.next_morning() }
+    }
+  }
+
+  @press_blooms()
+}
+
+fn Island.press_blooms(edit self) {
+  for bed in @beds {
+    if bed is some(plant) and plant.is_in_flower() {
+      @herbarium.press(plant.id, @register.passports[plant.id].genome, @day)
+    }
+  }
+}

@@ -1,0 +1,68 @@
+import ./plants { Stage }
+
+fn new_island() -> Island { Island(Isle.numbered(2419)) }
+
+fn stage_in(island: Island, bed: Bed) -> Stage? { island.beds[bed]?.stage }
+
+// Crosses the plant in this bed, and harvests the pod the next morning.
+fn breed(edit island: Island, bed: Bed, father: Id, luck: Luck) -> List<Id> {
+  island.pollinate(bed, father)
+  island.sleep()
+  island.harvest(bed, [luck; seeds_in_a_pod])
+}
+
+test "a seed is a bud after a night, and blooms the night after it's watered" {
+  var island = new_island()
+  island.sow(5, 0)
+  island.water(5)
+  expect stage_in(island, 5) == :seedling
+  for _ in 0..3 { island.sleep() }
+  expect stage_in(island, 5) == :dry_bud
+  island.water(5)
+  island.sleep()
+  expect stage_in(island, 5) == :blooming and island.day == 5
+}
+
+test "a pod ripens overnight, and is harvested once" {
+  var island = new_island()
+  island.pollinate(0, 1)
+  expect island.harvest(0, [0, 1, 2]) == []
+  island.sleep()
+  expect island.harvest(0, [0, 1, 2]) == [3, 4, 5] and island.harvest(0, [0, 1, 2]) == []
+  expect island.tin == [3, 4, 5] and island.passport(5).origin == :bred(0, 1)
+}
+
+test "a seed is sown once, and never on top of a plant" {
+  var island = new_island()
+  _ = breed(edit island, 0, 1, 0)
+  island.sow(0, 3)
+  expect island.beds[0]?.id == 0 and island.tin == [3, 4, 5]
+  island.sow(6, 3)
+  island.sow(7, 3)
+  expect island.beds[6]?.id == 3 and island.beds[7] is none and island.tin == [4, 5]
+}
+
+test "only a flower gives or takes pollen" {
+  var island = new_island()
+  _ = breed(edit island, 0, 1, 0)
+  island.sow(6, 3)
+  before = copy island
+  island.pollinate(6, 0)
+  island.pollinate(0, 3)
+  island.pollinate(0, 4)
+  island.dig_up(6, 4)
+  expect island == before
+}
+
+test "a hidden form is pressed when it blooms, and stays when the plant is dug up" {
+  var island = new_island()
+  [rare] = island.herbarium.wanted_in(island.genome(2)) else panic("one wild gene is hidden")
+  seeds = breed(edit island, 2, 2, 4095)
+  island.sow(3, seeds[0])
+  island.sleep()
+  island.water(3)
+  expect island.herbarium.pressings.size == 8
+  island.sleep()
+  island.dig_up(3, seeds[0])
+  expect island.herbarium.pressings[8..] == [herbarium.Pressing { gene: rare, plant: 3, day: 4 }]
+}
