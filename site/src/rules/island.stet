@@ -4,20 +4,29 @@ import json { Json }
 import ./genes { Gene, Genome, Luck }
 import ./herbarium { Herbarium }
 import ./isles { Isle }
+import ./ledger { Entry, Ledger }
+import ./parcel { Parcel }
 import ./plants { Plant }
 import ./register { Id, Passport, Register, wild_count }
 
 pub const bed_count = 8
 pub const seeds_in_a_pod = 3
+pub const pinches_in_a_jar = 3
 
 pub type Bed = Int where 0 <= it < bed_count
+
+// Pollen from another island. Each cross takes a pinch.
+pub data Jar is Json { key id: Id, pinches: Int }
 
 pub type Island {
   pub readonly register: Register,
   pub readonly day: Int = 1,
   pub readonly beds: [Plant?; bed_count],
   pub readonly tin: List<Id> = [],
-  pub readonly herbarium: Herbarium,
+  pub readonly jars: List<Jar> = [],
+  pub readonly herbarium: Herbarium = Herbarium(),
+  pub readonly opened: Ledger = Ledger(),
+  pub readonly posted: Ledger = Ledger(),
 }
   // Everything here has a passport.
   claim every bed in @beds {
@@ -26,17 +35,27 @@ pub type Island {
     }
   }
   claim every seed in @tin { seed < @register.size() }
+  claim every jar in @jars {
+    jar.id < @register.size() and 1 <= jar.pinches <= pinches_in_a_jar
+  }
+  claim every entry in @opened.entries { entry.passport < @register.size() }
+  claim every entry in @posted.entries { entry.passport < @register.size() }
   // Each form in the herbarium was pressed from a plant that shows it.
   claim every pressing in @herbarium.pressings {
     pressing.plant < @register.size()
       and @register.passports[pressing.plant].genome.shows(pressing.gene)
+  }
+  // No move makes the island forget a parcel that it has opened, or a form that it has pressed.
+  claim every method {
+    (old @opened.entries).is_prefix_of(@opened.entries)
+      and (old @herbarium.pressings).is_prefix_of(@herbarium.pressings)
   }
 
 pub Island is Json
 
 // An island begins with its wild plants in flower.
 pub fn Island.new(home: Isle) -> Island {
-  var island = Island { register: Register(home), beds: [none; bed_count], herbarium: Herbarium() }
+  var island = Island { register: Register(home), beds: [none; bed_count] }
   for id in 0..wild_count { island.beds[id] = Plant { id, stage: :blooming } }
   island.press_blooms()
   island
@@ -55,8 +74,10 @@ pub fn Island.is_in_flower(self, id: Id) -> Bool {
 }
 
 // Wild seed never runs out, so no mistake can leave an island with nothing to grow.
+pub fn Island.has_seed(self, seed: Id) -> Bool { seed < wild_count or @tin.has(seed) }
+
 pub fn Island.sow(edit self, bed: Bed, seed: Id) {
-  if @beds[bed] is not none or not (seed < wild_count or @tin.has(seed)) { return }
+  if @beds[bed] is not none or not @has_seed(seed) { return }
   @tin.retain(other => other != seed)
   @beds[bed] = Plant { id: seed, stage: :seedling }
 }
@@ -70,7 +91,13 @@ pub fn Island.water(edit self, bed: Bed) {
 // A flower can take its own pollen, which is how a hidden gene is brought out.
 pub fn Island.pollinate(edit self, bed: Bed, father: Id) {
   mother = @beds[bed] else return
-  if mother.stage != :blooming or not @is_in_flower(father) { return }
+  if mother.stage != :blooming { return }
+  if @jars.find_where(jar => jar.id == father) is some(at) {
+    if @jars[at].pinches == 1 { _ = @jars.remove(at) } else { @jars[at].pinches -= 1 }
+  } else if not @is_in_flower(father) {
+    return
+  }
+
   @beds[bed] = Plant { id: mother.id, stage: :pollinated(father) }
 }
 
@@ -91,6 +118,50 @@ pub fn Island.dig_up(edit self, bed: Bed, id: Id) {
 }
 
 pub fn Island.scatter(edit self, seeds: [Id]) { @tin.retain(seed => not seeds.has(seed)) }
+
+// Leaves a flower's pollen in the barrel. The same flower always makes the same parcel.
+pub fn Island.post_pollen(edit self, flower: Id) -> Parcel? {
+  claim if result is some(sent) { sent.genome == @genome(flower) and sent.kind == :pollen }
+
+  if not @is_in_flower(flower) { return none }
+  sent = @register.pack(flower, :pollen)
+  @posted.enter(Entry { parcel: sent, passport: flower, day: @day })
+  sent
+}
+
+// Moves a seed from the tin to the barrel.
+pub fn Island.post_seed(edit self, seed: Id) -> Parcel? {
+  claim if result is some(sent) { sent.genome == @genome(seed) and sent.kind == :seed }
+
+  if not @has_seed(seed) { return none }
+  @tin.retain(other => other != seed)
+  sent = @register.pack(seed, :seed)
+  @posted.enter(Entry { parcel: sent, passport: seed, day: @day })
+  sent
+}
+
+// Takes in a parcel from the barrel. Returns its passport, or none if it has been opened before.
+pub fn Island.open(edit self, arrival: Parcel) -> Id? {
+  claim (result is none) == (old @opened).has(arrival)
+  claim if result is none { identical(self, old self) }
+  claim @opened.has(arrival)
+  claim if result is some(id) {
+    @genome(id) == arrival.genome and match arrival.kind {
+      :seed => @tin == old @tin + [id] and @jars == old @jars
+      :pollen => @jars == old @jars + [Jar { id, pinches: pinches_in_a_jar }] and @tin == old @tin
+    }
+  }
+
+  if @opened.has(arrival) { return none }
+  id = @register.admit(arrival)
+  match arrival.kind {
+    :seed => @tin.push(id)
+    :pollen => @jars.push(Jar { id, pinches: pinches_in_a_jar })
+  }
+
+  @opened.enter(Entry { parcel: arrival, passport: id, day: @day })
+  id
+}
 
 pub fn Island.sleep(edit self) {
   @day += 1

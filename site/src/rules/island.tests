@@ -1,4 +1,6 @@
+import ./code
 import ./plants { Stage }
+import ./samples { parcel_of }
 
 fn new_island() -> Island { Island(Isle.numbered(2419)) }
 
@@ -65,4 +67,38 @@ test "a hidden form is pressed when it blooms, and stays when the plant is dug u
   island.sleep()
   island.dig_up(3, seeds[0])
   expect island.herbarium.pressings[8..] == [herbarium.Pressing { gene: rare, plant: 3, day: 4 }]
+}
+
+test "a seed's code gives a friend the same genes, once" {
+  var ours = new_island(), theirs = Island(Isle.numbered(77))
+  seed = breed(edit ours, 0, 2, 2730)[1]
+  written = code.write(ours.post_seed(seed) else panic("it's in the tin"))
+  expect ours.tin == [3, 5] and ours.post_seed(seed) is none
+
+  expect theirs.open(code.read(written)) == 3 and theirs.genome(3) == ours.genome(seed)
+  expect theirs.passport(3).route == [ours.home(), theirs.home()]
+  theirs.sow(4, 3)
+  theirs.sleep()
+  before = copy theirs
+  expect theirs.open(code.read(written.lower_ascii())) is none and theirs == before
+}
+
+test "twin seeds have codes of their own, and a flower's pollen always has the same one" {
+  var island = new_island()
+  _ = breed(edit island, 0, 1, 0)
+  expect island.genome(3) == island.genome(4) and island.post_seed(3) != island.post_seed(4)
+  first = island.post_pollen(0)
+  island.sleep()
+  expect island.post_pollen(0) == first and island.posted.entries.size == 3
+  expect island.post_pollen(5) is none
+}
+
+test "a jar of pollen makes three crosses" {
+  var island = new_island()
+  jar = island.open(parcel_of(:pollen, "55 55 55 55 55 55", [1])) else panic("it's new")
+  island.sow(7, jar)
+  island.pollinate(7, jar)
+  expect island.beds[7] is none and island.jars == [Jar { id: jar, pinches: 3 }]
+  harvests = [0, 1, 2, 3].map(_ => breed(edit island, 0, jar, 0).size)
+  expect harvests == [3, 3, 3, 0] and island.jars == []
 }

@@ -1,0 +1,30 @@
+// What has gone through an island's mail barrel in one direction.
+import json { Json }
+import ./parcel { Parcel }
+import ./register { Id }
+
+pub data Entry is Json { parcel: Parcel, passport: Id, day: Int }
+
+pub type Ledger { pub readonly entries: List<Entry> = [] }
+  // No parcel is entered twice, and no entry is ever lost.
+  // allow(slow-guard): a person types or copies a code for each entry, so there are few.
+  claim every later in 0..@entries.size {
+    every earlier in 0..later { @entries[earlier].parcel != @entries[later].parcel }
+  }
+  claim every method { (old @entries).is_prefix_of(@entries) }
+
+pub Ledger is Json
+
+pub fn Ledger.new() -> Ledger { Ledger {} }
+
+pub fn Ledger.find(self, parcel: Parcel) -> Entry? {
+  @entries.first_where(entry => entry.parcel == parcel)
+}
+
+pub fn Ledger.has(self, parcel: Parcel) -> Bool { @entries.any(entry => entry.parcel == parcel) }
+
+pub fn Ledger.enter(edit self, entry: Entry) {
+  claim @entries == if (old self).has(entry.parcel) { old @entries } else { old @entries + [entry] }
+
+  if not @has(entry.parcel) { @entries.push(entry) }
+}
