@@ -8,6 +8,9 @@ pub const feature_count = 6
 pub const rank_count = 6
 pub const gene_count = feature_count * rank_count
 
+// The lowest ranks are the common forms, which most plants have.
+pub const common_ranks = 3
+
 // Codes depend on the order of these rows.
 pub table Feature | label: Str {
   petal           | "Petal"

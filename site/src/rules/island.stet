@@ -1,18 +1,20 @@
 // One player's island, and all that can be done there. A move that isn't possible changes nothing,
 // since another tab may have got there first.
 import json { Json }
-import ./genes { Gene, Genome, Luck }
+import ./genes { Feature, Gene, Genome, Luck }
 import ./herbarium { Herbarium }
 import ./isles { Isle }
 import ./ledger { Entry, Ledger }
 import ./parcel { Parcel }
 import ./plants { Plant }
 import ./register { Id, Passport, Register, wild_count }
+import ./sailors { Visit }
 
 pub const bed_count = 8
 pub const seeds_in_a_pod = 3
 pub const pinches_in_a_jar = 3
 
+pub type Day = Int where it >= 1
 pub type Bed = Int where 0 <= it < bed_count
 
 // Pollen from another island. Each cross takes a pinch.
@@ -20,13 +22,14 @@ pub data Jar is Json { key id: Id, pinches: Int }
 
 pub type Island {
   pub readonly register: Register,
-  pub readonly day: Int = 1,
+  pub readonly day: Day = 1,
   pub readonly beds: [Plant?; bed_count],
   pub readonly tin: List<Id> = [],
   pub readonly jars: List<Jar> = [],
   pub readonly herbarium: Herbarium = Herbarium(),
   pub readonly opened: Ledger = Ledger(),
   pub readonly posted: Ledger = Ledger(),
+  pub readonly visit: Visit,
 }
   // Everything here has a passport.
   claim every bed in @beds {
@@ -55,7 +58,12 @@ pub Island is Json
 
 // An island begins with its wild plants in flower.
 pub fn Island.new(home: Isle) -> Island {
-  var island = Island { register: Register(home), beds: [none; bed_count] }
+  var island = Island {
+    register: Register(home),
+    beds: [none; bed_count],
+    visit: sailors.visit_on(home, 1),
+  }
+
   for id in 0..wild_count { island.beds[id] = Plant { id, stage: :blooming } }
   island.press_blooms()
   island
@@ -163,8 +171,87 @@ pub fn Island.open(edit self, arrival: Parcel) -> Id? {
   id
 }
 
+// Returns every genome that's on the island: wild, in a bed or a pod, in the tin or in a jar.
+pub fn Island.held(self) -> List<Genome> {
+  claim every gene: Gene {
+    result.any(genome => genome.carries(gene)) == @has_gene(gene)
+  }
+
+  ids = List.filled_by(wild_count, id => id)
+    + @beds.filter_map(bed => bed?.id)
+    + @beds.filter_map(bed => bed?.mate())
+    + @tin
+    + @jars.map(jar => jar.id)
+  ids.map(id => @genome(id))
+}
+
+spec fn Island.has_gene(self, gene: Gene) -> Bool {
+  any id, passport in @register.passports {
+    passport.genome.carries(gene)
+      and (id < wild_count
+        or @tin.has(id)
+        or (any jar in @jars { jar.id == id })
+        or any bed in @beds {
+          bed is some(plant) and (plant.id == id or plant.mate() == id)
+        })
+  }
+}
+
+// The offer is worked out afresh each time, so it follows whatever the island gains or loses.
+pub fn Island.offer(self) -> Parcel? {
+  claim (result is none) == @visit.cargo.is_empty()
+  claim if result is some(offer) { @visit.cargo.has(offer) }
+  claim if any seed in @visit.cargo { @lacks_a_gene_of(seed.genome) } {
+    result is some(offer) and @lacks_a_gene_of(offer.genome)
+  }
+
+  sailors.choose_offer(@visit.cargo, @held(), @herbarium)
+}
+
+spec fn Island.lacks_a_gene_of(self, genome: Genome) -> Bool {
+  any gene: Gene { genome.carries(gene) and not @has_gene(gene) }
+}
+
+pub fn Island.would_sailor_take(self, seed: Id) -> Bool {
+  if not @tin.has(seed) or @passport(seed).origin is not :bred(_, _) { return false }
+  @genome(seed).shows(@visit.wish else return true)
+}
+
+// Swaps a seed from the tin for the one that's on offer, and returns the new seed.
+pub fn Island.trade(edit self, payment: Id, wanted: Parcel) -> Id? {
+  claim (result is not none)
+    == ((old self).offer() == wanted and (old self).would_sailor_take(payment))
+  claim match result {
+    some(id) => @genome(id) == wanted.genome and @tin.has(id) and not @tin.has(payment)
+    none => identical(self, old self)
+  }
+
+  if @offer() != wanted or not @would_sailor_take(payment) { return none }
+  @tin.retain(seed => seed != payment)
+  id = @register.admit(wanted)
+  @tin.push(id)
+  @visit.cargo.retain(seed => seed != wanted)
+  @visit.wish = @next_wish(wanted.serial)
+  id
+}
+
+// A sailor only wishes for a color or a petal that has bloomed here and can be bred again.
+fn Island.next_wish(self, whim: Int) -> Gene? {
+  feature: Feature = if @visit.wish is none { :color } else { :petal }
+  held = @held()
+  forms = genes.genes_of(feature)
+    .filter(gene => @herbarium.has(gene) and held.any(genome => genome.carries(gene)))
+  if forms.is_empty() { none } else { forms[whim % forms.size] }
+}
+
+// Returns how many nights it is until the sailor at the jetty makes way for the next.
+pub fn Island.nights_in_port(self) -> Int {
+  sailors.days_in_port - (@day - 1) % sailors.days_in_port
+}
+
 pub fn Island.sleep(edit self) {
   @day += 1
+  if @nights_in_port() == sailors.days_in_port { @visit = sailors.visit_on(@home(), @day) }
   for bed in 0..bed_count {
     if @beds[bed] is some(plant) {
       @beds[bed] = Plant { id: plant.id, stage: plant.stage.next_morning() }

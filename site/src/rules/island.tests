@@ -102,3 +102,33 @@ test "a jar of pollen makes three crosses" {
   harvests = [0, 1, 2, 3].map(_ => breed(edit island, 0, jar, 0).size)
   expect harvests == [3, 3, 3, 0] and island.jars == []
 }
+
+test "a sailor stays three days, takes a home-bred seed, and then has a wish" {
+  var island = new_island()
+  offer = island.offer() else panic("there's cargo")
+  gift = island.open(parcel_of(:seed, "00 00 00 00 00 00", [1])) else panic("it's new")
+  expect island.trade(0, offer) is none and island.trade(gift, offer) is none
+
+  seeds = breed(edit island, 0, 1, 0)
+  wanted = island.offer() else panic("there's cargo")
+  expect island.trade(seeds[0], wanted) == 7 and island.trade(seeds[1], wanted) is none
+  expect island.tin == [gift, seeds[1], seeds[2], 7] and island.visit.cargo.size == 2
+  wish = island.visit.wish else panic("there's a wish after a trade")
+  expect wish.feature == :color and island.herbarium.has(wish)
+  expect island.would_sailor_take(seeds[1]) == island.genome(seeds[1]).shows(wish)
+
+  first = island.visit.sailor
+  island.sleep()
+  expect island.visit.sailor == first and island.nights_in_port() == 1
+  island.sleep()
+  expect island.visit.sailor != first and island.visit.cargo.size == 3 and island.visit.wish is none
+}
+
+test "the offer moves on when a friend sends its genes, and comes back when they're lost" {
+  var island = new_island()
+  first = island.offer() else panic("there's cargo")
+  gift = island.open(first) else panic("it's new")
+  expect island.offer() != first
+  island.scatter([gift])
+  expect island.offer() == first
+}

@@ -59,13 +59,13 @@ pub fn Isle.wild_plants(self) -> List<Genome> {
   var rng = random.new(@number())
   (petals, colors) = (two_ranks(edit rng), two_ranks(edit rng))
   var common = Genome { pairs: [Pair(0, 0); genes.feature_count] }
-  for edit pair in common.pairs { pair = pure(rng.below(3)) }
+  for edit pair in common.pairs { pair = pure(rng.below(genes.common_ranks)) }
 
   var first = copy common, second = copy common, third = copy common
   (first.pairs[0], first.pairs[1]) = (pure(petals.shown), pure(colors.hidden))
   (second.pairs[0], second.pairs[1]) = (pure(petals.hidden), pure(colors.shown))
   (third.pairs[0], third.pairs[1]) = (pure(petals.hidden), pure(colors.hidden))
-  third.pairs[rng.between(2, 5)].hidden = rng.between(3, 5)
+  third.pairs[rng.between(2, 5)].hidden = rng.between(genes.common_ranks, genes.rank_count - 1)
   [first, second, third]
 }
 
