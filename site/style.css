@@ -1,4 +1,7 @@
 @import "stet/look";
+@import "./styles/base.css";
 @import "./styles/flowers.css";
+@import "./styles/scene.css";
+@import "./styles/welcome.css";
 
 @palette { color: #17697a; gray: warm }

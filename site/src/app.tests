@@ -1,8 +1,24 @@
 import test_tabs { css, open_tab }
 
-test "a flower is drawn from the parts that its genes call for" with test_tabs {
+with test_tabs
+
+test "a player sails on to another island, settles, and is still there after a reload" {
   tab = open_tab("/")
-  expect tab.count(css(".portrait")) == 48
-  expect tab.count(css(".portrait:nth-child(2) use[href='#petal-lance-plain']")) == 5
-  expect tab.count(css(".portrait:nth-child(2) .color-saffron use[href='#eye-starfish']")) == 1
+  first = tab.texts(css(".landfall h2"))
+  tab.click("Sail on")
+  second = tab.texts(css(".landfall h2"))
+  expect second != first and tab.count(css(".wild-plants .portrait")) == 3
+  tab.click("Settle here")
+  tab.reload()
+  expect tab.texts(css("h1")) == second
+}
+
+test "a save that can't be read is reported, and kept" {
+  tab = open_tab("/")
+  expect tab.count(css(".alert")) == 0
+  tab.store(:local, "seed-barrel", "\{broken")
+  tab.reload()
+  expect tab.has_text(css(".alert"), "can’t be read")
+  tab.click("Settle here")
+  expect tab.stored(:local, "seed-barrel.unread") == "\{broken"
 }
