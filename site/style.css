@@ -3,5 +3,8 @@
 @import "./styles/flowers.css";
 @import "./styles/scene.css";
 @import "./styles/welcome.css";
+@import "./styles/frame.css";
+@import "./styles/garden.css";
+@import "./styles/specimens.css";
 
 @palette { color: #17697a; gray: warm }

@@ -1,6 +1,8 @@
 import site
+import widgets/toasts
 import ./art/parts { Parts }
 import ./game
+import ./screens/frame { Frame }
 import ./screens/welcome { Welcome }
 
 const config = site.Config { base: "./" }
@@ -8,6 +10,7 @@ const config = site.Config { base: "./" }
 view Page() {
   <div class="light">
     <Parts/>
-    if game.current is some(here) { <h1>{here.home().name()}</h1> } else { <Welcome/> }
+    if game.current is some(here) { <Frame here={here}/> } else { <Welcome/> }
+    <toasts.ToastList/>
   </div>
 }

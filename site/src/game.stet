@@ -1,8 +1,10 @@
 // The island that's saved in this browser, and the moves that the page makes on it.
 import json { Json }
 import storage
-import ./rules/island { Island }
+import ./rules/genes { Gene }
+import ./rules/island { Bed, Island }
 import ./rules/isles { Isle }
+import ./rules/register { Id }
 
 data Save { island: Island? = none }
 Save is Json
@@ -15,4 +17,22 @@ pub live is_unreadable = @save.is_unreadable
 
 pub fn settle(home: Isle) {
   @save.change(it => if it.island is none { it.island = Island(home) })
+}
+
+// The move is made on the newest saved island, which another tab may have changed.
+fn play<R: Owned>(move: pure fn(edit Island) -> R) -> R? {
+  @save.change(it => if edit it.island is some(here) { some(move(edit here)) } else { none })
+}
+
+pub fn sow(bed: Bed, seed: Id) { _ = play(here => here.sow(bed, seed)) }
+
+pub fn water(bed: Bed) { _ = play(here => here.water(bed)) }
+
+// Returns the forms that have bloomed for the first time.
+pub fn sleep() -> List<Gene> {
+  play(here => {
+    known = here.herbarium.pressings.size
+    here.sleep()
+    here.herbarium.pressings[known..].map(pressing => pressing.gene)
+  }) else []
 }

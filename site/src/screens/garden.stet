@@ -1,0 +1,49 @@
+// The island's flower beds.
+import icons { Icon }
+import ../art/growing { EmptyBed, PlantedBed }
+import ../art/scenery { Seascape }
+import ../game
+import ../rules/forms { flower_name, look_of }
+import ../rules/island { Bed, Island }
+import ../rules/plants { Plant }
+import ./tin { Tin }
+
+pub view Garden(here: Island) {
+  <div class="garden">
+    <div class="scene">
+      <Seascape/>
+      <ul class="beds" aria-label="Flower beds">
+        for bed in 0..island.bed_count {
+          <li class="bed" id="bed-{bed + 1}" tabindex="-1">
+            if here.beds[bed] is some(plant) {
+              <Growing here={here} bed={bed} plant={plant}/>
+            } else {
+              <EmptyBed/>
+            }
+          </li>
+        }
+      </ul>
+    </div>
+    <Tin here={here}/>
+  </div>
+}
+
+view Growing(here: Island, bed: Bed, plant: Plant) {
+  live genome = here.genome(plant.id)
+
+  <div role="img" aria-label={flower_name(@genome)}>
+    <PlantedBed look={look_of(@genome)} stage={plant.stage}/>
+  </div>
+  match plant.stage {
+    :seedling => <span class="waiting">"Sprouting"</span>
+    :dry_bud => <button
+      class="chore water"
+      aria-label="Water bed {bed + 1}"
+      on.click={game.water(bed)}
+    >
+      <Icon name={icons.droplet}/>"Water"
+    </button>
+    :watered_bud => <span class="waiting">"Watered"</span>
+    else => <span class="waiting">"In flower"</span>
+  }
+}

@@ -1,0 +1,23 @@
+import test_tabs { css }
+import ../visits { new_island, visit }
+
+with test_tabs
+
+test "a wild seed is sown, waits for water, and blooms" {
+  tab = visit(new_island())
+  tab.click("Sow No. 2")
+  expect tab.texts(css("#bed-4")) == ["Sprouting"]
+  tab.click("Sleep")
+  tab.click("Sleep")
+  expect tab.count(css("#bed-4 .bud.thirsty")) == 1 and tab.texts(css(".day")) == ["Day 3"]
+  tab.click("Water bed 4")
+  expect tab.texts(css("#bed-4")) == ["Watered"] and tab.count(css("#bed-4 .head")) == 0
+  tab.click("Sleep")
+  expect tab.count(css("#bed-4 .head")) == 1
+}
+
+test "nothing can be sown once the beds are full" {
+  tab = visit(new_island())
+  for _ in 0..5 { tab.click("Sow No. 1") }
+  expect tab.is_disabled("Sow No. 1") and tab.has_text(css(".tin"), "Every bed is full.")
+}

@@ -1,0 +1,33 @@
+// A plant, a seed or a jar of pollen, as a row of a list.
+import ../art/flower { Bloom }
+import ../rules/forms { flower_name, gene_name }
+import ../rules/genes { Genome }
+import ../rules/herbarium { Herbarium }
+import ../rules/island { Island }
+import ../rules/prospects
+import ../rules/register { Id }
+import ../words
+
+// The children are the row's buttons.
+pub view Specimen(here: Island, id: Id, children: view()) {
+  live genome = here.genome(id)
+
+  <li class="specimen">
+    <div class="thumbnail"><Bloom genome={@genome}/></div>
+    <div class="specimen-words">
+      <strong>{flower_name(@genome)}</strong>
+      <small>"{words.number_of(id)} · {words.origin_of(here.passport(id))}"</small>
+      <NewForms genome={@genome} collection={here.herbarium}/>
+    </div>
+    children()
+  </li>
+}
+
+pub view NewForms(genome: Genome, collection: Herbarium) {
+  live news = prospects.news_in(genome, collection)
+
+  <div class="labels">
+    for gene in @news.shown key gene { <span class="label new">"New: {gene_name(gene)}"</span> }
+    for gene in @news.hidden key gene { <span class="label hides">"Hides {gene_name(gene)}"</span> }
+  </div>
+}

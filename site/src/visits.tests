@@ -1,0 +1,17 @@
+// Ways for the page tests to begin.
+import json
+import test_tabs { BrowserTab, open_tab }
+import ./rules/island { Island }
+import ./rules/isles { Isle }
+
+// Far Kettle Skerry. Its wild plants are a Veined Orchid Round, a Veined Coral Heart, and a Veined
+// Orchid Heart that hides the Tendril leaf. Each has a Wheel crown, a Button eye and Fern leaves.
+pub fn new_island() -> Island { Island(Isle.numbered(2419)) }
+
+// Opens the page in a browser that has this island saved.
+pub fn visit(here: Island, browser: Str = "ours") -> BrowserTab {
+  tab = open_tab("/", browser: browser)
+  tab.store(:local, "seed-barrel", "\{\"island\":{json.encode(here)}}")
+  tab.reload()
+  tab
+}

@@ -1,0 +1,26 @@
+// Phrases that several screens use.
+import ./rules/forms { gene_name }
+import ./rules/genes { Gene }
+import ./rules/register { Id, Passport }
+
+// People count passports from 1.
+pub fn number_of(id: Id) -> Text { "No. {id + 1}" }
+
+pub fn origin_of(passport: Passport) -> Text {
+  match passport.origin {
+    :wild => "Wild"
+    :bred(_, _) => "Bred here"
+    :arrived(_, sender) => "From {sender.name()}"
+  }
+}
+
+pub fn list_genes(genes: [Gene]) -> Text {
+  names = genes.map(gene => gene_name(gene))
+  last = names.last() else return ""
+  if names.size == 1 { last } else { "{names[..names.size - 1].join(", ")} and {last}" }
+}
+
+expect list_genes([Gene { feature: :petal, rank: 5 }]) == "Flame petal"
+
+expect list_genes([0, 1, 2].map(rank => Gene { feature: :leaf, rank }))
+  == "Blade leaf, Paddle leaf and Fern leaf"

@@ -1,0 +1,46 @@
+.garden { display: grid; grid-template-columns: minmax(0, 1fr) 22rem; gap: 0.75rem 1.25rem }
+.garden .scene { aspect-ratio: 10 / 7 }
+
+/* The tin takes its height from the scene beside it, and scrolls. */
+.tin { display: grid; gap: 1.1rem; align-content: start; contain: size; overflow-y: auto }
+.tin section, dialog section { display: grid; gap: 0.4rem }
+
+.beds { position: absolute; inset: auto 9% 4.5%; display: grid; grid-template-columns: repeat(4, 1fr); gap: 0 2% }
+.bed { position: relative; display: grid; grid-template-rows: auto 1.9rem; justify-items: center; align-items: center; min-width: 0 }
+.bed > :first-child { width: 15.5cqw }
+.plot { display: block; width: 100%; overflow: visible }
+.bed > .plot { width: 15.5cqw }
+
+.chore { min-height: 1.8rem; height: 1.8rem; padding: 0 0.75rem; border: 1px solid #0003; border-radius: 1rem; background: var(--sheet); color: var(--ink); font-size: 0.85rem; font-weight: 600 }
+.chore:hover { filter: brightness(0.95) }
+.chore.water { background: #1f6fb5; color: #fff }
+.waiting { color: #44521f; font: italic 0.95rem var(--font-heading); white-space: nowrap }
+
+.soil ellipse { fill: #a67c4e; transition: fill 0.6s }
+.soil ellipse + ellipse { fill: #c69c6a }
+.soil.wet ellipse { fill: #4f3622 }
+.soil.wet ellipse + ellipse { fill: #6b4a2e }
+.soil path { stroke: #0003; stroke-width: 4; stroke-linecap: round }
+
+.seedling { transform-origin: 0 228px; animation: sprout 0.6s ease-out }
+.bud { transition: rotate 0.7s }
+.bud.thirsty { rotate: 62deg }
+.pod path { fill: #e0ac52; stroke: #7a4d14; stroke-width: 3 }
+.pod circle { fill: #6b3f16 }
+.bee { translate: 76px -76px; scale: 1.3; animation: land 1.2s ease-out }
+
+@keyframes sprout { from { scale: 0 } }
+@keyframes land { from { translate: 240px -200px; opacity: 0 } 60% { translate: 20px -20px } }
+
+@media (width < 62rem) {
+  .garden { grid-template-columns: minmax(0, 1fr) }
+  .tin { contain: none }
+}
+
+@media (width < 40rem) {
+  .garden .scene { aspect-ratio: 4 / 5 }
+  .beds { inset-inline: 1%; bottom: 6%; gap: 0.4rem 0 }
+  .bed > :first-child, .bed > .plot { width: 23cqw }
+  .chore { gap: 0.2rem; padding: 0 0.5rem; font-size: 0.78rem }
+  .waiting { font-size: 0.85rem }
+}
