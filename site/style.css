@@ -6,5 +6,6 @@
 @import "./styles/frame.css";
 @import "./styles/garden.css";
 @import "./styles/specimens.css";
+@import "./styles/popups.css";
 
 @palette { color: #17697a; gray: warm }

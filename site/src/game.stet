@@ -1,7 +1,8 @@
 // The island that's saved in this browser, and the moves that the page makes on it.
 import json { Json }
 import storage
-import ./rules/genes { Gene }
+import ./navigation
+import ./rules/genes { Gene, Luck }
 import ./rules/island { Bed, Island }
 import ./rules/isles { Isle }
 import ./rules/register { Id }
@@ -9,7 +10,8 @@ import ./rules/register { Id }
 data Save { island: Island? = none }
 Save is Json
 
-live save = storage.slot("seed-barrel", Save {})
+// A popup may be about something that another tab has just used up.
+live save = storage.slot("seed-barrel", Save {}, on.outside_change: navigation.close_popup())
 
 // This is none until the player has settled somewhere.
 pub live current = @save.value.island
@@ -27,6 +29,15 @@ fn play<R: Owned>(move: pure fn(edit Island) -> R) -> R? {
 pub fn sow(bed: Bed, seed: Id) { _ = play(here => here.sow(bed, seed)) }
 
 pub fn water(bed: Bed) { _ = play(here => here.water(bed)) }
+
+pub fn pollinate(bed: Bed, father: Id) { _ = play(here => here.pollinate(bed, father)) }
+
+pub fn harvest(bed: Bed) -> List<Id> {
+  lucks = [luck(), luck(), luck()]
+  play(here => here.harvest(bed, lucks)) else []
+}
+
+fn luck() -> Luck { Random.below(genes.luck_count) }
 
 // Returns the forms that have bloomed for the first time.
 pub fn sleep() -> List<Gene> {

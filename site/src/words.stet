@@ -14,6 +14,8 @@ pub fn origin_of(passport: Passport) -> Text {
   }
 }
 
+pub fn pinches(count: Int) -> Text { count.with_noun("pinch", "pinches") }
+
 pub fn list_genes(genes: [Gene]) -> Text {
   names = genes.map(gene => gene_name(gene))
   last = names.last() else return ""

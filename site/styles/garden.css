@@ -14,6 +14,8 @@
 .chore { min-height: 1.8rem; height: 1.8rem; padding: 0 0.75rem; border: 1px solid #0003; border-radius: 1rem; background: var(--sheet); color: var(--ink); font-size: 0.85rem; font-weight: 600 }
 .chore:hover { filter: brightness(0.95) }
 .chore.water { background: #1f6fb5; color: #fff }
+.chore.harvest { background: var(--gold) }
+.chore.quiet { border-style: dashed; border-color: #44521f99; background: #fff4; color: #44521f }
 .waiting { color: #44521f; font: italic 0.95rem var(--font-heading); white-space: nowrap }
 
 .soil ellipse { fill: #a67c4e; transition: fill 0.6s }
@@ -39,7 +41,7 @@
 
 @media (width < 40rem) {
   .garden .scene { aspect-ratio: 4 / 5 }
-  .beds { inset-inline: 1%; bottom: 6%; gap: 0.4rem 0 }
+  .beds { inset-inline: 1%; bottom: 5%; gap: 0.4rem 0 }
   .bed > :first-child, .bed > .plot { width: 23cqw }
   .chore { gap: 0.2rem; padding: 0 0.5rem; font-size: 0.78rem }
   .waiting { font-size: 0.85rem }

@@ -7,6 +7,7 @@ import json { Json }
 pub const feature_count = 6
 pub const rank_count = 6
 pub const gene_count = feature_count * rank_count
+pub const luck_count = 1 << (2 * feature_count)
 
 // The lowest ranks are the common forms, which most plants have.
 pub const common_ranks = 3
@@ -31,7 +32,7 @@ pub data Pair is Json { shown: Rank, hidden: Rank } where shown <= hidden
 pub data Genome is Json { pairs: [Pair; feature_count] }
 
 // Twelve tosses of a coin, one to a bit, which choose a gene from each pair of two parents.
-pub type Luck = Int where 0 <= it < 4096
+pub type Luck = Int where 0 <= it < luck_count
 
 pub fn genes_of(feature: Feature) -> List<Gene> {
   List.filled_by(rank_count, rank => Gene { feature, rank })

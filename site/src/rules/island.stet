@@ -81,6 +81,18 @@ pub fn Island.is_in_flower(self, id: Id) -> Bool {
   @beds.any(bed => bed is some(plant) and plant.id == id and plant.is_in_flower())
 }
 
+// Returns the plants that are in flower. A wild one may be in several beds, but is listed once.
+pub fn Island.flowers(self) -> List<Id> {
+  var flowers = List<Id>()
+  for bed in @beds {
+    if bed is some(plant) and plant.is_in_flower() and not flowers.has(plant.id) {
+      flowers.push(plant.id)
+    }
+  }
+
+  flowers
+}
+
 // Wild seed never runs out, so no mistake can leave an island with nothing to grow.
 pub fn Island.has_seed(self, seed: Id) -> Bool { seed < wild_count or @tin.has(seed) }
 

@@ -24,3 +24,40 @@ pub fn seeds_by_promise(here: Island) -> List<Id> {
     (-news.shown.size, -news.hidden.size, -seed)
   })
 }
+
+// How many seeds in four will show a gene. If none will, some may still hide it.
+pub data Chance { key gene: Gene, quarters: Int }
+
+// Somewhere to get pollen, and the chance of each new form from it.
+pub data Donor { key id: Id, pinches: Int?, chances: List<Chance> }
+
+// Returns every flower and jar that could pollinate `mother`, with the likeliest to give a new form
+// first.
+pub fn donors_for(here: Island, mother: Id) -> List<Donor> {
+  var donors = here.jars.map(jar => Donor {
+    id: jar.id,
+    pinches: jar.pinches,
+    chances: chances(here, mother, jar.id),
+  })
+
+  for id in here.flowers() {
+    donors.push(Donor { id, pinches: none, chances: chances(here, mother, id) })
+  }
+
+  donors.sort_by(
+    donor => (
+      -donor.chances.sum(chance => chance.quarters),
+      -donor.chances.size,
+      donor.id == mother,
+    )
+  )
+  donors
+}
+
+fn chances(here: Island, mother: Id, father: Id) -> List<Chance> {
+  (hers, his) = (here.genome(mother), here.genome(father))
+  genes.all_genes()
+    .filter(gene => (hers.carries(gene) or his.carries(gene)) and not here.herbarium.has(gene))
+    .map(gene => Chance { gene, quarters: genes.quarters_showing(hers, his, gene) })
+    .sorted_by(chance => -chance.quarters)
+}

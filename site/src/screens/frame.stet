@@ -6,6 +6,7 @@ import ../game
 import ../rules/island { Island }
 import ../words
 import ./garden { Garden }
+import ./popups { Popups }
 
 fn sleep_till_morning() {
   new_forms = game.sleep()
@@ -29,5 +30,6 @@ pub view Frame(here: Island) {
       </div>
     </header>
     <main><Garden here={here}/></main>
+    <Popups here={here}/>
   </div>
 }

@@ -3,6 +3,7 @@ import icons { Icon }
 import ../art/growing { EmptyBed, PlantedBed }
 import ../art/scenery { Seascape }
 import ../game
+import ../navigation
 import ../rules/forms { flower_name, look_of }
 import ../rules/island { Bed, Island }
 import ../rules/plants { Plant }
@@ -18,7 +19,7 @@ pub view Garden(here: Island) {
             if here.beds[bed] is some(plant) {
               <Growing here={here} bed={bed} plant={plant}/>
             } else {
-              <EmptyBed/>
+              <Fallow bed={bed}/>
             }
           </li>
         }
@@ -26,6 +27,17 @@ pub view Garden(here: Island) {
     </div>
     <Tin here={here}/>
   </div>
+}
+
+view Fallow(bed: Bed) {
+  <EmptyBed/>
+  <button
+    class="chore quiet"
+    aria-label="Sow bed {bed + 1}"
+    on.click={navigation.show(:sowing(bed))}
+  >
+    <Icon name={icons.sprout}/>"Sow"
+  </button>
 }
 
 view Growing(here: Island, bed: Bed, plant: Plant) {
@@ -44,6 +56,25 @@ view Growing(here: Island, bed: Bed, plant: Plant) {
       <Icon name={icons.droplet}/>"Water"
     </button>
     :watered_bud => <span class="waiting">"Watered"</span>
-    else => <span class="waiting">"In flower"</span>
+    :blooming => <button
+      class="chore"
+      aria-label="Cross bed {bed + 1}"
+      on.click={navigation.show(:crossing(bed, plant.id))}
+    >
+      <Icon name={icons.shuffle}/>"Cross"
+    </button>
+    :pollinated(_) => <span class="waiting">"Setting seed"</span>
+    :ripe(_) => <button
+      class="chore harvest"
+      aria-label="Harvest bed {bed + 1}"
+      on.click={harvest(bed)}
+    >
+      <Icon name={icons.bean}/>"Harvest"
+    </button>
   }
+}
+
+fn harvest(bed: Bed) {
+  seeds = game.harvest(bed)
+  if not seeds.is_empty() { navigation.show(:harvest(seeds)) }
 }

@@ -8,16 +8,24 @@ import ../rules/prospects
 import ../rules/register { Id }
 import ../words
 
-// The children are the row's buttons.
-pub view Specimen(here: Island, id: Id, children: view()) {
+// The children are the row's buttons. Unless they're given, the labels name its new forms.
+pub view Specimen(
+  here: Island,
+  id: Id,
+  note: Str? = none,
+  labels: view() = view() {
+    <NewForms genome={here.genome(id)} collection={here.herbarium}/>
+  },
+  children: view(),
+) {
   live genome = here.genome(id)
 
   <li class="specimen">
     <div class="thumbnail"><Bloom genome={@genome}/></div>
     <div class="specimen-words">
       <strong>{flower_name(@genome)}</strong>
-      <small>"{words.number_of(id)} · {words.origin_of(here.passport(id))}"</small>
-      <NewForms genome={@genome} collection={here.herbarium}/>
+      <small>"{words.number_of(id)} · {note else words.origin_of(here.passport(id))}"</small>
+      labels()
     </div>
     children()
   </li>

@@ -1,0 +1,14 @@
+// Draws whichever popup is open.
+import ../navigation
+import ../rules/island { Island }
+import ./breeding
+
+pub view Popups(here: Island) {
+  popup = navigation.popup else return
+
+  match popup {
+    :sowing(bed) => <breeding.Sowing here={here} bed={bed}/>
+    :crossing(bed, mother) => <breeding.Crossing here={here} bed={bed} mother={mother}/>
+    :harvest(seeds) => <breeding.Harvest here={here} seeds={seeds}/>
+  }
+}
