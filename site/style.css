@@ -7,5 +7,6 @@
 @import "./styles/garden.css";
 @import "./styles/specimens.css";
 @import "./styles/popups.css";
+@import "./styles/passport.css";
 
 @palette { color: #17697a; gray: warm }

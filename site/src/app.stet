@@ -1,4 +1,5 @@
 import site
+import widgets/dialog
 import widgets/toasts
 import ./art/parts { Parts }
 import ./game
@@ -11,6 +12,7 @@ view Page() {
   <div class="light">
     <Parts/>
     if game.current is some(here) { <Frame here={here}/> } else { <Welcome/> }
+    <dialog.ConfirmDialog/>
     <toasts.ToastList/>
   </div>
 }

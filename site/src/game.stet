@@ -37,6 +37,10 @@ pub fn harvest(bed: Bed) -> List<Id> {
   play(here => here.harvest(bed, lucks)) else []
 }
 
+pub fn dig_up(bed: Bed, plant: Id) { _ = play(here => here.dig_up(bed, plant)) }
+
+pub fn scatter(seeds: [Id]) { _ = play(here => here.scatter(seeds)) }
+
 fn luck() -> Luck { Random.below(genes.luck_count) }
 
 // Returns the forms that have bloomed for the first time.

@@ -2,10 +2,20 @@
 import ./rules/island { Bed }
 import ./rules/register { Id }
 
-pub type Popup = sowing(Bed) | crossing(bed: Bed, mother: Id) | harvest(seeds: List<Id>)
+pub type Popup =
+  | sowing(Bed)
+  | crossing(bed: Bed, mother: Id)
+  | harvest(seeds: List<Id>)
+  | passport(id: Id, bed: Bed?)
 
 pub var popup: Popup? = none
 
 pub fn show(next: Popup) { @popup = next }
 
 pub fn close_popup() { @popup = none }
+
+// The button that opened the popup has gone, so the focus goes to its bed.
+pub fn return_to(bed: Bed) {
+  close_popup()
+  Window.focus("bed-{bed + 1}")
+}

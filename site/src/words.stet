@@ -1,6 +1,7 @@
 // Phrases that several screens use.
 import ./rules/forms { gene_name }
 import ./rules/genes { Gene }
+import ./rules/parcel
 import ./rules/register { Id, Passport }
 
 // People count passports from 1.
@@ -11,6 +12,14 @@ pub fn origin_of(passport: Passport) -> Text {
     :wild => "Wild"
     :bred(_, _) => "Bred here"
     :arrived(_, sender) => "From {sender.name()}"
+  }
+}
+
+pub fn generation_of(passport: Passport) -> Text {
+  match passport.generation {
+    0 => "Wild stock"
+    parcel.last_generation => "Generation {passport.generation} or later"
+    else => "Generation {passport.generation}"
   }
 }
 

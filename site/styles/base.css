@@ -16,7 +16,14 @@
 }
 
 body, .light { background: var(--paper); color: var(--ink) }
-.light { min-height: 100dvh }
+.light {
+  --secondary: #f0e4c6;
+  --muted: #f3e9d0;
+  --accent: #f0e4c6;
+  --border: var(--rule);
+  --primary-text: #11586a;
+  min-height: 100dvh;
+}
 h1, h2, h3 { margin: 0; font-family: var(--font-heading); letter-spacing: 0 }
 p { margin: 0 }
 ul[class], ol[class] { margin: 0; padding: 0; list-style: none }

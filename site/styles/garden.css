@@ -5,11 +5,17 @@
 .tin { display: grid; gap: 1.1rem; align-content: start; contain: size; overflow-y: auto }
 .tin section, dialog section { display: grid; gap: 0.4rem }
 
+.tin .link, dialog .seeds .link { justify-self: start; font-size: 0.85rem }
+
 .beds { position: absolute; inset: auto 9% 4.5%; display: grid; grid-template-columns: repeat(4, 1fr); gap: 0 2% }
 .bed { position: relative; display: grid; grid-template-rows: auto 1.9rem; justify-items: center; align-items: center; min-width: 0 }
 .bed > :first-child { width: 15.5cqw }
 .plot { display: block; width: 100%; overflow: visible }
 .bed > .plot { width: 15.5cqw }
+
+.bed > .plain { position: relative; padding: 0; background: none; transform-origin: 50% 95%; transition: rotate 0.3s, scale 0.3s }
+.bed > .plain:hover { rotate: 2deg; scale: 1.04 }
+.promise { position: absolute; right: 0; bottom: 6%; display: grid; place-content: center; width: 1.4rem; height: 1.4rem; border: 1px solid #a9821a; border-radius: 50%; background: var(--gold); font-size: 0.85rem }
 
 .chore { min-height: 1.8rem; height: 1.8rem; padding: 0 0.75rem; border: 1px solid #0003; border-radius: 1rem; background: var(--sheet); color: var(--ink); font-size: 0.85rem; font-weight: 600 }
 .chore:hover { filter: brightness(0.95) }

@@ -2,7 +2,9 @@
 .specimen { display: flex; gap: 0.7rem; align-items: center; padding: 0.5rem 0 }
 .specimen + .specimen { border-top: 1px dashed var(--rule) }
 .specimen > button { flex: none }
-.specimen .thumbnail { flex: none; width: 3.4rem }
+.thumbnail { flex: none; width: 3.4rem; padding: 0; border-radius: 50% }
+button.thumbnail { transition: rotate 0.4s }
+button.thumbnail:hover { rotate: 24deg }
 .specimen-words { display: grid; flex: 1; min-width: 0; line-height: 1.3 }
 .specimen-words strong { font: 600 1.02rem / 1.2 var(--font-heading) }
 .specimen-words small { color: var(--faded) }

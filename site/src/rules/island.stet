@@ -183,30 +183,34 @@ pub fn Island.open(edit self, arrival: Parcel) -> Id? {
   id
 }
 
-// Returns every genome that's on the island: wild, in a bed or a pod, in the tin or in a jar.
+// Returns everything that's on the island: wild, in a bed or a pod, in the tin or in a jar.
+pub fn Island.stock(self) -> List<Id> {
+  claim every id in result { id < @register.size() }
+  claim every id: Id { result.has(id) == @has_in_stock(id) }
+
+  List.filled_by(wild_count, id => id)
+    + @beds.filter_map(bed => bed?.id)
+    + @beds.filter_map(bed => bed?.mate())
+    + @tin
+    + @jars.map(jar => jar.id)
+}
+
 pub fn Island.held(self) -> List<Genome> {
   claim every gene: Gene {
     result.any(genome => genome.carries(gene)) == @has_gene(gene)
   }
 
-  ids = List.filled_by(wild_count, id => id)
-    + @beds.filter_map(bed => bed?.id)
-    + @beds.filter_map(bed => bed?.mate())
-    + @tin
-    + @jars.map(jar => jar.id)
-  ids.map(id => @genome(id))
+  @stock().map(id => @genome(id))
+}
+
+spec fn Island.has_in_stock(self, id: Id) -> Bool {
+  id < wild_count or @tin.has(id) or (any jar in @jars { jar.id == id }) or any bed in @beds {
+    bed is some(plant) and (plant.id == id or plant.mate() == id)
+  }
 }
 
 spec fn Island.has_gene(self, gene: Gene) -> Bool {
-  any id, passport in @register.passports {
-    passport.genome.carries(gene)
-      and (id < wild_count
-        or @tin.has(id)
-        or (any jar in @jars { jar.id == id })
-        or any bed in @beds {
-          bed is some(plant) and (plant.id == id or plant.mate() == id)
-        })
-  }
+  any id, passport in @register.passports { @has_in_stock(id) and passport.genome.carries(gene) }
 }
 
 // The offer is worked out afresh each time, so it follows whatever the island gains or loses.

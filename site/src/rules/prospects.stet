@@ -25,6 +25,30 @@ pub fn seeds_by_promise(here: Island) -> List<Id> {
   })
 }
 
+// Returns the home-bred seeds that have nothing for the herbarium.
+pub fn spare_seeds(here: Island) -> List<Id> {
+  // Tidying the tin never throws away a form that's still needed, or a friend's gift.
+  claim every seed in result {
+    here.passport(seed).origin is :bred(_, _) and every gene: Gene {
+      if here.genome(seed).carries(gene) { here.herbarium.has(gene) }
+    }
+  }
+
+  here.tin.filter(
+    seed => here.passport(seed).origin is :bred(_, _)
+      and here.herbarium.wanted_in(here.genome(seed)).is_empty()
+  )
+}
+
+// Returns the forms that the herbarium needs, and that nothing else on the island carries.
+pub fn found_only_in(here: Island, id: Id) -> List<Gene> {
+  if id < register.wild_count { return [] }
+
+  others = here.stock().filter(other => other != id)
+  here.herbarium.wanted_in(here.genome(id))
+    .filter(gene => not others.any(other => here.genome(other).carries(gene)))
+}
+
 // How many seeds in four will show a gene. If none will, some may still hide it.
 pub data Chance { key gene: Gene, quarters: Int }
 

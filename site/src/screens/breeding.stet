@@ -12,7 +12,9 @@ import ./specimen { NewForms, Specimen }
 import ./tin { SeedLists }
 
 pub view Sowing(here: Island, bed: Bed) {
-  <Popup title="Sow a seed"><SeedLists here={here} bed={bed} on.sow={return_to(bed)}/></Popup>
+  <Popup title="Sow a seed">
+    <SeedLists here={here} bed={bed} on.sow={navigation.return_to(bed)}/>
+  </Popup>
 }
 
 pub view Crossing(here: Island, bed: Bed, mother: Id) {
@@ -30,7 +32,7 @@ pub view Crossing(here: Island, bed: Bed, mother: Id) {
             aria-label="Use pollen from {words.number_of(donor.id)}"
             on.click={
               game.pollinate(bed, donor.id)
-              return_to(bed)
+              navigation.return_to(bed)
             }
           >
             "Use pollen"
@@ -56,12 +58,6 @@ view Chances(chances: [Chance]) {
       }
     }
   </div>
-}
-
-// The button that opened the popup has gone, so the focus goes to its bed.
-fn return_to(bed: Bed) {
-  navigation.close_popup()
-  Window.focus("bed-{bed + 1}")
 }
 
 pub view Harvest(here: Island, seeds: [Id]) {

@@ -43,9 +43,16 @@ view Fallow(bed: Bed) {
 view Growing(here: Island, bed: Bed, plant: Plant) {
   live genome = here.genome(plant.id)
 
-  <div role="img" aria-label={flower_name(@genome)}>
+  <button
+    class="plain"
+    aria-label="Bed {bed + 1}: {flower_name(@genome)}"
+    on.click={navigation.show(:passport(plant.id, bed))}
+  >
     <PlantedBed look={look_of(@genome)} stage={plant.stage}/>
-  </div>
+    if not here.herbarium.wanted_in(@genome).is_empty() {
+      <span class="promise" title="It has a form that your herbarium needs">"✦"</span>
+    }
+  </button>
   match plant.stage {
     :seedling => <span class="waiting">"Sprouting"</span>
     :dry_bud => <button

@@ -2,6 +2,7 @@
 import ../navigation
 import ../rules/island { Island }
 import ./breeding
+import ./passport { PassportPopup }
 
 pub view Popups(here: Island) {
   popup = navigation.popup else return
@@ -10,5 +11,6 @@ pub view Popups(here: Island) {
     :sowing(bed) => <breeding.Sowing here={here} bed={bed}/>
     :crossing(bed, mother) => <breeding.Crossing here={here} bed={bed} mother={mother}/>
     :harvest(seeds) => <breeding.Harvest here={here} seeds={seeds}/>
+    :passport(id, bed) => <PassportPopup here={here} holder={id} bed={bed} key={id}/>
   }
 }

@@ -1,5 +1,6 @@
 // A plant, a seed or a jar of pollen, as a row of a list.
 import ../art/flower { Bloom }
+import ../navigation
 import ../rules/forms { flower_name, gene_name }
 import ../rules/genes { Genome }
 import ../rules/herbarium { Herbarium }
@@ -13,6 +14,7 @@ pub view Specimen(
   here: Island,
   id: Id,
   note: Str? = none,
+  has_passport: Bool = false,
   labels: view() = view() {
     <NewForms genome={here.genome(id)} collection={here.herbarium}/>
   },
@@ -21,7 +23,11 @@ pub view Specimen(
   live genome = here.genome(id)
 
   <li class="specimen">
-    <div class="thumbnail"><Bloom genome={@genome}/></div>
+    if has_passport {
+      <PassportButton here={here} id={id}/>
+    } else {
+      <div class="thumbnail"><Bloom genome={@genome}/></div>
+    }
     <div class="specimen-words">
       <strong>{flower_name(@genome)}</strong>
       <small>"{words.number_of(id)} · {note else words.origin_of(here.passport(id))}"</small>
@@ -29,6 +35,17 @@ pub view Specimen(
     </div>
     children()
   </li>
+}
+
+pub view PassportButton(here: Island, id: Id) {
+  <button
+    class="plain thumbnail"
+    aria-label="Passport {words.number_of(id)}"
+    title="See its passport"
+    on.click={navigation.show(:passport(id, none))}
+  >
+    <Bloom genome={here.genome(id)}/>
+  </button>
 }
 
 pub view NewForms(genome: Genome, collection: Herbarium) {

@@ -1,4 +1,5 @@
 // The seeds that are waiting to be sown.
+import widgets/dialog
 import ../game
 import ../rules/island { Bed, Island }
 import ../rules/prospects
@@ -14,6 +15,8 @@ pub view Tin(here: Island) {
 
 // Every seed that could be sown, each with a button that sows it in `bed`.
 pub view SeedLists(here: Island, bed: Bed?, on.sow) {
+  live spares = prospects.spare_seeds(here)
+
   <section class="seeds">
     <h2>"Seed tin " <small>{here.tin.size.with_noun("seed", "seeds")}</small></h2>
     if here.tin.is_empty() {
@@ -29,6 +32,11 @@ pub view SeedLists(here: Island, bed: Bed?, on.sow) {
         <Seed here={here} seed={seed} bed={bed} on.sow={on.sow()}/>
       }
     </ul>
+    if @spares.size > 1 {
+      <button class="link" on.click={await scatter_spares(@spares)}>
+        "Scatter {@spares.size} spare seeds"
+      </button>
+    }
   </section>
   <section class="wild-seeds">
     <h2>"Wild seed " <small>"never runs out"</small></h2>
@@ -40,8 +48,20 @@ pub view SeedLists(here: Island, bed: Bed?, on.sow) {
   </section>
 }
 
+fn scatter_spares(take spares: List<Id>) {
+  detail = "You bred them, and every form that they carry is in your herbarium. Sailors take such seeds in trade."
+  if await dialog.confirm(
+    "Scatter {spares.size} seeds to the wind?",
+    detail: detail,
+    accept: "Scatter",
+    is_destructive: true,
+  ) {
+    game.scatter(spares)
+  }
+}
+
 view Seed(here: Island, seed: Id, bed: Bed?, on.sow) {
-  <Specimen here={here} id={seed}>
+  <Specimen here={here} id={seed} has_passport>
     <button
       class="small"
       aria-label="Sow {words.number_of(seed)}"

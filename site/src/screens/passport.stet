@@ -1,0 +1,116 @@
+// A plant's passport: its genes, the islands that its line has visited, and its ancestors.
+import icons { Icon }
+import widgets/dialog
+import ../art/flower { Portrait }
+import ../art/stamp { Stamps }
+import ../game
+import ../navigation
+import ../rules/forms { flower_name, form_name }
+import ../rules/genes { Feature, Gene, Genome }
+import ../rules/herbarium { Herbarium }
+import ../rules/island { Bed, Island }
+import ../rules/prospects
+import ../rules/register { Id }
+import ../words
+import ./pedigree { Pedigree }
+import ./popup { Popup }
+
+// `bed` is where the holder is growing, if that's where its passport was opened.
+pub view PassportPopup(here: Island, holder: Id, bed: Bed?) {
+  // These are the ancestors that have been followed back from the holder.
+  var trail = List<Id>()
+  live id = @trail.last() else holder
+  live passport = here.passport(@id)
+
+  <Popup title={flower_name(@passport.genome)} class="passport">
+    <div class="spread" tabindex="-1">
+      <div class="leaf bearer">
+        <p class="eyebrow">"Plant passport · {words.number_of(@id)}"</p>
+        <Portrait genome={@passport.genome}/>
+        <Genes genome={@passport.genome} collection={here.herbarium}/>
+        <p class="provenance">"{words.origin_of(@passport)} · {words.generation_of(@passport)}"</p>
+      </div>
+      <div class="leaf">
+        <h3 class="eyebrow">"Islands that its line has visited"</h3>
+        <Stamps route={@passport.route}/>
+        <h3 class="eyebrow">"Ancestry"</h3>
+        <Pedigree here={here} id={@id} on.choose={@trail.push(value)}/>
+      </div>
+    </div>
+    <div class="row">
+      if @trail.is_empty() {
+        <Disposal here={here} id={holder} bed={bed}/>
+      } else {
+        <button on.click={_ = @trail.pop()}><Icon name={icons.arrow_left}/>"Back"</button>
+      }
+    </div>
+  </Popup>
+}
+
+pub view Genes(genome: Genome, collection: Herbarium) {
+  <dl class="genes">
+    for feature in Feature.all {
+      (shown, hidden) = (genome.shown(feature), genome.hidden(feature))
+      <div>
+        <dt>{feature.label}</dt>
+        <dd>
+          <Form gene={shown} collection={collection}/>
+          if hidden != shown {
+            <small>" hides " <Form gene={hidden} collection={collection}/></small>
+          }
+        </dd>
+      </div>
+    }
+  </dl>
+}
+
+view Form(gene: Gene, collection: Herbarium) {
+  if collection.has(gene) {
+    {form_name(gene)}
+  } else {
+    <mark title="Not in your herbarium">{form_name(gene)}</mark>
+  }
+}
+
+view Disposal(here: Island, id: Id, bed: Bed?) {
+  if bed is some(bed_number) {
+    <button class="ghost end" on.click={await dig_up(here, bed_number, id)}>
+      <Icon name={icons.shovel}/>"Dig up"
+    </button>
+  } else if here.tin.has(id) {
+    <button class="ghost end" on.click={await scatter(here, id)}>
+      <Icon name={icons.wind}/>"Scatter"
+    </button>
+  }
+}
+
+fn dig_up(here: Island, bed: Bed, id: Id) {
+  pod_warning = if here.beds[bed]?.mate() is none { "" } else { "Its pod will be lost. " }
+  if await is_sure("Dig up", pod_warning + rarity_warning(here, id)) {
+    game.dig_up(bed, id)
+    navigation.return_to(bed)
+  }
+}
+
+fn scatter(here: Island, seed: Id) {
+  if await is_sure("Scatter", rarity_warning(here, seed)) {
+    game.scatter([seed])
+    navigation.close_popup()
+  }
+}
+
+fn rarity_warning(here: Island, id: Id) -> Text {
+  rare = prospects.found_only_in(here, id)
+  if rare.is_empty() { "" } else { "It’s the island’s only source of {words.list_genes(rare)}." }
+}
+
+// Nobody is asked unless there's something to warn of.
+fn is_sure(deed: Str, take warning: Text) -> Bool {
+  if warning.is_empty() { return true }
+  await dialog.confirm(
+    "Are you sure?",
+    detail: warning.trim(),
+    accept: "{deed} anyway",
+    is_destructive: true,
+  )
+}

@@ -1,0 +1,83 @@
+import test_tabs { BrowserTab, css, role }
+import ../rules/samples { parcel_of }
+import ../visits { new_island, visit }
+
+with test_tabs
+
+// No. 4 is foreign pollen, Nos. 5 to 7 are its seeds on No. 1, and Nos. 8 to 10 are the seeds of
+// No. 2 by No. 5.
+fn island_with_a_family() -> Island {
+  var here = new_island()
+  _ = here.open(parcel_of(:pollen, "11 35 22 22 00 22", [0, 29790]))
+  here.pollinate(0, 3)
+  here.sleep()
+  _ = here.harvest(0, [0, 0, 0])
+  here.sow(3, 4)
+  here.sleep()
+  here.water(3)
+  here.sleep()
+  here.pollinate(1, 4)
+  here.sleep()
+  _ = here.harvest(1, [2, 0, 0])
+  here
+}
+
+fn stamps(tab: BrowserTab) -> List<Text> { tab.texts(css("dialog .stamp .middle")) }
+
+test "a passport has a plant's genes, its islands and two generations of ancestors" {
+  tab = visit(island_with_a_family())
+  tab.click("Passport No. 8")
+  expect tab.texts(css("dialog h2")) == ["Veined Coral Lance"]
+  expect tab.texts(css(".genes dd"))
+    == ["Lance hides Heart", "Coral hides Lagoon", "Veined", "Wheel", "Button", "Fern"]
+  expect tab.texts(css(".genes mark")) == ["Lance"]
+  expect tab.texts(css(".provenance")) == ["Bred here · Generation 4"]
+  expect stamps(tab) == ["Gannet", "Mermaid", "Kettle"]
+  expect tab.texts(css(".ancestor")) == ["No. 2", "No. 5", "No. 1", "No. 4"]
+}
+
+test "a family can be followed back to the pollen that came over the sea" {
+  tab = visit(island_with_a_family())
+  tab.click("Passport No. 8")
+  tab.click("Pollen parent: Veined Lagoon Round, No. 5")
+  expect tab.texts(css(".ancestor")) == ["No. 1", "No. 4"]
+    and not tab.is_visible(role(:button, "Scatter"))
+  tab.click("Pollen parent: Veined Lagoon Lance, No. 4")
+  expect tab.texts(css(".provenance")) == ["From Lucky Mermaid Folly · Generation 2"]
+  tab.click("Back")
+  tab.click("Back")
+  tab.click("Scatter")
+  expect tab.count(css("dialog")) == 0 and not tab.is_visible("Sow No. 8")
+}
+
+test "digging up asks first only if something would be lost" {
+  var here = new_island()
+  _ = here.open(parcel_of(:seed, "55 44 22 22 00 22", [1]))
+  here.sow(3, 3)
+  here.pollinate(1, 1)
+  tab = visit(here)
+  tab.click("Bed 1: Veined Orchid Round")
+  tab.click("Dig up")
+  expect tab.is_visible("Sow bed 1")
+
+  tab.click("Bed 2: Veined Coral Heart")
+  tab.click("Dig up")
+  expect tab.is_visible("Its pod will be lost.")
+  tab.click("Cancel")
+  tab.click("Close")
+  expect tab.texts(css("#bed-2")) == ["Setting seed"]
+
+  tab.click("Bed 4: Veined Orchid Flame")
+  tab.click("Dig up")
+  expect tab.is_visible("It’s the island’s only source of Flame petal.")
+  tab.click("Dig up anyway")
+  expect tab.is_visible("Sow bed 4")
+}
+
+test "scattering the spare seeds keeps those that the herbarium needs" {
+  tab = visit(island_with_a_family())
+  tab.click("Scatter 2 spare seeds")
+  tab.click("Scatter")
+  expect tab.texts(css(".seeds li small"))
+    == ["No. 8 · Bred here", "No. 7 · Bred here", "No. 6 · Bred here"]
+}
