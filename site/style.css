@@ -8,5 +8,6 @@
 @import "./styles/specimens.css";
 @import "./styles/popups.css";
 @import "./styles/passport.css";
+@import "./styles/mail.css";
 
 @palette { color: #17697a; gray: warm }

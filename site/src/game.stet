@@ -5,6 +5,7 @@ import ./navigation
 import ./rules/genes { Gene, Luck }
 import ./rules/island { Bed, Island }
 import ./rules/isles { Isle }
+import ./rules/parcel { Parcel }
 import ./rules/register { Id }
 
 data Save { island: Island? = none }
@@ -40,6 +41,10 @@ pub fn harvest(bed: Bed) -> List<Id> {
 pub fn dig_up(bed: Bed, plant: Id) { _ = play(here => here.dig_up(bed, plant)) }
 
 pub fn scatter(seeds: [Id]) { _ = play(here => here.scatter(seeds)) }
+
+pub fn post_pollen(flower: Id) -> Parcel? { try play(here => here.post_pollen(flower)) }
+
+pub fn post_seed(seed: Id) -> Parcel? { try play(here => here.post_seed(seed)) }
 
 fn luck() -> Luck { Random.below(genes.luck_count) }
 

@@ -1,14 +1,27 @@
 // Which part of the page is showing.
 import ./rules/island { Bed }
+import ./rules/parcel { Parcel }
 import ./rules/register { Id }
+
+pub table Place | label: Str {
+  garden        | "Garden"
+  barrel        | "Barrel"
+}
 
 pub type Popup =
   | sowing(Bed)
   | crossing(bed: Bed, mother: Id)
   | harvest(seeds: List<Id>)
   | passport(id: Id, bed: Bed?)
+  | posted(Parcel)
 
+pub var place = Place.garden
 pub var popup: Popup? = none
+
+pub fn go_to(next: Place) {
+  @place = next
+  @popup = none
+}
 
 pub fn show(next: Popup) { @popup = next }
 

@@ -23,6 +23,11 @@ pub fn generation_of(passport: Passport) -> Text {
   }
 }
 
+pub table contents_of(kind: parcel.Kind) -> Str {
+  :pollen => "a jar of pollen"
+  :seed   => "a seed"
+}
+
 pub fn pinches(count: Int) -> Text { count.with_noun("pinch", "pinches") }
 
 pub fn list_genes(genes: [Gene]) -> Text {

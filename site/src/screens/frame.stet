@@ -1,12 +1,20 @@
 // What surrounds every screen once an island is settled.
 import icons { Icon }
+import widgets/tabs
 import widgets/toasts
 import ../art/scenery { Barrel }
 import ../game
+import ../navigation { Place }
 import ../rules/island { Island }
 import ../words
+import ./barrel { MailBarrel }
 import ./garden { Garden }
 import ./popups { Popups }
+
+table icon_for(place: Place) -> icons.Drawing {
+  :garden => icons.flower_2
+  :barrel => icons.mail
+}
 
 fn sleep_till_morning() {
   new_forms = game.sleep()
@@ -22,6 +30,15 @@ pub view Frame(here: Island) {
         <Barrel/>
         <div><p class="eyebrow">"The Seed Barrel"</p><h1>{here.home().name()}</h1></div>
       </div>
+      <tabs.Tabs
+        id="places"
+        aria-label="Places"
+        items={Place.all}
+        selected={navigation.place}
+        on.select={navigation.go_to(value)}
+      >
+        view label(place) { <Icon name={icon_for(place)}/> {place.label} }
+      </tabs.Tabs>
       <div class="calendar">
         <span class="day" role="status">"Day {here.day}"</span>
         <button class="primary" on.click={sleep_till_morning()}>
@@ -29,7 +46,14 @@ pub view Frame(here: Island) {
         </button>
       </div>
     </header>
-    <main><Garden here={here}/></main>
+    <main>
+      <tabs.Panel id="places">
+        match navigation.place {
+          :garden => <Garden here={here}/>
+          :barrel => <MailBarrel here={here}/>
+        }
+      </tabs.Panel>
+    </main>
     <Popups here={here}/>
   </div>
 }

@@ -1,6 +1,5 @@
 // A plant's passport: its genes, the islands that its line has visited, and its ancestors.
 import icons { Icon }
-import widgets/dialog
 import ../art/flower { Portrait }
 import ../art/stamp { Stamps }
 import ../game
@@ -9,11 +8,12 @@ import ../rules/forms { flower_name, form_name }
 import ../rules/genes { Feature, Gene, Genome }
 import ../rules/herbarium { Herbarium }
 import ../rules/island { Bed, Island }
-import ../rules/prospects
 import ../rules/register { Id }
 import ../words
 import ./pedigree { Pedigree }
 import ./popup { Popup }
+import ./posting
+import ./warnings { is_sure, rarity_warning }
 
 // `bed` is where the holder is growing, if that's where its passport was opened.
 pub view PassportPopup(here: Island, holder: Id, bed: Bed?) {
@@ -39,6 +39,7 @@ pub view PassportPopup(here: Island, holder: Id, bed: Bed?) {
     </div>
     <div class="row">
       if @trail.is_empty() {
+        <posting.PostButtons here={here} id={holder}/>
         <Disposal here={here} id={holder} bed={bed}/>
       } else {
         <button on.click={_ = @trail.pop()}><Icon name={icons.arrow_left}/>"Back"</button>
@@ -97,20 +98,4 @@ fn scatter(here: Island, seed: Id) {
     game.scatter([seed])
     navigation.close_popup()
   }
-}
-
-fn rarity_warning(here: Island, id: Id) -> Text {
-  rare = prospects.found_only_in(here, id)
-  if rare.is_empty() { "" } else { "It’s the island’s only source of {words.list_genes(rare)}." }
-}
-
-// Nobody is asked unless there's something to warn of.
-fn is_sure(deed: Str, take warning: Text) -> Bool {
-  if warning.is_empty() { return true }
-  await dialog.confirm(
-    "Are you sure?",
-    detail: warning.trim(),
-    accept: "{deed} anyway",
-    is_destructive: true,
-  )
 }

@@ -3,6 +3,7 @@ import ../navigation
 import ../rules/island { Island }
 import ./breeding
 import ./passport { PassportPopup }
+import ./posting
 
 pub view Popups(here: Island) {
   popup = navigation.popup else return
@@ -12,5 +13,6 @@ pub view Popups(here: Island) {
     :crossing(bed, mother) => <breeding.Crossing here={here} bed={bed} mother={mother}/>
     :harvest(seeds) => <breeding.Harvest here={here} seeds={seeds}/>
     :passport(id, bed) => <PassportPopup here={here} holder={id} bed={bed} key={id}/>
+    :posted(sent) => <posting.Posted here={here} sent={sent}/>
   }
 }

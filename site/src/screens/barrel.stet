@@ -1,0 +1,35 @@
+// The mail barrel, where codes are made and opened.
+import ../rules/island { Island }
+import ../rules/prospects
+import ./posting { PostPollen, PostSeed }
+import ./specimen { Specimen }
+
+pub view MailBarrel(here: Island) {
+  <div class="mail">
+    <Outgoing here={here}/>
+  </div>
+}
+
+view Outgoing(here: Island) {
+  <section class="sheet outgoing">
+    <h2>"Leave something for a friend"</h2>
+    <p class="aside">
+      "Pollen costs you nothing. A seed leaves your tin, and grows into just what you see."
+    </p>
+    <ul class="specimens" tabindex="-1">
+      for flower in here.flowers() {
+        <Specimen here={here} id={flower} has_passport>
+          <PostPollen id={flower} class="small"/>
+        </Specimen>
+      }
+      for seed in prospects.seeds_by_promise(here) {
+        <Specimen here={here} id={seed} has_passport>
+          <PostSeed here={here} id={seed} class="small"/>
+        </Specimen>
+      }
+    </ul>
+    if here.flowers().is_empty() and here.tin.is_empty() {
+      <p>"Nothing is in flower, and your tin is empty. Sow some wild seed in the garden."</p>
+    }
+  </section>
+}

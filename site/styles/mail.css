@@ -1,0 +1,33 @@
+.mail { display: grid; grid-template-columns: repeat(2, minmax(0, 1fr)); gap: 1.25rem }
+.mail section { display: grid; gap: 0.6rem; align-content: start }
+.outgoing .specimens { max-height: 23rem; overflow-y: auto; padding-right: 0.4rem }
+
+/* Its edge is striped like an airmail envelope. */
+.postcard {
+  display: grid;
+  grid-template-columns: 10rem minmax(0, 1fr);
+  gap: 0.4rem 1.4rem;
+  align-items: center;
+  padding: 0.9rem 1.1rem 0.6rem;
+  border: 7px solid transparent;
+  background:
+    linear-gradient(#fbf5e4, #fbf5e4) padding-box,
+    repeating-linear-gradient(135deg, #c5523f 0 14px, #fbf5e4 14px 24px, #2d7f96 24px 38px, #fbf5e4 38px 48px) border-box;
+  box-shadow: var(--lift);
+}
+.postcard h3 { margin-bottom: 0.4rem; font-size: 1.35rem }
+.postcard .stamps { grid-column: 1 / -1; justify-content: end }
+.postcard .stamp { width: 4.8rem }
+
+.code { font-family: var(--font-code); font-weight: 600; letter-spacing: 0.04em }
+.code.written { padding: 0.6rem; border: 2px dashed var(--sea); border-radius: var(--radius); background: #fff; color: var(--sea); font-size: clamp(1.1rem, 4.5vw, 1.4rem); text-align: center; user-select: all }
+
+@media (width < 56rem) {
+  .mail { grid-template-columns: minmax(0, 1fr) }
+}
+
+@media (width < 40rem) {
+  .postcard { grid-template-columns: minmax(0, 1fr); padding-inline: 0.7rem }
+  .postcard .portrait { height: 9rem }
+  .postcard .stamp { width: 4.2rem }
+}
