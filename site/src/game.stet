@@ -46,6 +46,9 @@ pub fn post_pollen(flower: Id) -> Parcel? { try play(here => here.post_pollen(fl
 
 pub fn post_seed(seed: Id) -> Parcel? { try play(here => here.post_seed(seed)) }
 
+// Returns none if the parcel has been opened before.
+pub fn open(arrival: Parcel) -> Id? { try play(here => here.open(arrival)) }
+
 fn luck() -> Luck { Random.below(genes.luck_count) }
 
 // Returns the forms that have bloomed for the first time.

@@ -14,6 +14,7 @@ pub type Popup =
   | harvest(seeds: List<Id>)
   | passport(id: Id, bed: Bed?)
   | posted(Parcel)
+  | arrived(arrival: Parcel, id: Id)
 
 pub var place = Place.garden
 pub var popup: Popup? = none

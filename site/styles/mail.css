@@ -2,6 +2,21 @@
 .mail section { display: grid; gap: 0.6rem; align-content: start }
 .outgoing .specimens { max-height: 23rem; overflow-y: auto; padding-right: 0.4rem }
 
+.mail .logbook { grid-column: 1 / -1; grid-template-columns: minmax(0, 1fr) }
+.logged { display: flex; gap: 0.6rem; align-items: center; font: 600 1rem var(--font-heading) }
+.logged .thumbnail { width: 2.2rem }
+.logbook .code { font-size: 0.85rem; user-select: all }
+
+.barrel-words { display: flex; gap: 1.2rem; align-items: center }
+.barrel-words .barrel { flex: none; width: clamp(4.5rem, 10vw, 8rem) }
+.incoming form { display: grid; gap: 0.4rem; max-width: none; margin: 0 }
+.code-entry { display: flex; gap: 0.5rem }
+.code-entry input { flex: 1; min-width: 0; height: 2.9rem; background: #fff; font-size: 1.05rem; text-transform: uppercase }
+.code-entry button { height: 2.9rem; padding-inline: 1.3rem }
+#refusal:not(:empty) { display: grid; gap: 0.4rem; padding: 0.7rem 0.9rem; border-radius: var(--radius); background: #fbe5dc; color: #7d2213 }
+.proofread { font-size: 1.15rem; overflow-wrap: anywhere }
+.proofread mark { padding: 0 0.15em; border-radius: 3px; background: var(--wax); color: #fff }
+
 /* Its edge is striped like an airmail envelope. */
 .postcard {
   display: grid;

@@ -9,6 +9,8 @@ button.thumbnail:hover { rotate: 24deg }
 .specimen-words strong { font: 600 1.02rem / 1.2 var(--font-heading) }
 .specimen-words small { color: var(--faded) }
 
+.pinches { white-space: nowrap }
+
 .labels { display: flex; flex-wrap: wrap; gap: 0.2rem }
 .labels:not(:empty) { margin-top: 0.2rem }
 .label { padding: 0 0.45em; border: 1px solid #c9a02e; border-radius: 4px; font-size: 0.76rem; line-height: 1.45 }

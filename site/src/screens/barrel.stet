@@ -1,12 +1,28 @@
 // The mail barrel, where codes are made and opened.
+import ../art/scenery { Barrel }
 import ../rules/island { Island }
 import ../rules/prospects
+import ./logbook { Logbook }
+import ./opening { CodeForm }
 import ./posting { PostPollen, PostSeed }
 import ./specimen { Specimen }
 
 pub view MailBarrel(here: Island) {
   <div class="mail">
+    <section class="sheet incoming">
+      <div class="barrel-words">
+        <Barrel/>
+        <div>
+          <h2>"Open a parcel"</h2>
+          <p class="aside">
+            "Passing ships leave mail in this barrel, and carry off whatever is going their way. Each code opens once on each island."
+          </p>
+        </div>
+      </div>
+      <CodeForm here={here}/>
+    </section>
     <Outgoing here={here}/>
+    <Logbook here={here}/>
   </div>
 }
 

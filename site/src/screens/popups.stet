@@ -2,6 +2,7 @@
 import ../navigation
 import ../rules/island { Island }
 import ./breeding
+import ./opening
 import ./passport { PassportPopup }
 import ./posting
 
@@ -14,5 +15,6 @@ pub view Popups(here: Island) {
     :harvest(seeds) => <breeding.Harvest here={here} seeds={seeds}/>
     :passport(id, bed) => <PassportPopup here={here} holder={id} bed={bed} key={id}/>
     :posted(sent) => <posting.Posted here={here} sent={sent}/>
+    :arrived(arrival, id) => <opening.Arrived here={here} arrival={arrival} id={id}/>
   }
 }

@@ -1,4 +1,4 @@
-// The seeds that are waiting to be sown.
+// The seeds and the pollen that are waiting to be used.
 import widgets/dialog
 import ../game
 import ../rules/island { Bed, Island }
@@ -9,8 +9,22 @@ import ./specimen { Specimen }
 
 pub view Tin(here: Island) {
   <aside class="sheet tin" aria-label="Stores" tabindex="-1">
+    if not here.jars.is_empty() { <Jars here={here}/> }
     <SeedLists here={here} bed={here.empty_bed()}/>
   </aside>
+}
+
+view Jars(here: Island) {
+  <section class="jars">
+    <h2>"Pollen " <small>"to use when you cross a flower"</small></h2>
+    <ul class="specimens">
+      for jar in here.jars {
+        <Specimen here={here} id={jar.id} has_passport>
+          <span class="aside pinches">{words.pinches(jar.pinches)}</span>
+        </Specimen>
+      }
+    </ul>
+  </section>
 }
 
 // Every seed that could be sown, each with a button that sows it in `bed`.

@@ -5,6 +5,7 @@ import ../art/scenery { Barrel, Seascape }
 import ../game
 import ../rules/forms { flower_name }
 import ../rules/isles { Isle }
+import ./opening
 
 fn random_isle() -> Isle { Isle.numbered(Random.below(isles.isle_count)) }
 
@@ -24,6 +25,11 @@ pub view Welcome() {
       if game.is_unreadable {
         <p class="alert warning" role="alert">
           "The island that was saved in this browser can’t be read. If you settle again, a copy of it is kept."
+        </p>
+      }
+      if opening.has_draft {
+        <p class="alert" role="status">
+          "A friend has sent you a parcel. Settle an island, and it’ll be waiting in your barrel."
         </p>
       }
       <div class="landfall">

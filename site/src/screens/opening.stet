@@ -1,0 +1,145 @@
+// Opening a friend's code.
+import router
+import unicode
+import ../game
+import ../navigation
+import ../rules/code { Mistake }
+import ../rules/island { Island }
+import ../rules/parcel { Parcel }
+import ../rules/register { Id }
+import ../words
+import ./popup { Popup }
+import ./postcard { Postcard }
+
+type Refusal = mistake(Mistake) | opened_before(Parcel)
+
+// What's typed is kept while the player looks at other screens.
+var draft = ""
+var refusal: Refusal? = none
+
+pub live has_draft = not @draft.is_empty()
+
+// A link to the page may end with # and a code. It's filled in, and the player opens it.
+task follow_link {
+  restart on router.fragment()
+
+  if router.fragment().is_empty() { return }
+  edit_draft(router.fragment())
+  navigation.go_to(:barrel)
+  router.replace("/")
+}
+
+fn edit_draft(text: Str) {
+  @draft = text
+  @refusal = none
+}
+
+// A whole link may be pasted in place of its code.
+fn code_in(text: Str) -> Str {
+  trimmed = unicode.trim(text)
+  if trimmed.starts_with("http") { trimmed.cut_last('#').1 else trimmed } else { trimmed }
+}
+
+fn open_draft() {
+  arrival = code.read(code_in(@draft)) catch mistake {
+    @refusal = :mistake(mistake)
+    return
+  }
+
+  if game.open(arrival) is some(id) {
+    edit_draft("")
+    navigation.show(:arrived(arrival, id))
+  } else {
+    @refusal = :opened_before(arrival)
+  }
+}
+
+pub view CodeForm(here: Island) {
+  <form on.submit={open_draft()}>
+    <label for="code">"A friend’s code"</label>
+    <div class="code-entry">
+      <input
+        id="code"
+        class="code"
+        placeholder="XXXX-XXXX-XXXX-XXXX"
+        autocomplete="off"
+        autocapitalize="characters"
+        spellcheck="false"
+        aria-invalid={@refusal is some(:mistake(_))}
+        aria-describedby="refusal"
+        value={@draft}
+        on.input={edit_draft(value)}
+      />
+      <button class="primary">"Open"</button>
+    </div>
+    <div id="refusal" role="alert">
+      if @refusal is some(refusal) {
+        <p>{explain(here, refusal)}</p>
+        if refusal is :mistake(:stray(position) | :mistyped(some(position))) {
+          <Proofread text={code_in(@draft)} suspect={position}/>
+        }
+      }
+    </div>
+  </form>
+}
+
+fn explain(here: Island, refusal: Refusal) -> Text {
+  match refusal {
+    :opened_before(arrival) => {
+      when = if here.opened.find(arrival) is some(entry) { "on day {entry.day}" } else { "before" }
+      "You opened this parcel {when}, and there’s nothing left in it."
+    }
+    :mistake(:blank) => "Type or paste a code first."
+    :mistake(:stray(_)) => "The marked character can’t be right. Codes have only letters and digits, and never 0, 1, I, L or O."
+    :mistake(:wrong_length) => "A character is missing, or there’s one too many."
+    :mistake(:mistyped(some(_))) => "Something is mistyped. Look again at the marked character."
+    :mistake(:mistyped(none)) => "More than one character is wrong. Check the whole code."
+    :mistake(:unknown_cargo) => "This code holds nothing that grows in these waters."
+  }
+}
+
+// Shows what was typed, in groups of four, with one character marked.
+view Proofread(text: Str, suspect: Size) {
+  <p class="code proofread">
+    for position, character in characters_of(text) key position {
+      if position > 0 and position % 4 == 0 { "-" }
+      if position == suspect { <mark>"{character}"</mark> } else { "{character}" }
+    }
+  </p>
+}
+
+fn characters_of(text: Str) -> List<Char> {
+  var characters = List<Char>()
+  for character in text.upper_ascii().chars {
+    if not (u8.of(Int(character)) is some(byte) and code.is_gap(byte)) {
+      characters.push(character)
+    }
+  }
+
+  characters
+}
+
+pub view Arrived(here: Island, arrival: Parcel, id: Id) {
+  <Popup title="There’s {words.contents_of(arrival.kind)} for you" class="roomy">
+    <Postcard sent={arrival} collection={here.herbarium}/>
+    <p>{what_it_brings(here, id)}</p>
+    <p class="aside">
+      match arrival.kind {
+        :seed => "It’s in your tin, ready to sow."
+        :pollen => "There’s enough for {island.pinches_in_a_jar} crosses. Choose Cross under any flower to use it."
+      }
+    </p>
+    <div class="row">
+      <button class="primary" on.click={navigation.go_to(:garden)}>"To the garden"</button>
+    </div>
+  </Popup>
+}
+
+fn what_it_brings(here: Island, id: Id) -> Text {
+  wanted = here.herbarium.wanted_in(here.genome(id))
+  if wanted.is_empty() {
+    return "Your herbarium already has every form that it carries."
+  }
+
+  "It carries {wanted.size.with_noun("form", "forms")} that your herbarium needs: {words.list_genes(wanted)}."
+}

@@ -1,0 +1,103 @@
+import test_tabs { BrowserTab, css, open_tab }
+import ../rules/isles { Isle }
+import ../visits { new_island, visit }
+
+with test_tabs
+
+// A Freckled Coral Flame seed from Far Kettle Skerry, as in rules/code.tests.
+const seed_code = "SPEM-3925-594J-3PA9"
+
+fn friends_tab() -> BrowserTab { visit(Island(Isle.numbered(0)), browser: "theirs") }
+
+fn open_code(tab: BrowserTab, text: Str) {
+  tab.click("Barrel")
+  tab.type("A friend’s code", text)
+  tab.click("Open")
+}
+
+test "pollen that's posted in one browser has the same genes in another" {
+  (ours, theirs) = (visit(new_island()), friends_tab())
+  ours.click("Bed 3: Veined Orchid Heart")
+  ours.click("Post pollen from No. 3")
+  open_code(theirs, ours.texts(css(".code.written"))[0])
+  expect theirs.texts(css(".genes dd"))
+    == ["Heart", "Orchid", "Veined", "Wheel", "Button", "Fern hides Tendril"]
+  expect theirs.texts(css(".postcard .eyebrow")) == ["pollen from Far Kettle Skerry"]
+  theirs.click("To the garden")
+  theirs.click("Cross bed 1")
+  theirs.click("Use pollen from No. 4")
+  expect theirs.texts(css(".jars .pinches")) == ["2 pinches"]
+}
+
+test "a code gives nothing the second time, however it's spelled, even after a reload" {
+  tab = visit(new_island())
+  tab.click("Sleep")
+  open_code(tab, seed_code)
+  expect tab.is_visible(
+    "It carries 8 forms that your herbarium needs: Flame petal, Freckled marking, Peacock marking, Simple crown, Compass crown, Starfish eye, Whiskers eye and Blade leaf."
+  )
+  tab.click("To the garden")
+  tab.click("Sow No. 4")
+  tab.click("Sleep")
+  tab.reload()
+  saved = tab.stored(:local, "seed-barrel")
+  open_code(tab, each(seed_code, " spem 3925594j3pa9 ", "https://example.com/#SPEM-3925-594J-3PA9"))
+  expect tab.texts(css("#refusal"))
+    == ["You opened this parcel on day 2, and there’s nothing left in it."]
+  expect tab.stored(:local, "seed-barrel") == saved
+}
+
+test "two tabs of one island can't both open a code" {
+  (first, second) = (visit(new_island()), open_tab("/", browser: "ours"))
+  for tab in [first, second] {
+    tab.click("Barrel")
+    tab.type("A friend’s code", seed_code)
+  }
+
+  for tab in [first, second] { tab.click("Open") }
+  expect second.has_text(css("#refusal"), "nothing left in it")
+  second.click("Garden")
+  expect second.texts(css(".seeds h2 small")) == ["1 seed"]
+}
+
+test "a mistyped character is marked, and the code opens once it's mended" {
+  tab = friends_tab()
+  open_code(tab, "spem3925594k3pa9")
+  expect tab.texts(css(".proofread")) == ["SPEM-3925-594K-3PA9"]
+    and tab.texts(css(".proofread mark")) == ["K"]
+  open_code(tab, "SPEM-3925-5é4J-3PA9")
+  expect tab.texts(css(".proofread mark")) == ["é"]
+  open_code(tab, "SPEM-3925-594J-3PA")
+  expect tab.texts(css("#refusal")) == ["A character is missing, or there’s one too many."]
+  open_code(tab, "")
+  expect tab.texts(css("#refusal")) == ["Type or paste a code first."]
+  expect tab.is_visible("Nothing has come or gone yet.")
+  open_code(tab, seed_code)
+  expect tab.texts(css(".postcard h3")) == ["Freckled Coral Flame"]
+    and tab.value("A friend’s code") == ""
+}
+
+test "a link waits for a new player to settle, and isn't followed again" {
+  tab = open_tab("/#{seed_code}")
+  expect tab.has_text(css(".alert"), "A friend has sent you a parcel.")
+  tab.click("Settle here")
+  tab.click("Open")
+  expect tab.texts(css(".postcard h3")) == ["Freckled Coral Flame"]
+  tab.reload()
+  expect tab.texts(css(".seeds h2 small")) == ["1 seed"]
+}
+
+test "the log lists what has come and gone, with the latest first" {
+  tab = friends_tab()
+  open_code(tab, seed_code)
+  tab.click("Close")
+  tab.click("Sleep")
+  tab.click("Post seed No. 4")
+  tab.click("Post it anyway")
+  forwarded = tab.texts(css(".code.written"))[0]
+  tab.click("Close")
+  expect tab.texts(css(".logbook td")) == [
+    "Freckled Coral Flame", "Posted seed", "Little Gannet Isle", forwarded, "2",
+    "Freckled Coral Flame", "Opened seed", "Far Kettle Skerry", seed_code, "1",
+  ]
+}
