@@ -9,5 +9,6 @@
 @import "./styles/popups.css";
 @import "./styles/passport.css";
 @import "./styles/mail.css";
+@import "./styles/jetty.css";
 
 @palette { color: #17697a; gray: warm }

@@ -49,6 +49,9 @@ pub fn post_seed(seed: Id) -> Parcel? { try play(here => here.post_seed(seed)) }
 // Returns none if the parcel has been opened before.
 pub fn open(arrival: Parcel) -> Id? { try play(here => here.open(arrival)) }
 
+// Returns none if the sailor won't make this trade.
+pub fn trade(payment: Id, wanted: Parcel) -> Id? { try play(here => here.trade(payment, wanted)) }
+
 fn luck() -> Luck { Random.below(genes.luck_count) }
 
 // Returns the forms that have bloomed for the first time.

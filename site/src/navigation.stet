@@ -6,6 +6,7 @@ import ./rules/register { Id }
 pub table Place | label: Str {
   garden        | "Garden"
   barrel        | "Barrel"
+  jetty         | "Jetty"
 }
 
 pub type Popup =

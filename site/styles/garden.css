@@ -7,6 +7,12 @@
 
 .tin .link, dialog .seeds .link { justify-self: start; font-size: 0.85rem }
 
+.landmark { position: absolute; padding: 0; background: none; transition: scale 0.2s }
+.landmark:hover { scale: 1.07 }
+.landmark svg { display: block; width: 100%; height: auto }
+.on-shore { top: 35%; left: 2.8%; z-index: 1; width: 8.5% }
+.at-anchor { top: 4%; right: 1.5%; width: 14.5%; animation: sail-in 2s ease-out }
+
 .beds { position: absolute; inset: auto 9% 4.5%; display: grid; grid-template-columns: repeat(4, 1fr); gap: 0 2% }
 .bed { position: relative; display: grid; grid-template-rows: auto 1.9rem; justify-items: center; align-items: center; min-width: 0 }
 .bed > :first-child { width: 15.5cqw }
@@ -37,6 +43,7 @@
 .pod circle { fill: #6b3f16 }
 .bee { translate: 76px -76px; scale: 1.3; animation: land 1.2s ease-out }
 
+@keyframes sail-in { from { translate: 130% 0 } }
 @keyframes sprout { from { scale: 0 } }
 @keyframes land { from { translate: 240px -200px; opacity: 0 } 60% { translate: 20px -20px } }
 
@@ -47,6 +54,8 @@
 
 @media (width < 40rem) {
   .garden .scene { aspect-ratio: 4 / 5 }
+  .on-shore { top: 11%; left: 3%; width: 15% }
+  .at-anchor { top: 4%; width: 27% }
   .beds { inset-inline: 1%; bottom: 5%; gap: 0.4rem 0 }
   .bed > :first-child, .bed > .plot { width: 23cqw }
   .chore { gap: 0.2rem; padding: 0 0.5rem; font-size: 0.78rem }

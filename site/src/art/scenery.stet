@@ -22,7 +22,7 @@ pub view Seascape() {
     <g class="clouds" fill="#fff" opacity="0.85">
       <Cloud x={60} y={56}/>
       <Cloud x={370} y={84}/>
-      <Cloud x={850} y={62}/>
+      <Cloud x={740} y={74}/>
     </g>
     <path
       d="M10 126q30-30 58-16q26-22 66 16zM300 126q22-20 52-6l20 6zM630 126q20-26 44-12q16-6 30 12z"

@@ -9,11 +9,13 @@ import ../rules/island { Island }
 import ../words
 import ./barrel { MailBarrel }
 import ./garden { Garden }
+import ./jetty { Jetty }
 import ./popups { Popups }
 
 table icon_for(place: Place) -> icons.Drawing {
   :garden => icons.flower_2
   :barrel => icons.mail
+  :jetty  => icons.sailboat
 }
 
 fn sleep_till_morning() {
@@ -51,6 +53,7 @@ pub view Frame(here: Island) {
         match navigation.place {
           :garden => <Garden here={here}/>
           :barrel => <MailBarrel here={here}/>
+          :jetty => <Jetty here={here}/>
         }
       </tabs.Panel>
     </main>

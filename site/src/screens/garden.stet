@@ -1,7 +1,8 @@
 // The island's flower beds.
 import icons { Icon }
+import ../art/crew { Ship }
 import ../art/growing { EmptyBed, PlantedBed }
-import ../art/scenery { Seascape }
+import ../art/scenery { Barrel, Seascape }
 import ../game
 import ../navigation
 import ../rules/forms { flower_name, look_of }
@@ -13,6 +14,7 @@ pub view Garden(here: Island) {
   <div class="garden">
     <div class="scene">
       <Seascape/>
+      <Landmarks here={here}/>
       <ul class="beds" aria-label="Flower beds">
         for bed in 0..island.bed_count {
           <li class="bed" id="bed-{bed + 1}" tabindex="-1">
@@ -27,6 +29,26 @@ pub view Garden(here: Island) {
     </div>
     <Tin here={here}/>
   </div>
+}
+
+view Landmarks(here: Island) {
+  <button
+    class="plain landmark on-shore"
+    aria-label="Go to the mail barrel"
+    title="The mail barrel"
+    on.click={navigation.go_to(:barrel)}
+  >
+    <Barrel/>
+  </button>
+  <button
+    class="plain landmark at-anchor"
+    key={here.visit.sailor}
+    aria-label="Hail {here.visit.sailor.label}"
+    title="Hail {here.visit.sailor.label}"
+    on.click={navigation.go_to(:jetty)}
+  >
+    <Ship sailor={here.visit.sailor}/>
+  </button>
 }
 
 view Fallow(bed: Bed) {
