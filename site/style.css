@@ -10,5 +10,6 @@
 @import "./styles/passport.css";
 @import "./styles/mail.css";
 @import "./styles/jetty.css";
+@import "./styles/herbarium.css";
 
 @palette { color: #17697a; gray: warm }

@@ -7,6 +7,7 @@ pub table Place | label: Str {
   garden        | "Garden"
   barrel        | "Barrel"
   jetty         | "Jetty"
+  herbarium     | "Herbarium"
 }
 
 pub type Popup =

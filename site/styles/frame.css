@@ -4,14 +4,16 @@
 .title, .calendar { display: flex; gap: 0.7rem; align-items: center }
 .title .barrel { flex: none; width: 2.4rem }
 .title h1 { font-size: 1.45rem; line-height: 1.1 }
-.day { font: italic 1.2rem var(--font-heading); white-space: nowrap }
+.calendar p { text-align: right; white-space: nowrap }
+.day { font: italic 1.2rem / 1.1 var(--font-heading) }
+.tally { color: var(--faded); font-size: 0.78rem }
 
 .masthead [role=tablist] { gap: 0.15rem; margin: 0; padding: 0.25rem; border: 0; border-radius: 2rem; background: #eadcb9; box-shadow: none }
 .masthead [role=tab] { gap: 0.4rem; margin: 0; padding: 0 0.9rem; height: 2.2rem; min-height: 0; border: 0; border-radius: 2rem; color: #54462f; box-shadow: none }
 .masthead [role=tab][aria-selected=true] { background: var(--sheet); color: var(--sea); box-shadow: 0 1px 3px #4a351440 }
 .frame [role=tabpanel] { margin: 0; padding: 0 }
 
-.sheet { padding: 1.1rem 1.25rem; border: 1px solid var(--rule); border-radius: 14px; background: var(--sheet); box-shadow: var(--lift) }
+.sheet { --background: var(--sheet); --card: var(--sheet); padding: 1.1rem 1.25rem; border: 1px solid var(--rule); border-radius: 14px; background: var(--sheet); box-shadow: var(--lift) }
 .frame h2 { font-size: 1.25rem }
 .frame h2 small { color: var(--faded); font: 0.8rem var(--font-sans) }
 .aside { color: var(--faded); font-size: 0.9rem }

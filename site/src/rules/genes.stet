@@ -51,6 +51,13 @@ pub fn Pair.comes_from(self, mother: Pair, father: Pair) -> Bool {
   (mother.has(@shown) and father.has(@hidden)) or (mother.has(@hidden) and father.has(@shown))
 }
 
+// Returns a plant that shows this gene, and the commonest form of every other feature.
+pub fn Genome.plain_but_for(gene: Gene) -> Genome {
+  var pairs = [Pair(0, 0); feature_count]
+  pairs[Int(gene.feature)] = Pair(gene.rank, gene.rank)
+  Genome { pairs }
+}
+
 pub fn Genome.pair(self, feature: Feature) -> Pair { @pairs[Int(feature)] }
 
 pub fn Genome.shows(self, gene: Gene) -> Bool { @pair(gene.feature).shown == gene.rank }

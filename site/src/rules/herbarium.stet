@@ -25,6 +25,16 @@ pub fn Herbarium.find(self, gene: Gene) -> Pressing? {
 
 pub fn Herbarium.is_complete(self) -> Bool { @pressings.size == genes.gene_count }
 
+// Returns the plants that forms were pressed from, in order and once each.
+pub fn Herbarium.contributors(self) -> List<Id> {
+  var plants = List<Id>()
+  for pressing in @pressings {
+    if not plants.has(pressing.plant) { plants.push(pressing.plant) }
+  }
+
+  plants
+}
+
 // Returns the genes of this genome, shown or hidden, whose forms haven't been pressed.
 pub fn Herbarium.wanted_in(self, genome: Genome) -> List<Gene> {
   genome.genes().filter(gene => not @has(gene))

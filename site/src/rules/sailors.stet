@@ -33,6 +33,11 @@ pub fn Sailor.specialty(self, feature: Feature) -> Gene {
   Gene { feature, rank: (Int(self) + 3 + 2 * Int(feature) + Int(feature) / 3) % genes.rank_count }
 }
 
+pub fn carrier_of(gene: Gene) -> Sailor {
+  Sailor.all.first_where(sailor => sailor.specialty(gene.feature) == gene)
+    else panic("every gene is a specialty")
+}
+
 // Sailors take turns to call. Each brings three seeds, with all six specialties between them.
 pub fn visit_on(home: Isle, day: Int) -> Visit {
   voyage = (day - 1) / days_in_port

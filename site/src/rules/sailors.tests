@@ -7,6 +7,13 @@ test "any six sailors in a row carry every gene between them" (home: Isle, first
   expect genes.all_genes().all(gene => cargo.any(seed => seed.genome.carries(gene)))
 }
 
+test "a gene's carrier brings it on every visit" (home: Isle, day: u16) {
+  visit = visit_on(home, 1 + day)
+  for gene in genes.all_genes().filter(gene => carrier_of(gene) == visit.sailor) {
+    expect visit.cargo.any(seed => seed.genome.carries(gene))
+  }
+}
+
 test "no two sailors share a port" {
   expect Set.of(Sailor.all.flat_map(sailor => sailor.ports())).size == 18
 }

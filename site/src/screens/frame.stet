@@ -5,24 +5,27 @@ import widgets/toasts
 import ../art/scenery { Barrel }
 import ../game
 import ../navigation { Place }
+import ../rules/genes
 import ../rules/island { Island }
 import ../words
 import ./barrel { MailBarrel }
+import ./collection { Collection }
 import ./garden { Garden }
 import ./jetty { Jetty }
 import ./popups { Popups }
 
 table icon_for(place: Place) -> icons.Drawing {
-  :garden => icons.flower_2
-  :barrel => icons.mail
-  :jetty  => icons.sailboat
+  :garden    => icons.flower_2
+  :barrel    => icons.mail
+  :jetty     => icons.sailboat
+  :herbarium => icons.book_open
 }
 
 fn sleep_till_morning() {
   new_forms = game.sleep()
-  if not new_forms.is_empty() {
-    toasts.show("Pressed for the herbarium: {words.list_genes(new_forms)}.", kind: :success)
-  }
+  if new_forms.is_empty() { return }
+  toasts.show("Pressed for the herbarium: {words.list_genes(new_forms)}.", kind: :success)
+  if game.current is some(here) and here.herbarium.is_complete() { navigation.go_to(:herbarium) }
 }
 
 pub view Frame(here: Island) {
@@ -42,7 +45,10 @@ pub view Frame(here: Island) {
         view label(place) { <Icon name={icon_for(place)}/> {place.label} }
       </tabs.Tabs>
       <div class="calendar">
-        <span class="day" role="status">"Day {here.day}"</span>
+        <div>
+          <p class="day" role="status">"Day {here.day}"</p>
+          <p class="tally">"{here.herbarium.pressings.size} of {genes.gene_count} forms"</p>
+        </div>
         <button class="primary" on.click={sleep_till_morning()}>
           <Icon name={icons.moon}/>"Sleep"
         </button>
@@ -54,6 +60,7 @@ pub view Frame(here: Island) {
           :garden => <Garden here={here}/>
           :barrel => <MailBarrel here={here}/>
           :jetty => <Jetty here={here}/>
+          :herbarium => <Collection here={here}/>
         }
       </tabs.Panel>
     </main>

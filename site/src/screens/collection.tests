@@ -1,0 +1,39 @@
+import test_tabs { css }
+import ../rules/samples { parcel_of }
+import ../visits { new_island, visit }
+
+with test_tabs
+
+test "the herbarium tells what's pressed, what's hiding here, and who carries the rest" {
+  tab = visit(new_island())
+  tab.click("Herbarium")
+  expect tab.texts(css(".herbarium h2")) == ["8 of 36 forms pressed"]
+    and tab.texts(css(".tally")) == ["8 of 36 forms"]
+  expect tab.texts(css(".pressed strong"))
+    == ["Round", "Heart", "Coral", "Orchid", "Veined", "Wheel", "Button", "Fern"]
+  expect tab.texts(css(".held strong")) == ["Tendril"]
+  expect tab.texts(css("#shelf-crown small"))[5] == "Old Tobiah carries it"
+  expect tab.count(css(".triumph")) == 0
+  tab.click("Coral color, pressed on day 1")
+  expect tab.texts(css("dialog h2")) == ["Veined Coral Heart"]
+}
+
+test "the morning that the last form blooms, the herbarium is declared complete" {
+  var here = new_island()
+  for rank in 0..6 {
+    seed = here.open(parcel_of(:seed, "{rank}{rank} ".repeat(6), [0])) else panic("it's new")
+    here.dig_up(rank, rank)
+    here.sow(rank, seed)
+  }
+
+  here.sleep()
+  for bed in 0..5 { here.water(bed) }
+  tab = visit(here)
+  tab.click("Sleep")
+  expect tab.texts(css(".tally")) == ["30 of 36 forms"]
+  tab.click("Water bed 6")
+  tab.click("Sleep")
+  expect tab.is_visible("The herbarium of Far Kettle Skerry is complete")
+  tab.click("Sleep")
+  expect tab.has_text(css(".triumph"), "It took 4 days.") and tab.count(css(".pressed")) == 36
+}
