@@ -11,5 +11,6 @@
 @import "./styles/mail.css";
 @import "./styles/jetty.css";
 @import "./styles/herbarium.css";
+@import "./styles/chart.css";
 
 @palette { color: #17697a; gray: warm }

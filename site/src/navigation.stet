@@ -8,6 +8,7 @@ pub table Place | label: Str {
   barrel        | "Barrel"
   jetty         | "Jetty"
   herbarium     | "Herbarium"
+  chart         | "Chart"
 }
 
 pub type Popup =

@@ -13,12 +13,14 @@ import ./collection { Collection }
 import ./garden { Garden }
 import ./jetty { Jetty }
 import ./popups { Popups }
+import ./sea_chart { SeaChart }
 
 table icon_for(place: Place) -> icons.Drawing {
   :garden    => icons.flower_2
   :barrel    => icons.mail
   :jetty     => icons.sailboat
   :herbarium => icons.book_open
+  :chart     => icons.compass
 }
 
 fn sleep_till_morning() {
@@ -61,6 +63,7 @@ pub view Frame(here: Island) {
           :barrel => <MailBarrel here={here}/>
           :jetty => <Jetty here={here}/>
           :herbarium => <Collection here={here}/>
+          :chart => <SeaChart here={here}/>
         }
       </tabs.Panel>
     </main>

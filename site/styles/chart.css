@@ -1,0 +1,15 @@
+.sea-chart { display: grid; grid-template-columns: minmax(0, 1fr); gap: 0.4rem }
+.sea-chart svg[role=img] { display: block; width: 100%; height: auto; overflow: hidden }
+.sea-chart text { fill: var(--ink); font: italic 14px var(--font-heading); text-anchor: middle }
+
+.chart-paper { fill: #d9e8dc }
+.rhumb { stroke: #8fb0a4; stroke-width: 0.5 }
+.rose-ring, .rose-point { fill: #fbf5e4; stroke: #54462f; stroke-width: 0.8 }
+.rose-shade { fill: var(--wax) }
+
+.leg { fill: none; stroke: var(--wax); stroke-width: 1.8; stroke-dasharray: 1 6; stroke-linecap: round }
+.coast { fill: #f3e2b0; stroke: #8a7446; stroke-width: 1.2; stroke-linejoin: round }
+.cross { stroke: var(--wax); stroke-width: 4.5; stroke-linecap: round }
+.landfall-mark text { stroke: #d9e8dc; stroke-width: 4; stroke-linejoin: round; paint-order: stroke }
+.landfall-mark.home .coast { fill: #dbe7a8 }
+.landfall-mark.home text { font-weight: 700 }
