@@ -8,6 +8,9 @@ import ./screens/welcome { Welcome }
 
 const config = site.Config { base: "./" }
 
+// An island is never erased unless the player has said yes.
+claim before game.abandon() { dialog.confirm returned true }
+
 view Page() {
   <div class="light">
     <Parts/>

@@ -1,4 +1,5 @@
 import test_tabs { css, open_tab }
+import ./visits { new_island, visit }
 
 with test_tabs
 
@@ -21,4 +22,16 @@ test "a save that can't be read is reported, and kept" {
   expect tab.has_text(css(".alert"), "can’t be read")
   tab.click("Settle here")
   expect tab.stored(:local, "seed-barrel.unread") == "\{broken"
+}
+
+test "an island is left only if the player says yes" {
+  tab = visit(new_island())
+  tab.click("How to play")
+  tab.click("Leave this island for good")
+  tab.click("Cancel")
+  expect tab.texts(css("h1")) == ["Far Kettle Skerry"]
+  tab.click("Leave this island for good")
+  tab.click("Leave")
+  tab.reload()
+  expect tab.is_visible("Settle here")
 }

@@ -22,6 +22,8 @@ pub fn settle(home: Isle) {
   @save.change(it => if it.island is none { it.island = Island(home) })
 }
 
+pub fn abandon() { @save.set(Save {}) }
+
 // The move is made on the newest saved island, which another tab may have changed.
 fn play<R: Owned>(move: pure fn(edit Island) -> R) -> R? {
   @save.change(it => if edit it.island is some(here) { some(move(edit here)) } else { none })

@@ -16,6 +16,7 @@ pub type Popup =
   | crossing(bed: Bed, mother: Id)
   | harvest(seeds: List<Id>)
   | passport(id: Id, bed: Bed?)
+  | almanac
   | posted(Parcel)
   | arrived(arrival: Parcel, id: Id)
 

@@ -1,8 +1,12 @@
 .garden { display: grid; grid-template-columns: minmax(0, 1fr) 22rem; gap: 0.75rem 1.25rem }
 .garden .scene { aspect-ratio: 10 / 7 }
 
+.hint { display: flex; gap: 0.6rem; align-items: center; min-height: 2.6rem; padding: 0.3rem 1rem; border-radius: 12px; background: #e1eedf; color: #17495a; font: italic 1.08rem / 1.25 var(--font-heading) }
+.hint svg { flex: none }
+.dawn { position: absolute; inset: 0; z-index: 2; background: #141c4a; opacity: 0; pointer-events: none; animation: dawn 1.1s ease-in-out }
+
 /* The tin takes its height from the scene beside it, and scrolls. */
-.tin { display: grid; gap: 1.1rem; align-content: start; contain: size; overflow-y: auto }
+.tin { grid-area: 1 / 2 / 3; display: grid; gap: 1.1rem; align-content: start; contain: size; overflow-y: auto }
 .tin section, dialog section { display: grid; gap: 0.4rem }
 
 .tin .link, dialog .seeds .link { justify-self: start; font-size: 0.85rem }
@@ -44,12 +48,13 @@
 .bee { translate: 76px -76px; scale: 1.3; animation: land 1.2s ease-out }
 
 @keyframes sail-in { from { translate: 130% 0 } }
+@keyframes dawn { 20% { opacity: 0.7 } }
 @keyframes sprout { from { scale: 0 } }
 @keyframes land { from { translate: 240px -200px; opacity: 0 } 60% { translate: 20px -20px } }
 
 @media (width < 62rem) {
   .garden { grid-template-columns: minmax(0, 1fr) }
-  .tin { contain: none }
+  .tin { grid-area: auto; contain: none }
 }
 
 @media (width < 40rem) {

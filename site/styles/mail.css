@@ -1,6 +1,6 @@
 .mail { display: grid; grid-template-columns: repeat(2, minmax(0, 1fr)); gap: 1.25rem }
 .mail section { display: grid; gap: 0.6rem; align-content: start }
-.outgoing .specimens { max-height: 23rem; overflow-y: auto; padding-right: 0.4rem }
+.outgoing .specimens { max-height: 25rem; overflow-y: auto; padding-right: 0.4rem }
 
 .mail .logbook { grid-column: 1 / -1; grid-template-columns: minmax(0, 1fr) }
 .logged { display: flex; gap: 0.6rem; align-items: center; font: 600 1rem var(--font-heading) }

@@ -9,6 +9,9 @@ dialog::backdrop { background: #1d3a44a8 }
 .frame .popup > header h2 { margin: 0; font-size: 1.5rem }
 .popup ul.mother { padding: 0.1rem 0.8rem; border-radius: var(--radius); background: var(--paper) }
 
+.almanac section { gap: 0.1rem }
+.almanac h3 { font-size: 1.15rem }
+
 .packets { display: grid; grid-template-columns: repeat(3, minmax(0, 1fr)); gap: 0.7rem }
 .packet { display: flex; flex-direction: column; gap: 0.4rem; align-items: center; padding: 0.8rem; border: 1px solid var(--rule); border-radius: 4px; outline: 1px solid var(--rule); outline-offset: -5px; background: var(--paper); text-align: center }
 .packet .bloom { max-width: 9rem }

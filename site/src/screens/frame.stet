@@ -54,6 +54,14 @@ pub view Frame(here: Island) {
         <button class="primary" on.click={sleep_till_morning()}>
           <Icon name={icons.moon}/>"Sleep"
         </button>
+        <button
+          class="ghost icon"
+          aria-label="How to play"
+          title="How to play"
+          on.click={navigation.show(:almanac)}
+        >
+          <Icon name={icons.circle_question_mark}/>
+        </button>
       </div>
     </header>
     <main>

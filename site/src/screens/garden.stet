@@ -8,10 +8,15 @@ import ../navigation
 import ../rules/forms { flower_name, look_of }
 import ../rules/island { Bed, Island }
 import ../rules/plants { Plant }
+import ./hint { Hint }
 import ./tin { Tin }
 
 pub view Garden(here: Island) {
+  // The sun comes up on each new day, but not when the player only returns to this screen.
+  var first_day = here.day
+
   <div class="garden">
+    <Hint here={here}/>
     <div class="scene">
       <Seascape/>
       <Landmarks here={here}/>
@@ -26,6 +31,7 @@ pub view Garden(here: Island) {
           </li>
         }
       </ul>
+      if here.day != @first_day { <div class="dawn" key={here.day}></div> }
     </div>
     <Tin here={here}/>
   </div>

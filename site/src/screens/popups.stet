@@ -1,6 +1,7 @@
 // Draws whichever popup is open.
 import ../navigation
 import ../rules/island { Island }
+import ./almanac { Almanac }
 import ./breeding
 import ./opening
 import ./passport { PassportPopup }
@@ -14,6 +15,7 @@ pub view Popups(here: Island) {
     :crossing(bed, mother) => <breeding.Crossing here={here} bed={bed} mother={mother}/>
     :harvest(seeds) => <breeding.Harvest here={here} seeds={seeds}/>
     :passport(id, bed) => <PassportPopup here={here} holder={id} bed={bed} key={id}/>
+    :almanac => <Almanac here={here}/>
     :posted(sent) => <posting.Posted here={here} sent={sent}/>
     :arrived(arrival, id) => <opening.Arrived here={here} arrival={arrival} id={id}/>
   }

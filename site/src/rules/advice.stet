@@ -1,0 +1,73 @@
+// What a gardener might usefully do next.
+import ./genes { Gene }
+import ./island { Island }
+import ./plants { Plant }
+import ./prospects { news_in }
+import ./register { Id }
+import ./sailors
+
+pub type Step =
+  | harvest
+  | water
+  | sow(seed: Id)
+  | make_room(seed: Id)
+  | trade
+  | bring_out(plant: Id, gene: Gene)
+  | use_jar(jar: Id)
+  | breed_for_sailor
+  | sleep
+  | sow_wild
+  | share
+
+pub fn next_step(here: Island) -> Step {
+  growing = here.beds.filter_map(bed => bed)
+  if growing.any(plant => plant.stage is :ripe(_)) { return :harvest }
+  if growing.any(plant => plant.stage == :dry_bud) { return :water }
+  if seed_worth_sowing(here, growing) is some(seed) {
+    return if here.empty_bed() is none { :make_room(seed) } else { :sow(seed) }
+  }
+
+  if is_offer_useful(here) and here.tin.any(seed => here.would_sailor_take(seed)) { return :trade }
+  if cross_worth_making(here, growing) is some(step) { return step }
+  if growing.any(plant => plant.stage != :blooming) { return :sleep }
+  if growing.is_empty() { :sow_wild } else { :share }
+}
+
+// A seed is worth sowing if it's ahead of everything in the beds, for some form that's needed.
+fn seed_worth_sowing(here: Island, growing: [Plant]) -> Id? {
+  prospects.seeds_by_promise(here).first_where(seed => {
+    news = news_in(here.genome(seed), here.herbarium)
+    news.shown.any(gene => not is_on_its_way(here, growing, gene))
+      or news.hidden.any(gene => not growing.any(plant => here.genome(plant.id).carries(gene)))
+  })
+}
+
+fn is_on_its_way(here: Island, growing: [Plant], gene: Gene) -> Bool {
+  growing.any(plant => here.genome(plant.id).shows(gene))
+}
+
+fn is_offer_useful(here: Island) -> Bool {
+  offer = here.offer() else return false
+  sailors.lacking_in(offer.genome, here.held()).any(gene => not here.herbarium.has(gene))
+}
+
+fn cross_worth_making(here: Island, growing: [Plant]) -> Step? {
+  ready = growing.filter(plant => plant.stage == :blooming)
+  if ready.is_empty() { return none }
+  for plant in ready {
+    hidden = news_in(here.genome(plant.id), here.herbarium).hidden
+    if hidden.first_where(gene => not is_on_its_way(here, growing, gene)) is some(gene) {
+      return :bring_out(plant.id, gene)
+    }
+  }
+
+  if growing.any(plant => plant.mate() is not none) { return none }
+  for jar in here.jars {
+    wanted = here.herbarium.wanted_in(here.genome(jar.id))
+    if wanted.any(gene => not growing.any(plant => here.genome(plant.id).carries(gene))) {
+      return :use_jar(jar.id)
+    }
+  }
+
+  if is_offer_useful(here) and here.visit.wish is none { :breed_for_sailor } else { none }
+}

@@ -1,0 +1,47 @@
+// How to play, and the way to start again.
+import widgets/dialog
+import ../game
+import ../navigation
+import ../rules/island { Island }
+import ./popup { Popup }
+
+pub view Almanac(here: Island) {
+  <Popup title="The islander’s almanac" class="roomy almanac">
+    <section>
+      <h3>"Growing"</h3>
+      <p>
+        "Sow a seed, and sleep. Water its bud, and sleep again, and it blooms. Nothing dies if you forget. "
+        "Choose any plant to see its passport, or to dig it up."
+      </p>
+    </section>
+    <section>
+      <h3>"Crossing"</h3>
+      <p>
+        "A plant has two genes for each of its six features. It shows one, and hides the other. A seed gets one "
+        "from each parent, so a plant that’s crossed with itself shows a hidden form in one seed out of four. "
+        "A ✦ marks a plant with a form that your herbarium needs."
+      </p>
+    </section>
+    <section>
+      <h3>"Swapping"</h3>
+      <p>
+        "Breeding never makes a new gene. To get one, open a friend’s code at the barrel, or trade at the jetty, "
+        "where a new sailor ties up every three days."
+      </p>
+    </section>
+    <p class="aside">"Your island is saved in this browser, and nowhere else."</p>
+    <div class="row">
+      <button class="danger" on.click={await ask_to_leave(here.home().name())}>
+        "Leave this island for good"
+      </button>
+    </div>
+  </Popup>
+}
+
+fn ask_to_leave(take name: Text) {
+  detail = "Its plants, seeds and herbarium will be lost. Codes that you’ve sent will still work."
+  if await dialog.confirm("Leave {name}?", detail: detail, accept: "Leave", is_destructive: true) {
+    navigation.go_to(:garden)
+    game.abandon()
+  }
+}
