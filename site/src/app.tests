@@ -35,3 +35,18 @@ test "an island is left only if the player says yes" {
   tab.reload()
   expect tab.is_visible("Settle here")
 }
+
+test "every screen fits a phone" {
+  set_time_limit(120s)
+  tab = open_tab("/#PPPP-PPPZ-ZZ22-2223-2323-224J-3ZZZ-322")
+  tab.resize(360, 740)
+  expect not tab.overflows_horizontally(css("html"))
+  tab.click("Settle here")
+  tab.click("Open")
+  expect not tab.overflows_horizontally(css("dialog"))
+  tab.click("Close")
+  for place in ["Garden", "Barrel", "Jetty", "Herbarium", "Chart"] {
+    tab.click(place)
+    expect not tab.overflows_horizontally(css("html"))
+  }
+}

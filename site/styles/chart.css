@@ -1,6 +1,8 @@
 .sea-chart { display: grid; grid-template-columns: minmax(0, 1fr); gap: 0.4rem }
-.sea-chart svg[role=img] { display: block; width: 100%; height: auto; overflow: hidden }
-.sea-chart text { fill: var(--ink); font: italic 14px var(--font-heading); text-anchor: middle }
+.chart-drawing { display: block; width: 100%; height: auto; overflow: hidden }
+.chart-drawing text { fill: var(--ink); font: italic 14px var(--font-heading); text-anchor: middle }
+
+.sea-chart .stamps { justify-content: center }
 
 .chart-paper { fill: #d9e8dc }
 .rhumb { stroke: #8fb0a4; stroke-width: 0.5 }

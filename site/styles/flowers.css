@@ -1,5 +1,5 @@
 /* The colors of the flowers' parts, which are drawn in src/art/parts.stet. */
-.color-shell    { --edge: #b58a78; --throat: #f0c9b4; --body: #fdf1e2; --tip: #fffdf8; --mark: #d4507c; --spark: #ffd76a }
+.color-shell    { --edge: #96685a; --throat: #edbfa8; --body: #fdf1e2; --tip: #fffdf8; --mark: #d4507c; --spark: #ffd76a }
 .color-saffron  { --edge: #a85f0c; --throat: #ee9416; --body: #fbc433; --tip: #ffe588; --mark: #a8301c; --spark: #fff6d8 }
 .color-coral    { --edge: #9c2430; --throat: #dc3c40; --body: #fa705c; --tip: #ffa98a; --mark: #fff0d6; --spark: #f7b32b }
 .color-lagoon   { --edge: #0e6172; --throat: #1596a8; --body: #49cbd0; --tip: #b4f2e6; --mark: #173f86; --spark: #ffe27a }

@@ -31,5 +31,8 @@
   .masthead [role=tab] { flex-direction: column; gap: 0; height: 2.9rem; padding: 0 0.2rem; border-radius: 0.8rem; font-size: 0.75rem }
   .frame { padding-inline: 0.6rem }
   .title h1 { font-size: 1.1rem }
-  .title .barrel { width: 1.9rem }
+  .title .barrel { width: 1.7rem }
+  .title .eyebrow { display: none }
+  .title, .calendar { gap: 0.4rem }
+  .sheet { padding-inline: 0.8rem }
 }

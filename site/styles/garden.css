@@ -58,9 +58,9 @@
 }
 
 @media (width < 40rem) {
-  .garden .scene { aspect-ratio: 4 / 5 }
-  .on-shore { top: 11%; left: 3%; width: 15% }
-  .at-anchor { top: 4%; width: 27% }
+  .garden .scene { aspect-ratio: 2 / 3 }
+  .on-shore { top: 22%; left: 3%; width: 15% }
+  .at-anchor { top: 8%; width: 28% }
   .beds { inset-inline: 1%; bottom: 5%; gap: 0.4rem 0 }
   .bed > :first-child, .bed > .plot { width: 23cqw }
   .chore { gap: 0.2rem; padding: 0 0.5rem; font-size: 0.78rem }

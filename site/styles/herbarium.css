@@ -6,7 +6,7 @@
 .shelf h3 { font-size: 1.1rem; font-style: italic }
 .mounts { display: grid; grid-template-columns: repeat(6, minmax(0, 1fr)); gap: 0.5rem }
 
-.mount { position: relative; display: flex; gap: 0.5rem; align-items: center; width: 100%; height: 100%; padding: 0.5rem; border: 1px dashed var(--rule); border-radius: 4px }
+.mount { position: relative; display: flex; gap: 0.5rem; align-items: center; justify-content: start; width: 100%; height: 100%; padding: 0.5rem; border: 1px dashed var(--rule); border-radius: 4px }
 .mount .detail { flex: none; width: 4.6rem }
 .mount span { display: grid; line-height: 1.2 }
 .mount strong { font: 600 1.05rem var(--font-heading) }
@@ -19,7 +19,7 @@
 .mount.pressed::before { content: ""; position: absolute; top: 0.25rem; left: -0.3rem; width: 1.7rem; height: 0.55rem; background: #e2cf9cd0; rotate: -38deg }
 
 .mount.missing { color: var(--faded) }
-.mount.missing .detail { filter: grayscale(1) sepia(0.5) brightness(0.85); opacity: 0.3 }
+.mount.missing .detail { filter: grayscale(1) sepia(0.5) brightness(0.7); opacity: 0.33 }
 .mount.held { border-color: #c9a02e; background: #fff4cf }
 
 .triumph { display: flex; flex-wrap: wrap; gap: 1rem 3rem; align-items: center; justify-content: center; margin-bottom: 1rem; border: 5px double #c9a02e }

@@ -37,6 +37,7 @@
 ul.parents { position: relative; display: grid; grid-template-columns: 1fr 1fr; padding-top: 1.3rem }
 .parents::before { content: ""; position: absolute; top: 0.6rem; inset-inline: 25%; height: 0.6rem; border: 1.5px solid #a08d66; border-bottom: 0; border-radius: 8px 8px 0 0 }
 .parents::after { content: ""; position: absolute; top: 0; left: 50%; height: 0.6rem; border-left: 1.5px solid #a08d66 }
+.pedigree .child { width: 3.4rem; margin: -1.4rem auto 0.1rem }
 .ancestor { display: grid; width: 5.6rem; margin: auto; padding: 0.15rem; color: var(--faded); text-align: center }
 .parents .parents .ancestor { width: 4.2rem }
 
@@ -44,4 +45,7 @@ ul.parents { position: relative; display: grid; grid-template-columns: 1fr 1fr; 
   .spread { grid-template-columns: minmax(0, 1fr); gap: 2px }
   .leaf, .leaf.bearer { padding-inline: 0.7rem; border-radius: 8px }
   .bearer .portrait { height: 10rem }
+
+  /* The buttons stay in reach while the pages scroll. */
+  .passport > .row { position: sticky; bottom: -0.8rem; gap: 0.3rem; padding: 0.6rem 0; background: var(--sheet) }
 }

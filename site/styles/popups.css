@@ -19,6 +19,7 @@ dialog::backdrop { background: #1d3a44a8 }
 .packet .labels { flex: 1; place-content: start center }
 
 @media (width < 40rem) {
+  .popup[open] { padding: 0.8rem }
   .packets { gap: 0.3rem }
   .packet { padding: 0.6rem 0.45rem }
   .packet strong { font-size: 0.9rem }

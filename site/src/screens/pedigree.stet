@@ -10,6 +10,7 @@ pub view Pedigree(here: Island, id: Id, on.choose: Id) {
 
   match passport.origin {
     :bred(_, _) => <div class="pedigree">
+      <div class="child"><Bloom genome={passport.genome}/></div>
       <Parents here={here} child={id} depth={2} on.choose={on.choose(value)}/>
     </div>
     :wild => <p class="aside">"Its kind grew on {here.home().name()} before anyone came."</p>

@@ -1,6 +1,7 @@
 // The chart of the islands that this one's flowers have come from.
 import extra/zoomable { Zoomable }
 import ../art/flower { Head }
+import ../art/stamp { Stamps }
 import ../rules/chart { Mark, Point }
 import ../rules/forms { look_of }
 import ../rules/island { Island }
@@ -9,14 +10,14 @@ import ../rules/isles { Isle }
 pub view SeaChart(here: Island) {
   live drawn = chart.draw(here.register)
   live half = @drawn.half_size()
-  live others = @drawn.marks[1..].map(mark => mark.isle.name())
+  live others = @drawn.marks.size - 1
 
   <section class="sheet sea-chart">
     <h2>
-      "The known sea " <small>{@others.size.with_noun("other island", "other islands")}</small>
+      "The known sea " <small>{@others.with_noun("other island", "other islands")}</small>
     </h2>
     <p class="aside">
-      if @others.is_empty() {
+      if @others == 0 {
         "So far there’s only you. Every parcel and every sailor’s seed adds the islands that it has visited."
       } else {
         "Each island wears the last flower that came to you by way of it."
@@ -24,9 +25,10 @@ pub view SeaChart(here: Island) {
     </p>
     <Zoomable label="The chart">
       <svg
+        class="chart-drawing"
         viewBox="{-@half.x} {-@half.y} {2.0 * @half.x} {2.0 * @half.y}"
         role="img"
-        aria-label="A chart of {@drawn.marks.map(mark => mark.isle.name()).join(", ")}"
+        aria-label="The routes between the islands whose stamps follow"
       >
         <Rhumbs half={@half}/>
         for leg in @drawn.legs key leg {
@@ -35,6 +37,7 @@ pub view SeaChart(here: Island) {
         for mark in @drawn.marks { <Landfall here={here} mark={mark}/> }
       </svg>
     </Zoomable>
+    <Stamps route={@drawn.marks.map(mark => mark.isle)}/>
   </section>
 }
 
