@@ -1,6 +1,6 @@
 /* Rows that stand for a plant, a seed or a jar of pollen. */
 .specimen { display: flex; gap: 0.7rem; align-items: center; padding: 0.5rem 0 }
-.specimen + .specimen { border-top: 1px dashed var(--rule) }
+.specimen ~ .specimen { border-top: 1px dashed var(--rule) }
 .specimen > button { flex: none }
 .thumbnail { flex: none; width: 3.4rem; padding: 0; border-radius: 50% }
 button.thumbnail { transition: rotate 0.4s }

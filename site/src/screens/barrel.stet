@@ -38,7 +38,7 @@ view Outgoing(here: Island) {
           <PostPollen id={flower} class="small"/>
         </Specimen>
       }
-      for seed in prospects.seeds_by_promise(here) {
+      for seed in prospects.seeds_by_promise(here) row_height 72 {
         <Specimen here={here} id={seed} has_passport>
           <PostSeed here={here} id={seed} class="small"/>
         </Specimen>

@@ -21,3 +21,21 @@ test "nothing can be sown once the beds are full" {
   for _ in 0..5 { tab.click("Sow No. 1") }
   expect tab.is_disabled("Sow No. 1") and tab.has_text(css(".tin"), "Every bed is full.")
 }
+
+test "a tin of hundreds of seeds draws only those in view, and can be scattered" {
+  set_time_limit(120s)
+  var here = new_island()
+  for _ in 0..100 {
+    here.pollinate(0, 0)
+    here.sleep()
+    _ = here.harvest(0, [0, 0, 0])
+  }
+
+  tab = visit(here)
+  expect tab.bounding_box(css(".tin")).height < 1000.0 and tab.count(css(".seeds .specimen")) < 60
+  tab.scroll_by(css(".tin"), 0, 100_000)
+  expect tab.is_visible("Sow No. 4")
+  tab.click("Scatter 300 spare seeds")
+  tab.click("Scatter")
+  expect tab.texts(css(".seeds h2 small")) == ["0 seeds"]
+}

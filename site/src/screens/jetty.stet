@@ -89,7 +89,7 @@ view Price(here: Island, offer: Parcel) {
       }
     </p>
     <ul class="specimens">
-      for seed in @payments {
+      for seed in @payments row_height 72 {
         <Specimen here={here} id={seed} has_passport>
           <button
             class="small"

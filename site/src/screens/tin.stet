@@ -41,16 +41,16 @@ pub view SeedLists(here: Island, bed: Bed?, on.sow) {
     if bed is none {
       <p class="aside">"Every bed is full. Choose a plant to dig it up."</p>
     }
-    <ul class="specimens">
-      for seed in prospects.seeds_by_promise(here) {
-        <Seed here={here} seed={seed} bed={bed} on.sow={on.sow()}/>
-      }
-    </ul>
     if @spares.size > 1 {
       <button class="link" on.click={await scatter_spares(@spares)}>
         "Scatter {@spares.size} spare seeds"
       </button>
     }
+    <ul class="specimens">
+      for seed in prospects.seeds_by_promise(here) row_height 72 {
+        <Seed here={here} seed={seed} bed={bed} on.sow={on.sow()}/>
+      }
+    </ul>
   </section>
   <section class="wild-seeds">
     <h2>"Wild seed " <small>"never runs out"</small></h2>
