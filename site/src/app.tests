@@ -1,4 +1,5 @@
 import test_tabs { css, open_tab }
+import ./rules/samples { parcel_of }
 import ./visits { new_island, visit }
 
 with test_tabs
@@ -49,4 +50,38 @@ test "every screen fits a phone" {
     tab.click(place)
     expect not tab.overflows_horizontally(css("html"))
   }
+}
+
+test "nothing panics under random clicks, typing and reloads" {
+  set_time_limit(120s)
+  var here = new_island()
+  _ = here.open(parcel_of(:pollen, "15 35 04 25 13 04", [0, 1]))
+  _ = here.open(parcel_of(:seed, "05 15 25 35 45 55", [2]))
+  tab = visit(here)
+  tab.run_random_steps(100)
+  expect tab.count(css("h1")) == 1
+}
+
+test "a code isn't used up if the island can't be saved" {
+  tab = visit(new_island())
+  tab.set_storage_full(true)
+  tab.click("Barrel")
+  tab.type("A friend’s code", "SPEM-3925-594J-3PA9")
+  tab.click("Open")
+  tab.set_storage_full(false)
+  tab.reload()
+  tab.click("Barrel")
+  tab.type("A friend’s code", "SPEM-3925-594J-3PA9")
+  tab.click("Open")
+  expect tab.texts(css(".postcard h3")) == ["Freckled Coral Flame"]
+}
+
+test "a popup closes when another tab leaves the island" {
+  (first, second) = (visit(new_island()), open_tab("/", browser: "ours"))
+  first.click("Cross bed 1")
+  second.click("How to play")
+  second.click("Leave this island for good")
+  second.click("Leave")
+  second.click("Settle here")
+  expect first.count(css("dialog")) == 0 and first.texts(css("h1")) == second.texts(css("h1"))
 }
