@@ -62,6 +62,11 @@ fn letter_for(digit: Digit) -> u8 {
 fn digits_in(text: [u8]) -> List<Digit> { text.filter_map(digit_for) }
 
 fn digit_for(byte: u8) -> Digit? {
+  // Only a digit's own letter stands for it, as a capital or a small one.
+  claim if result is some(digit) {
+    alphabet[digit] == byte or (byte is 'a'..='z' and alphabet[digit] + 32 == byte)
+  }
+
   alphabet.find(if byte is 'a'..='z' { byte - 'a' + 'A' } else { byte })
 }
 

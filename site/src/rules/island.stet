@@ -166,6 +166,10 @@ pub fn Island.open(edit self, arrival: Parcel) -> Id? {
   claim if result is none { identical(self, old self) }
   claim @opened.has(arrival)
   claim if result is some(id) {
+    every stop in arrival.route { @passport(id).route.has(stop) }
+  }
+
+  claim if result is some(id) {
     @genome(id) == arrival.genome and match arrival.kind {
       :seed => @tin == old @tin + [id] and @jars == old @jars
       :pollen => @jars == old @jars + [Jar { id, pinches: pinches_in_a_jar }] and @tin == old @tin

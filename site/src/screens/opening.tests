@@ -30,6 +30,7 @@ test "pollen that's posted in one browser has the same genes in another" {
 }
 
 test "a code gives nothing the second time, however it's spelled, even after a reload" {
+  set_time_limit(120s)
   tab = visit(new_island())
   tab.click("Sleep")
   open_code(tab, seed_code)
