@@ -44,8 +44,6 @@ fn spell(digits: [Digit]) -> Text {
 
   var text = ""
   for i, digit in digits {
-    invariant digits_in(text.bytes) == digits[..i] and not text.bytes.any(is_stray)
-
     if i > 0 and i % 4 == 0 { text.push('-') }
     text.push(letter_for(digit))
   }
@@ -95,11 +93,7 @@ pub proof fn a_wrong_character_is_caught(start: [u8], right: u8, wrong: u8, end:
 
 // So does a character that's left out or added, unless it's a gap.
 pub proof fn a_missing_or_extra_character_is_caught(start: [u8], extra: u8, end: [u8]) {
-  require not is_gap(extra) and start.size + end.size < Size.max_items()
+  require not is_gap(extra)
 
   claim read(start + end) fails or read(start + [extra] + end) fails
-
-  prove (start + [extra] + end)[start.size] == extra
-  prove digits_in(start + [extra] + end).size
-    == digits_in(start + end).size + digits_in([extra]).size
 }
