@@ -27,12 +27,15 @@ test "a save that can't be read is reported, and kept" {
 
 test "an island is left only if the player says yes" {
   tab = visit(new_island())
+  tab.click("Barrel")
+  tab.type("A friend’s code", "SPEM")
   tab.click("How to play")
   tab.click("Leave this island for good")
   tab.click("Cancel")
   expect tab.texts(css("h1")) == ["Far Kettle Skerry"]
   tab.click("Leave this island for good")
   tab.click("Leave")
+  expect tab.count(css(".alert")) == 0
   tab.reload()
   expect tab.is_visible("Settle here")
 }

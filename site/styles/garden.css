@@ -1,4 +1,5 @@
-.garden { display: grid; grid-template-columns: minmax(0, 1fr) 22rem; gap: 0.75rem 1.25rem }
+/* The scene is kept narrow enough for both rows of beds to show in a short window. */
+.garden { display: grid; grid-template-columns: minmax(0, max(44rem, (100dvh - 8.5rem) * 10 / 7)) minmax(22rem, 1fr); gap: 0.75rem 1.25rem }
 .garden .scene { aspect-ratio: 10 / 7 }
 
 .hint { display: flex; gap: 0.6rem; align-items: center; min-height: 2.6rem; padding: 0.3rem 1rem; border-radius: 12px; background: #e1eedf; color: #17495a; font: italic 1.08rem / 1.25 var(--font-heading) }

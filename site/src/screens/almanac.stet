@@ -3,6 +3,7 @@ import widgets/dialog
 import ../game
 import ../navigation
 import ../rules/island { Island }
+import ./opening
 import ./popup { Popup }
 
 pub view Almanac(here: Island) {
@@ -42,6 +43,7 @@ fn ask_to_leave(take name: Text) {
   detail = "Its plants, seeds and herbarium will be lost. Codes that you’ve sent will still work."
   if await dialog.confirm("Leave {name}?", detail: detail, accept: "Leave", is_destructive: true) {
     navigation.go_to(:garden)
+    opening.edit_draft("")
     game.abandon()
   }
 }

@@ -17,7 +17,7 @@ pub view Collection(here: Island) {
       <div>
         <h2>"{@pressed} of {genes.gene_count} forms pressed"</h2>
         <p class="aside">
-          "A form is pressed when it first blooms here. In each row, a gene hides any that’s to its right."
+          "A form is pressed when it first blooms here. In each row, a gene hides any that comes after it."
         </p>
       </div>
       <progress aria-label="Forms pressed" max={genes.gene_count} value={@pressed}/>

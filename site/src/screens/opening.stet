@@ -29,7 +29,7 @@ task follow_link {
   router.replace("/")
 }
 
-fn edit_draft(text: Str) {
+pub fn edit_draft(text: Str) {
   @draft = text
   @refusal = none
 }
