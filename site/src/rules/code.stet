@@ -94,6 +94,7 @@ pub proof fn a_wrong_character_is_caught(start: [u8], right: u8, wrong: u8, end:
 // So does a character that's left out or added, unless it's a gap.
 pub proof fn a_missing_or_extra_character_is_caught(start: [u8], extra: u8, end: [u8]) {
   require not is_gap(extra)
+  require start.size + end.size < Size.max_items()  // No text can be longer than this.
 
   claim read(start + end) fails or read(start + [extra] + end) fails
 }
