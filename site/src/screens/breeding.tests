@@ -65,3 +65,13 @@ test "a seed goes in the bed that was chosen, and its new forms are announced wh
   tab.click("Sleep")
   expect tab.is_visible("Pressed for the herbarium: Flame petal and Lagoon color.")
 }
+
+test "the seeds of one pod each have their own luck" {
+  var here = new_island()
+  _ = here.open(parcel_of(:pollen, "13 05 13 04 15 03", [1]))
+  here.pollinate(0, 3)
+  here.sleep()
+  tab = visit(here)
+  tab.click("Harvest bed 1")
+  expect Set.of(tab.texts(css(".packet .labels"))).size > 1
+}

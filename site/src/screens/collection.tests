@@ -14,6 +14,8 @@ test "the herbarium tells what's pressed, what's hiding here, and who carries th
   expect tab.texts(css(".held strong")) == ["Tendril"]
   expect tab.texts(css("#shelf-crown small"))[5] == "Old Tobiah carries it"
   expect tab.count(css(".triumph")) == 0
+  expect tab.count(css("#shelf-color li:nth-child(3) .head.color-coral")) == 1
+  expect tab.count(css("#shelf-petal li:nth-child(3) use[href='#petal-heart-veined']")) == 1
   tab.click("Coral color, pressed on day 1")
   expect tab.texts(css("dialog h2")) == ["Veined Coral Heart"]
 }

@@ -1,4 +1,5 @@
 import test_tabs { css }
+import ../rules/samples { parcel_of }
 import ../visits { new_island, visit }
 
 with test_tabs
@@ -38,4 +39,29 @@ test "a tin of hundreds of seeds draws only those in view, and can be scattered"
   tab.click("Scatter 300 spare seeds")
   tab.click("Scatter")
   expect tab.texts(css(".seeds h2 small")) == ["0 seeds"]
+}
+
+test "a plant is drawn with the form of each gene that it shows" {
+  var here = new_island()
+  _ = here.open(parcel_of(:seed, "45 35 45 35 25 15", [0]))
+  here.sow(3, 3)
+  here.sleep()
+  here.water(3)
+  here.sleep()
+  tab = visit(here)
+  expect tab.count(css("#bed-4 .head.color-lagoon use[href='#petal-fringe-banded']")) == 12
+  expect tab.count(css("#bed-4 use[href='#eye-pearls']")) == 1
+  expect tab.count(css("#bed-4 use[href='#leaf-paddle']")) == 2
+  expect [1, 2, 3, 4].map(bed => tab.count(css("#bed-{bed} .promise"))) == [0, 0, 1, 1]
+}
+
+test "the tin has seeds that show a new form first, then those that hide one, and then the rest" {
+  var here = new_island()
+  for petals in ["55", "05", "00"] {
+    _ = here.open(parcel_of(:seed, "{petals} 44 22 22 00 22", [0]))
+  }
+
+  tab = visit(here)
+  expect tab.texts(css(".seeds li small"))
+    == [4, 5, 6].map(n => "No. {n} · From Little Gannet Isle")
 }

@@ -34,6 +34,8 @@ test "a passport has a plant's genes, its islands and two generations of ancesto
   expect tab.texts(css(".provenance")) == ["Bred here · Generation 4"]
   expect stamps(tab) == ["Gannet", "Mermaid", "Kettle"]
   expect tab.texts(css(".ancestor")) == ["No. 2", "No. 5", "No. 1", "No. 4"]
+  expect ["coral", "lagoon", "orchid"].map(color => tab.count(css(".ancestor .color-{color}")))
+    == [1, 2, 1]
 }
 
 test "a family can be followed back to the pollen that came over the sea" {
