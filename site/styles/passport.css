@@ -24,7 +24,7 @@
 .genes mark { padding: 0 0.25em; border-radius: 3px; background: var(--gold); color: var(--ink) }
 
 .stamps { display: flex; flex-wrap: wrap; gap: 0.1rem }
-.stamp { display: block; width: 5.3rem; fill: none; stroke: currentColor; opacity: 0.88 }
+.stamp { display: block; width: 5.3rem; overflow: visible; fill: none; stroke: currentColor; opacity: 0.88 }
 .stamp text { fill: currentColor; stroke: none; font: 600 10px var(--font-sans); letter-spacing: 0.08em; text-anchor: middle; text-transform: uppercase }
 .stamp text.middle { font: italic 700 17px var(--font-heading); letter-spacing: 0; text-transform: none }
 .ink-0 { color: #b23c2a }

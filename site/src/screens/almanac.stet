@@ -20,7 +20,7 @@ pub view Almanac(here: Island) {
       <p>
         "A plant has two genes for each of its six features. It shows one, and hides the other. A seed gets one "
         "from each parent, so a plant that’s crossed with itself shows a hidden form in one seed out of four. "
-        "A ✦ marks a plant with a form that your herbarium needs."
+        "A ✦ on a plant, or gold on a name, marks a form that your herbarium needs."
       </p>
     </section>
     <section>

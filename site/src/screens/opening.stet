@@ -26,7 +26,9 @@ task follow_link {
   if router.fragment().is_empty() { return }
   edit_draft(router.fragment())
   navigation.go_to(:barrel)
-  router.replace("/")
+
+  // Only the code is taken off, since the page may be served from any folder.
+  router.replace("#")
 }
 
 pub fn edit_draft(text: Str) {

@@ -88,6 +88,11 @@ test "a link waits for a new player to settle, and isn't followed again" {
   expect tab.texts(css(".seeds h2 small")) == ["1 seed"]
 }
 
+test "following a link keeps the rest of the page's address" {
+  tab = open_tab("/?from=mail#{seed_code}")
+  expect tab.address().starts_with("/?from=mail") and not tab.address().contains("SPEM")
+}
+
 test "the log lists what has come and gone, with the latest first" {
   tab = friends_tab()
   open_code(tab, seed_code)
