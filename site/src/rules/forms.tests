@@ -1,4 +1,4 @@
-import ./genes
+import ./genes { Feature }
 import ./samples { genome }
 
 expect flower_name(genome("55 24 35 00 00 00")) == "Freckled Coral Flame"
@@ -17,5 +17,20 @@ test "a look has the shown gene of each feature" {
     crown: :double,
     eye: :nautilus,
     leaf: :tendril,
+  }
+}
+
+// A drawing is chosen by its case's name, so a label that moved to another row would misname it.
+test "each form is drawn as the one that it's called" {
+  for rank in 0..genes.rank_count {
+    look = look_of(genome("{rank}{rank} ".repeat(6)))
+    expect Feature.all.map(feature => form_name(Gene { feature, rank }).lower_ascii()) == [
+      look.petal.name,
+      look.color.name,
+      look.marking.name,
+      look.crown.name,
+      look.eye.name,
+      look.leaf.name,
+    ]
   }
 }
