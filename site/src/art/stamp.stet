@@ -29,8 +29,9 @@ pub view Stamp(isle: Isle) {
   </svg>
 }
 
+// The page never writes an island twice in a route, but a code that's made by hand can.
 pub view Stamps(route: [Isle]) {
   <ol class="stamps" aria-label="Islands visited">
-    for isle in route key isle { <li><Stamp isle={isle}/></li> }
+    for position, isle in route key position { <li><Stamp isle={isle}/></li> }
   </ol>
 }

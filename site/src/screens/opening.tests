@@ -1,5 +1,7 @@
 import test_tabs { BrowserTab, css, open_tab }
+import ../rules/code
 import ../rules/isles { Isle }
+import ../rules/samples { parcel_of }
 import ../visits { new_island, visit }
 
 with test_tabs
@@ -106,4 +108,10 @@ test "the log lists what has come and gone, with the latest first" {
     "Freckled Coral Flame", "Posted seed", "Little Gannet Isle", forwarded, "2",
     "Freckled Coral Flame", "Opened seed", "Far Kettle Skerry", seed_code, "1",
   ]
+}
+
+test "a code that names an island twice has the right stamp for each stop" {
+  tab = visit(new_island())
+  open_code(tab, code.write(parcel_of(:seed, "55 44 22 22 00 22", [0, 29790, 0])))
+  expect tab.texts(css(".postcard .stamp .middle")) == ["Gannet", "Mermaid", "Gannet"]
 }
