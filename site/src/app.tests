@@ -1,4 +1,4 @@
-import test_tabs { css, open_tab }
+import test_tabs { BrowserTab, css, open_tab }
 import ./rules/samples { parcel_of }
 import ./visits { new_island, visit }
 
@@ -82,9 +82,38 @@ test "a code isn't used up if the island can't be saved" {
 test "a popup closes when another tab leaves the island" {
   (first, second) = (visit(new_island()), open_tab("/", browser: "ours"))
   first.click("Cross bed 1")
-  second.click("How to play")
-  second.click("Leave this island for good")
-  second.click("Leave")
-  second.click("Settle here")
+  leave_and_settle_again(second)
   expect first.count(css("dialog")) == 0 and first.texts(css("h1")) == second.texts(css("h1"))
+}
+
+fn leave_and_settle_again(tab: BrowserTab) {
+  tab.click("How to play")
+  tab.click("Leave this island for good")
+  tab.click("Leave")
+  tab.click("Settle here")
+}
+
+test "a yes to leaving one island doesn't erase the next, which another tab has settled" {
+  (first, second) = (visit(new_island()), open_tab("/", browser: "ours"))
+  first.click("How to play")
+  first.click("Leave this island for good")
+  leave_and_settle_again(second)
+  saved = second.stored(:local, "seed-barrel")
+  first.click("Leave")
+  expect first.stored(:local, "seed-barrel") == saved
+}
+
+test "a yes to scattering one island's seeds doesn't scatter a gift on the next" {
+  var here = new_island()
+  here.pollinate(0, 0)
+  here.sleep()
+  _ = here.harvest(0, [0, 0, 0])
+  (first, second) = (visit(here), open_tab("/", browser: "ours"))
+  first.click("Scatter 3 spare seeds")
+  leave_and_settle_again(second)
+  second.click("Barrel")
+  second.type("A friend’s code", "SPEM-3925-594J-3PA9")
+  second.click("Open")
+  first.click("Scatter")
+  expect first.texts(css(".seeds h2 small")) == ["1 seed"]
 }

@@ -1,10 +1,10 @@
 // How to play, and the way to start again.
-import widgets/dialog
 import ../game
 import ../navigation
 import ../rules/island { Island }
 import ./opening
 import ./popup { Popup }
+import ./warnings
 
 pub view Almanac(here: Island) {
   <Popup title="The islander’s almanac" class="roomy almanac">
@@ -41,7 +41,7 @@ pub view Almanac(here: Island) {
 
 fn ask_to_leave(take name: Text) {
   detail = "Its plants, seeds and herbarium will be lost. Codes that you’ve sent will still work."
-  if await dialog.confirm("Leave {name}?", detail: detail, accept: "Leave", is_destructive: true) {
+  if await warnings.confirm("Leave {name}?", detail, "Leave") {
     navigation.go_to(:garden)
     opening.edit_draft("")
     game.abandon()

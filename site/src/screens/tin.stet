@@ -1,11 +1,11 @@
 // The seeds and the pollen that are waiting to be used.
-import widgets/dialog
 import ../game
 import ../rules/island { Bed, Island }
 import ../rules/prospects
 import ../rules/register { Id }
 import ../words
 import ./specimen { Specimen }
+import ./warnings
 
 pub view Tin(here: Island) {
   <aside class="sheet tin" aria-label="Stores" tabindex="-1">
@@ -64,12 +64,7 @@ pub view SeedLists(here: Island, bed: Bed?, on.sow) {
 
 fn scatter_spares(take spares: List<Id>) {
   detail = "You bred them, and every form that they carry is in your herbarium. Sailors take such seeds in trade."
-  if await dialog.confirm(
-    "Scatter {spares.size} seeds to the wind?",
-    detail: detail,
-    accept: "Scatter",
-    is_destructive: true,
-  ) {
+  if await warnings.confirm("Scatter {spares.size} seeds to the wind?", detail, "Scatter") {
     game.scatter(spares)
   }
 }

@@ -1,5 +1,6 @@
 // Asks before the player gives up something that would be hard to get back.
 import widgets/dialog
+import ../game
 import ../rules/island { Island }
 import ../rules/prospects
 import ../rules/register { Id }
@@ -13,10 +14,12 @@ pub fn rarity_warning(here: Island, id: Id) -> Text {
 // Nobody is asked unless there's something to warn of.
 pub fn is_sure(deed: Str, take warning: Text) -> Bool {
   if warning.is_empty() { return true }
-  await dialog.confirm(
-    "Are you sure?",
-    detail: warning.trim(),
-    accept: "{deed} anyway",
-    is_destructive: true,
-  )
+  await confirm("Are you sure?", warning.trim(), "{deed} anyway")
+}
+
+// A yes is only about the island that was asked about. Another tab may have left it since.
+pub fn confirm(take title: Text, take detail: Text, take accept: Text) -> Bool {
+  home = game.current?.home()
+  is_agreed = await dialog.confirm(title, detail: detail, accept: accept, is_destructive: true)
+  is_agreed and game.current?.home() == home
 }
