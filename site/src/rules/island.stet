@@ -5,7 +5,7 @@ import ./genes { Feature, Gene, Genome, Luck }
 import ./herbarium { Herbarium }
 import ./isles { Isle }
 import ./ledger { Entry, Ledger }
-import ./parcel { Parcel }
+import ./parcel { Kind, Parcel }
 import ./plants { Plant }
 import ./register { Id, Passport, Register, wild_count }
 import ./sailors { Visit }
@@ -144,9 +144,7 @@ pub fn Island.post_pollen(edit self, flower: Id) -> Parcel? {
   claim if result is some(sent) { sent.genome == @genome(flower) and sent.kind == :pollen }
 
   if not @is_in_flower(flower) { return none }
-  sent = @register.pack(flower, :pollen)
-  @posted.enter(Entry { parcel: sent, passport: flower, day: @day })
-  sent
+  @post(flower, :pollen)
 }
 
 // Moves a seed from the tin to the barrel.
@@ -155,8 +153,21 @@ pub fn Island.post_seed(edit self, seed: Id) -> Parcel? {
 
   if not @has_seed(seed) { return none }
   @tin.retain(other => other != seed)
-  sent = @register.pack(seed, :seed)
-  @posted.enter(Entry { parcel: sent, passport: seed, day: @day })
+  @post(seed, :seed)
+}
+
+// Serial numbers come round again, and a friend couldn't open both of two twins that shared one. So
+// the later to be posted takes the next that's free.
+fn Island.post(edit self, id: Id, kind: Kind) -> Parcel {
+  require id < @register.size()
+
+  var sent = @register.pack(id, kind)
+  for _ in 0..parcel.serial_count {
+    if not @posted.is_anothers(sent, id) { break }
+    sent.serial = (sent.serial + 1) % parcel.serial_count
+  }
+
+  @posted.enter(Entry { parcel: sent, passport: id, day: @day })
   sent
 }
 

@@ -93,6 +93,14 @@ test "twin seeds have codes of their own, and a flower's pollen always has the s
   expect island.post_pollen(5) is none
 }
 
+test "twins have codes of their own even once the serial numbers have come round" {
+  var ours = new_island(), theirs = Island(Isle.numbered(77))
+  while ours.register.size() <= 964 { _ = breed(edit ours, 0, 0, 0) }
+  sent = [3, 4, 964].map(seed => ours.post_seed(seed) else panic("it's in the tin"))
+  expect sent.map(twin => twin.serial) == [3, 4, 5]
+  expect sent.map(twin => theirs.open(twin)) == [3, 4, 5]
+}
+
 test "a jar of pollen makes three crosses" {
   var island = new_island()
   jar = island.open(parcel_of(:pollen, "55 55 55 55 55 55", [1])) else panic("it's new")

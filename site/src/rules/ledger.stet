@@ -23,6 +23,11 @@ pub fn Ledger.find(self, parcel: Parcel) -> Entry? {
 
 pub fn Ledger.has(self, parcel: Parcel) -> Bool { @entries.any(entry => entry.parcel == parcel) }
 
+// Whether this parcel has been entered with some other passport.
+pub fn Ledger.is_anothers(self, parcel: Parcel, passport: Id) -> Bool {
+  @entries.any(entry => entry.parcel == parcel and entry.passport != passport)
+}
+
 pub fn Ledger.enter(edit self, entry: Entry) {
   claim @entries == if (old self).has(entry.parcel) { old @entries } else { old @entries + [entry] }
 
