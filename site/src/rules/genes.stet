@@ -70,6 +70,14 @@ pub fn Genome.hidden(self, feature: Feature) -> Gene {
   Gene { feature, rank: @pair(feature).hidden }
 }
 
+// Many claims are worded with `carries` and `shows`, so this says what those mean.
+pub proof fn a_plant_shows_the_lower_of_its_two_genes(genome: Genome, gene: Gene) {
+  spec pair = genome.pairs[Int(gene.feature)]
+  claim genome.carries(gene) == (gene.rank == pair.shown or gene.rank == pair.hidden)
+  claim genome.shows(gene) == (gene.rank == min(pair.shown, pair.hidden))
+  claim genome.shows(gene) == (genome.shown(gene.feature) == gene)
+}
+
 pub fn Genome.genes(self) -> List<Gene> {
   claim every gene: Gene { result.has(gene) == @carries(gene) }
 

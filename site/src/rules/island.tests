@@ -132,6 +132,22 @@ test "a sailor stays three days, takes a home-bred seed, and then has a wish" {
   expect island.visit.sailor != first and island.visit.cargo.size == 3 and island.visit.wish is none
 }
 
+test "a seed that only hides the wished-for color is refused, and the last wish is for a petal" {
+  // No. 1 is Orchid and No. 2 is Coral, so their seeds show Coral and hide Orchid.
+  var island = new_island()
+  (orchid, hiding) = (breed(edit island, 0, 0, 0), breed(edit island, 0, 1, 0))
+  wish = Gene { feature: :color, rank: 4 }
+  while island.visit.wish != wish {
+    for _ in 0..3 { island.sleep() }
+    payment = breed(edit island, 1, 1, 0)[0]
+    _ = island.trade(payment, island.offer() else panic("there's cargo"))
+  }
+
+  offer = island.offer() else panic("there's cargo")
+  expect island.genome(hiding[0]).carries(wish) and island.trade(hiding[0], offer) is none
+  expect island.trade(orchid[0], offer) is not none and island.visit.wish?.feature == :petal
+}
+
 test "the offer moves on when a friend sends its genes, and comes back when they're lost" {
   var island = new_island()
   first = island.offer() else panic("there's cargo")
