@@ -94,6 +94,14 @@ pub fn Genome.is_child_of(self, mother: Genome, father: Genome) -> Bool {
   every i in 0..feature_count { @pairs[i].comes_from(mother.pairs[i], father.pairs[i]) }
 }
 
+// Passports are judged by `is_child_of`, so this says what that means.
+pub proof fn a_child_has_a_gene_from_each_parent(child: Genome, mother: Genome, father: Genome) {
+  claim child.is_child_of(mother, father) == every feature: Feature {
+    (one, other) = (child.shown(feature), child.hidden(feature))
+    (mother.carries(one) and father.carries(other)) or (father.carries(one) and mother.carries(other))
+  }
+}
+
 pub fn cross(mother: Genome, father: Genome, luck: Luck) -> Genome {
   claim result.is_child_of(mother, father)
 

@@ -53,6 +53,14 @@ pub type Island {
     (old @opened.entries).is_prefix_of(@opened.entries)
       and (old @herbarium.pressings).is_prefix_of(@herbarium.pressings)
   }
+  // A plant stays in its bed until it's dug up, and keeps the pollen that it took until its
+  // harvest.
+  claim every method except [sow, dig_up] {
+    every bed in 0..bed_count { @beds[bed]?.id == (old @beds)[bed]?.id }
+  }
+  claim every method except [pollinate, harvest, dig_up] {
+    every bed in 0..bed_count { @beds[bed]?.mate() == (old @beds)[bed]?.mate() }
+  }
 
 pub Island is Json
 
@@ -97,9 +105,22 @@ pub fn Island.flowers(self) -> List<Id> {
 pub fn Island.has_seed(self, seed: Id) -> Bool { seed < wild_count or @tin.has(seed) }
 
 pub fn Island.sow(edit self, bed: Bed, seed: Id) {
+  claim if old @beds[bed] is none and (seed < wild_count or (old @tin).has(seed)) {
+    @beds[bed] == Plant { id: seed, stage: :seedling }
+      and @tin == (old @tin).filter(other => other != seed)
+  } else {
+    identical(self, old self)
+  }
+
+  claim @has_same_beds_but(bed, old @beds)
+
   if @beds[bed] is not none or not @has_seed(seed) { return }
   @tin.retain(other => other != seed)
   @beds[bed] = Plant { id: seed, stage: :seedling }
+}
+
+spec fn Island.has_same_beds_but(self, changed: Bed, before: [Plant?; bed_count]) -> Bool {
+  every bed in 0..bed_count { bed == changed or @beds[bed] == before[bed] }
 }
 
 pub fn Island.water(edit self, bed: Bed) {
@@ -110,6 +131,14 @@ pub fn Island.water(edit self, bed: Bed) {
 
 // A flower can take its own pollen, which is how a hidden gene is brought out.
 pub fn Island.pollinate(edit self, bed: Bed, father: Id) {
+  claim if old @beds[bed]?.stage == :blooming and (old self).has_pollen_of(father) {
+    @beds[bed]?.stage == :pollinated(father)
+  } else {
+    identical(self, old self)
+  }
+
+  claim @has_same_beds_but(bed, old @beds)
+
   mother = @beds[bed] else return
   if mother.stage != :blooming { return }
   if @jars.find_where(jar => jar.id == father) is some(at) {
@@ -121,8 +150,29 @@ pub fn Island.pollinate(edit self, bed: Bed, father: Id) {
   @beds[bed] = Plant { id: mother.id, stage: :pollinated(father) }
 }
 
+spec fn Island.has_pollen_of(self, father: Id) -> Bool {
+  (any jar in @jars { jar.id == father }) or any bed in @beds {
+    bed is some(plant)
+      and plant.id == father
+      and plant.stage is :blooming | :pollinated(_) | :ripe(_)
+  }
+}
+
 // Puts a ripe pod's seeds in the tin, and returns them.
 pub fn Island.harvest(edit self, bed: Bed, lucks: [Luck; seeds_in_a_pod]) -> List<Id> {
+  // Their parents are the plant in this bed and the pollen that it took, and the pod is used up.
+  claim if old @beds[bed] is some(Plant { id: mother, stage: :ripe(father) }) {
+    result.size == seeds_in_a_pod
+      and @beds[bed]?.stage == :blooming
+      and every seed in result { @register.passports[seed].origin == :bred(mother, father) }
+  } else {
+    result.is_empty() and identical(self, old self)
+  }
+
+  claim @register.size() == old @register.size() + result.size
+  claim every i, seed in result { seed == old @register.size() + i }
+  claim @tin == old @tin + result and @has_same_beds_but(bed, old @beds)
+
   mother = @beds[bed] else return []
   :ripe(father) = mother.stage else return []
 
@@ -134,6 +184,9 @@ pub fn Island.harvest(edit self, bed: Bed, lucks: [Luck; seeds_in_a_pod]) -> Lis
 }
 
 pub fn Island.dig_up(edit self, bed: Bed, id: Id) {
+  claim if old @beds[bed]?.id == id { @beds[bed] is none } else { identical(self, old self) }
+  claim @has_same_beds_but(bed, old @beds)
+
   if @beds[bed]?.id == id { @beds[bed] = none }
 }
 

@@ -28,5 +28,9 @@ pub fn Plant.is_in_flower(self) -> Bool { @stage is :blooming | :pollinated(_) |
 
 // Returns whose pollen this plant has taken.
 pub fn Plant.mate(self) -> Id? {
+  claim every father: Id {
+    (result == father) == (@stage == :pollinated(father) or @stage == :ripe(father))
+  }
+
   if @stage is :pollinated(father) | :ripe(father) { father } else { none }
 }

@@ -58,11 +58,10 @@ pub fn Register.breed(edit self, mother: Id, father: Id, luck: Luck) -> Id {
   claim result == old @passports.size and @passports.size == result + 1
   claim @passports[result].origin == :bred(mother, father)
 
-  // A seed's passport has every island that either parent's has.
+  // A seed's passport has home, every island that either parent's has, and no other.
   claim every stop: Isle {
-    if @passports[mother].route.has(stop) or @passports[father].route.has(stop) {
-      @passports[result].route.has(stop)
-    }
+    @passports[result].route.has(stop)
+      == (stop == @home or @passports[mother].route.has(stop) or @passports[father].route.has(stop))
   }
 
   (hers, his) = (@passports[mother], @passports[father])
