@@ -61,11 +61,29 @@ pub type Island {
   claim every method except [pollinate, harvest, dig_up] {
     every bed in 0..bed_count { @beds[bed]?.mate() == (old @beds)[bed]?.mate() }
   }
+  // Only opening a parcel or trading brings anything from over the sea.
+  claim every method except [open, trade] {
+    every id in old @register.size()..@register.size() {
+      @register.passports[id].origin is :bred(_, _)
+    }
+  }
+  // What's been used up never comes back, so a parcel can't be had a second time.
+  claim every method {
+    every id in 0..old @register.size() {
+      if @has_in_stock(id) { (old self).has_in_stock(id) }
+    }
+  }
+  // Each move that's named here says just what it does to the tin, the jars or the sailor.
+  claim every method except [sow, harvest, scatter, post_seed, open, trade] { @tin == old @tin }
+  claim every method except [pollinate, open] { @jars == old @jars }
+  claim every method except [trade, sleep] { @visit == old @visit }
 
 pub Island is Json
 
 // An island begins with its wild plants in flower.
 pub fn Island.new(home: Isle) -> Island {
+  claim result.register == Register(home) and result.tin.is_empty() and result.jars.is_empty()
+
   var island = Island {
     register: Register(home),
     beds: [none; bed_count],
@@ -132,7 +150,7 @@ pub fn Island.water(edit self, bed: Bed) {
 // A flower can take its own pollen, which is how a hidden gene is brought out.
 pub fn Island.pollinate(edit self, bed: Bed, father: Id) {
   claim if old @beds[bed]?.stage == :blooming and (old self).has_pollen_of(father) {
-    @beds[bed]?.stage == :pollinated(father)
+    @beds[bed]?.stage == :pollinated(father) and @jars == with_a_pinch_less(old @jars, father)
   } else {
     identical(self, old self)
   }
@@ -148,6 +166,12 @@ pub fn Island.pollinate(edit self, bed: Bed, father: Id) {
   }
 
   @beds[bed] = Plant { id: mother.id, stage: :pollinated(father) }
+}
+
+spec fn with_a_pinch_less(jars: [Jar], id: Id) -> [Jar] {
+  at = jars.find_where(jar => jar.id == id) else return jars
+  if jars[at].pinches <= 1 { return jars.without(at) }
+  jars.with_item_at(at, Jar { id, pinches: jars[at].pinches - 1 })
 }
 
 spec fn Island.has_pollen_of(self, father: Id) -> Bool {
@@ -190,11 +214,16 @@ pub fn Island.dig_up(edit self, bed: Bed, id: Id) {
   if @beds[bed]?.id == id { @beds[bed] = none }
 }
 
-pub fn Island.scatter(edit self, seeds: [Id]) { @tin.retain(seed => not seeds.has(seed)) }
+pub fn Island.scatter(edit self, seeds: [Id]) {
+  claim @tin == (old @tin).filter(seed => not seeds.has(seed))
+
+  @tin.retain(seed => not seeds.has(seed))
+}
 
 // Leaves a flower's pollen in the barrel. The same flower always makes the same parcel.
 pub fn Island.post_pollen(edit self, flower: Id) -> Parcel? {
   claim if result is some(sent) { sent.genome == @genome(flower) and sent.kind == :pollen }
+  claim (result is not none) == (old self).is_in_flower(flower)
 
   if not @is_in_flower(flower) { return none }
   @post(flower, :pollen)
@@ -203,6 +232,8 @@ pub fn Island.post_pollen(edit self, flower: Id) -> Parcel? {
 // Moves a seed from the tin to the barrel.
 pub fn Island.post_seed(edit self, seed: Id) -> Parcel? {
   claim if result is some(sent) { sent.genome == @genome(seed) and sent.kind == :seed }
+  claim (result is not none) == (seed < wild_count or (old @tin).has(seed))
+  claim @tin == (old @tin).filter(other => other != seed)
 
   if not @has_seed(seed) { return none }
   @tin.retain(other => other != seed)
@@ -229,6 +260,7 @@ pub fn Island.open(edit self, arrival: Parcel) -> Id? {
   claim (result is none) == (old @opened).has(arrival)
   claim if result is none { identical(self, old self) }
   claim @opened.has(arrival)
+  claim if result is some(id) { id == old @register.size() and @register.size() == id + 1 }
   claim if result is some(id) {
     every stop in arrival.route { @passport(id).route.has(stop) }
   }
@@ -269,6 +301,19 @@ pub fn Island.held(self) -> List<Genome> {
   }
 
   @stock().map(id => @genome(id))
+}
+
+// The herbarium has no form that didn't either grow wild here or come over the sea.
+pub proof fn forms_are_wild_or_swapped(island: Island, gene: Gene) {
+  require island.herbarium.has(gene)
+
+  claim any source, passport in island.register.passports {
+    passport.genome.carries(gene) and (source < wild_count or passport.origin is :arrived(_, _))
+  }
+
+  if island.herbarium.find(gene) is some(pressing) {
+    register.genes_are_wild_or_swapped(island.register, pressing.plant, gene)
+  }
 }
 
 spec fn Island.has_in_stock(self, id: Id) -> Bool {
@@ -364,6 +409,9 @@ pub fn Island.nights_in_port(self) -> Int {
 }
 
 pub fn Island.sleep(edit self) {
+  // A new sailor calls every three days, and until then nothing is added to the cargo.
+  claim @visit == if old @day % 3 == 0 { sailors.visit_on(@home(), @day) } else { old @visit }
+
   @day += 1
   if @nights_in_port() == sailors.days_in_port { @visit = sailors.visit_on(@home(), @day) }
   for bed in 0..bed_count {

@@ -21,7 +21,11 @@ pub fn Ledger.find(self, parcel: Parcel) -> Entry? {
   @entries.first_where(entry => entry.parcel == parcel)
 }
 
-pub fn Ledger.has(self, parcel: Parcel) -> Bool { @entries.any(entry => entry.parcel == parcel) }
+pub fn Ledger.has(self, parcel: Parcel) -> Bool {
+  claim result == any entry in @entries { entry.parcel == parcel }
+
+  @entries.any(entry => entry.parcel == parcel)
+}
 
 // Whether this parcel has been entered with some other passport.
 pub fn Ledger.is_anothers(self, parcel: Parcel, passport: Id) -> Bool {

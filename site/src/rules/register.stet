@@ -46,6 +46,11 @@ fn is_honest(passports: [Passport], id: Id, passport: Passport) -> Bool {
 }
 
 pub fn Register.new(home: Isle) -> Register {
+  claim result.home == home and result.passports.size == wild_count
+  claim every id, passport in result.passports {
+    passport.origin == :wild and passport.genome == home.wild_plants()[id]
+  }
+
   passports = home.wild_plants()
     .map(genome => Passport { genome, origin: :wild, generation: 0, route: [home] })
   Register { home, passports }
