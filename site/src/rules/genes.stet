@@ -98,7 +98,8 @@ pub fn Genome.is_child_of(self, mother: Genome, father: Genome) -> Bool {
 pub proof fn a_child_has_a_gene_from_each_parent(child: Genome, mother: Genome, father: Genome) {
   claim child.is_child_of(mother, father) == every feature: Feature {
     (one, other) = (child.shown(feature), child.hidden(feature))
-    (mother.carries(one) and father.carries(other)) or (father.carries(one) and mother.carries(other))
+    (mother.carries(one) and father.carries(other))
+      or (father.carries(one) and mother.carries(other))
   }
 }
 
