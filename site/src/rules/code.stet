@@ -98,3 +98,24 @@ pub proof fn a_missing_or_extra_character_is_caught(start: [u8], extra: u8, end:
 
   claim read(start + end) fails or read(start + [extra] + end) fails
 }
+
+// That's the rule as a person would put it, without the reader's own idea of a letter or a gap.
+pub proof fn only_capitals_and_gaps_may_differ(start: [u8], right: u8, typed: u8, end: [u8]) {
+  require read(start + [right] + end) succeeds and read(start + [typed] + end) succeeds
+
+  claim right == typed
+    or (right is 'A'..='Z' and typed == right + 32)
+    or (typed is 'A'..='Z' and right == typed + 32)
+    or (right is '-' | ' ' | '\t' | '\r' | '\n' and typed is '-' | ' ' | '\t' | '\r' | '\n')
+
+  if is_stray(typed) or digit_for(typed) != digit_for(right) {
+    a_wrong_character_is_caught(start, right, typed, end)
+  }
+}
+
+// Every byte of a character beyond ASCII is 128 or more.
+pub proof fn a_character_beyond_ascii_is_caught(text: [u8]) {
+  require text.any(byte => byte >= 128)
+
+  claim read(text) fails
+}

@@ -49,6 +49,17 @@ test "every wrong letter is pointed out, wherever it is" {
   }
 }
 
+test "any two different letters that change places are caught" {
+  letters = each(short_code, long_code).replace("-", "").into_bytes()
+  for later in 0..letters.size {
+    for earlier in 0..later {
+      var typed = copy letters
+      typed.swap(earlier, later)
+      expect typed == letters or mistake_in(typed) is some(:mistyped(_))
+    }
+  }
+}
+
 fn mistake_in(text: [u8]) -> Mistake? {
   _ = read(text) catch mistake { return mistake }
   none

@@ -223,6 +223,7 @@ pub fn Island.scatter(edit self, seeds: [Id]) {
 // Leaves a flower's pollen in the barrel. The same flower always makes the same parcel.
 pub fn Island.post_pollen(edit self, flower: Id) -> Parcel? {
   claim if result is some(sent) { sent.genome == @genome(flower) and sent.kind == :pollen }
+  claim if result is some(sent) { @register.is_packed_in(flower, sent) }
   claim (result is not none) == (old self).is_in_flower(flower)
 
   if not @is_in_flower(flower) { return none }
@@ -232,6 +233,7 @@ pub fn Island.post_pollen(edit self, flower: Id) -> Parcel? {
 // Moves a seed from the tin to the barrel.
 pub fn Island.post_seed(edit self, seed: Id) -> Parcel? {
   claim if result is some(sent) { sent.genome == @genome(seed) and sent.kind == :seed }
+  claim if result is some(sent) { @register.is_packed_in(seed, sent) }
   claim (result is not none) == (seed < wild_count or (old @tin).has(seed))
   claim @tin == (old @tin).filter(other => other != seed)
 
@@ -262,7 +264,7 @@ pub fn Island.open(edit self, arrival: Parcel) -> Id? {
   claim @opened.has(arrival)
   claim if result is some(id) { id == old @register.size() and @register.size() == id + 1 }
   claim if result is some(id) {
-    every stop in arrival.route { @passport(id).route.has(stop) }
+    @passport(id).route == arrival.route.filter(stop => stop != @home()) + [@home()]
   }
 
   claim if result is some(id) {

@@ -62,6 +62,8 @@ pub fn Register.breed(edit self, mother: Id, father: Id, luck: Luck) -> Id {
   require mother < @passports.size and father < @passports.size
   claim result == old @passports.size and @passports.size == result + 1
   claim @passports[result].origin == :bred(mother, father)
+  claim @passports[result].generation
+    == min(1 + max(@passports[mother].generation, @passports[father].generation), 30)
 
   // A seed's passport has home, every island that either parent's has, and no other.
   claim every stop: Isle {
@@ -85,6 +87,9 @@ pub fn Register.admit(edit self, arrival: Parcel) -> Id {
   claim result == old @passports.size and @passports.size == result + 1
   claim @passports[result].genome == arrival.genome
   claim every stop in arrival.route { @passports[result].route.has(stop) }
+  claim @passports[result].route == arrival.route.filter(stop => stop != @home) + [@home]
+  claim @passports[result].generation == arrival.generation
+  claim @passports[result].origin == :arrived(arrival.kind, arrival.route[arrival.route.size - 1])
 
   @passports.push(Passport {
     genome: arrival.genome,
@@ -100,6 +105,7 @@ pub fn Register.admit(edit self, arrival: Parcel) -> Id {
 pub fn Register.pack(self, id: Id, kind: Kind) -> Parcel {
   require id < @passports.size
   claim result.genome == @passports[id].genome and result.kind == kind and result.sender() == @home
+  claim @is_packed_in(id, result)
 
   passport = @passports[id]
   route = with_stop(passport.route, @home)
@@ -110,6 +116,12 @@ pub fn Register.pack(self, id: Id, kind: Kind) -> Parcel {
     serial: id % parcel.serial_count,
     route: route[max(route.size - parcel.most_stops, 0)..],
   }
+}
+
+// A parcel has its plant's generation, and the last six islands of its route, which ends here.
+pub spec fn Register.is_packed_in(self, id: Id, sent: Parcel) -> Bool {
+  route = @passports[id].route.filter(stop => stop != @home) + [@home]
+  sent.generation == @passports[id].generation and sent.route == route[max(route.size - 6, 0)..]
 }
 
 // Every gene on an island either grew wild there or came over the sea.
