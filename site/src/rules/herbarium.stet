@@ -17,13 +17,45 @@ pub Herbarium is Json
 
 pub fn Herbarium.new() -> Herbarium { Herbarium {} }
 
-pub fn Herbarium.has(self, gene: Gene) -> Bool { @pressings.any(pressing => pressing.gene == gene) }
+pub fn Herbarium.has(self, gene: Gene) -> Bool {
+  claim result == any pressing in @pressings { pressing.gene == gene }
+
+  @pressings.any(pressing => pressing.gene == gene)
+}
 
 pub fn Herbarium.find(self, gene: Gene) -> Pressing? {
   @pressings.first_where(pressing => pressing.gene == gene)
 }
 
-pub fn Herbarium.is_complete(self) -> Bool { @pressings.size == genes.gene_count }
+pub fn Herbarium.is_complete(self) -> Bool {
+  claim result == every gene: Gene { @has(gene) }
+
+  proof a_full_count_has_every_form(self)
+  @pressings.size == genes.gene_count
+}
+
+spec fn place_of(gene: Gene) -> Int { Int(gene.feature) * genes.rank_count + gene.rank }
+
+// Each form has its own place of the 36, and is pressed at most once.
+proof fn a_full_count_has_every_form(collection: Herbarium) {
+  claim (collection.pressings.size == genes.gene_count) == every gene: Gene { collection.has(gene) }
+
+  pigeonhole_in_range(
+    collection.pressings,
+    pressing => place_of(pressing.gene),
+    0,
+    genes.gene_count,
+  )
+  if every gene: Gene { collection.has(gene) } {
+    places = collection.pressings.map(pressing => place_of(pressing.gene))
+    prove every place in 0..genes.gene_count { places.has(place) } by {
+      gene = Gene { feature: Feature.all[place / genes.rank_count], rank: place % genes.rank_count }
+      prove collection.has(gene) and place_of(gene) == place
+    }
+
+    pigeonhole(range_list(0, genes.gene_count), place => place, places)
+  }
+}
 
 // Returns the plants that forms were pressed from, in order and once each.
 pub fn Herbarium.contributors(self) -> List<Id> {

@@ -77,12 +77,19 @@ pub type Island {
   claim every method except [sow, harvest, scatter, post_seed, open, trade] { @tin == old @tin }
   claim every method except [pollinate, open] { @jars == old @jars }
   claim every method except [trade, sleep] { @visit == old @visit }
+  // Only a night's sleep passes a day, brings a plant into flower or presses a form.
+  claim every method except [sleep, press_blooms] {
+    @day == old @day and @herbarium == old @herbarium and every gene: Gene {
+      if @is_blooming(gene) { (old self).is_blooming(gene) }
+    }
+  }
 
 pub Island is Json
 
 // An island begins with its wild plants in flower.
 pub fn Island.new(home: Isle) -> Island {
   claim result.register == Register(home) and result.tin.is_empty() and result.jars.is_empty()
+  claim every gene: Gene { result.herbarium.has(gene) == result.is_blooming(gene) }
 
   var island = Island {
     register: Register(home),
@@ -176,9 +183,7 @@ spec fn with_a_pinch_less(jars: [Jar], id: Id) -> [Jar] {
 
 spec fn Island.has_pollen_of(self, father: Id) -> Bool {
   (any jar in @jars { jar.id == father }) or any bed in @beds {
-    bed is some(plant)
-      and plant.id == father
-      and plant.stage is :blooming | :pollinated(_) | :ripe(_)
+    bed is some(plant) and plant.id == father and plant.is_in_flower()
   }
 }
 
@@ -411,6 +416,11 @@ pub fn Island.nights_in_port(self) -> Int {
 }
 
 pub fn Island.sleep(edit self) {
+  claim @day == old @day + 1
+  claim every gene: Gene {
+    @herbarium.has(gene) == ((old @herbarium).has(gene) or @is_blooming(gene))
+  }
+
   // A new sailor calls every three days, and until then nothing is added to the cargo.
   claim @visit == if old @day % 3 == 0 { sailors.visit_on(@home(), @day) } else { old @visit }
 
@@ -425,7 +435,18 @@ pub fn Island.sleep(edit self) {
   @press_blooms()
 }
 
+// Whether a flower in one of the beds shows this form.
+spec fn Island.is_blooming(self, gene: Gene) -> Bool {
+  any bed in @beds {
+    bed is some(plant) and plant.is_in_flower() and @register.passports[plant.id].genome.shows(gene)
+  }
+}
+
 fn Island.press_blooms(edit self) {
+  claim every gene: Gene {
+    @herbarium.has(gene) == ((old @herbarium).has(gene) or @is_blooming(gene))
+  }
+
   for bed in @beds {
     if bed is some(plant) and plant.is_in_flower() {
       @herbarium.press(plant.id, @register.passports[plant.id].genome, @day)

@@ -24,7 +24,11 @@ pub fn Stage.next_morning(self) -> Stage {
 }
 
 // A plant that's setting seed keeps its flower, and can still give pollen.
-pub fn Plant.is_in_flower(self) -> Bool { @stage is :blooming | :pollinated(_) | :ripe(_) }
+pub fn Plant.is_in_flower(self) -> Bool {
+  claim result == (@stage is not :seedling | :dry_bud | :watered_bud)
+
+  @stage is :blooming | :pollinated(_) | :ripe(_)
+}
 
 // Returns whose pollen this plant has taken.
 pub fn Plant.mate(self) -> Id? {

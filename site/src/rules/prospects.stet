@@ -34,6 +34,13 @@ pub fn spare_seeds(here: Island) -> List<Id> {
     }
   }
 
+  // And it finds all the others.
+  claim every seed in here.tin {
+    result.has(seed) or here.passport(seed).origin is not :bred(_, _) or any gene: Gene {
+      here.genome(seed).carries(gene) and not here.herbarium.has(gene)
+    }
+  }
+
   here.tin.filter(
     seed => here.passport(seed).origin is :bred(_, _)
       and here.herbarium.wanted_in(here.genome(seed)).is_empty()
