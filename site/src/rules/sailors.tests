@@ -14,6 +14,15 @@ test "a gene's carrier brings it on every visit" (home: Isle, day: u16) {
   }
 }
 
+test "a sailor's cargo is three different seeds, which come from the last of their ports" (
+  home: Isle,
+  day: u16,
+) {
+  visit = visit_on(home, 1 + day)
+  expect Set.of(visit.cargo).size == 3 and visit.wish is none
+  expect visit.cargo.all(seed => seed.kind == :seed and seed.sender() == visit.sailor.ports()[2])
+}
+
 test "no two sailors share a port" {
   expect Set.of(Sailor.all.flat_map(sailor => sailor.ports())).size == 18
 }

@@ -1,4 +1,4 @@
-import test_tabs { css }
+import test_tabs { css, open_tab }
 import ../rules/samples { parcel_of }
 import ../visits { new_island, visit }
 
@@ -50,6 +50,45 @@ test "after one trade the sailor takes only seeds that show a wished-for color" 
   tab.click("Garden")
   expect tab.texts(css(".seeds li strong"))[0] == "Dipped Saffron Lance"
     and not tab.is_visible("Sow No. 4")
+}
+
+test "neither a gift nor a seed that only hides the wish is listed as a payment" {
+  // Nos. 4 to 6 are Orchid, Nos. 7 to 9 are Coral and hide Orchid, and No. 10 is an Orchid gift.
+  var here = new_island()
+  here.pollinate(0, 0)
+  here.pollinate(1, 0)
+  here.sleep()
+  for bed in 0..2 { _ = here.harvest(bed, [0, 0, 0]) }
+  _ = here.open(parcel_of(:seed, "00 44 22 22 00 22", [0]))
+  for _ in 0..2 { here.sleep() }
+  tab = visit(here)
+  tab.click("Jetty")
+  expect tab.count(css(".price li")) == 6
+  tab.click("Trade No. 7")
+  expect tab.texts(css(".price .pitch strong")) == ["Orchid color"]
+  expect tab.texts(css(".price li small")) == [4, 5, 6].map(n => "No. {n} · Bred here")
+}
+
+test "a trade isn't made if another tab takes the offer while the player is being asked" {
+  // No. 5 is the only source of the Flame petal, and Nos. 8 to 10 have nothing new.
+  var here = new_island()
+  jar = here.open(parcel_of(:pollen, "55 44 22 22 00 22", [0])) else panic("it's new")
+  for bed in 0..3 { here.pollinate(bed, jar) }
+  for bed in 1..3 { here.dig_up(bed, bed) }
+  here.sleep()
+  _ = here.harvest(0, [0, 0, 0])
+  here.scatter([5, 6])
+  here.pollinate(0, 0)
+  here.sleep()
+  _ = here.harvest(0, [0, 0, 0])
+  (first, second) = (visit(here), open_tab("/", browser: "ours"))
+  for tab in [first, second] { tab.click("Jetty") }
+  first.click("Trade No. 5")
+  second.click("Trade No. 8")
+  saved = second.stored(:local, "seed-barrel")
+  first.click("Trade it anyway")
+  expect first.is_visible("Things have changed, so that trade wasn’t made.")
+  expect first.stored(:local, "seed-barrel") == saved
 }
 
 test "a sailor leaves on the night that they said" {
