@@ -1,5 +1,6 @@
 import test_tabs { css }
-import ../rules/samples { parcel_of }
+import ../rules/forms { look_of }
+import ../rules/samples { genome, parcel_of }
 import ../visits { new_island, visit }
 
 with test_tabs
@@ -18,6 +19,21 @@ test "the herbarium tells what's pressed, what's hiding here, and who carries th
   expect tab.count(css("#shelf-petal li:nth-child(3) use[href='#petal-heart-veined']")) == 1
   tab.click("Coral color, pressed on day 1")
   expect tab.texts(css("dialog h2")) == ["Veined Coral Heart"]
+}
+
+test "the page has a drawing for every petal, marking, eye and leaf" {
+  tab = visit(new_island())
+  for rank in 0..6 {
+    look = look_of(genome("{rank}{rank} ".repeat(6)))
+    for part in [
+      "petal-{look.petal.name}-plain",
+      "petal-round-{look.marking.name}",
+      "eye-{look.eye.name}",
+      "leaf-{look.leaf.name}",
+    ] {
+      expect tab.count(css("defs #{part}")) == 1
+    }
+  }
 }
 
 test "the morning that the last form blooms, the herbarium is declared complete" {

@@ -52,6 +52,33 @@ test "a family can be followed back to the pollen that came over the sea" {
   expect tab.count(css("dialog")) == 0 and not tab.is_visible("Sow No. 8")
 }
 
+test "an ancestor's page has its own genes and islands, and not its descendant's" {
+  tab = visit(island_with_a_family())
+  tab.click("Passport No. 8")
+  tab.click("Seed parent: Veined Coral Heart, No. 2")
+  expect tab.texts(css(".genes dd")) == ["Heart", "Coral", "Veined", "Wheel", "Button", "Fern"]
+  expect stamps(tab) == ["Kettle"] and tab.texts(css(".provenance")) == ["Wild · Wild stock"]
+  tab.click("Back")
+  tab.click("Pollen parent: Veined Lagoon Lance, No. 4")
+  expect tab.texts(css(".genes dt")) == ["Petal", "Color", "Marking", "Crown", "Eye", "Leaf"]
+  expect tab.texts(css(".genes dd"))
+    == ["Lance", "Lagoon hides Midnight", "Veined", "Wheel", "Button", "Fern"]
+  expect tab.is_visible(
+    "It came over the sea as pollen. The record of its parents is kept on Lucky Mermaid Folly."
+  )
+}
+
+test "a passport has a whole stamp for each island, even if there are more than a code can hold" {
+  var here = new_island()
+  _ = here.open(parcel_of(:seed, "00 00 00 00 00 00", [0, 1, 31, 961, 993, 29790]))
+  tab = visit(here)
+  tab.click("Passport No. 4")
+  expect tab.texts(css("dialog .stamp text")).chunks(3).map(words => words.join(" ")) == [
+    "Little Gannet Isle", "Little Gannet Skerry", "Little Puffin Isle", "Great Gannet Isle",
+    "Great Puffin Skerry", "Lucky Mermaid Folly", "Far Kettle Skerry",
+  ]
+}
+
 test "digging up asks first only if something would be lost" {
   var here = new_island()
   _ = here.open(parcel_of(:seed, "55 44 22 22 00 22", [1]))
