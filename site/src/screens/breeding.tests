@@ -75,3 +75,32 @@ test "the seeds of one pod each have their own luck" {
   tab.click("Harvest bed 1")
   expect Set.of(tab.texts(css(".packet .labels"))).size > 1
 }
+
+// If some of the luck were never drawn, a hidden form might never come out. Each comes out in one
+// seed of four, and these pods have 24.
+test "the hidden form of every feature can be brought out" {
+  set_time_limit(120s)
+  var here = new_island()
+  for bed in 0..8 {
+    here.dig_up(bed, bed)
+    here.sow(bed, here.open(parcel_of(:seed, "05 05 05 05 05 05", [bed])) else panic("it's new"))
+  }
+
+  here.sleep()
+  for bed in 0..8 { here.water(bed) }
+  here.sleep()
+  for bed in 0..8 { here.pollinate(bed, 3) }
+  here.sleep()
+  tab = visit(here)
+  var new_forms = Set<Text>()
+  for bed in 1..=8 {
+    tab.click("Harvest bed {bed}")
+    for label in tab.texts(css(".packet .label.new")) { new_forms.add(label) }
+    tab.click("Close")
+  }
+
+  expect new_forms == Set.of([
+    "New: Flame petal", "New: Midnight color", "New: Peacock marking", "New: Pompon crown",
+    "New: Lantern eye", "New: Tendril leaf",
+  ])
+}

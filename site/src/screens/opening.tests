@@ -80,6 +80,22 @@ test "a mistyped character is marked, and the code opens once it's mended" {
     and tab.value("A friend’s code") == ""
 }
 
+test "a letter that codes never use isn't taken for the one that it looks like" {
+  set_time_limit(120s)
+  tab = friends_tab()
+  saved = tab.stored(:local, "seed-barrel")
+
+  // This is the third code in rules/sent_codes.tests. The last stand-in for its Q is Cyrillic.
+  for wrong in ["0", "1", "I", "L", "O", "Ԛ"] {
+    open_code(tab, "S48C-GM34-8X4B-{wrong}M2X")
+    expect tab.texts(css(".proofread mark")) == [wrong]
+  }
+
+  expect tab.stored(:local, "seed-barrel") == saved
+  open_code(tab, "S48C-GM34-8X4B-QM2X")
+  expect tab.texts(css(".postcard .eyebrow")) == ["seed from Far Turtle Light"]
+}
+
 test "a link waits for a new player to settle, and isn't followed again" {
   tab = open_tab("/#{seed_code}")
   expect tab.has_text(css(".alert"), "A friend has sent you a parcel.")
