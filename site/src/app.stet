@@ -14,7 +14,7 @@ const config = site.Config { base: "./" }
 // An island is never erased unless the player has said yes.
 claim before game.abandon() { dialog.confirm returned true }
 claim never uses Storage.set except [game.settle, game.play, game.abandon]
-claim never uses Island.new except [game.settle]
+claim never uses Island.new except [game.Save.settle]
 
 // Nothing comes by sea unless it's read from a code, or traded for.
 claim never uses Register.admit except [Island.open, Island.trade]

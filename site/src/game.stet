@@ -11,6 +11,13 @@ import ./rules/register { Id }
 data Save { island: Island? = none }
 Save is Json
 
+// If another tab has just settled, its island is kept.
+fn Save.settle(edit self, home: Isle) {
+  claim if old @island is none { @island?.home() == home } else { identical(self, old self) }
+
+  if @island is none { @island = Island(home) }
+}
+
 // A popup may be about something that another tab has just used up.
 live save = storage.slot("seed-barrel", Save {}, on.outside_change: navigation.close_popup())
 
@@ -18,9 +25,7 @@ live save = storage.slot("seed-barrel", Save {}, on.outside_change: navigation.c
 pub live current = @save.value.island
 pub live is_unreadable = @save.is_unreadable
 
-pub fn settle(home: Isle) {
-  @save.change(it => if it.island is none { it.island = Island(home) })
-}
+pub fn settle(home: Isle) { @save.change(it => it.settle(home)) }
 
 pub fn abandon() { @save.set(Save {}) }
 
