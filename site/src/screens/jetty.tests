@@ -69,7 +69,7 @@ test "neither a gift nor a seed that only hides the wish is listed as a payment"
   expect tab.texts(css(".price li small")) == [4, 5, 6].map(n => "No. {n} · Bred here")
 }
 
-test "a trade isn't made if another tab takes the offer while the player is being asked" {
+test "a trade isn't made if another tab changes the offer while the player is being asked" {
   // No. 5 is the only source of the Flame petal, and Nos. 8 to 10 have nothing new.
   var here = new_island()
   jar = here.open(parcel_of(:pollen, "55 44 22 22 00 22", [0])) else panic("it's new")
@@ -84,7 +84,7 @@ test "a trade isn't made if another tab takes the offer while the player is bein
   (first, second) = (visit(here), open_tab("/", browser: "ours"))
   for tab in [first, second] { tab.click("Jetty") }
   first.click("Trade No. 5")
-  second.click("Trade No. 8")
+  second.click(each("Trade No. 8", "Sleep"))
   saved = second.stored(:local, "seed-barrel")
   first.click("Trade it anyway")
   expect first.is_visible("Things have changed, so that trade wasn’t made.")
