@@ -73,10 +73,11 @@ pub type Island {
       if @has_in_stock(id) { (old self).has_in_stock(id) }
     }
   }
-  // Each move that's named here says just what it does to the tin, the jars or the sailor.
+  // Only these moves touch the tin, the jars, the sailor or the list of what's been opened.
   claim every method except [sow, harvest, scatter, post_seed, open, trade] { @tin == old @tin }
   claim every method except [pollinate, open] { @jars == old @jars }
   claim every method except [trade, sleep] { @visit == old @visit }
+  claim every method except [open] { @opened == old @opened }
   // Only a night's sleep passes a day, brings a plant into flower or presses a form.
   claim every method except [sleep, press_blooms] {
     @day == old @day and @herbarium == old @herbarium and every gene: Gene {
@@ -89,6 +90,7 @@ pub Island is Json
 // An island begins with its wild plants in flower.
 pub fn Island.new(home: Isle) -> Island {
   claim result.register == Register(home) and result.tin.is_empty() and result.jars.is_empty()
+  claim result.opened.entries.is_empty()
   claim every gene: Gene { result.herbarium.has(gene) == result.is_blooming(gene) }
 
   var island = Island {
@@ -267,6 +269,10 @@ pub fn Island.open(edit self, arrival: Parcel) -> Id? {
   claim (result is none) == (old @opened).has(arrival)
   claim if result is none { identical(self, old self) }
   claim @opened.has(arrival)
+  claim every other: Parcel {
+    other == arrival or @opened.has(other) == (old @opened).has(other)
+  }
+
   claim if result is some(id) { id == old @register.size() and @register.size() == id + 1 }
   claim if result is some(id) {
     @passport(id).route == arrival.route.filter(stop => stop != @home()) + [@home()]
