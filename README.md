@@ -26,15 +26,27 @@ written in Stet, whose pages are experimental. It has only been tried in Chromiu
 
 | Rule | Proved | Only tested |
 |-|-|-|
-| A code recreates exactly the same genes | A posted parcel has its plant's genes. Reading the code for any parcel gives that parcel. Opening it gives one seed or jar with those genes, and its islands in the passport. | That codes are spelled as they always were, and that the page passes them along unchanged. |
-| One mistyped character is caught | A good code is refused if one character is changed, left out or added, unless that only alters a capital or a gap. | That the right character is pointed out, and that two which change places are caught. Characters beyond ASCII, since the proof is about single bytes. |
-| Importing it twice gives nothing extra | Opening a parcel again changes nothing, and no move makes an island forget one that it has opened. | That this lasts through a reload, and holds across two tabs. |
-| Sailors offer a gene that your island lacks whenever their cargo has one | Just that, for every island and cargo. A trade gives the seed that was on offer. | That the jetty shows that offer. Which of several such seeds is chosen. |
-| The collection can only be completed by swapping | Every gene in any passport is also in one of the first three, which are the wild plants, or in something that came by sea. A form is pressed only from a plant that shows it, and is never lost or counted twice. | That the wild plants have nine genes, on all 29,791 islands. That forms are pressed just when they bloom. That sailors alone are enough, in six whole games. |
-| Every bloom carries a passport of its ancestry | Every plant, seed and jar has a passport, which never changes. A home-bred seed's passport names two older parents. It has one gene of each pair from each of them, and all of their islands. | What the passport, the family tree and the chart draw. |
+| A code recreates exactly the same genes | A posted parcel has its plant's genes, its generation and the last six islands of its route. Reading the code for any parcel gives that parcel. Opening it gives one seed or jar with those genes, and its islands in the passport. | That codes are spelled as they always were, and still name the same islands and forms: 31 recorded codes cover every word and every pair of genes. That the page passes them along unchanged. That twins get different codes. |
+| One mistyped character is caught | A good code is refused if one character is changed, left out or added, unless that only alters a capital or a gap. So is one with a character beyond ASCII. | That the right character is pointed out, and that two which change places are caught. Taking a code out of a pasted link, or out of the spaces around it. |
+| Importing it twice gives nothing extra | A parcel opens the first time, and opening it again changes nothing. No move makes an island forget one that it has opened, brings back a seed that's gone, or refills a jar. | That this lasts through a reload, and holds across two tabs. |
+| Sailors offer a gene that your island lacks whenever their cargo has one | Just that, for every island and cargo. A trade is made just when the payment is a home-bred seed from the tin that shows any wish. It swaps that for the seed on offer, which leaves the cargo. A wish is for a color and then a petal that's been pressed and is still on the island. A new cargo comes every third night, and at no other time. | What's in a cargo. That the jetty shows that offer and those payments. Which of several such seeds is chosen. |
+| The collection can only be completed by swapping | An island starts with just its three wild plants. Every gene in a passport, and every pressed form, is also in one of those or in something that came by sea. Only opening a parcel or trading brings anything by sea, and the page opens only a parcel that it has read from a code. A form is pressed just when it blooms, and is never lost or counted twice. The herbarium is complete just when it has all 36. | That the wild plants have nine genes, on all 29,791 islands. That sailors alone are enough, in six whole games. |
+| Every bloom carries a passport of its ancestry | Every plant, seed and jar has a passport, which never changes. A flower takes just the pollen that was chosen, from a flower or a jar, and keeps it until it's harvested or dug up. The passports of a pod's seeds name that plant and that pollen as parents. A seed has one gene of each pair from each of them, and their islands and home, but no others. | That the page passes on the bed and the pollen that were clicked. What the passport, the family tree and the chart draw. |
 
-It's also proved that scattering the spare seeds keeps every gift and every seed with a form that the
-herbarium needs. The odds that a cross shows, the hints and the rest of the page are only tested.
+It's also proved that:
+
+- Only sleeping passes a day, and a plant stays in its bed until it's dug up.
+- The spare seeds are the home-bred ones with no form that the herbarium needs, and scattering takes
+  from the tin just the seeds that it's given. That the button gives it the spare ones is only tested.
+- The page leaves an island only after a yes, and settling never replaces one. That a yes doesn't
+  carry over to an island which another tab has settled meanwhile is only tested.
+
+The odds that a cross shows, the warnings, the hints and the rest of the page are only tested.
+
+The proofs are about the page's own moves, and those about the page as a whole trust Stet's runtime.
+A save is checked each time that it's read: its passports have to fit their parents, and its pressed
+forms their plants. That doesn't catch a save that's been carefully forged. Browsers have no lock on
+their storage, so if two tabs move within a few milliseconds, one move may be lost.
 
 ## Where the brief was silent
 
@@ -44,6 +56,7 @@ herbarium needs. The odds that a cross shows, the hints and the rest of the page
 - A code has 16 to 31 characters. It carries the last six islands that its line has visited, and its
   generation up to 30. It doesn't carry parents, so a family tree stops at what came by sea.
 - Any number of islands can open a code, once each. That includes the one that sent it.
+- Twins get different codes, until 961 of them have been posted. A flower's pollen keeps its code.
 - An island is known only by its name, so two players who draw the same name share a stamp.
 - Codes catch mistakes, but not cheats: anyone who reads the source can write one.
 - Days pass only when you sleep, plants never die, and wild seed never runs out.
@@ -53,7 +66,8 @@ herbarium needs. The odds that a cross shows, the hints and the rest of the page
 In site/src, rules/ has the genes, codes, sailors and the island, with no vars or views. game.stet
 saves the island, art/ has the drawings and screens/ has the views. The styles are in site/styles.
 Codes that have been sent depend on the order of the forms and of the words in islands' names, so
-never reorder those. After changing a saved type, run `stet accept` and commit saved/.
+never reorder those, or edit the codes in rules/sent_codes.tests. After changing a saved type, run
+`stet accept` and commit saved/.
 
 It uses Stet's look, icons, dialogs, toasts, tabs, data table and zoomable. It leaves out
 extra/tree_view, which draws an indented outline where the passport wants a pedigree of pictures, and
