@@ -44,3 +44,18 @@ test "there's a hint for bare beds, for a friend's pollen, and for full beds" {
   _ = here.open(parcel_of(:seed, "55 44 22 22 00 22", [0]))
   expect hint(visit(here, browser: "full")).starts_with("Veined Orchid Flame (No. 5) needs a bed.")
 }
+
+test "the hint points to the wild seed, once that's all that has a form which is needed" {
+  // The gift has all that Old Tobiah could offer, but not the Tendril leaf that No. 3 hides.
+  var here = new_island()
+  here.dig_up(2, 2)
+  for i, ranks in ["11 11 11 55 11 33", "44 00 11 11 22 22"] {
+    here.sow(3 + i, here.open(parcel_of(:seed, ranks, [0])) else panic("it's new"))
+  }
+
+  here.sleep()
+  for bed in 3..5 { here.water(bed) }
+  here.sleep()
+  expect hint(visit(here))
+    == "Veined Orchid Heart (No. 3) has something that your herbarium needs. Sow it."
+}
