@@ -8,7 +8,7 @@ import ./parcel { Parcel }
 import ./register { Id }
 
 // A pick chooses among the passports that there are so far.
-type Move =
+pub type Move =
   | sow(Bed, pick: u8)
   | tend_all(Luck)
   | pollinate(Bed, pick: u8)
@@ -18,7 +18,7 @@ type Move =
   | open(Parcel)
   | trade
 
-fn make(edit here: Island, move: Move) {
+pub fn make(edit here: Island, move: Move) {
   count = here.register.size()
   match move {
     :sow(bed, pick) => here.sow(bed, pick % count)
