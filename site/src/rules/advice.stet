@@ -23,19 +23,27 @@ pub fn next_step(here: Island) -> Step {
   growing = here.beds.filter_map(bed => bed)
   if growing.any(plant => plant.stage is :ripe(_)) { return :harvest }
   if growing.any(plant => plant.stage == :dry_bud) { return :water }
-  if seed_worth_sowing(here, growing) is some(seed) {
-    return if here.empty_bed() is none { :make_room(seed) } else { :sow(seed) }
+  if seed_worth_sowing(here, prospects.seeds_by_promise(here), growing) is some(seed) {
+    return sowing_of(here, seed)
   }
 
   if is_offer_useful(here) and here.tin.any(seed => here.would_sailor_take(seed)) { return :trade }
   if cross_worth_making(here, growing) is some(step) { return step }
   if growing.any(plant => plant.stage != :blooming) { return :sleep }
-  if growing.is_empty() { :sow_wild } else { :share }
+  if growing.is_empty() { return :sow_wild }
+
+  // Sailors count a wild gene as one that the island has, so waiting may never bring it.
+  wild_seeds: List<Id> = List.filled_by(register.wild_count, id => id)
+  sowing_of(here, seed_worth_sowing(here, wild_seeds, growing) else return :share)
+}
+
+fn sowing_of(here: Island, seed: Id) -> Step {
+  if here.empty_bed() is none { :make_room(seed) } else { :sow(seed) }
 }
 
 // A seed is worth sowing if it's ahead of everything in the beds, for some form that's needed.
-fn seed_worth_sowing(here: Island, growing: [Plant]) -> Id? {
-  prospects.seeds_by_promise(here).first_where(seed => {
+fn seed_worth_sowing(here: Island, seeds: [Id], growing: [Plant]) -> Id? {
+  seeds.first_where(seed => {
     news = news_in(here.genome(seed), here.herbarium)
     news.shown.any(gene => not is_on_its_way(here, growing, gene))
       or news.hidden.any(gene => not growing.any(plant => here.genome(plant.id).carries(gene)))

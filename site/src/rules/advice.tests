@@ -4,7 +4,11 @@ import ./island { Bed, bed_count }
 import ./isles { Isle }
 import ./moves { Move }
 
-fn worth(here: Island, id: Id) -> Int { here.herbarium.wanted_in(here.genome(id)).size }
+// A plant that will show a new form is the last that anyone would spare.
+fn worth(here: Island, id: Id) -> Int {
+  news = news_in(here.genome(id), here.herbarium)
+  10 * news.shown.size + news.hidden.size
+}
 
 fn bed_to_spare(here: Island) -> Bed {
   var best: Bed = 0
