@@ -110,3 +110,28 @@ test "scattering the spare seeds keeps those that the herbarium needs" {
   expect tab.texts(css(".seeds li small"))
     == ["No. 8 · Bred here", "No. 7 · Bred here", "No. 6 · Bred here"]
 }
+
+test "digging up names a form that only the plant's pod has" {
+  // The jar's last pinch is in bed 1.
+  var here = new_island()
+  jar = here.open(parcel_of(:pollen, "55 44 22 22 00 22", [1])) else panic("it's new")
+  for bed in 0..3 { here.pollinate(bed, jar) }
+  for bed in 1..3 { here.dig_up(bed, bed) }
+  tab = visit(here)
+  tab.click("Bed 1: Veined Orchid Round")
+  tab.click("Dig up")
+  expect tab.is_visible("Its pod will be lost. It’s the island’s only source of Flame petal.")
+}
+
+test "a plant isn't called the only source of a form if its pollen is in another's pod" {
+  var here = new_island()
+  here.sow(3, here.open(parcel_of(:seed, "05 44 22 22 00 22", [1])) else panic("it's new"))
+  here.sleep()
+  here.water(3)
+  here.sleep()
+  here.pollinate(0, 3)
+  tab = visit(here)
+  tab.click("Bed 4: Veined Orchid Round")
+  tab.click("Dig up")
+  expect tab.count(css("dialog")) == 0 and tab.is_visible("Sow bed 4")
+}
