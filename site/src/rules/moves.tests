@@ -43,7 +43,7 @@ fn tend_all(edit here: Island, luck: Luck) {
   }
 }
 
-fn genes_on(here: Island) -> Set<Gene> {
+pub fn genes_on(here: Island) -> Set<Gene> {
   var ids: List<Id> = [0, 1, 2]
   ids.extend(here.tin)
   for jar in here.jars { ids.push(jar.id) }
