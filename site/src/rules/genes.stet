@@ -38,7 +38,11 @@ pub fn genes_of(feature: Feature) -> List<Gene> {
   List.filled_by(rank_count, rank => Gene { feature, rank })
 }
 
-pub fn all_genes() -> List<Gene> { Feature.all.flat_map(feature => genes_of(feature)) }
+pub fn all_genes() -> List<Gene> {
+  claim every gene: Gene { result.has(gene) }
+
+  Feature.all.flat_map(feature => genes_of(feature))
+}
 
 pub fn Pair.new(one: Rank, other: Rank) -> Pair {
   Pair { shown: min(one, other), hidden: max(one, other) }

@@ -335,7 +335,7 @@ spec fn Island.has_in_stock(self, id: Id) -> Bool {
   }
 }
 
-spec fn Island.has_gene(self, gene: Gene) -> Bool {
+pub spec fn Island.has_gene(self, gene: Gene) -> Bool {
   any id, passport in @register.passports { @has_in_stock(id) and passport.genome.carries(gene) }
 }
 

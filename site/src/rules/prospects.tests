@@ -1,4 +1,3 @@
-import ./island { Bed }
 import ./isles { Isle }
 import ./moves { Move, genes_on }
 import ./parcel { Parcel }
@@ -27,12 +26,12 @@ test "a warning names just the needed forms that the island would lose" (
     plant = here.beds[bed] else continue
     var after = copy here
     after.dig_up(bed, plant.id)
-    expect found_only_in(here, plant.id) == needed_and_gone(here, after)
+    expect lost_with_plant(here, bed, plant.id) == needed_and_gone(here, after)
   }
 
   for seed in [0, 1, 2] + here.tin {
     var after = copy here
     _ = after.post_seed(seed)
-    expect found_only_in(here, seed) == needed_and_gone(here, after)
+    expect lost_with_seed(here, seed) == needed_and_gone(here, after)
   }
 }

@@ -13,7 +13,7 @@ import ../words
 import ./pedigree { Pedigree }
 import ./popup { Popup }
 import ./posting
-import ./warnings { is_sure, rarity_warning }
+import ./warnings { digging_warning, is_sure, seed_warning }
 
 // `bed` is where the holder is growing, if that's where its passport was opened.
 pub view PassportPopup(here: Island, holder: Id, bed: Bed?) {
@@ -86,15 +86,14 @@ view Disposal(here: Island, id: Id, bed: Bed?) {
 }
 
 fn dig_up(here: Island, bed: Bed, id: Id) {
-  pod_warning = if here.beds[bed]?.mate() is none { "" } else { "Its pod will be lost. " }
-  if await is_sure("Dig up", pod_warning + rarity_warning(here, id)) {
+  if await is_sure("Dig up", digging_warning(here, bed, id)) {
     game.dig_up(bed, id)
     navigation.return_to(bed)
   }
 }
 
 fn scatter(here: Island, seed: Id) {
-  if await is_sure("Scatter", rarity_warning(here, seed)) {
+  if await is_sure("Scatter", seed_warning(here, seed)) {
     game.scatter([seed])
     navigation.close_popup()
   }

@@ -10,7 +10,7 @@ import ../rules/register { Id }
 import ../words
 import ./popup { Popup }
 import ./postcard { Postcard }
-import ./warnings { is_sure, rarity_warning }
+import ./warnings { is_sure, seed_warning }
 
 pub view PostButtons(here: Island, id: Id) {
   if here.is_in_flower(id) { <PostPollen id={id}/> }
@@ -34,7 +34,7 @@ pub view PostSeed(here: Island, id: Id, ...button) {
 }
 
 fn post_seed(here: Island, seed: Id) {
-  if not await is_sure("Post it", rarity_warning(here, seed)) { return }
+  if not await is_sure("Post it", seed_warning(here, seed)) { return }
   navigation.show(:posted(game.post_seed(seed) else return))
 }
 

@@ -1,13 +1,22 @@
 // Asks before the player gives up something that would be hard to get back.
 import widgets/dialog
 import ../game
-import ../rules/island { Island }
+import ../rules/genes { Gene }
+import ../rules/island { Bed, Island }
 import ../rules/prospects
 import ../rules/register { Id }
 import ../words
 
-pub fn rarity_warning(here: Island, id: Id) -> Text {
-  rare = prospects.found_only_in(here, id)
+pub fn seed_warning(here: Island, seed: Id) -> Text {
+  rarity_warning(prospects.lost_with_seed(here, seed))
+}
+
+pub fn digging_warning(here: Island, bed: Bed, plant: Id) -> Text {
+  pod_warning = if here.beds[bed]?.mate() is none { "" } else { "Its pod will be lost. " }
+  pod_warning + rarity_warning(prospects.lost_with_plant(here, bed, plant))
+}
+
+fn rarity_warning(rare: [Gene]) -> Text {
   if rare.is_empty() { "" } else { "It’s the island’s only source of {words.list_genes(rare)}." }
 }
 
