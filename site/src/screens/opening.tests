@@ -106,6 +106,14 @@ test "a link waits for a new player to settle, and isn't followed again" {
   expect tab.texts(css(".seeds h2 small")) == ["1 seed"]
 }
 
+test "a link's parcel is still waiting if the page is reloaded before the player settles" {
+  tab = open_tab("/#{seed_code}")
+  tab.reload()
+  expect tab.is_visible(
+    "A friend has sent you a parcel. Settle an island, and it’ll be waiting in your barrel."
+  )
+}
+
 test "following a link keeps the rest of the page's address" {
   tab = open_tab("/?from=mail#{seed_code}")
   expect tab.address().starts_with("/?from=mail") and not tab.address().contains("SPEM")
