@@ -114,6 +114,31 @@ test "a link's parcel is still waiting if the page is reloaded before the player
   )
 }
 
+test "a link's code waits through anything, until it's opened or typed over" {
+  set_time_limit(120s)
+  tab = open_tab("/#{seed_code}")
+  for label in ["Sail on", "Settle here", "Sleep", "Jetty", "How to play"] {
+    tab.click(label)
+    tab.reload()
+  }
+
+  tab.click("Barrel")
+  expect tab.value("A friend’s code") == seed_code
+  match each("opened", "opened before", "typed over") {
+    "opened" => tab.click("Open")
+    "opened before" => {
+      tab.click("Open")
+      tab.visit("/#{seed_code}")
+      tab.click("Open")
+    }
+    else => tab.type("A friend’s code", "S")
+  }
+
+  tab.reload()
+  tab.click("Barrel")
+  expect tab.value("A friend’s code") == ""
+}
+
 test "following a link keeps the rest of the page's address" {
   tab = open_tab("/?from=mail#{seed_code}")
   expect tab.address().starts_with("/?from=mail") and not tab.address().contains("SPEM")
