@@ -19,21 +19,26 @@ var refusal: Refusal? = none
 
 pub live has_draft = not @draft.is_empty()
 
-// A link to the page may end with # and a code. It's filled in, and the player opens it.
+// A link to the page may end with # and a code. It's filled in, and the player opens it. Until then
+// it stays in the address, so that a reload doesn't lose it.
 task follow_link {
   restart on router.fragment()
 
   if router.fragment().is_empty() { return }
-  edit_draft(router.fragment())
+  @draft = router.fragment()
+  @refusal = none
   navigation.go_to(:barrel)
+}
 
-  // Only the code is taken off, since the page may be served from any folder.
-  router.replace("#")
+// Only the code is taken off, since the page may be served from any folder.
+fn forget_link() {
+  if not router.fragment().is_empty() { router.replace("#") }
 }
 
 pub fn edit_draft(text: Str) {
   @draft = text
   @refusal = none
+  forget_link()
 }
 
 // A whole link may be pasted in place of its code.
@@ -53,6 +58,7 @@ fn open_draft() {
     navigation.show(:arrived(arrival, id))
   } else {
     @refusal = :opened_before(arrival)
+    forget_link()
   }
 }
 

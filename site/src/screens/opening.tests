@@ -139,8 +139,18 @@ test "a link's code waits through anything, until it's opened or typed over" {
   expect tab.value("A friend’s code") == ""
 }
 
+test "a link's code can be mended a key at a time" {
+  tab = friends_tab()
+  tab.visit("/#SPEM-3925-594J-3P")
+  tab.press_in("A friend’s code", "end")
+  for key in ["a", "9", "enter"] { tab.press(key) }
+  expect tab.texts(css(".postcard h3")) == ["Freckled Coral Flame"]
+}
+
 test "following a link keeps the rest of the page's address" {
   tab = open_tab("/?from=mail#{seed_code}")
+  tab.click("Settle here")
+  tab.click("Open")
   expect tab.address().starts_with("/?from=mail") and not tab.address().contains("SPEM")
 }
 
