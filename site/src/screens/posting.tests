@@ -33,3 +33,14 @@ test "a seed that's posted leaves the tin, after a warning if it's the only one 
   expect tab.texts(css(".seeds h2 small")) == ["0 seeds"]
   expect tab.texts(css(".postcard .stamp .middle")) == ["Gannet", "Kettle"]
 }
+
+test "a posted seed's code can be copied from the log, with only a keyboard" {
+  var here = new_island()
+  _ = here.post_seed(2)
+  tab = visit(here)
+  tab.click("Barrel")
+  tab.focus(css(".logbook .thumbnail"))
+  tab.press("tab")
+  tab.press("enter")
+  expect tab.copied() == tab.texts(css(".logbook .code"))[0]
+}
