@@ -1,4 +1,5 @@
 import test_tabs { css }
+import ../rules/parcel
 import ../rules/samples { parcel_of }
 import ../visits { new_island, visit }
 
@@ -43,4 +44,21 @@ test "a posted seed's code can be copied from the log, with only a keyboard" {
   tab.press("tab")
   tab.press("enter")
   expect tab.copied() == tab.texts(css(".logbook .code"))[0]
+}
+
+test "every kind of row in the log copies its own code" {
+  set_time_limit(120s)
+  var here = new_island()
+  for kind in parcel.Kind.all { _ = here.open(parcel_of(kind, "55 44 22 22 00 22", [0, 1])) }
+  _ = here.post_seed(0)
+  _ = here.open(here.post_pollen(1) else panic("it's in flower"))
+  tab = visit(here)
+  tab.click("Barrel")
+  codes = tab.texts(css(".logbook .code"))
+  expect codes.size == 5
+  tab.focus(css(".logbook tbody tr:first-child .thumbnail"))
+  for written in codes {
+    for key in ["tab", "enter", "tab"] { tab.press(key) }
+    expect tab.copied() == written
+  }
 }
