@@ -5,6 +5,7 @@
 .mail .logbook { grid-column: 1 / -1; grid-template-columns: minmax(0, 1fr) }
 .logged { display: flex; gap: 0.6rem; align-items: center; font: 600 1rem var(--font-heading) }
 .logged .thumbnail { width: 2.2rem }
+.logged .icon { flex: none }
 .logbook .code { font-size: 0.85rem; user-select: all }
 
 .barrel-words { display: flex; gap: 1.2rem; align-items: center }

@@ -1,5 +1,7 @@
 // A table of every parcel that has gone through the barrel.
 import fields
+import icons { Icon }
+import widgets/toasts
 import extra/data_table
 import ../rules/code
 import ../rules/forms { flower_name }
@@ -43,11 +45,33 @@ pub view Logbook(here: Island) {
           "flower" => <span class="logged">
             <PassportButton here={here} id={row.passport}/>{row.flower}
           </span>
-          "code" => <span class="code">{row.code}</span>
+          "code" => <LoggedCode written={row.code}/>
           else => "{@table.cell_text(row, field)}"
         }
       }
     </data_table.Table>
     if @table.page_count > 1 { <data_table.Footer table={@table}/> }
   </section>
+}
+
+view LoggedCode(written: Str) {
+  <span class="logged">
+    <span class="code">{written}</span>
+    <button
+      class="ghost icon small"
+      aria-label="Copy {written}"
+      title="Copy code"
+      on.click={await copy_code(written)}
+    >
+      <Icon name={icons.copy_icon}/>
+    </button>
+  </span>
+}
+
+fn copy_code(take written: Text) {
+  if await Clipboard.write(written) {
+    toasts.show("The code is copied.", kind: :success)
+  } else {
+    toasts.show("This browser won’t copy it, so select the code instead.", kind: :warning)
+  }
 }
