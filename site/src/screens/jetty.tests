@@ -100,3 +100,16 @@ test "a sailor leaves on the night that they said" {
   tab.click("Sleep")
   expect tab.texts(css(".hail h2")) == ["Captain Nkechi, of the Fair Exchange"]
 }
+
+test "on a sailor's last day, nobody is told to start a pod for them" {
+  var here = new_island()
+  here.dig_up(2, 2)
+  for _ in 0..2 { here.sleep() }
+  tab = visit(here)
+  expect tab.texts(css(".hint"))
+    == ["The next sailor will trade for any seed that you breed. Cross two flowers to get some."]
+  tab.click("Jetty")
+  expect tab.texts(css(".price .aside")) == [
+    "You have no such seed in your tin, and this ship will sail before a new pod could ripen. The next sailor will take any seed that you breed.",
+  ]
+}
