@@ -65,6 +65,13 @@ test "whatever has been done, following the hints completes the herbarium" (
     // The gardener is only left to wait for others once there's nothing more to bring out.
     expect step != :share or here.stock().all(id => worth(here, id) == 0)
     follow(edit here, step, edit rng)
+
+    // A sailor who was said to want a cross's seeds is still in port when they're ripe.
+    if step == :breed_for_sailor {
+      var morning = copy here
+      morning.sleep()
+      expect morning.visit.sailor == here.visit.sailor
+    }
   }
 
   expect here.herbarium.is_complete()
