@@ -15,6 +15,7 @@ pub type Step =
   | bring_out(plant: Id, gene: Gene)
   | use_jar(jar: Id)
   | breed_for_sailor
+  | breed_for_next_sailor
   | sleep
   | sow_wild
   | share
@@ -77,5 +78,6 @@ fn cross_worth_making(here: Island, growing: [Plant]) -> Step? {
     }
   }
 
-  if is_offer_useful(here) and here.visit.wish is none { :breed_for_sailor } else { none }
+  if not is_offer_useful(here) or here.visit.wish is not none { return none }
+  if here.nights_in_port() == 1 { :breed_for_next_sailor } else { :breed_for_sailor }
 }

@@ -45,7 +45,8 @@ fn follow(edit here: Island, step: Step, edit rng: random.Rng) {
     }
     :bring_out(plant, _) => here.pollinate(open_flower(here, plant), plant)
     :use_jar(jar) => here.pollinate(open_flower(here), jar)
-    :breed_for_sailor => here.pollinate(open_flower(here), here.flowers()[0])
+    :breed_for_sailor | :breed_for_next_sailor =>
+      here.pollinate(open_flower(here), here.flowers()[0])
     :sleep | :share => here.sleep()
     :sow_wild => here.sow(0, 0)
   }

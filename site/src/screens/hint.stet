@@ -26,6 +26,8 @@ fn wording(here: Island, step: Step) -> Text {
       "The pollen of {title_of(here, jar)} has something new. Cross any flower with it."
     :breed_for_sailor =>
       "{sailor} will trade for any seed that you breed. Cross two flowers to get some."
+    :breed_for_next_sailor =>
+      "The next sailor will trade for any seed that you breed. Cross two flowers to get some."
     :sleep => "Things are growing. Sleep, and see what the morning brings."
     :sow_wild => "The beds are bare. Sow some wild seed."
     :share => "Leave some pollen in the barrel and swap codes with a friend, or sleep until the next ship comes."

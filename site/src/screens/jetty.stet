@@ -103,7 +103,11 @@ view Price(here: Island, offer: Parcel) {
     </ul>
     if @payments.is_empty() {
       <p class="aside">
-        "You have no such seed in your tin. Cross two flowers in the garden, and harvest the pod in the morning."
+        if here.nights_in_port() == 1 {
+          "You have no such seed in your tin, and this ship will sail before a new pod could ripen. The next sailor will take any seed that you breed."
+        } else {
+          "You have no such seed in your tin. Cross two flowers in the garden, and harvest the pod in the morning."
+        }
       </p>
     }
   </section>
