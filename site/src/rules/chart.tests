@@ -26,3 +26,8 @@ test "a hundred and twenty islands each have room, inside the chart, and stay wh
     expect chart.marks[..i].all(other => other.at.distance_to(mark.at) >= 130)
   }
 }
+
+test "two thousand islands are charted within a test's time limit" {
+  routes: List<List<Int>> = List.filled_by(400, n => List.filled_by(5, stop => 100 + n * 70 + stop))
+  expect Set.of(chart_of(routes).marks.map(mark => "{mark.at.x} {mark.at.y}")).size == 2001
+}
