@@ -62,8 +62,9 @@ fn Chart.add_mark(edit self, isle: Isle, next_stop: Size) -> Size {
 fn Chart.free_berth_near(self, wanted: Point) -> Point {
   // This many rings hold several berths for every island.
   rings = 3 + F64(@marks.size).sqrt().to_int_clamped(0, 1000)
+  taken = Set.of(@marks.map(mark => mark.at.bits()))
   berths_within(rings)
-      .filter(berth => not @marks.any(mark => mark.at == berth))
+      .filter(berth => not taken.has(berth.bits()))
       .min_by(berth => berth.distance_to(wanted))
     else panic("there are more berths than islands")
 }
@@ -82,6 +83,9 @@ fn berths_within(rings: Int) -> List<Point> {
 
   berths
 }
+
+// A float can't be in a Set. Berths are exact, so their bits tell them apart.
+fn Point.bits(self) -> (u64, u64) { (@x.bits(), @y.bits()) }
 
 fn Point.distance_to(self, other: Point) -> Int {
   (@x - other.x).hypot(@y - other.y).to_int_clamped(0, Int.max_value())
