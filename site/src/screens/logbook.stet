@@ -1,8 +1,8 @@
 // A table of every parcel that has gone through the barrel.
 import fields
 import icons { Icon }
-import widgets/toasts
 import extra/data_table
+import widgets/toasts
 import ../rules/code
 import ../rules/forms { flower_name }
 import ../rules/island { Island }
