@@ -75,7 +75,7 @@ pub fn Herbarium.wanted_in(self, genome: Genome) -> List<Gene> {
 pub fn Herbarium.press(edit self, plant: Id, genome: Genome, day: Int) {
   claim every gene: Gene { @has(gene) == ((old self).has(gene) or genome.shows(gene)) }
   claim every pressing in @pressings[old @pressings.size..] {
-    pressing.plant == plant and genome.shows(pressing.gene)
+    pressing.plant == plant and pressing.day == day and genome.shows(pressing.gene)
   }
 
   for feature in Feature.all {

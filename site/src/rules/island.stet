@@ -48,9 +48,11 @@ pub type Island {
     pressing.plant < @register.size()
       and @register.passports[pressing.plant].genome.shows(pressing.gene)
   }
-  // No move makes the island forget a parcel that it has opened, or a form that it has pressed.
+  // No move makes the island forget a parcel that it has opened or posted, or a form that it has
+  // pressed.
   claim every method {
     (old @opened.entries).is_prefix_of(@opened.entries)
+      and (old @posted.entries).is_prefix_of(@posted.entries)
       and (old @herbarium.pressings).is_prefix_of(@herbarium.pressings)
   }
   // A plant stays in its bed until it's dug up, and keeps the pollen that it took until its
@@ -232,6 +234,7 @@ pub fn Island.post_pollen(edit self, flower: Id) -> Parcel? {
   claim if result is some(sent) { sent.genome == @genome(flower) and sent.kind == :pollen }
   claim if result is some(sent) { @register.is_packed_in(flower, sent) }
   claim (result is not none) == (old self).is_in_flower(flower)
+  claim if result is some(sent) { @posted.has(sent) }
 
   if not @is_in_flower(flower) { return none }
   @post(flower, :pollen)
@@ -243,6 +246,9 @@ pub fn Island.post_seed(edit self, seed: Id) -> Parcel? {
   claim if result is some(sent) { @register.is_packed_in(seed, sent) }
   claim (result is not none) == (seed < wild_count or (old @tin).has(seed))
   claim @tin == (old @tin).filter(other => other != seed)
+
+  // The seed has gone, so its code has to be in the log.
+  claim if result is some(sent) { @posted.has(sent) }
 
   if not @has_seed(seed) { return none }
   @tin.retain(other => other != seed)
@@ -274,9 +280,7 @@ pub fn Island.open(edit self, arrival: Parcel) -> Id? {
   }
 
   claim if result is some(id) { id == old @register.size() and @register.size() == id + 1 }
-  claim if result is some(id) {
-    @passport(id).route == arrival.route.filter(stop => stop != @home()) + [@home()]
-  }
+  claim if result is some(id) { @is_passport_for(id, arrival) }
 
   claim if result is some(id) {
     @genome(id) == arrival.genome and match arrival.kind {
@@ -294,6 +298,13 @@ pub fn Island.open(edit self, arrival: Parcel) -> Id? {
 
   @opened.enter(Entry { parcel: arrival, passport: id, day: @day })
   id
+}
+
+// Whatever comes by sea has its parcel's sender, generation and islands, and then home.
+spec fn Island.is_passport_for(self, id: Id, arrival: Parcel) -> Bool {
+  @passport(id).origin == :arrived(arrival.kind, arrival.route[arrival.route.size - 1])
+    and @passport(id).generation == arrival.generation
+    and @passport(id).route == arrival.route.filter(stop => stop != @home()) + [@home()]
 }
 
 // Returns everything that's on the island: wild, in a bed or a pod, in the tin or in a jar.
@@ -376,6 +387,8 @@ pub fn Island.trade(edit self, payment: Id, wanted: Parcel) -> Id? {
     none => identical(self, old self)
   }
 
+  claim if result is some(id) { @is_passport_for(id, wanted) }
+
   // It's one seed for one, and the sailor doesn't have that seed to trade again.
   claim if result is some(id) {
     id == old @register.size()
@@ -425,6 +438,10 @@ pub fn Island.sleep(edit self) {
   claim @day == old @day + 1
   claim every gene: Gene {
     @herbarium.has(gene) == ((old @herbarium).has(gene) or @is_blooming(gene))
+  }
+
+  claim every pressing in @herbarium.pressings[old @herbarium.pressings.size..] {
+    pressing.day == @day
   }
 
   // A new sailor calls every three days, and until then nothing is added to the cargo.
