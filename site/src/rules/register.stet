@@ -15,7 +15,8 @@ pub type Origin = wild | bred(mother: Id, father: Id) | arrived(kind: Kind, send
 
 pub Origin is Json
 
-// The route has every island that this plant or its ancestors have been on, with the latest last.
+// The route has every island that this plant or its ancestors have been on, with home last. A cross
+// lists the seed parent's islands before the pollen's, whichever were visited later.
 pub data Passport is Json {
   genome: Genome,
   origin: Origin,
@@ -101,7 +102,7 @@ pub fn Register.admit(edit self, arrival: Parcel) -> Id {
   @passports.size - 1
 }
 
-// A parcel has room for only the latest stops of a long route.
+// A parcel has room for only the last stops of a long route.
 pub fn Register.pack(self, id: Id, kind: Kind) -> Parcel {
   require id < @passports.size
   claim result.genome == @passports[id].genome and result.kind == kind and result.sender() == @home

@@ -23,6 +23,16 @@ test "a parcel carries the latest six stops, and the passport keeps them all" {
   expect numbers(register.pack(id, :seed).route) == [2, 3, 4, 5, 6, 9]
 }
 
+test "if a cross has too many islands for a code, the seed parent's are left off first" {
+  var register = Register(Isle.numbered(9))
+  traveler = register.admit(parcel_of(:seed, plain, [1, 2, 3, 4, 5]))
+  newcomer = register.admit(parcel_of(:seed, plain, [6]))
+  (one_way, other_way) =
+    (register.breed(traveler, newcomer, 0), register.breed(newcomer, traveler, 0))
+  expect numbers(register.pack(one_way, :seed).route) == [2, 3, 4, 5, 6, 9]
+  expect numbers(register.pack(other_way, :seed).route) == [1, 2, 3, 4, 5, 9]
+}
+
 test "a very long line can still be packed" {
   var register = Register(Isle.numbered(9)), id: Id = 0
   for _ in 0..1000 { id = register.breed(id, id, 0) }
