@@ -135,3 +135,15 @@ test "a plant isn't called the only source of a form if its pollen is in another
   tab.click("Dig up")
   expect tab.count(css("dialog")) == 0 and tab.is_visible("Sow bed 4")
 }
+
+test "scattering a seed warns of the forms that no jar has, and only those" {
+  var here = new_island()
+  _ = here.open(parcel_of(:pollen, "55 44 22 22 00 22", [1]))
+  _ = here.open(parcel_of(:seed, "55 45 22 22 00 22", [1]))
+  tab = visit(here)
+  tab.click("Passport No. 5")
+  tab.click("Scatter")
+  expect tab.is_visible("It’s the island’s only source of Midnight color.")
+  tab.click("Cancel")
+  expect tab.texts(css(".seeds h2 small")) == ["1 seed"]
+}
