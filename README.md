@@ -12,12 +12,31 @@ written in Stet, whose pages are experimental. It has only been tried in Chromiu
     stet test --thorough --scripts    # most page tests need Chromium
     stet release                      # writes site/dist, which works from any folder
 
+## Questions for the owner
+
+1. **Should an island outlast a crash?** A browser that's killed can lose its last minute of play,
+   and one that clears its storage loses the island, as there's no backup. Stet's `:unsent` storage
+   would survive a crash, but every save would have to move there, where an older page can't see it.
+2. **Should an island be able to open its own code?** It can, once. That adds no gene, but a posted
+   seed comes back without its family tree, and can be posted again under a new code. Refusing would
+   mean that a seed posted by mistake is gone.
+3. **Which islands should a code keep, when there are more than six?** A cross lists the seed parent's
+   and then the pollen's, and a code keeps the last six. So it can leave off the friend who has just
+   sent the seed parent, and the chart can join two islands that nothing sailed between. Taking
+   islands from each parent in turn would keep both friends, but draw more such joins.
+4. **Should a family tree cross the sea?** It stops at what came in a code. Adding both parents' genes
+   would make a code 12 characters longer, which is more than its check digits can proofread.
+5. **Should old passports be thrown away?** They're all kept. A whole game takes about 25 KB of the
+   browser's 5 MB, which fills after about 2,000 harvests, or 500 if each line has visited 100 islands.
+   The page then says that it can't save, and only leaving the island makes room.
+
 ## How to play
 
 - **Garden.** Sow a seed, sleep, water its bud, and sleep again. Cross two flowers, and their pod is
   ripe the next morning. A plant has two genes for each of six features. It shows one and hides the
   other, so cross it with itself to bring a hidden form out. Choose any plant to see its passport.
 - **Barrel.** Leave pollen or a seed to get a code or a link, and open the codes that friends send.
+  Its log has every code, to copy again.
 - **Jetty.** A new sailor calls every three days, and trades seeds for ones that you've bred.
 - **Herbarium.** A form is pressed when it first blooms. Press all 36.
 - **Chart.** It shows the islands that your flowers have come by way of.
@@ -26,24 +45,30 @@ written in Stet, whose pages are experimental. It has only been tried in Chromiu
 
 | Rule | Proved | Only tested |
 |-|-|-|
-| A code recreates exactly the same genes | A posted parcel has its plant's genes, its generation and the last six islands of its route. Reading the code for any parcel gives that parcel. Opening it gives one seed or jar with those genes, and its islands in the passport. | That codes are spelled as they always were, and still name the same islands and forms: 31 recorded codes cover every word and every pair of genes. That the page passes them along unchanged. That twins get different codes. |
+| A code recreates exactly the same genes | A posted parcel has its plant's genes, its generation and the last six islands in its passport, and stays in the log. Reading the code for any parcel gives that parcel. Opening it gives one seed or jar with those genes, and its sender, generation and islands in the passport. | That codes are spelled as they always were, and still name the same islands and forms: 31 recorded codes cover every word and every pair of genes. That the page passes them along unchanged. That twins get different codes. |
 | One mistyped character is caught | A good code is refused if one character is changed, left out or added, unless that only alters a capital or a gap. So is one with a character beyond ASCII. | That the right character is pointed out, and that two which change places are caught. Taking a code out of a pasted link, or out of the spaces around it. |
 | Importing it twice gives nothing extra | A parcel opens the first time, and opening it again changes nothing. No move makes an island forget one that it has opened, brings back a seed that's gone, or refills a jar. | That this lasts through a reload, and holds across two tabs. |
-| Sailors offer a gene that your island lacks whenever their cargo has one | Just that, for every island and cargo. A trade is made just when the payment is a home-bred seed from the tin that shows any wish. It swaps that for the seed on offer, which leaves the cargo. A wish is for a color and then a petal that's been pressed and is still on the island. A new cargo comes every third night, and at no other time. | What's in a cargo. That the jetty shows that offer and those payments. Which of several such seeds is chosen. |
-| The collection can only be completed by swapping | An island starts with just its three wild plants. Every gene in a passport, and every pressed form, is also in one of those or in something that came by sea. Only opening a parcel or trading brings anything by sea, and the page opens only a parcel that it has read from a code. A form is pressed just when it blooms, and is never lost or counted twice. The herbarium is complete just when it has all 36. | That the wild plants have nine genes, on all 29,791 islands. That sailors alone are enough, in six whole games. |
-| Every bloom carries a passport of its ancestry | Every plant, seed and jar has a passport, which never changes. A flower takes just the pollen that was chosen, from a flower or a jar, and keeps it until it's harvested or dug up. The passports of a pod's seeds name that plant and that pollen as parents. A seed has one gene of each pair from each of them, and their islands and home, but no others. | That the page passes on the bed and the pollen that were clicked. What the passport, the family tree and the chart draw. |
+| Sailors offer a gene that your island lacks whenever their cargo has one | Just that, for every island and cargo. A trade is made just when the payment is a home-bred seed from the tin that shows any wish. It swaps that for the seed on offer, which leaves the cargo and keeps its islands. A wish is for a color and then a petal that's been pressed and is still on the island. A new cargo comes every third night, and at no other time. | What's in a cargo. That the jetty shows that offer and those payments. Which of several such seeds is chosen. |
+| The collection can only be completed by swapping | An island starts with just its three wild plants. Every gene in a passport, and every pressed form, is also in one of those or in something that came by sea. Only opening a parcel or trading brings anything by sea, and the page opens only a parcel that it has read from a code. A form is pressed just when it blooms, with that day's date, and is never lost or counted twice. The herbarium is complete just when it has all 36. | That the wild plants have nine genes, and are what they always were, on all 29,791 islands. That sailors alone are enough, in six whole games. |
+| Every bloom carries a passport of its ancestry | Every plant, seed and jar has a passport, which never changes. A flower takes just the pollen that was chosen, from a flower or a jar, and keeps it until it's harvested or dug up. The passports of a pod's seeds name that plant and that pollen as parents. A seed has one gene of each pair from each of them, and their islands and home, but no others. | The order of a seed's islands. That the page passes on the bed and the pollen that were clicked. What the passport, the family tree and the chart draw. |
 
 It's also proved that:
 
 - Only sleeping passes a day, and a plant stays in its bed until it's dug up.
 - The spare seeds are the home-bred ones with no form that the herbarium needs, and scattering takes
   from the tin just the seeds that it's given. That the button gives it the spare ones is only tested.
-- The page leaves an island only after a yes, and settling never replaces one. That a yes doesn't
-  carry over to an island which another tab has settled meanwhile is only tested.
+- The page leaves an island only after a yes, and the rule for settling never replaces one. That a yes
+  doesn't carry over to an island which another tab has settled meanwhile is only tested.
+- An "only source" warning lists just the needed forms that the island has before a move and not after
+  it. That it tries the right move, and that the page shows it, is only tested.
 
-The odds that a cross shows, the warnings, the hints and the rest of the page are only tested.
+The odds that a cross shows, the hints and the rest of the page are only tested. One test follows the
+hints to a complete herbarium, after any moves at all.
 
 The proofs are about the page's own moves, and those about the page as a whole trust Stet's runtime.
+Only `settle`, `play` and `abandon` in game.stet can write the save, but no claim stops a slip in the
+first two from erasing it.
+
 A save is checked each time that it's read: its passports have to fit their parents, and its pressed
 forms their plants. That doesn't catch a save that's been carefully forged. Browsers have no lock on
 their storage, so if two tabs move within a few milliseconds, one move may be lost.
@@ -53,9 +78,10 @@ their storage, so if two tabs move within a few milliseconds, one move may be lo
 - An island *lacks* a gene if nothing there carries it now, whether wild, in a bed or a pod, in the
   tin or in a jar. A hidden gene counts as carried, and a pressed form doesn't.
 - A sailor's first trade takes any home-bred seed. The next two ask for a color and then a petal.
-- A code has 16 to 31 characters. It carries the last six islands that its line has visited, and its
+- A code has 16 to 31 characters. It carries the last six islands in its passport, and its
   generation up to 30. It doesn't carry parents, so a family tree stops at what came by sea.
 - Any number of islands can open a code, once each. That includes the one that sent it.
+- A link's code stays in the address until it's opened or typed over, so a reload doesn't lose it.
 - Twins get different codes, until 961 of them have been posted. A flower's pollen keeps its code.
 - An island is known only by its name, so two players who draw the same name share a stamp.
 - Codes catch mistakes, but not cheats: anyone who reads the source can write one.
