@@ -1,5 +1,6 @@
 #!/usr/bin/env node
 // Kills a real browser two seconds after a move, and looks at what the page then comes back to.
+import { readFileSync } from "node:fs";
 import { setTimeout as sleep } from "node:timers/promises";
 import { start } from "./support/chromium.mjs";
 
@@ -47,7 +48,79 @@ async function recentPlayComesBack(profile) {
   await browser.kill();
 }
 
-for (const test of [recentPlayComesBack]) {
-  await test(test.name);
-  console.log(`passed: ${test.name}`);
+async function aNewIslandComesBack(profile) {
+  let browser = await start(profile);
+  let tab = await browser.open();
+  await tab.click("Settle here");
+  await tab.shows(".day", "Day 1");
+  const name = await tab.run(`document.querySelector("h1").textContent`);
+  browser = await crash(browser, profile);
+  tab = await browser.open();
+  await tab.shows("h1", name);
+  await browser.kill();
 }
+
+// Returns a browser whose disk has an island where older pages kept it, and nothing else. The
+// save is padded with this many spaces, to stand for a long game.
+async function savedByAnOlderPage(profile, padding) {
+  const browser = await start(profile);
+  const tab = await browser.open("/blank");
+  const text = readFileSync(new URL("../site/src/older_save.json", import.meta.url), "utf8");
+  await tab.run(`localStorage["seed-barrel"] = ${JSON.stringify(text)} + " ".repeat(${padding})`);
+  await browser.quit();
+  return start(profile);
+}
+
+// The crash also undoes the carrying over, so the next page finds the older save again. A browser
+// that has crashed opens all of its tabs at once.
+async function playOnAnOlderSaveComesBack(profile, padding = 0) {
+  let browser = await savedByAnOlderPage(profile, padding);
+  await sleepUntil(await browser.open(), 5, 11);
+  browser = await crash(browser, profile);
+  const tabs = await Promise.all([browser.open(), browser.open(), browser.open()]);
+  for (const tab of tabs) await tab.shows(".day", "Day 11");
+  await sleepUntil(tabs[0], 11, 12);
+  browser = await crash(browser, profile);
+  await (await browser.open()).shows(".day", "Day 12");
+  await browser.kill();
+}
+
+// A browser has room for about five million characters.
+const soDoesOneTooLargeToCopy = (profile) => playOnAnOlderSaveComesBack(profile, 4_000_000);
+
+async function aLeftIslandStaysLeft(profile) {
+  let browser = await savedByAnOlderPage(profile, 0);
+  let tab = await browser.open();
+  for (const label of ["How to play", "Leave this island for good", "Leave"]) await tab.click(label);
+  await tab.shows("h1", "The Seed Barrel");
+  for (let crashes = 0; crashes < 2; crashes++) {
+    browser = await crash(browser, profile);
+    tab = await browser.open();
+    await tab.shows("h1", "The Seed Barrel");
+  }
+
+  await sleep(1000);
+  await tab.shows("h1", "The Seed Barrel");
+  await browser.kill();
+}
+
+const tests = [
+  recentPlayComesBack,
+  aNewIslandComesBack,
+  playOnAnOlderSaveComesBack,
+  soDoesOneTooLargeToCopy,
+  aLeftIslandStaysLeft,
+];
+
+for (const test of tests) {
+  try {
+    await test(test.name);
+    console.log(`passed: ${test.name}`);
+  } catch (error) {
+    console.log(`FAILED: ${test.name}: ${error.message}`);
+    process.exitCode = 1;
+  }
+}
+
+// A test that failed has left its browser running, which this ends.
+process.exit();
