@@ -14,9 +14,6 @@ written in Stet, whose pages are experimental. It has only been tried in Chromiu
 
 ## Questions for the owner
 
-1. **Should an island outlast a crash?** A browser that's killed can lose its last minute of play,
-   and one that clears its storage loses the island, as there's no backup. Stet's `:unsent` storage
-   would survive a crash, but every save would have to move there, where an older page can't see it.
 2. **Should an island be able to open its own code?** It can, once. That adds no gene, but a posted
    seed comes back without its family tree, and can be posted again under a new code. Refusing would
    mean that a seed posted by mistake is gone.
@@ -68,6 +65,9 @@ hints to a complete herbarium, after any moves at all.
 The proofs are about the page's own moves, and those about the page as a whole trust Stet's runtime.
 Only `settle`, `play` and `abandon` in game.stet can write the save, but no claim stops a slip in the
 first two from erasing it.
+
+An island comes back as it last stood after the browser is killed, and an older page's save is carried
+over whole. Both are only tested, by killing a real Chromium in test/killed_browser.mjs.
 
 A save is checked each time that it's read: its passports have to fit their parents, and its pressed
 forms their plants. That doesn't catch a save that's been carefully forged. Browsers have no lock on

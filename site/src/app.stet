@@ -3,6 +3,7 @@ import widgets/dialog
 import widgets/toasts
 import ./art/parts { Parts }
 import ./game
+import ./older_save
 import ./rules/code
 import ./rules/island { Island }
 import ./rules/register { Register }
@@ -13,7 +14,7 @@ const config = site.Config { base: "./" }
 
 // An island is never erased unless the player has said yes.
 claim before game.abandon() { dialog.confirm returned true }
-claim never uses Storage.set except [game.settle, game.play, game.abandon]
+claim never uses Storage.set except [game.settle, game.play, game.abandon, older_save.carry_over]
 claim never uses Island.new except [game.Save.settle]
 
 // Nothing comes by sea unless it's read from a code, or traded for.

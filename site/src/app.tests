@@ -1,6 +1,6 @@
 import test_tabs { BrowserTab, css, open_tab }
 import ./rules/samples { parcel_of }
-import ./visits { new_island, visit }
+import ./visits { leave, new_island, visit }
 
 with test_tabs
 
@@ -18,11 +18,11 @@ test "a player sails on to another island, settles, and is still there after a r
 test "a save that can't be read is reported, and kept" {
   tab = open_tab("/")
   expect tab.count(css(".alert")) == 0
-  tab.store(:local, "seed-barrel", "\{broken")
+  tab.store(:unsent, "seed-barrel", "\{broken")
   tab.reload()
   expect tab.has_text(css(".alert"), "can’t be read")
   tab.click("Settle here")
-  expect tab.stored(:local, "seed-barrel.unread") == "\{broken"
+  expect tab.stored(:unsent, "seed-barrel.unread") == "\{broken"
 }
 
 test "an island is left only if the player says yes" {
@@ -87,9 +87,7 @@ test "a popup closes when another tab leaves the island" {
 }
 
 fn leave_and_settle_again(tab: BrowserTab) {
-  tab.click("How to play")
-  tab.click("Leave this island for good")
-  tab.click("Leave")
+  leave(tab)
   tab.click("Settle here")
 }
 
@@ -98,9 +96,9 @@ test "a yes to leaving one island doesn't erase the next, which another tab has 
   first.click("How to play")
   first.click("Leave this island for good")
   leave_and_settle_again(second)
-  saved = second.stored(:local, "seed-barrel")
+  saved = second.stored(:unsent, "seed-barrel")
   first.click("Leave")
-  expect first.stored(:local, "seed-barrel") == saved
+  expect first.stored(:unsent, "seed-barrel") == saved
 }
 
 test "a yes to scattering one island's seeds doesn't scatter a gift on the next" {

@@ -2,11 +2,14 @@
 import json { Json }
 import storage
 import ./navigation
+import ./older_save
 import ./rules/genes { Gene, Luck }
 import ./rules/island { Bed, Island }
 import ./rules/isles { Isle }
 import ./rules/parcel { Parcel }
 import ./rules/register { Id }
+
+const save_key = "seed-barrel"
 
 data Save { island: Island? = none }
 Save is Json
@@ -18,8 +21,11 @@ fn Save.settle(edit self, home: Isle) {
   if @island is none { @island = Island(home) }
 }
 
+var area = older_save.carry_over(save_key)
+
 // A popup may be about something that another tab has just used up.
-live save = storage.slot("seed-barrel", Save {}, on.outside_change: navigation.close_popup())
+live save =
+  storage.slot(save_key, Save {}, area: @area, on.outside_change: navigation.close_popup())
 
 // This is none until the player has settled somewhere.
 pub live current = @save.value.island

@@ -11,7 +11,13 @@ pub fn new_island() -> Island { Island(Isle.numbered(2419)) }
 // Opens the page in a browser that has this island saved.
 pub fn visit(here: Island, browser: Str = "ours") -> BrowserTab {
   tab = open_tab("/", browser: browser)
-  tab.store(:local, "seed-barrel", "\{\"island\":{json.encode(here)}}")
+  tab.store(:unsent, "seed-barrel", "\{\"island\":{json.encode(here)}}")
   tab.reload()
   tab
+}
+
+pub fn leave(tab: BrowserTab) {
+  tab.click("How to play")
+  tab.click("Leave this island for good")
+  tab.click("Leave")
 }

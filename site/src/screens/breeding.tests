@@ -46,10 +46,10 @@ test "each source of pollen says what it could bring, with the best first" {
 
 test "a cross that's given up changes nothing" {
   tab = visit(new_island())
-  saved = tab.stored(:local, "seed-barrel")
+  saved = tab.stored(:unsent, "seed-barrel")
   tab.click("Cross bed 1")
   tab.press("escape")
-  expect tab.count(css("dialog")) == 0 and tab.stored(:local, "seed-barrel") == saved
+  expect tab.count(css("dialog")) == 0 and tab.stored(:unsent, "seed-barrel") == saved
 }
 
 test "a seed goes in the bed that was chosen, and its new forms are announced when it blooms" {

@@ -85,10 +85,10 @@ test "a trade isn't made if another tab changes the offer while the player is be
   for tab in [first, second] { tab.click("Jetty") }
   first.click("Trade No. 5")
   second.click(each("Trade No. 8", "Sleep"))
-  saved = second.stored(:local, "seed-barrel")
+  saved = second.stored(:unsent, "seed-barrel")
   first.click("Trade it anyway")
   expect first.is_visible("Things have changed, so that trade wasn’t made.")
-  expect first.stored(:local, "seed-barrel") == saved
+  expect first.stored(:unsent, "seed-barrel") == saved
 }
 
 test "a sailor leaves on the night that they said" {

@@ -43,11 +43,11 @@ test "a code gives nothing the second time, however it's spelled, even after a r
   tab.click("Sow No. 4")
   tab.click("Sleep")
   tab.reload()
-  saved = tab.stored(:local, "seed-barrel")
+  saved = tab.stored(:unsent, "seed-barrel")
   open_code(tab, each(seed_code, " spem 3925594j3pa9 ", "https://example.com/#SPEM-3925-594J-3PA9"))
   expect tab.texts(css("#refusal"))
     == ["You opened this parcel on day 2, and there’s nothing left in it."]
-  expect tab.stored(:local, "seed-barrel") == saved
+  expect tab.stored(:unsent, "seed-barrel") == saved
 }
 
 test "two tabs of one island can't both open a code" {
@@ -83,7 +83,7 @@ test "a mistyped character is marked, and the code opens once it's mended" {
 test "a letter that codes never use isn't taken for the one that it looks like" {
   set_time_limit(120s)
   tab = friends_tab()
-  saved = tab.stored(:local, "seed-barrel")
+  saved = tab.stored(:unsent, "seed-barrel")
 
   // This is the third code in rules/sent_codes.tests. The last stand-in for its Q is Cyrillic.
   for wrong in ["0", "1", "I", "L", "O", "Ԛ"] {
@@ -91,7 +91,7 @@ test "a letter that codes never use isn't taken for the one that it looks like" 
     expect tab.texts(css(".proofread mark")) == [wrong]
   }
 
-  expect tab.stored(:local, "seed-barrel") == saved
+  expect tab.stored(:unsent, "seed-barrel") == saved
   open_code(tab, "S48C-GM34-8X4B-QM2X")
   expect tab.texts(css(".postcard .eyebrow")) == ["seed from Far Turtle Light"]
 }
