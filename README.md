@@ -12,21 +12,6 @@ written in Stet, whose pages are experimental. It has only been tried in Chromiu
     stet test --thorough --scripts    # most page tests need Chromium
     stet release                      # writes site/dist, which works from any folder
 
-## Questions for the owner
-
-2. **Should an island be able to open its own code?** It can, once. That adds no gene, but a posted
-   seed comes back without its family tree, and can be posted again under a new code. Refusing would
-   mean that a seed posted by mistake is gone.
-3. **Which islands should a code keep, when there are more than six?** A cross lists the seed parent's
-   and then the pollen's, and a code keeps the last six. So it can leave off the friend who has just
-   sent the seed parent, and the chart can join two islands that nothing sailed between. Taking
-   islands from each parent in turn would keep both friends, but draw more such joins.
-4. **Should a family tree cross the sea?** It stops at what came in a code. Adding both parents' genes
-   would make a code 12 characters longer, which is more than its check digits can proofread.
-5. **Should old passports be thrown away?** They're all kept. A whole game takes about 25 KB of the
-   browser's 5 MB, which fills after about 2,000 harvests, or 500 if each line has visited 100 islands.
-   The page then says that it can't save, and only leaving the island makes room.
-
 ## How to play
 
 - **Garden.** Sow a seed, sleep, water its bud, and sleep again. Cross two flowers, and their pod is
@@ -70,17 +55,30 @@ An island comes back as it last stood after the browser is killed, and an older 
 over whole. Both are only tested, by killing a real Chromium in test/killed_browser.mjs.
 
 A save is checked each time that it's read: its passports have to fit their parents, and its pressed
-forms their plants. That doesn't catch a save that's been carefully forged. Browsers have no lock on
-their storage, so if two tabs move within a few milliseconds, one move may be lost.
+forms their plants. That doesn't catch a save that's been carefully forged.
+
+## Limits
+
+- An island can open its own code, once. That adds no gene, but a posted seed comes back without its
+  family tree, and can be posted again under a new code.
+- A code has 16 to 31 characters, which is as many as its check digits can proofread. It carries its
+  generation up to 30, and the last six islands in its passport. A cross lists the seed parent's
+  islands and then the pollen's, so a code can leave off the friend who has just sent the seed
+  parent, and the chart can join two islands that nothing sailed between.
+- A code doesn't carry parents, so a family tree stops at what came by sea.
+- Passports are all kept. A whole game takes about 25 KB of the browser's 5 MB, which fills after
+  about 2,000 harvests, or 500 if each line has visited 100 islands. The page then says that it can't
+  save, and only leaving the island makes room.
+- Browsers have no lock on their storage, so if two tabs move in the same instant, one move may be lost.
+- After a crash, the page may show an earlier day for a moment. A move in that moment is dropped.
+- An older page doesn't see the island once this one has opened it.
 
 ## Where the brief was silent
 
 - An island *lacks* a gene if nothing there carries it now, whether wild, in a bed or a pod, in the
   tin or in a jar. A hidden gene counts as carried, and a pressed form doesn't.
 - A sailor's first trade takes any home-bred seed. The next two ask for a color and then a petal.
-- A code has 16 to 31 characters. It carries the last six islands in its passport, and its
-  generation up to 30. It doesn't carry parents, so a family tree stops at what came by sea.
-- Any number of islands can open a code, once each. That includes the one that sent it.
+- Any number of islands can open a code, once each.
 - A link's code stays in the address until it's opened or typed over, so a reload doesn't lose it.
 - Twins get different codes, until 961 of them have been posted. A flower's pollen keeps its code.
 - An island is known only by its name, so two players who draw the same name share a stamp.
