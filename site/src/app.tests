@@ -1,6 +1,6 @@
 import test_tabs { BrowserTab, css, open_tab }
 import ./rules/samples { parcel_of }
-import ./visits { leave, new_island, visit }
+import ./visits { leave, new_island, save_of, visit }
 
 with test_tabs
 
@@ -114,4 +114,23 @@ test "a yes to scattering one island's seeds doesn't scatter a gift on the next"
   second.click("Open")
   first.click("Scatter")
   expect first.texts(css(".seeds h2 small")) == ["1 seed"]
+}
+
+test "settling just after another tab has settled keeps that tab's island" {
+  tab = open_tab("/")
+  expect tab.texts(css(".landfall h2")) != ["Far Kettle Skerry"]
+  tab.store(:unsent, "seed-barrel", save_of(new_island()), is_heard: false)
+  tab.click("Settle here")
+  expect tab.texts(css("h1")) == ["Far Kettle Skerry"]
+  expect open_tab("/").texts(css("h1")) == ["Far Kettle Skerry"]
+}
+
+test "an island that sleeps on day 100 is there on day 101" {
+  var here = new_island()
+  for _ in 1..100 { here.sleep() }
+  tab = visit(here)
+  tab.click("Sleep")
+  expect tab.texts(css("h1, .day")) == ["Far Kettle Skerry", "Day 101"]
+  tab.reload()
+  expect tab.texts(css("h1, .day")) == ["Far Kettle Skerry", "Day 101"]
 }

@@ -8,10 +8,12 @@ import ./rules/isles { Isle }
 // Orchid Heart that hides the Tendril leaf. Each has a Wheel crown, a Button eye and Fern leaves.
 pub fn new_island() -> Island { Island(Isle.numbered(2419)) }
 
+pub fn save_of(here: Island) -> Text { "\{\"island\":{json.encode(here)}}" }
+
 // Opens the page in a browser that has this island saved.
 pub fn visit(here: Island, browser: Str = "ours") -> BrowserTab {
   tab = open_tab("/", browser: browser)
-  tab.store(:unsent, "seed-barrel", "\{\"island\":{json.encode(here)}}")
+  tab.store(:unsent, "seed-barrel", save_of(here))
   tab.reload()
   tab
 }
