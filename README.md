@@ -39,8 +39,9 @@ It's also proved that:
 - Only sleeping passes a day, and a plant stays in its bed until it's dug up.
 - The spare seeds are the home-bred ones with no form that the herbarium needs, and scattering takes
   from the tin just the seeds that it's given. That the button gives it the spare ones is only tested.
-- The page leaves an island only after a yes, and the rule for settling never replaces one. That a yes
-  doesn't carry over to an island which another tab has settled meanwhile is only tested.
+- The page leaves an island only after a yes. Settling never replaces one, and after any move it's the
+  same island, no earlier, with all of its passports, pressings and log. That a yes doesn't carry over
+  to an island which another tab has settled meanwhile is only tested.
 - An "only source" warning lists just the needed forms that the island has before a move and not after
   it. That it tries the right move, and that the page shows it, is only tested.
 
@@ -48,8 +49,8 @@ The odds that a cross shows, the hints and the rest of the page are only tested.
 hints to a complete herbarium, after any moves at all.
 
 The proofs are about the page's own moves, and those about the page as a whole trust Stet's runtime.
-Only `settle`, `play` and `abandon` in game.stet can write the save, but no claim stops a slip in the
-first two from erasing it.
+They also trust the two functions that can write to storage: `update` in game.stet, which is one line,
+and `carry_over`, which moves an older page's save.
 
 An island comes back as it last stood after the browser is killed, and an older page's save is carried
 over whole. Both are only tested, by killing a real Chromium in test/killed_browser.mjs.

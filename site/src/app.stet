@@ -7,15 +7,21 @@ import ./older_save
 import ./rules/code
 import ./rules/island { Island }
 import ./rules/register { Register }
+import ./rules/saves { Save }
+import ./screens/almanac
 import ./screens/frame { Frame }
 import ./screens/welcome { Welcome }
 
 const config = site.Config { base: "./" }
 
-// An island is never erased unless the player has said yes.
-claim before game.abandon() { dialog.confirm returned true }
-claim never uses Storage.set except [game.settle, game.play, game.abandon, older_save.carry_over]
-claim never uses Island.new except [game.Save.settle]
+// An island is never erased unless the player has said yes to leaving it.
+claim before Save.abandon(_) { dialog.confirm returned true }
+claim never uses Save.abandon except [almanac.ask_to_leave]
+
+// There's no way round Save's methods, such as writing a blank save or a new island over the old.
+claim never uses Storage.set except [game.update, older_save.carry_over]
+claim never uses Save.new except [game.save]
+claim never uses Island.new except [Save.settle]
 
 // Nothing comes by sea unless it's read from a code, or traded for.
 claim never uses Register.admit except [Island.open, Island.trade]

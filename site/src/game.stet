@@ -1,5 +1,4 @@
 // The island that's saved in this browser, and the moves that the page makes on it.
-import json { Json }
 import storage
 import ./navigation
 import ./older_save
@@ -8,37 +7,27 @@ import ./rules/island { Bed, Island }
 import ./rules/isles { Isle }
 import ./rules/parcel { Parcel }
 import ./rules/register { Id }
+import ./rules/saves { Save }
 
 const save_key = "seed-barrel"
-
-data Save { island: Island? = none }
-Save is Json
-
-// If another tab has just settled, its island is kept.
-fn Save.settle(edit self, home: Isle) {
-  claim if old @island is none { @island?.home() == home } else { identical(self, old self) }
-
-  if @island is none { @island = Island(home) }
-}
 
 var area = older_save.carry_over(save_key)
 
 // A popup may be about something that another tab has just used up.
-live save =
-  storage.slot(save_key, Save {}, area: @area, on.outside_change: navigation.close_popup())
+live save = storage.slot(save_key, Save(), area: @area, on.outside_change: navigation.close_popup())
 
 // This is none until the player has settled somewhere.
 pub live current = @save.value.island
 pub live is_unreadable = @save.is_unreadable
 
-pub fn settle(home: Isle) { @save.change(it => it.settle(home)) }
+// Every change goes through here. It's made to the newest save, which another tab may have written.
+fn update<R: Owned>(change: pure fn(edit Save) -> R) -> R { @save.change(change) }
 
-pub fn abandon() { @save.set(Save {}) }
+pub fn settle(home: Isle) { update(it => it.settle(home)) }
 
-// The move is made on the newest saved island, which another tab may have changed.
-fn play<R: Owned>(move: pure fn(edit Island) -> R) -> R? {
-  @save.change(it => if edit it.island is some(here) { some(move(edit here)) } else { none })
-}
+pub fn abandon() { update(it => it.abandon()) }
+
+fn play<R: Owned>(move: pure fn(edit Island) -> R) -> R? { update(it => it.play(move)) }
 
 pub fn sow(bed: Bed, seed: Id) { _ = play(here => here.sow(bed, seed)) }
 
