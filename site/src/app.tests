@@ -134,3 +134,20 @@ test "an island that sleeps on day 100 is there on day 101" {
   tab.reload()
   expect tab.texts(css("h1, .day")) == ["Far Kettle Skerry", "Day 101"]
 }
+
+test "a yes to leaving doesn't erase an island that this tab hasn't heard of yet" {
+  set_time_limit(120s)
+  tab = visit(new_island())
+  tab.click("How to play")
+  tab.click("Leave this island for good")
+  saved = save_from_another_browser()
+  tab.store(:unsent, "seed-barrel", saved, is_heard: false)
+  tab.click("Leave")
+  expect tab.stored(:unsent, "seed-barrel") == saved
+}
+
+fn save_from_another_browser() -> Text {
+  tab = open_tab("/", browser: "theirs")
+  tab.click("Settle here")
+  tab.stored(:unsent, "seed-barrel") else panic("it has just settled")
+}
