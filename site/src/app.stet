@@ -15,7 +15,7 @@ import ./screens/welcome { Welcome }
 const config = site.Config { base: "./" }
 
 // An island is never erased unless the player has said yes to leaving it.
-claim before Save.abandon(_) { dialog.confirm returned true }
+claim before Save.abandon(_, _) { dialog.confirm returned true }
 claim never uses Save.abandon except [almanac.ask_to_leave]
 
 // There's no way round Save's methods, such as writing a blank save or a new island over the old.

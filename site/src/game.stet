@@ -7,7 +7,7 @@ import ./rules/island { Bed, Island }
 import ./rules/isles { Isle }
 import ./rules/parcel { Parcel }
 import ./rules/register { Id }
-import ./rules/saves { Save }
+import ./rules/saves { Landing, Save }
 
 const save_key = "seed-barrel"
 
@@ -18,14 +18,18 @@ live save = storage.slot(save_key, Save(), area: @area, on.outside_change: navig
 
 // This is none until the player has settled somewhere.
 pub live current = @save.value.island
+pub live landing = @save.value.landing
 pub live is_unreadable = @save.is_unreadable
 
 // Every change goes through here. It's made to the newest save, which another tab may have written.
 fn update<R: Owned>(change: pure fn(edit Save) -> R) -> R { @save.change(change) }
 
-pub fn settle(home: Isle) { update(it => it.settle(home)) }
+pub fn settle(home: Isle) {
+  chance = luck()
+  update(it => it.settle(home, chance))
+}
 
-pub fn abandon() { update(it => it.abandon()) }
+pub fn abandon(agreed: Landing) { update(it => it.abandon(agreed)) }
 
 fn play<R: Owned>(move: pure fn(edit Island) -> R) -> R? { update(it => it.play(move)) }
 

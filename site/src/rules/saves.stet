@@ -1,9 +1,21 @@
 // What a browser keeps: one island, or none. Other files can change it only by the methods here.
 import json { Json }
+import ./genes { Luck }
 import ./island { Island }
 import ./isles { Isle }
 
-pub type Save { pub readonly island: Island? = none }
+// Each island that comes to this browser has a landing of its own, even if it has an earlier one's
+// name. A yes is about one landing.
+pub type Landing = Int
+
+pub type Save { pub readonly island: Island? = none, pub readonly landing: Landing = 0 }
+  claim every method {
+    if old @island is none and @island is not none {
+      @landing > old @landing
+    } else {
+      @landing == old @landing
+    }
+  }
   // Only leaving takes an island away. That covers each move that the page hands to `play`.
   claim every method except [abandon] {
     if old @island is some(was) { @island is some(now) and goes_on_from(now, was) }
@@ -24,10 +36,15 @@ spec fn goes_on_from(now: Island, was: Island) -> Bool {
 pub fn Save.new() -> Save { Save {} }
 
 // If another tab has just settled, its island is kept.
-pub fn Save.settle(edit self, home: Isle) {
+pub fn Save.settle(edit self, home: Isle, luck: Luck) {
   claim if old @island is none { @island?.home() == home } else { identical(self, old self) }
 
-  if @island is none { @island = Island(home) }
+  if @island is none { self = @landed(Island(home), luck) }
+}
+
+// The luck tells two landings apart even if the browser's storage was cleared between them.
+fn Save.landed(self, take island: Island, luck: Luck) -> Save {
+  Save { island, landing: @landing + 1 + luck }
 }
 
 // Returns none if there's no island to make the move on.
@@ -37,4 +54,8 @@ pub fn Save.play<R: Owned>(edit self, move: pure fn(edit Island) -> R) -> R? {
   if edit @island is some(here) { some(move(edit here)) } else { none }
 }
 
-pub fn Save.abandon(edit self) { @island = none }
+pub fn Save.abandon(edit self, agreed: Landing) {
+  claim if old @landing == agreed { @island is none } else { identical(self, old self) }
+
+  @island = none
+}

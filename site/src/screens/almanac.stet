@@ -41,9 +41,10 @@ pub view Almanac(here: Island) {
 
 fn ask_to_leave(take name: Text) {
   detail = "Its plants, seeds and herbarium will be lost. Codes that you’ve sent will still work."
+  asked_about = game.landing
   if await warnings.confirm("Leave {name}?", detail, "Leave") {
     navigation.go_to(:garden)
     opening.edit_draft("")
-    game.abandon()
+    game.abandon(asked_about)
   }
 }
