@@ -39,9 +39,10 @@ It's also proved that:
 - Only sleeping passes a day, and a plant stays in its bed until it's dug up.
 - The spare seeds are the home-bred ones with no form that the herbarium needs, and scattering takes
   from the tin just the seeds that it's given. That the button gives it the spare ones is only tested.
-- The page leaves an island only after a yes. Settling never replaces one, and after any move it's the
-  same island, no earlier, with all of its passports, pressings and log. That a yes doesn't carry over
-  to an island which another tab has settled meanwhile is only tested.
+- The page leaves an island only after a yes, and not if another has been settled in its place. That
+  the page passes on which island it asked about is only tested.
+- Settling never replaces an island, and after any move it's the same island, no earlier, with all of
+  its passports, pressings and log.
 - An "only source" warning lists just the needed forms that the island has before a move and not after
   it. That it tries the right move, and that the page shows it, is only tested.
 

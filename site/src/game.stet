@@ -21,6 +21,9 @@ pub live current = @save.value.island
 pub live landing = @save.value.landing
 pub live is_unreadable = @save.is_unreadable
 
+// A tab that's been frozen may have missed what another has saved.
+pub fn catch_up() { @save.read_again() }
+
 // Every change goes through here. It's made to the newest save, which another tab may have written.
 fn update<R: Owned>(change: pure fn(edit Save) -> R) -> R { @save.change(change) }
 

@@ -57,5 +57,5 @@ pub fn Save.play<R: Owned>(edit self, move: pure fn(edit Island) -> R) -> R? {
 pub fn Save.abandon(edit self, agreed: Landing) {
   claim if old @landing == agreed { @island is none } else { identical(self, old self) }
 
-  @island = none
+  if @landing == agreed { @island = none }
 }

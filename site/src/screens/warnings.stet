@@ -26,9 +26,10 @@ pub fn is_sure(deed: Str, take warning: Text) -> Bool {
   await confirm("Are you sure?", warning.trim(), "{deed} anyway")
 }
 
-// A yes is only about the island that was asked about. Another tab may have left it since.
+// A yes is only about the island that was asked about. Another tab may have replaced it since.
 pub fn confirm(take title: Text, take detail: Text, take accept: Text) -> Bool {
-  home = game.current?.home()
+  asked_about = game.landing
   is_agreed = await dialog.confirm(title, detail: detail, accept: accept, is_destructive: true)
-  is_agreed and game.current?.home() == home
+  game.catch_up()
+  is_agreed and game.landing == asked_about
 }
