@@ -1,7 +1,8 @@
-// How to play, and the way to start again.
+// How to play, and the ways to keep an island or start again.
 import ../game
 import ../navigation
 import ../rules/island { Island }
+import ./copies { SaveCopy }
 import ./opening
 import ./popup { Popup }
 import ./warnings
@@ -30,8 +31,11 @@ pub view Almanac(here: Island) {
         "where a new sailor ties up every three days."
       </p>
     </section>
-    <p class="aside">"Your island is saved in this browser, and nowhere else."</p>
+    <p class="aside">
+      "Your island is saved in this browser, and nowhere else. Save a copy to keep it safe, or to take it to another device."
+    </p>
     <div class="row">
+      <SaveCopy here={here}/>
       <button class="danger" on.click={await ask_to_leave(here.home().name())}>
         "Leave this island for good"
       </button>
