@@ -4,11 +4,13 @@ import widgets/toasts
 import ./art/parts { Parts }
 import ./game
 import ./older_save
+import ./rules/backup
 import ./rules/code
 import ./rules/island { Island }
 import ./rules/register { Register }
 import ./rules/saves { Save }
 import ./screens/almanac
+import ./screens/copies
 import ./screens/frame { Frame }
 import ./screens/welcome { Welcome }
 
@@ -17,6 +19,12 @@ const config = site.Config { base: "./" }
 // An island is never erased unless the player has said yes to leaving it.
 claim before Save.abandon(_, _) { dialog.confirm returned true }
 claim never uses Save.abandon except [almanac.ask_to_leave]
+
+// Nor is it replaced without a yes, or by anything but a copy that has been read and checked.
+claim before Save.restore(_, copied, agreed, _) {
+  backup.read returned some(copied) and (agreed is none or dialog.confirm returned true)
+}
+claim never uses Save.restore except [copies.restore_from]
 
 // There's no way round Save's methods, such as writing a blank save or a new island over the old.
 claim never uses Storage.set except [game.update, older_save.carry_over]

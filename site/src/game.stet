@@ -32,6 +32,12 @@ pub fn settle(home: Isle) {
   update(it => it.settle(home, chance))
 }
 
+// Returns false if there's an island here that the player hasn't agreed to lose.
+pub fn restore(copied: Island, agreed: Landing?) -> Bool {
+  chance = luck()
+  update(it => it.restore(copied, agreed, chance))
+}
+
 pub fn abandon(agreed: Landing) { update(it => it.abandon(agreed)) }
 
 fn play<R: Owned>(move: pure fn(edit Island) -> R) -> R? { update(it => it.play(move)) }

@@ -23,3 +23,9 @@ pub fn leave(tab: BrowserTab) {
   tab.click("Leave this island for good")
   tab.click("Leave")
 }
+
+pub fn open_code(tab: BrowserTab, text: Str) {
+  tab.click("Barrel")
+  tab.type("A friend’s code", text)
+  tab.click("Open")
+}

@@ -9,15 +9,10 @@ import ./isles { Isle }
 pub type Landing = Int
 
 pub type Save { pub readonly island: Island? = none, pub readonly landing: Landing = 0 }
-  claim every method {
-    if old @island is none and @island is not none {
-      @landing > old @landing
-    } else {
-      @landing == old @landing
-    }
-  }
-  // Only leaving takes an island away. That covers each move that the page hands to `play`.
-  claim every method except [abandon] {
+  // Only settling and restoring make a landing, and theirs is a new one.
+  claim every method except [settle, restore] { @landing == old @landing }
+  // Only leaving or restoring takes an island away. That covers each move that's handed to `play`.
+  claim every method except [abandon, restore] {
     if old @island is some(was) { @island is some(now) and goes_on_from(now, was) }
   }
 
@@ -37,9 +32,19 @@ pub fn Save.new() -> Save { Save {} }
 
 // If another tab has just settled, its island is kept.
 pub fn Save.settle(edit self, home: Isle, luck: Luck) {
-  claim if old @island is none { @island?.home() == home } else { identical(self, old self) }
+  claim if old @island is none { @island?.home() == home and @landing > old @landing } else { identical(self, old self) }
 
   if @island is none { self = @landed(Island(home), luck) }
+}
+
+// Returns false if there's an island here that the player hasn't agreed to lose.
+pub fn Save.restore(edit self, copied: Island, agreed: Landing?, luck: Luck) -> Bool {
+  claim result == (old @island is none or old @landing == agreed)
+  claim if result { identical(@island, some(copied)) and @landing > old @landing } else { identical(self, old self) }
+
+  if @island is not none and @landing != agreed { return false }
+  self = @landed(copied, luck)
+  true
 }
 
 // The luck tells two landings apart even if the browser's storage was cleared between them.

@@ -2,7 +2,7 @@
 import ../game
 import ../navigation
 import ../rules/island { Island }
-import ./copies { SaveCopy }
+import ./copies { RestoreCopy, SaveCopy }
 import ./opening
 import ./popup { Popup }
 import ./warnings
@@ -36,6 +36,7 @@ pub view Almanac(here: Island) {
     </p>
     <div class="row">
       <SaveCopy here={here}/>
+      <RestoreCopy/>
       <button class="danger" on.click={await ask_to_leave(here.home().name())}>
         "Leave this island for good"
       </button>

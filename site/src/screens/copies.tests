@@ -1,13 +1,21 @@
-import test_tabs { BrowserTab, TestFile }
-import ../visits { new_island, visit }
+import json
+import test_tabs { BrowserTab, TestFile, css, open_tab }
+import ../visits { new_island, open_code, visit }
 
 with test_tabs
+
+const seed_code = "SPEM-3925-594J-3PA9"
 
 fn save_a_copy(tab: BrowserTab) -> TestFile {
   tab.click("How to play")
   tab.click("Save a copy")
   tab.click("Close")
   tab.downloads().last() else panic("nothing was downloaded")
+}
+
+fn restore(tab: BrowserTab, contents: [u8]) {
+  tab.add_file("chosen.json", "application/json", contents)
+  tab.type("Restore a copy", "chosen.json")
 }
 
 test "a copy is one file, which is named for the island and its day" {
@@ -17,4 +25,85 @@ test "a copy is one file, which is named for the island and its day" {
   here.sleep()
   expect backup.read(save_a_copy(tab).text()) == here
   expect tab.downloads().map(file => file.name) == ["Far Kettle Skerry, day 2.json"]
+}
+
+test "a copy is restored on the first screen of another browser, with no question" {
+  set_time_limit(120s)
+  ours = visit(new_island())
+  open_code(ours, seed_code)
+  for label in ["To the garden", "Cross bed 1", "Use pollen from No. 2", "Sleep", "Jetty"] {
+    ours.click(label)
+  }
+
+  file = save_a_copy(ours)
+
+  phone = open_tab("/", browser: "phone")
+  restore(phone, file.body)
+  expect phone.count(css("dialog[open]")) == 0
+  expect phone.texts(css(".toast")) == ["Restored Far Kettle Skerry on day 2. ×"]
+  phone.reload()
+  expect phone.texts(css(".day")) == ["Day 2"] and phone.is_visible("Harvest bed 1")
+  expect phone.has_text(css(".seeds"), "Freckled Coral Flame")
+  phone.click("Jetty")
+  expect phone.texts(css(".jetty")) == ours.texts(css(".jetty"))
+  open_code(phone, seed_code)
+  expect phone.texts(css("#refusal"))
+    == ["You opened this parcel on day 1, and there’s nothing left in it."]
+  expect save_a_copy(phone) == file
+}
+
+test "restoring over an island asks first, and merges nothing" {
+  set_time_limit(120s)
+  tab = visit(new_island())
+  file = save_a_copy(tab)
+  open_code(tab, seed_code)
+  for label in ["To the garden", "Sleep", "Sleep", "How to play"] { tab.click(label) }
+  restore(tab, file.body)
+  expect tab.has_text(css("dialog.confirm"), "Replace Far Kettle Skerry on day 3?")
+  expect tab.has_text(css("dialog.confirm"), "The copy is of Far Kettle Skerry on day 1.")
+  tab.click("Cancel")
+  expect tab.texts(css(".day, .seeds h2 small")) == ["Day 3", "1 seed"]
+  restore(tab, file.body)
+  tab.click("Restore")
+  expect tab.texts(css(".day, .seeds h2 small")) == ["Day 1", "0 seeds"]
+  tab.click("Barrel")
+  expect tab.is_visible("Nothing has come or gone yet.")
+  open_code(tab, seed_code)
+  tab.click("Close")
+  open_code(tab, seed_code)
+  expect tab.has_text(css("#refusal"), "nothing left in it")
+  tab.click("Garden")
+  expect tab.texts(css(".seeds h2 small")) == ["1 seed"]
+}
+
+test "a file that isn't a whole and honest copy is refused, and nothing changes" {
+  set_time_limit(120s)
+  var here = new_island()
+  here.pollinate(0, 1)
+  here.sleep()
+  seed = here.harvest(0, [0, 0, 0])[0]
+  good = backup.write(here)
+
+  // Neither parent has the last form of petal.
+  passport = here.passport(seed)
+  var forged = copy passport
+  forged.genome.pairs[0].hidden = 5
+  with_a_new_gene = good.replace(json.encode(passport), json.encode(forged))
+  expect with_a_new_gene != good
+
+  tab = visit(here)
+  saved = tab.stored(:unsent, "seed-barrel")
+  tab.click("How to play")
+  picture: List<u8> = [0x89, 'P', 'N', 'G', 13, 10, 26, 10, 0, 0, 0, 13]
+  texts: List<Text> = ["", good[..good.size / 2], "\{}", "\{\"island\":null}", with_a_new_gene]
+  for contents in texts.map(text => concat([text])) + [picture] {
+    restore(tab, contents)
+    expect tab.texts(css(".toast"))
+      == ["That file isn’t a whole copy of an island, so nothing has changed. ×"]
+    expect tab.count(css("dialog.confirm")) == 0
+    tab.click(css(".toast button"))
+  }
+
+  tab.reload()
+  expect tab.stored(:unsent, "seed-barrel") == saved and tab.texts(css(".day")) == ["Day 2"]
 }

@@ -2,7 +2,7 @@ import test_tabs { BrowserTab, css, open_tab }
 import ../rules/code
 import ../rules/isles { Isle }
 import ../rules/samples { parcel_of }
-import ../visits { new_island, visit }
+import ../visits { new_island, open_code, visit }
 
 with test_tabs
 
@@ -10,12 +10,6 @@ with test_tabs
 const seed_code = "SPEM-3925-594J-3PA9"
 
 fn friends_tab() -> BrowserTab { visit(Island(Isle.numbered(0)), browser: "theirs") }
-
-fn open_code(tab: BrowserTab, text: Str) {
-  tab.click("Barrel")
-  tab.type("A friend’s code", text)
-  tab.click("Open")
-}
 
 test "pollen that's posted in one browser has the same genes in another" {
   (ours, theirs) = (visit(new_island()), friends_tab())

@@ -5,6 +5,7 @@ import ../art/scenery { Barrel, Seascape }
 import ../game
 import ../rules/forms { flower_name }
 import ../rules/isles { Isle }
+import ./copies { RestoreCopy }
 import ./opening
 
 fn random_isle() -> Isle { Isle.numbered(Random.below(isles.isle_count)) }
@@ -40,6 +41,7 @@ pub view Welcome() {
           <button on.click={@isle = random_isle()}><Icon name={icons.sailboat}/>"Sail on"</button>
         </div>
       </div>
+      <div class="row"><span class="aside">"Have an island already?"</span><RestoreCopy/></div>
     </div>
     <div class="scene">
       <Seascape/>
