@@ -22,6 +22,9 @@ written in Stet, whose pages are experimental. It has only been tried in Chromiu
 - **Jetty.** A new sailor calls every three days, and trades seeds for ones that you've bred.
 - **Herbarium.** A form is pressed when it first blooms. Press all 36.
 - **Chart.** It shows the islands that your flowers have come by way of.
+- **How to play** has "Save a copy", which downloads the island as a file, and "Restore a copy", which
+  is also on the first screen. Restoring asks before it replaces an island. Nothing is merged, so a
+  code that was opened after the copy was saved can be opened once more.
 
 ## The rules that it keeps
 
@@ -39,8 +42,11 @@ It's also proved that:
 - Only sleeping passes a day, and a plant stays in its bed until it's dug up.
 - The spare seeds are the home-bred ones with no form that the herbarium needs, and scattering takes
   from the tin just the seeds that it's given. That the button gives it the spare ones is only tested.
-- The page leaves an island only after a yes, and not if another has been settled in its place. That
-  the page passes on which island it asked about is only tested.
+- The page leaves an island, or restores a copy over one, only after a yes. A yes is about one island,
+  and does nothing to another that's been settled or restored since. That the page passes on which
+  island it asked about is only tested.
+- Reading a copy gives exactly the island that was written, and restoring puts just that island in the
+  save. That the page downloads and reads the file unchanged is only tested.
 - Settling never replaces an island, and after any move it's the same island, no earlier, with all of
   its passports, pressings and log.
 - An "only source" warning lists just the needed forms that the island has before a move and not after
@@ -56,8 +62,9 @@ and `carry_over`, which moves an older page's save.
 An island comes back as it last stood after the browser is killed, and an older page's save is carried
 over whole. Both are only tested, by killing a real Chromium in test/killed_browser.mjs.
 
-A save is checked each time that it's read: its passports have to fit their parents, and its pressed
-forms their plants. That doesn't catch a save that's been carefully forged.
+A save or a copy is checked each time that it's read: its passports have to fit their parents, and its
+pressed forms their plants. That doesn't catch one that's been carefully forged. The table's rules are
+about an island's own moves, and restoring a copy takes it back to an earlier day.
 
 ## Limits
 
@@ -70,7 +77,7 @@ forms their plants. That doesn't catch a save that's been carefully forged.
 - A code doesn't carry parents, so a family tree stops at what came by sea.
 - Passports are all kept. A whole game takes about 25 KB of the browser's 5 MB, which fills after
   about 2,000 harvests, or 500 if each line has visited 100 islands. The page then says that it can't
-  save, and only leaving the island makes room.
+  save, and only leaving the island or restoring a smaller one makes room.
 - Browsers have no lock on their storage, so if two tabs move in the same instant, one move may be lost.
 - After a crash, the page may show an earlier day for a moment. A move in that moment is dropped.
 - An older page doesn't see the island once this one has opened it.
@@ -95,7 +102,7 @@ Codes that have been sent depend on the order of the forms and of the words in i
 never reorder those, or edit the codes in rules/sent_codes.tests. After changing a saved type, run
 `stet accept` and commit saved/.
 
-It uses Stet's look, icons, dialogs, toasts, tabs, data table and zoomable. It leaves out
+It uses Stet's look, icons, dialogs, toasts, tabs, file button, data table and zoomable. It leaves out
 extra/tree_view, which draws an indented outline where the passport wants a pedigree of pictures, and
 the tooltips and combobox, as nothing is only explained on hover or picked by typing. A plant's genes
 and the herbarium are a list and a picture grid, with nothing to sort, so they aren't data tables.

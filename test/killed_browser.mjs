@@ -4,6 +4,8 @@ import { readFileSync } from "node:fs";
 import { setTimeout as sleep } from "node:timers/promises";
 import { start } from "./support/chromium.mjs";
 
+const olderSave = readFileSync(new URL("../site/src/older_save.json", import.meta.url), "utf8");
+
 async function openCode(tab) {
   await tab.click("Barrel");
   await tab.type("#code", "SPEM-3925-594J-3PA9");
@@ -65,8 +67,7 @@ async function aNewIslandComesBack(profile) {
 async function savedByAnOlderPage(profile, padding) {
   const browser = await start(profile);
   const tab = await browser.open("/blank");
-  const text = readFileSync(new URL("../site/src/older_save.json", import.meta.url), "utf8");
-  await tab.run(`localStorage["seed-barrel"] = ${JSON.stringify(text)} + " ".repeat(${padding})`);
+  await tab.run(`localStorage["seed-barrel"] = ${JSON.stringify(olderSave)} + " ".repeat(${padding})`);
   await browser.quit();
   return start(profile);
 }
@@ -104,12 +105,26 @@ async function aLeftIslandStaysLeft(profile) {
   await browser.kill();
 }
 
+// A save has the same form as a copy.
+async function aRestoredIslandComesBack(profile) {
+  let browser = await settled(profile);
+  const tab = await browser.open();
+  await tab.click("How to play");
+  await tab.choose(olderSave);
+  await tab.click("Restore");
+  await tab.shows(".day", "Day 5");
+  browser = await crash(browser, profile);
+  await (await browser.open()).shows("h1", "Far Kettle Skerry");
+  await browser.kill();
+}
+
 const tests = [
   recentPlayComesBack,
   aNewIslandComesBack,
   playOnAnOlderSaveComesBack,
   soDoesOneTooLargeToCopy,
   aLeftIslandStaysLeft,
+  aRestoredIslandComesBack,
 ];
 
 for (const test of tests) {

@@ -24,6 +24,7 @@ claim never uses Save.abandon except [almanac.ask_to_leave]
 claim before Save.restore(_, copied, agreed, _) {
   backup.read returned some(copied) and (agreed is none or dialog.confirm returned true)
 }
+
 claim never uses Save.restore except [copies.restore_from]
 
 // There's no way round Save's methods, such as writing a blank save or a new island over the old.

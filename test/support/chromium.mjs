@@ -103,8 +103,20 @@ function tabOf(send) {
     await send("Input.insertText", { text });
   }
 
+  // Chooses a file that holds this text.
+  async function choose(text) {
+    const field = `document.querySelector("input[type=file]")`;
+    await until(field);
+    await run(`{
+      const chosen = new DataTransfer();
+      chosen.items.add(new File([${JSON.stringify(text)}], "chosen.json"));
+      ${field}.files = chosen.files;
+      ${field}.dispatchEvent(new Event("change", { bubbles: true }));
+    }`);
+  }
+
   const shows = (selector, text) =>
     until(`document.querySelector("${selector}")?.textContent === ${JSON.stringify(text)}`);
 
-  return { send, run, until, click, type, shows };
+  return { send, run, until, click, type, choose, shows };
 }

@@ -32,7 +32,11 @@ pub fn Save.new() -> Save { Save {} }
 
 // If another tab has just settled, its island is kept.
 pub fn Save.settle(edit self, home: Isle, luck: Luck) {
-  claim if old @island is none { @island?.home() == home and @landing > old @landing } else { identical(self, old self) }
+  claim if old @island is none {
+    @island?.home() == home and @landing > old @landing
+  } else {
+    identical(self, old self)
+  }
 
   if @island is none { self = @landed(Island(home), luck) }
 }
@@ -40,7 +44,11 @@ pub fn Save.settle(edit self, home: Isle, luck: Luck) {
 // Returns false if there's an island here that the player hasn't agreed to lose.
 pub fn Save.restore(edit self, copied: Island, agreed: Landing?, luck: Luck) -> Bool {
   claim result == (old @island is none or old @landing == agreed)
-  claim if result { identical(@island, some(copied)) and @landing > old @landing } else { identical(self, old self) }
+  claim if result {
+    identical(@island, some(copied)) and @landing > old @landing
+  } else {
+    identical(self, old self)
+  }
 
   if @island is not none and @landing != agreed { return false }
   self = @landed(copied, luck)

@@ -1,13 +1,13 @@
 // Saving a copy of the island as a file, and restoring one.
 import icons { Icon }
 import uploads
+import widgets/dialog
 import widgets/toasts
 import ../game
 import ../navigation
 import ../rules/backup
 import ../rules/island { Island }
 import ../rules/saves { Landing }
-import ./warnings
 
 pub view SaveCopy(here: Island) {
   <button on.click={download(here)}><Icon name={icons.download}/>"Save a copy"</button>
@@ -17,15 +17,24 @@ fn download(here: Island) {
   Files.download(Files.from_bytes(backup.file_name(here), "application/json", backup.write(here)))
 }
 
+var chosen: File? = none
+
 pub view RestoreCopy() {
-  <uploads.FileButton multiple={false} on.files={for file in value { restore_from(file) }}>
+  <uploads.FileButton multiple={false} on.files={@chosen = value.first()}>
     <Icon name={icons.upload}/>"Restore a copy"
   </uploads.FileButton>
 }
 
-action restore_from(file: File) {
-  skip if running
+// A task asks the question, since a handler's is withdrawn if its control goes. The file field is
+// replaced after each choice, and so is the first screen if another tab settles.
+task restore_chosen {
+  run while @chosen is some(file)
 
+  await restore_from(file)
+  @chosen = none
+}
+
+fn restore_from(file: File) {
   text = await Files.read_text(file)
   copied = backup.read(text else "") else {
     toasts.show("That file isn’t a whole copy of an island, so nothing has changed.", kind: :error)
@@ -38,12 +47,16 @@ action restore_from(file: File) {
     agreed = game.landing
     title = "Replace {name_and_day(here)}?"
     detail = "The copy is of {name_and_day(copied)}. Nothing is merged, so whatever isn’t in the copy will be lost."
-    if not await warnings.confirm(title, detail, "Restore") { return }
+    if not await dialog.confirm(title, detail: detail, accept: "Restore", is_destructive: true) {
+      return
+    }
   }
 
   if game.restore(copied, agreed) {
     navigation.close_popup()
     toasts.show("Restored {name_and_day(copied)}.", kind: :success)
+  } else {
+    toasts.show("Another tab has changed islands, so the copy wasn’t restored.", kind: :warning)
   }
 }
 

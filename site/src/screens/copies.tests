@@ -1,6 +1,7 @@
 import json
 import test_tabs { BrowserTab, TestFile, css, open_tab }
-import ../visits { new_island, open_code, visit }
+import ../rules/isles { Isle }
+import ../visits { leave, new_island, open_code, save_of, visit }
 
 with test_tabs
 
@@ -106,4 +107,67 @@ test "a file that isn't a whole and honest copy is refused, and nothing changes"
 
   tab.reload()
   expect tab.stored(:unsent, "seed-barrel") == saved and tab.texts(css(".day")) == ["Day 2"]
+}
+
+test "a refusal of an opened code goes when an earlier copy is restored" {
+  set_time_limit(120s)
+  tab = visit(new_island())
+  open_code(tab, seed_code)
+  tab.click("Close")
+  open_code(tab, seed_code)
+  expect tab.has_text(css("#refusal"), "nothing left in it")
+  tab.click("How to play")
+  restore(tab, backup.write(new_island()))
+  tab.click("Restore")
+  expect tab.count(css("#refusal p")) == 0
+}
+
+test "a yes doesn't carry over to an island that another tab has settled or restored" {
+  set_time_limit(120s)
+  (first, second) = (visit(new_island()), open_tab("/", browser: "ours"))
+  first.click("How to play")
+  answer = each("Restore", "Leave")
+  if answer == "Restore" {
+    restore(first, backup.write(Island(Isle.numbered(0))))
+  } else {
+    first.click("Leave this island for good")
+  }
+
+  // The restored island is just like the one that was asked about.
+  if each("settles", "restores") == "settles" {
+    leave(second)
+    second.click("Settle here")
+  } else {
+    second.click("How to play")
+    restore(second, backup.write(new_island()))
+    second.click("Restore")
+  }
+
+  saved = second.stored(:unsent, "seed-barrel")
+  first.click(answer)
+  expect first.stored(:unsent, "seed-barrel") == saved
+  if answer == "Restore" {
+    expect first.has_text(css(".toast"), "the copy wasn’t restored")
+  }
+}
+
+test "a yes still holds if another tab has only played on" {
+  set_time_limit(120s)
+  (first, second) = (visit(new_island()), open_tab("/", browser: "ours"))
+  first.click("How to play")
+  restore(first, backup.write(Island(Isle.numbered(0))))
+  second.click("Sleep")
+  first.click("Restore")
+  for tab in [first, second] {
+    expect tab.texts(css("h1, .day")) == ["Little Gannet Isle", "Day 1"]
+  }
+}
+
+test "the first screen asks too, if another tab has just settled" {
+  tab = open_tab("/")
+  tab.store(:unsent, "seed-barrel", save_of(new_island()), is_heard: false)
+  restore(tab, backup.write(Island(Isle.numbered(0))))
+  expect tab.has_text(css("dialog.confirm"), "Replace Far Kettle Skerry on day 1?")
+  tab.click("Cancel")
+  expect tab.stored(:unsent, "seed-barrel") == save_of(new_island())
 }

@@ -81,8 +81,8 @@ pub view CodeForm(here: Island) {
       <button class="primary">"Open"</button>
     </div>
     <div id="refusal" role="alert">
-      if @refusal is some(refusal) {
-        <p>{explain(here, refusal)}</p>
+      if @refusal is some(refusal) and explain(here, refusal) is some(reason) {
+        <p>{reason}</p>
         if refusal is :mistake(:stray(position) | :mistyped(some(position))) {
           <Proofread text={code_in(@draft)} suspect={position}/>
         }
@@ -91,11 +91,12 @@ pub view CodeForm(here: Island) {
   </form>
 }
 
-fn explain(here: Island, refusal: Refusal) -> Text {
+// A refusal lapses if a copy is restored from before its parcel was opened.
+fn explain(here: Island, refusal: Refusal) -> Text? {
   match refusal {
     :opened_before(arrival) => {
-      when = if here.opened.find(arrival) is some(entry) { "on day {entry.day}" } else { "before" }
-      "You opened this parcel {when}, and there’s nothing left in it."
+      entry = try here.opened.find(arrival)
+      "You opened this parcel on day {entry.day}, and there’s nothing left in it."
     }
     :mistake(:blank) => "Type or paste a code first."
     :mistake(:stray(_)) => "The marked character can’t be right. Codes have only letters and digits, and never 0, 1, I, L or O."
