@@ -74,6 +74,52 @@ test "a mistyped character is marked, and the code opens once it's mended" {
     and tab.value("A friend’s code") == ""
 }
 
+test "a code opens after a mail program has touched it, and only once" {
+  set_time_limit(120s)
+  tab = visit(new_island())
+  open_code(
+    tab,
+    each(
+      "SPEM–3925–594J–3PA9",
+      "SPEM\u{a0}3925\u{a0}594J\u{a0}3PA9",
+      "SPEM-3925-594J-3PA9.",
+      "Https://example.org/#SPEM-3925-594J-3PA9.",
+      " HTTPS://example.org/#SPEM—3925‑594J‐3PA9. ",
+    ),
+  )
+  expect tab.texts(css(".postcard h3")) == ["Freckled Coral Flame"]
+  tab.click("Close")
+  open_code(tab, seed_code)
+  expect tab.has_text(css("#refusal"), "You opened this parcel on day 1")
+}
+
+test "so does a link that's followed" {
+  tab = visit(new_island())
+  tab.visit("/#SPEM%E2%80%933925%E2%80%93594J%E2%80%933PA9.")
+  tab.click("Open")
+  expect tab.texts(css(".postcard h3")) == ["Freckled Coral Flame"]
+}
+
+test "a touched code that's also wrong opens nothing, and the right character is marked" {
+  set_time_limit(120s)
+  tab = visit(new_island())
+  for (typed, shown, marked) in [
+    ("SPEM–3925–594K–3PA9", "SPEM-3925-594K-3PA9", "K"),
+    ("SPEM–3925–594J–3PA8.", "SPEM-3925-594J-3PA8", "8"),
+    ("SPÉM–3925–594J–3PA9", "SPÉM-3925-594J-3PA9", "É"),
+    ("SPEM–3925−594J–3PA9", "SPEM-3925-−594-J3PA-9", "−"),
+    ("SPEM-39.25-594J-3PA9", "SPEM-39.2-5594-J3PA-9", "."),
+    ("https://example.org/#SPEM-3925-594J-3PA9..", "SPEM-3925-594J-3PA9-.", "."),
+  ] {
+    open_code(tab, typed)
+    expect tab.texts(css(".proofread")) == [shown] and tab.texts(css(".proofread mark")) == [marked]
+  }
+
+  open_code(tab, "SPEM-3925-594J-3PA.")
+  expect tab.texts(css("#refusal")) == ["A character is missing, or there’s one too many."]
+  expect tab.is_visible("Nothing has come or gone yet.")
+}
+
 test "a letter that codes never use isn't taken for the one that it looks like" {
   set_time_limit(120s)
   tab = friends_tab()
