@@ -77,3 +77,27 @@ test "a sealed code is refused if it has a kind or a pair that doesn't exist" {
 }
 
 test "any parcel reads back" (sent: Parcel) { expect read(write(sent)) == sent }
+
+const gaps = "- \t\r\n\u{a0}\u{2010}\u{2011}\u{2012}\u{2013}\u{2014}\u{2015}"
+
+test "any code reads the same with any gaps anywhere, and a full stop at its end" (
+  sent: Parcel,
+  insertions: List<(u8, u8)>,
+  has_full_stop: Bool,
+) {
+  var typed = write(sent).replace("-", "").char_list()
+  for (at, pick) in insertions {
+    typed.insert(at % (typed.size + 1), gaps.char_list()[pick % gaps.char_count()])
+  }
+
+  if has_full_stop { typed.push('.') }
+  expect read(typed.map(character => "{character}").join("")) == sent
+}
+
+test "every other character beyond ASCII is refused, and pointed out" {
+  for number in 128..=0xffff {
+    character = Char.of(u32(number)) else continue
+    expect mistake_in("SPEM–39{character}25–594J–3PA9")
+      == if gaps.contains("{character}") { none } else { some(Mistake.stray(6)) }
+  }
+}
