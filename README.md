@@ -31,7 +31,7 @@ written in Stet, whose pages are experimental. It has only been tried in Chromiu
 | Rule | Proved | Only tested |
 |-|-|-|
 | A code recreates exactly the same genes | A posted parcel has its plant's genes, its generation and the last six islands in its passport, and stays in the log. Reading the code for any parcel gives that parcel. Opening it gives one seed or jar with those genes, and its sender, generation and islands in the passport. | That codes are spelled as they always were, and still name the same islands and forms: 31 recorded codes cover every word and every pair of genes. That the page passes them along unchanged. That twins get different codes. |
-| One mistyped character is caught | A good code is refused if one character is changed, left out or added, unless that only alters a capital or a gap. So is one with a character beyond ASCII. | That the right character is pointed out, and that two which change places are caught. Taking a code out of a pasted link, or out of the spaces around it. |
+| One mistyped character is caught | A good code is refused if one character is changed, left out or added, unless that only alters a capital, a gap or one full stop at the very end. So is one with a character beyond ASCII that isn't a gap. | That the right character is pointed out, and that two which change places are caught. That a code opens whatever gaps it has. Taking a code out of a pasted link, or out of the spaces around it. |
 | Importing it twice gives nothing extra | A parcel opens the first time, and opening it again changes nothing. No move makes an island forget one that it has opened, brings back a seed that's gone, or refills a jar. | That this lasts through a reload, and holds across two tabs. |
 | Sailors offer a gene that your island lacks whenever their cargo has one | Just that, for every island and cargo. A trade is made just when the payment is a home-bred seed from the tin that shows any wish. It swaps that for the seed on offer, which leaves the cargo and keeps its islands. A wish is for a color and then a petal that's been pressed and is still on the island. A new cargo comes every third night, and at no other time. | What's in a cargo. That the jetty shows that offer and those payments. Which of several such seeds is chosen. |
 | The collection can only be completed by swapping | An island starts with just its three wild plants. Every gene in a passport, and every pressed form, is also in one of those or in something that came by sea. Only opening a parcel or trading brings anything by sea, and the page opens only a parcel that it has read from a code. A form is pressed just when it blooms, with that day's date, and is never lost or counted twice. The herbarium is complete just when it has all 36. | That the wild plants have nine genes, and are what they always were, on all 29,791 islands. That sailors alone are enough, in six whole games. |
@@ -87,6 +87,8 @@ about an island's own moves, and restoring a copy takes it back to an earlier da
 - An island *lacks* a gene if nothing there carries it now, whether wild, in a bed or a pod, in the
   tin or in a jar. A hidden gene counts as carried, and a pressed form doesn't.
 - A sailor's first trade takes any home-bred seed. The next two ask for a color and then a petal.
+- A gap in a code is a space, a tab, a line break, a no-break space, a hyphen, or a dash from U+2010 to
+  U+2015. One full stop at the very end of a code or a link is ignored, as are capitals in "https".
 - Any number of islands can open a code, once each.
 - A link's code stays in the address until it's opened or typed over, so a reload doesn't lose it.
 - Twins get different codes, until 961 of them have been posted. A flower's pollen keeps its code.

@@ -15,22 +15,33 @@ pub type Mistake =
 
 pub fn write(parcel: Parcel) -> Text { spell(seal.sealed(parcel.digits())) }
 
-// Capitals and gaps make no difference to a code.
-pub fn read(text: [u8]) -> Parcel fails Mistake {
-  claim if succeeds { not text.any(is_stray) and is_whole(digits_in(text)) }
-  claim if not text.any(is_stray) and is_whole(digits_in(text)) {
+// Capitals and gaps make no difference to a code, and nor does one full stop at its very end.
+pub fn read(text: Str) -> Parcel fails Mistake {
+  spec digits_typed = digits_in(text.char_list())
+  spec is_clean = not without_full_stop(text.char_list()).any(is_stray)
+  claim if succeeds { is_clean and is_whole(digits_typed) }
+  claim if is_clean and is_whole(digits_typed) {
     every sent: Parcel {
-      if parcel.stands_for(body_of(digits_in(text)), sent) { succeeds and result == sent }
+      if parcel.stands_for(body_of(digits_typed), sent) { succeeds and result == sent }
     }
   }
 
-  if text.find_where(is_stray) is some(at) { fail Mistake.stray(digits_in(text[..at]).size) }
+  if characters_in(text).find_where(is_stray) is some(at) { fail Mistake.stray(at) }
 
-  digits = digits_in(text)
+  digits = digits_in(text.char_list())
   if digits.is_empty() { fail Mistake.blank }
   if not parcel.is_parcel_size(digits.size - seal_size) { fail Mistake.wrong_length }
   if not seal.is_sealed(digits) { fail Mistake.mistyped(seal.suspect(digits)) }
   Parcel.from_digits(body_of(digits)) else fail Mistake.unknown_cargo
+}
+
+// Returns the characters that count, which are those that a Mistake's position is among.
+pub fn characters_in(text: Str) -> List<Char> {
+  without_full_stop(text.char_list()).filter(character => not is_gap(character))
+}
+
+fn without_full_stop(typed: [Char]) -> [Char] {
+  if typed.last() == '.' { typed[..typed.size - 1] } else { typed }
 }
 
 spec fn is_whole(digits: [Digit]) -> Bool {
@@ -40,46 +51,68 @@ spec fn is_whole(digits: [Digit]) -> Bool {
 fn body_of(digits: [Digit]) -> [Digit] { digits[..digits.size - seal_size] }
 
 fn spell(digits: [Digit]) -> Text {
-  claim digits_in(result.bytes) == digits and not result.bytes.any(is_stray)
+  claim digits_in(result.char_list()) == digits and not result.char_list().any(is_stray)
 
   var text = ""
   for i, digit in digits {
-    if i > 0 and i % 4 == 0 { text.push('-') }
-    text.push(letter_for(digit))
+    if i > 0 and i % 4 == 0 { text.push_char('-') }
+    text.push_char(letter_for(digit))
   }
 
   text
 }
 
-fn letter_for(digit: Digit) -> u8 {
-  claim digit_for(result) == digit and result < 128
+fn letter_for(digit: Digit) -> Char {
+  claim digit_for(result) == digit
 
-  alphabet[digit]
+  Char(alphabet[digit])
 }
 
-fn digits_in(text: [u8]) -> List<Digit> { text.filter_map(digit_for) }
+fn digits_in(typed: [Char]) -> List<Digit> { typed.filter_map(digit_for) }
 
-fn digit_for(byte: u8) -> Digit? {
+fn digit_for(character: Char) -> Digit? {
   // Only a digit's own letter stands for it, as a capital or a small one.
   claim if result is some(digit) {
-    alphabet[digit] == byte or (byte is 'a'..='z' and alphabet[digit] + 32 == byte)
+    Int(alphabet[digit]) == Int(character)
+      or (character is 'a'..='z' and Int(alphabet[digit]) + 32 == Int(character))
   }
 
-  alphabet.find(if byte is 'a'..='z' { byte - 'a' + 'A' } else { byte })
+  alphabet.find(try u8.of(Int(character.upper_ascii())))
 }
 
-pub fn is_gap(byte: u8) -> Bool { byte is '-' | ' ' | '\t' | '\r' | '\n' }
+// A mail program may put a no-break space, or a hyphen or dash of its own, in place of a plain one.
+fn is_gap(character: Char) -> Bool {
+  character is '-' | ' ' | '\t' | '\r' | '\n' | '\u{a0}' | '\u{2010}'..='\u{2015}'
+}
 
-fn is_stray(byte: u8) -> Bool { digit_for(byte) is none and not is_gap(byte) }
+fn is_stray(character: Char) -> Bool { digit_for(character) is none and not is_gap(character) }
 
 pub proof fn a_code_recreates_its_parcel(parcel: Parcel) { claim read(write(parcel)) == parcel }
 
-// Unless it only changes a capital, or one gap to another, a wrong character spoils a code.
-pub proof fn a_wrong_character_is_caught(start: [u8], right: u8, wrong: u8, end: [u8]) {
-  require read(start + [right] + end) succeeds
-  require is_stray(wrong) or digit_for(wrong) != digit_for(right)
+// What makes no difference, as a person would put it, without the reader's own idea of a gap.
+spec fn is_ignored(character: Char, rest: [Char]) -> Bool {
+  character is '-' | ' ' | '\t' | '\r' | '\n'
+    or Int(character) == 0xa0
+    or 0x2010 <= Int(character) <= 0x2015
+    or (character == '.' and rest.is_empty())
+}
 
-  claim read(start + [wrong] + end) fails
+// Unless it only changes a capital, or one gap to another, a wrong character spoils a code.
+pub proof fn a_wrong_character_is_caught(
+  good: Str,
+  bad: Str,
+  start: [Char],
+  right: Char,
+  wrong: Char,
+  end: [Char],
+) {
+  require good.char_list() == start + [right] + end and bad.char_list() == start + [wrong] + end
+  require read(good) succeeds
+  require right != wrong and not (is_ignored(right, end) and is_ignored(wrong, end))
+  require not (right is 'A'..='Z' and Int(wrong) == Int(right) + 32)
+  require not (wrong is 'A'..='Z' and Int(right) == Int(wrong) + 32)
+
+  claim read(bad) fails
 
   (before, after) = (digits_in(start), digits_in(end))
   prove digits_in(start + [right] + end) == before + digits_in([right]) + after
@@ -91,31 +124,24 @@ pub proof fn a_wrong_character_is_caught(start: [u8], right: u8, wrong: u8, end:
   }
 }
 
-// So does a character that's left out or added, unless it's a gap.
-pub proof fn a_missing_or_extra_character_is_caught(start: [u8], extra: u8, end: [u8]) {
-  require not is_gap(extra)
-  require start.size + end.size < Size.max_items()  // No text can be longer than this.
+// So does a character that's left out or added, unless it's a gap or a last full stop.
+pub proof fn a_missing_or_extra_character_is_caught(
+  short: Str,
+  long: Str,
+  start: [Char],
+  extra: Char,
+  end: [Char],
+) {
+  require short.char_list() == start + end and long.char_list() == start + [extra] + end
+  require not is_ignored(extra, end)
 
-  claim read(start + end) fails or read(start + [extra] + end) fails
+  claim read(short) fails or read(long) fails
 }
 
-// That's the rule as a person would put it, without the reader's own idea of a letter or a gap.
-pub proof fn only_capitals_and_gaps_may_differ(start: [u8], right: u8, typed: u8, end: [u8]) {
-  require read(start + [right] + end) succeeds and read(start + [typed] + end) succeeds
-
-  claim right == typed
-    or (right is 'A'..='Z' and typed == right + 32)
-    or (typed is 'A'..='Z' and right == typed + 32)
-    or (right is '-' | ' ' | '\t' | '\r' | '\n' and typed is '-' | ' ' | '\t' | '\r' | '\n')
-
-  if is_stray(typed) or digit_for(typed) != digit_for(right) {
-    a_wrong_character_is_caught(start, right, typed, end)
+pub proof fn any_other_character_beyond_ascii_is_caught(text: Str) {
+  require any character in text.char_list() {
+    Int(character) >= 128 and not is_ignored(character, [])
   }
-}
-
-// Every byte of a character beyond ASCII is 128 or more.
-pub proof fn a_character_beyond_ascii_is_caught(text: [u8]) {
-  require text.any(byte => byte >= 128)
 
   claim read(text) fails
 }

@@ -61,7 +61,7 @@ test "any two different letters that change places are caught" {
 }
 
 fn mistake_in(text: [u8]) -> Mistake? {
-  _ = read(text) catch mistake { return mistake }
+  _ = read(text.utf8_lossy()) catch mistake { return mistake }
   none
 }
 

@@ -44,7 +44,8 @@ pub fn edit_draft(text: Str) {
 // A whole link may be pasted in place of its code.
 fn code_in(text: Str) -> Str {
   trimmed = unicode.trim(text)
-  if trimmed.starts_with("http") { trimmed.cut_last('#').1 else trimmed } else { trimmed }
+  is_link = trimmed.lower_ascii().starts_with("http")
+  if is_link { trimmed.cut_last('#').1 else trimmed } else { trimmed }
 }
 
 fn open_draft() {
@@ -110,22 +111,11 @@ fn explain(here: Island, refusal: Refusal) -> Text? {
 // Shows what was typed, in groups of four, with one character marked.
 view Proofread(text: Str, suspect: Size) {
   <p class="code proofread">
-    for position, character in characters_of(text) key position {
+    for position, character in code.characters_in(text.upper_ascii()) key position {
       if position > 0 and position % 4 == 0 { "-" }
       if position == suspect { <mark>"{character}"</mark> } else { "{character}" }
     }
   </p>
-}
-
-fn characters_of(text: Str) -> List<Char> {
-  var characters = List<Char>()
-  for character in text.upper_ascii().chars {
-    if not (u8.of(Int(character)) is some(byte) and code.is_gap(byte)) {
-      characters.push(character)
-    }
-  }
-
-  characters
 }
 
 pub view Arrived(here: Island, arrival: Parcel, id: Id) {
