@@ -83,3 +83,22 @@ test "a chart of nineteen islands can be read, dragged and zoomed out, on a phon
   expect tab.bounding_box(css(".home .cross")).x > before.x + 30.0
   expect_to_zoom_out_to(tab, 19)
 }
+
+test "any chart opens on home with names that can be read, in any window" {
+  set_time_limit(120s)
+  var here = new_island()
+  parcels = each(0, 1, 150)
+  for n in 0..parcels {
+    route: List<Int> = List.filled_by(5, stop => 3000 + n * 70 + stop)
+    _ = here.open(parcel_of(:seed, "55 33 00 00 00 00", route))
+  }
+
+  tab = visit(here)
+  for (width, height) in [(320, 568), (390, 800), (800, 390), (768, 1024), (1280, 800)] {
+    tab.resize(width, height)
+    tab.click("Chart")
+    expect_a_readable_chart(tab, height)
+    expect_to_zoom_out_to(tab, 1 + 5 * parcels)
+    tab.click("Jetty")
+  }
+}
