@@ -21,7 +21,8 @@ written in Stet, whose pages are experimental. It has only been tried in Chromiu
   Its log has every code, to copy again.
 - **Jetty.** A new sailor calls every three days, and trades seeds for ones that you've bred.
 - **Herbarium.** A form is pressed when it first blooms. Press all 36.
-- **Chart.** It shows the islands that your flowers have come by way of.
+- **Chart.** It shows the islands that your flowers have come by way of. It opens on home, close
+  enough to read. Drag it, or zoom out to see them all.
 - **How to play** has "Save a copy", which downloads the island as a file, and "Restore a copy", which
   is also on the first screen. Restoring asks before it replaces an island. Nothing is merged, so a
   code that was opened after the copy was saved can be opened once more.

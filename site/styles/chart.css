@@ -1,6 +1,6 @@
 .sea-chart { display: grid; grid-template-columns: minmax(0, 1fr); gap: 0.4rem }
-.chart-drawing { display: block; width: 100%; height: auto; overflow: hidden }
-.chart-drawing text { fill: var(--ink); font: italic 14px var(--font-heading); text-anchor: middle }
+.chart-drawing { display: block; width: 100%; height: auto; aspect-ratio: 2; min-height: 60vh; overflow: hidden }
+.chart-drawing text { fill: var(--ink); font-family: var(--font-heading); font-style: italic; text-anchor: middle }
 
 .sea-chart .stamps { justify-content: center }
 

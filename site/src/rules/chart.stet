@@ -91,15 +91,16 @@ fn Point.distance_to(self, other: Point) -> Int {
   (@x - other.x).hypot(@y - other.y).to_int_clamped(0, Int.max_value())
 }
 
-// Returns how far the chart reaches from home, across and down, in the proportions of 2 to 1.
-pub fn Chart.half_size(self) -> Point {
+// Returns how far the chart reaches from home, across and down. `shape` is its width over its
+// height.
+pub fn Chart.half_size(self, shape: F64) -> Point {
   var across = 480.0
   for mark in @marks {
     across = max(
       across,
-      max(mark.at.x.abs() + 0.7 * berth_width, 2.0 * (mark.at.y.abs() + 0.7 * berth_height)),
+      max(mark.at.x.abs() + 0.7 * berth_width, shape * (mark.at.y.abs() + 0.7 * berth_height)),
     )
   }
 
-  Point { x: across, y: across / 2.0 }
+  Point { x: across, y: across / shape }
 }

@@ -20,7 +20,7 @@ test "a hundred and twenty islands each have room, inside the chart, and stay wh
   routes: List<List<Int>> = List.filled_by(40, n => [100 + n * 700, 200 + n * 700, 300 + n * 700])
   (chart, earlier) = (chart_of(routes), chart_of(routes[..20]))
   expect chart.marks.size == 121 and chart.marks[..61] == earlier.marks
-  half = chart.half_size()
+  half = chart.half_size(each(2.0, 0.7))
   for i, mark in chart.marks {
     expect mark.at.x.abs() + 85.0 < half.x and mark.at.y.abs() + 52.0 < half.y
     expect chart.marks[..i].all(other => other.at.distance_to(mark.at) >= 130)

@@ -1,5 +1,6 @@
 // The chart of the islands that this one's flowers have come from.
-import extra/zoomable { Zoomable }
+import browser
+import extra/zoomable { Zoom, Zoomable }
 import ../art/flower { Head }
 import ../art/stamp { Stamps }
 import ../rules/chart { Mark, Point }
@@ -7,10 +8,30 @@ import ../rules/forms { look_of }
 import ../rules/island { Island }
 import ../rules/isles { Isle }
 
+// A name's size in the drawing, and the least size in pixels that the chart opens with.
+const name_size = 14.0
+const readable_size = 13.0
+
 pub view SeaChart(here: Island) {
+  // The map's size on the screen, in pixels.
+  var width = 960.0, height = 480.0
+  var zoom = Zoom()
+
   live drawn = chart.draw(here.register)
-  live half = @drawn.half_size()
+  live half = @drawn.half_size(@width / @height)
+  live readable_scale = max(1.0, readable_size / name_size * 2.0 * @half.x / @width)
   live others = @drawn.marks.size - 1
+
+  task open_on_home {
+    restart on @readable_scale
+
+    @zoom = Zoom(@readable_scale)
+  }
+
+  fn measure(map: HTMLElement) {
+    box = map.get_bounding_client_rect()
+    if box.width > 0.0 and box.height > 0.0 { (@width, @height) = (box.width, box.height) }
+  }
 
   <section class="sheet sea-chart">
     <h2>
@@ -23,10 +44,16 @@ pub view SeaChart(here: Island) {
         "Each island wears the last flower that came to you by way of it."
       }
     </p>
-    <Zoomable label="The chart">
+    <Zoomable
+      label="The chart"
+      zoom={edit @zoom}
+      most={8.0 * @readable_scale}
+      on.mount={ResizeObserver(_ => measure(element)).observe(element)}
+    >
       <svg
         class="chart-drawing"
         viewBox="{-@half.x} {-@half.y} {2.0 * @half.x} {2.0 * @half.y}"
+        font-size={name_size}
         role="img"
         aria-label="The routes between the islands whose stamps follow"
       >
@@ -56,7 +83,7 @@ view Rhumbs(half: Point) {
   <rect class="chart-paper" x={-half.x} y={-half.y} width={2.0 * half.x} height={2.0 * half.y}/>
   <g transform="translate({-0.87 * half.x} {0.72 * half.y}) scale({half.x / 480.0})">
     for point in 0..32 {
-      <path class="rhumb" d="M0 0V-1100" transform="rotate({F64(point) * 11.25})"/>
+      <path class="rhumb" d="M0 0V-2400" transform="rotate({F64(point) * 11.25})"/>
     }
     <circle class="rose-ring" r="30"/>
     for point in [1, 3, 5, 7, 0, 2, 4, 6] {

@@ -80,7 +80,10 @@ test "a chart of nineteen islands can be read, dragged and zoomed out, on a phon
   tab.pointer_down()
   for step in 1..=4 { tab.point_at(map, 100.0 + 15.0 * F64(step), 100.0) }
   tab.pointer_up()
-  expect tab.bounding_box(css(".home .cross")).x > before.x + 30.0
+  dragged = tab.bounding_box(css(".home .cross"))
+  expect dragged.x > before.x + 30.0
+  tab.click("Sleep")
+  expect tab.bounding_box(css(".home .cross")).x == dragged.x
   expect_to_zoom_out_to(tab, 19)
 }
 
