@@ -9,7 +9,7 @@ written in Stet, whose pages are experimental. It has only been tried in Chromiu
 
     stet run --watch                  # serves it at http://127.0.0.1:8080
     stet prove --thorough
-    stet test --thorough --scripts    # most page tests need Chromium
+    stet test --thorough --scripts    # needs Chromium, and node for the script
     stet release                      # writes site/dist, which works from any folder
 
 ## How to play
@@ -80,7 +80,8 @@ about an island's own moves, and restoring a copy takes it back to an earlier da
   about 2,000 harvests, or 500 if each line has visited 100 islands. The page then says that it can't
   save, and only leaving the island or restoring a smaller one makes room.
 - Browsers have no lock on their storage, so if two tabs move in the same instant, one move may be lost.
-- After a crash, the page may show an earlier day for a moment. A move in that moment is dropped.
+- After a crash, the page may open as it stood a minute earlier, and catches up in a moment. Whatever
+  is done in that moment is dropped.
 - An older page doesn't see the island once this one has opened it.
 
 ## Where the brief was silent
@@ -102,8 +103,8 @@ about an island's own moves, and restoring a copy takes it back to an earlier da
 In site/src, rules/ has the genes, codes, sailors and the island, with no vars or views. game.stet
 saves the island, art/ has the drawings and screens/ has the views. The styles are in site/styles.
 Codes that have been sent depend on the order of the forms and of the words in islands' names, so
-never reorder those, or edit the codes in rules/sent_codes.tests. After changing a saved type, run
-`stet accept` and commit saved/.
+never reorder those, or edit the codes in rules/sent_codes.tests or the save in older_save.json. After
+changing a saved type, run `stet accept` and commit saved/.
 
 It uses Stet's look, icons, dialogs, toasts, tabs, file button, data table and zoomable. It leaves out
 extra/tree_view, which draws an indented outline where the passport wants a pedigree of pictures, and
