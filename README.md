@@ -19,6 +19,12 @@ written in Stet, whose pages are experimental. It has only been tried in Chromiu
   other, so cross it with itself to bring a hidden form out. Choose any plant to see its passport.
 - **Barrel.** Leave pollen or a seed to get a code or a link, and open the codes that friends send.
   Its log has every code, to copy again.
+- **Want lists.** "Ask a friend", at the barrel or the herbarium, gives a code for the forms that your
+  island lacks and hasn't pressed. Opening a friend's pins it at the barrel, and shows each form as
+  sent, ready, not ready or not here. With that friend chosen, the barrel lists only what carries a
+  form that they still want, best first, and posting it there marks those forms sent.
+- **Bundles.** "Pack a bundle" takes the top row again and again, and posts them all after a yes. It
+  passes over a seed that would by then be your last source of a form that you haven't pressed.
 - **Jetty.** A new sailor calls every three days, and trades seeds for ones that you've bred.
 - **Herbarium.** A form is pressed when it first blooms. Press all 36.
 - **Chart.** It shows the islands that your flowers have come by way of. It opens on home, close
@@ -96,6 +102,13 @@ about an island's own moves, and restoring a copy takes it back to an earlier da
 - Twins get different codes, until 961 of them have been posted. A flower's pollen keeps its code.
 - An island is known only by its name, so two players who draw the same name share a stamp.
 - Codes catch mistakes, but not cheats: anyone who reads the source can write one.
+- A want list's 19 characters are counted as a parcel's are, without the dashes.
+- Each friend has one list. One from an earlier day is refused, as is your own island's. The same list
+  again only chooses that friend, and any other replaces it, with nothing marked sent.
+- Lists and their marks are saved. Which friend is chosen belongs to the tab, and a reload chooses none.
+- With no friend chosen, the barrel lists pollen, then the tin, and then wild seed.
+- A yes to a bundle still holds if another tab has only played on, and the bundle would be the same.
+- Several links that are pasted together are refused, as several codes are.
 - Days pass only when you sleep, plants never die, and wild seed never runs out.
 
 ## The code
