@@ -48,7 +48,17 @@ fn code_in(text: Str) -> Str {
   if is_link { trimmed.cut_last('#').1 else trimmed } else { trimmed }
 }
 
+// `code_in` would take the last of them, and the player might think that all had been opened.
+fn has_several_links(text: Str) -> Bool {
+  text.split_text("://").list()[1..].count(link => link.has('#')) > 1
+}
+
 fn open_draft() {
+  if has_several_links(@draft) {
+    @refusal = :mistake(:wrong_length)
+    return
+  }
+
   arrival = code.read(code_in(@draft)) catch mistake {
     @refusal = :mistake(mistake)
     return
@@ -101,7 +111,8 @@ fn explain(here: Island, refusal: Refusal) -> Text? {
     }
     :mistake(:blank) => "Type or paste a code first."
     :mistake(:stray(_)) => "The marked character can’t be right. Codes have only letters and digits, and never 0, 1, I, L or O."
-    :mistake(:wrong_length) => "A character is missing, or there’s one too many."
+    :mistake(:wrong_length) =>
+      "This code is too short or too long. Check that it’s whole, and open one at a time."
     :mistake(:mistyped(some(_))) => "Something is mistyped. Look again at the marked character."
     :mistake(:mistyped(none)) => "More than one character is wrong. Check the whole code."
     :mistake(:unknown_cargo) => "This code holds nothing that grows in these waters."

@@ -9,6 +9,9 @@ with test_tabs
 // A Freckled Coral Flame seed from Far Kettle Skerry, as in rules/code.tests.
 const seed_code = "SPEM-3925-594J-3PA9"
 
+const wrong_length =
+  "This code is too short or too long. Check that it’s whole, and open one at a time."
+
 fn friends_tab() -> BrowserTab { visit(Island(Isle.numbered(0)), browser: "theirs") }
 
 test "pollen that's posted in one browser has the same genes in another" {
@@ -65,13 +68,32 @@ test "a mistyped character is marked, and the code opens once it's mended" {
   open_code(tab, "SPEM-3925-5é4J-3PA9")
   expect tab.texts(css(".proofread mark")) == ["é"]
   open_code(tab, "SPEM-3925-594J-3PA")
-  expect tab.texts(css("#refusal")) == ["A character is missing, or there’s one too many."]
+  expect tab.texts(css("#refusal")) == [wrong_length]
   open_code(tab, "")
   expect tab.texts(css("#refusal")) == ["Type or paste a code first."]
   expect tab.is_visible("Nothing has come or gone yet.")
   open_code(tab, seed_code)
   expect tab.texts(css(".postcard h3")) == ["Freckled Coral Flame"]
     and tab.value("A friend’s code") == ""
+}
+
+test "part of a code opens nothing, and nor do two codes or links that are pasted together" {
+  set_time_limit(120s)
+  tab = visit(new_island())
+  saved = tab.stored(:unsent, "seed-barrel")
+  tab.click("Barrel")
+  for text in [
+    "SPEM-3925-594J",
+    "SPEM-3925-594J-3PA9 S7G7-72K2-244J-3XQZ",
+    "https://example.org/#SPEM-3925-594J-3PA9\nhttps://example.org/#S7G7-72K2-244J-3XQZ",
+  ] {
+    tab.type("A friend’s code", "")
+    tab.paste("A friend’s code", text)
+    tab.click("Open")
+    expect tab.texts(css("#refusal")) == [wrong_length]
+  }
+
+  expect tab.stored(:unsent, "seed-barrel") == saved
 }
 
 test "a code opens after a mail program has touched it, and only once" {
@@ -116,7 +138,7 @@ test "a touched code that's also wrong opens nothing, and the right character is
   }
 
   open_code(tab, "SPEM-3925-594J-3PA.")
-  expect tab.texts(css("#refusal")) == ["A character is missing, or there’s one too many."]
+  expect tab.texts(css("#refusal")) == [wrong_length]
   expect tab.is_visible("Nothing has come or gone yet.")
 }
 
