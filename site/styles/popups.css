@@ -11,6 +11,7 @@ dialog::backdrop { background: #1d3a44a8 }
 
 .almanac section { gap: 0.1rem }
 .almanac h3 { font-size: 1.15rem }
+.bad-copy { flex-basis: 100%; order: -1 }
 
 .packets { display: grid; grid-template-columns: repeat(3, minmax(0, 1fr)); gap: 0.7rem }
 .packet { display: flex; flex-direction: column; gap: 0.4rem; align-items: center; padding: 0.8rem; border: 1px solid var(--rule); border-radius: 4px; outline: 1px solid var(--rule); outline-offset: -5px; background: var(--paper); text-align: center }

@@ -18,9 +18,23 @@ fn download(here: Island) {
 }
 
 var chosen: File? = none
+var is_refused = false
 
+fn choose(file: File?) {
+  @chosen = file
+  @is_refused = false
+}
+
+// The refusal isn't a toast, since those pile up and cover the buttons on a phone.
 pub view RestoreCopy() {
-  <uploads.FileButton multiple={false} on.files={@chosen = value.first()}>
+  task forget_earlier_refusal { @is_refused = false }
+
+  if @is_refused {
+    <p class="alert danger bad-copy" role="alert">
+      "That file isn’t a whole copy of an island, so nothing has changed."
+    </p>
+  }
+  <uploads.FileButton multiple={false} on.files={choose(value.first())}>
     <Icon name={icons.upload}/>"Restore a copy"
   </uploads.FileButton>
 }
@@ -37,7 +51,7 @@ task restore_chosen {
 fn restore_from(file: File) {
   text = await Files.read_text(file)
   copied = backup.read(text else "") else {
-    toasts.show("That file isn’t a whole copy of an island, so nothing has changed.", kind: :error)
+    @is_refused = true
     return
   }
 

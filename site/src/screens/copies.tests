@@ -6,6 +6,7 @@ import ../visits { leave, new_island, open_code, save_of, visit }
 with test_tabs
 
 const seed_code = "SPEM-3925-594J-3PA9"
+const refusal = "That file isn’t a whole copy of an island, so nothing has changed."
 
 fn save_a_copy(tab: BrowserTab) -> TestFile {
   tab.click("How to play")
@@ -99,14 +100,36 @@ test "a file that isn't a whole and honest copy is refused, and nothing changes"
   texts: List<Text> = ["", good[..good.size / 2], "\{}", "\{\"island\":null}", with_a_new_gene]
   for contents in texts.map(text => concat([text])) + [picture] {
     restore(tab, contents)
-    expect tab.texts(css(".toast"))
-      == ["That file isn’t a whole copy of an island, so nothing has changed. ×"]
+    expect tab.texts(css(".bad-copy, .toast")) == [refusal]
     expect tab.count(css("dialog.confirm")) == 0
-    tab.click(css(".toast button"))
   }
 
   tab.reload()
   expect tab.stored(:unsent, "seed-barrel") == saved and tab.texts(css(".day")) == ["Day 2"]
+}
+
+test "on a phone, five bad files leave one refusal, which goes when a good one is chosen" {
+  set_time_limit(120s)
+  tab = visit(new_island())
+  tab.resize(390, 800)
+  tab.click("How to play")
+  for attempt in 1..=5 {
+    restore(tab, "bad file {attempt}")
+    expect tab.texts(css(".bad-copy, .toast")) == [refusal]
+  }
+
+  restore(tab, backup.write(Island(Isle.numbered(0))))
+  expect tab.is_visible("Restore") and tab.count(css(".bad-copy, .toast")) == 0
+  tab.click("Restore")
+  expect tab.texts(css("h1")) == ["Little Gannet Isle"]
+}
+
+test "the first screen refuses a bad file too, and How to play doesn't repeat that" {
+  tab = open_tab("/")
+  restore(tab, "bad file")
+  expect tab.texts(css(".bad-copy")) == [refusal]
+  for label in ["Settle here", "How to play"] { tab.click(label) }
+  expect tab.count(css(".bad-copy")) == 0
 }
 
 test "a refusal of an opened code goes when an earlier copy is restored" {
