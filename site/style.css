@@ -9,6 +9,7 @@
 @import "./styles/popups.css";
 @import "./styles/passport.css";
 @import "./styles/mail.css";
+@import "./styles/wants.css";
 @import "./styles/jetty.css";
 @import "./styles/herbarium.css";
 @import "./styles/chart.css";

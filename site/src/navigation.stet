@@ -17,6 +17,7 @@ pub type Popup =
   | harvest(seeds: List<Id>)
   | passport(id: Id, bed: Bed?)
   | almanac
+  | asking
   | posted(Parcel)
   | arrived(arrival: Parcel, id: Id)
 

@@ -3,6 +3,7 @@ import ./rules/forms { gene_name }
 import ./rules/genes { Gene }
 import ./rules/parcel
 import ./rules/register { Id, Passport }
+import ./rules/wants { WantList }
 
 // People count passports from 1.
 pub fn number_of(id: Id) -> Text { "No. {id + 1}" }
@@ -21,6 +22,10 @@ pub fn generation_of(passport: Passport) -> Text {
     parcel.last_generation => "Generation {passport.generation} or later"
     else => "Generation {passport.generation}"
   }
+}
+
+pub fn day_of(list: WantList) -> Text {
+  if list.day == wants.last_day { "day {list.day} or later" } else { "day {list.day}" }
 }
 
 pub table contents_of(kind: parcel.Kind) -> Str {

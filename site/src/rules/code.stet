@@ -1,6 +1,7 @@
 // The written codes, such as "SPEM-3925-594J-3PA9".
 import ./parcel { Parcel }
 import ./seal { Digit, base, seal_size }
+import ./wants { WantList }
 
 // There's no 0, 1, I, L or O, since those are taken for each other in handwriting.
 const alphabet: [u8] = "23456789ABCDEFGHJKMNPQRSTUVWXYZ"
@@ -14,6 +15,8 @@ pub type Mistake =
   | unknown_cargo
 
 pub fn write(parcel: Parcel) -> Text { spell(seal.sealed(parcel.digits())) }
+
+pub fn write_list(list: WantList) -> Text { spell(seal.sealed(list.digits())) }
 
 // Capitals and gaps make no difference to a code, and nor does one full stop at its very end.
 pub fn read(text: Str) -> Parcel fails Mistake {

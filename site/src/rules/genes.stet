@@ -44,6 +44,9 @@ pub fn all_genes() -> List<Gene> {
   Feature.all.flat_map(feature => genes_of(feature))
 }
 
+// Each gene has its own place among the 36. Codes depend on it.
+pub fn Gene.place(self) -> Int { Int(@feature) * rank_count + @rank }
+
 pub fn Pair.new(one: Rank, other: Rank) -> Pair {
   Pair { shown: min(one, other), hidden: max(one, other) }
 }

@@ -34,23 +34,21 @@ pub fn Herbarium.is_complete(self) -> Bool {
   @pressings.size == genes.gene_count
 }
 
-spec fn place_of(gene: Gene) -> Int { Int(gene.feature) * genes.rank_count + gene.rank }
-
 // Each form has its own place of the 36, and is pressed at most once.
 proof fn a_full_count_has_every_form(collection: Herbarium) {
   claim (collection.pressings.size == genes.gene_count) == every gene: Gene { collection.has(gene) }
 
   pigeonhole_in_range(
     collection.pressings,
-    pressing => place_of(pressing.gene),
+    pressing => pressing.gene.place(),
     0,
     genes.gene_count,
   )
   if every gene: Gene { collection.has(gene) } {
-    places = collection.pressings.map(pressing => place_of(pressing.gene))
+    places = collection.pressings.map(pressing => pressing.gene.place())
     prove every place in 0..genes.gene_count { places.has(place) } by {
       gene = Gene { feature: Feature.all[place / genes.rank_count], rank: place % genes.rank_count }
-      prove collection.has(gene) and place_of(gene) == place
+      prove collection.has(gene) and gene.place() == place
     }
 
     pigeonhole(range_list(0, genes.gene_count), place => place, places)

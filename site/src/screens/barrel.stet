@@ -2,6 +2,7 @@
 import ../art/scenery { Barrel }
 import ../rules/island { Island }
 import ../rules/prospects
+import ./asking { AskButton }
 import ./logbook { Logbook }
 import ./opening { CodeForm }
 import ./posting { PostPollen, PostSeed }
@@ -20,6 +21,7 @@ pub view MailBarrel(here: Island) {
         </div>
       </div>
       <CodeForm here={here}/>
+      <div class="row"><AskButton/></div>
     </section>
     <Outgoing here={here}/>
     <Logbook here={here}/>

@@ -6,6 +6,7 @@ import ../rules/genes { Feature, Gene, Genome }
 import ../rules/herbarium { Pressing }
 import ../rules/island { Island }
 import ../rules/sailors
+import ./asking { AskButton }
 
 pub view Collection(here: Island) {
   live pressed = here.herbarium.pressings.size
@@ -21,6 +22,7 @@ pub view Collection(here: Island) {
         </p>
       </div>
       <progress aria-label="Forms pressed" max={genes.gene_count} value={@pressed}/>
+      <AskButton/>
     </header>
     for feature in Feature.all {
       <div class="shelf" id="shelf-{feature.name}">

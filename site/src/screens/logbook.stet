@@ -1,13 +1,12 @@
 // A table of every parcel that has gone through the barrel.
 import fields
-import icons { Icon }
 import extra/data_table
-import widgets/toasts
 import ../rules/code
 import ../rules/forms { flower_name }
 import ../rules/island { Island }
 import ../rules/ledger { Entry }
 import ../rules/register { Id }
+import ./sharing { LoggedCode }
 import ./specimen { PassportButton }
 
 data Row { day: Int, event: Text, flower: Text, sender: Text, code: Text, passport: Id }
@@ -52,26 +51,4 @@ pub view Logbook(here: Island) {
     </data_table.Table>
     if @table.page_count > 1 { <data_table.Footer table={@table}/> }
   </section>
-}
-
-view LoggedCode(written: Str) {
-  <span class="logged">
-    <span class="code">{written}</span>
-    <button
-      class="ghost icon small"
-      aria-label="Copy {written}"
-      title="Copy code"
-      on.click={await copy_code(written)}
-    >
-      <Icon name={icons.copy_icon}/>
-    </button>
-  </span>
-}
-
-fn copy_code(take written: Text) {
-  if await Clipboard.write(written) {
-    toasts.show("The code is copied.", kind: :success)
-  } else {
-    toasts.show("This browser won’t copy it, so select the code instead.", kind: :warning)
-  }
 }

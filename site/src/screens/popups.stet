@@ -2,6 +2,7 @@
 import ../navigation
 import ../rules/island { Island }
 import ./almanac { Almanac }
+import ./asking { Asking }
 import ./breeding
 import ./opening
 import ./passport { PassportPopup }
@@ -16,6 +17,7 @@ pub view Popups(here: Island) {
     :harvest(seeds) => <breeding.Harvest here={here} seeds={seeds}/>
     :passport(id, bed) => <PassportPopup here={here} holder={id} bed={bed} key={id}/>
     :almanac => <Almanac here={here}/>
+    :asking => <Asking here={here}/>
     :posted(sent) => <posting.Posted here={here} sent={sent}/>
     :arrived(arrival, id) => <opening.Arrived here={here} arrival={arrival} id={id}/>
   }

@@ -1,0 +1,58 @@
+import test_tabs { BrowserTab, css }
+import ../rules/samples { parcel_of }
+import ../visits { new_island, open_code, visit }
+
+with test_tabs
+
+fn forms_asked_for(tab: BrowserTab) -> List<Text> {
+  tab.click("Ask a friend")
+  forms = tab.texts(css(".asking .form"))
+  tab.click("Close")
+  forms
+}
+
+test "the barrel and the herbarium give a want list's code and link" {
+  tab = visit(new_island())
+  tab.click(each("Barrel", "Herbarium"))
+  tab.click("Ask a friend")
+  expect tab.texts(css(".list-heading h3, .list-heading p"))
+    == ["Far Kettle Skerry", "Asked for 27 forms on day 1"]
+
+  // This was worked out apart from this program.
+  written = "W4J3-222C-HCDH-GGH8-35A"
+  expect tab.texts(css(".code.written")) == [written]
+  tab.click("Copy code")
+  expect tab.copied() == written
+  tab.click("Copy link")
+  expect (tab.copied() else "").ends_with("/#{written}")
+}
+
+test "a list leaves out what the island carries or has pressed, and regains what it loses" {
+  set_time_limit(120s)
+  tab = visit(new_island())
+  tab.click("Barrel")
+  first = forms_asked_for(tab)
+  expect first.size == 27 and first.has("Kelp leaf") and not first.has("Tendril leaf")
+  open_code(tab, "SPEM-3925-594J-3PA9")
+  tab.click("Close")
+  second = forms_asked_for(tab)
+  expect second.size == 19
+  for label in ["Garden", "Sow No. 4", "Sleep", "Water bed 4", "Sleep"] { tab.click(label) }
+  for label in ["Bed 4: Freckled Coral Flame", "Dig up", "Dig up anyway", "Herbarium"] {
+    tab.click(label)
+  }
+
+  third = forms_asked_for(tab)
+  expect third.size == 22
+  expect third.filter(form => not second.has(form))
+    == ["Peacock marking", "Compass crown", "Whiskers eye"]
+}
+
+test "an island with every gene has nothing to ask for, and gets no code" {
+  var here = new_island()
+  for pair in ["01 ", "23 ", "45 "] { _ = here.open(parcel_of(:seed, pair.repeat(6), [0])) }
+  tab = visit(here)
+  for label in ["Herbarium", "Ask a friend"] { tab.click(label) }
+  expect tab.has_text(css(".asking"), "There’s nothing to ask for.")
+  expect tab.count(css(".asking .code, .asking .row")) == 0
+}
