@@ -1,6 +1,7 @@
 // One player's island, and all that can be done there. A move that isn't possible changes nothing,
 // since another tab may have got there first.
 import json { Json }
+import ./board { Board, Pinning }
 import ./genes { Feature, Gene, Genome, Luck }
 import ./herbarium { Herbarium }
 import ./isles { Isle }
@@ -9,6 +10,7 @@ import ./parcel { Kind, Parcel }
 import ./plants { Plant }
 import ./register { Id, Passport, Register, wild_count }
 import ./sailors { Visit }
+import ./wants { WantList }
 
 pub const bed_count = 8
 pub const seeds_in_a_pod = 3
@@ -30,6 +32,7 @@ pub type Island {
   pub readonly opened: Ledger = Ledger(),
   pub readonly posted: Ledger = Ledger(),
   pub readonly visit: Visit,
+  pub readonly board: Board = Board(),
 }
   // Everything here has a passport.
   claim every bed in @beds {
@@ -47,6 +50,10 @@ pub type Island {
   claim every pressing in @herbarium.pressings {
     pressing.plant < @register.size()
       and @register.passports[pressing.plant].genome.shows(pressing.gene)
+  }
+  // A form is only marked sent by a parcel that's in the log.
+  claim every pin in @board.pins {
+    every sent in pin.sent { @posted.has(sent) }
   }
   // No move makes the island forget a parcel that it has opened or posted, or a form that it has
   // pressed.
@@ -75,11 +82,12 @@ pub type Island {
       if @has_in_stock(id) { (old self).has_in_stock(id) }
     }
   }
-  // Only these moves touch the tin, the jars, the sailor or the list of what's been opened.
+  // Only these moves touch the tin, the jars, the sailor, what's been opened or the want lists.
   claim every method except [sow, harvest, scatter, post_seed, open, trade] { @tin == old @tin }
   claim every method except [pollinate, open] { @jars == old @jars }
   claim every method except [trade, sleep] { @visit == old @visit }
   claim every method except [open] { @opened == old @opened }
+  claim every method except [pin, take_down, mark_sent] { @board == old @board }
   // Only a night's sleep passes a day, brings a plant into flower or presses a form.
   claim every method except [sleep, press_blooms] {
     @day == old @day and @herbarium == old @herbarium and every gene: Gene {
@@ -305,6 +313,47 @@ spec fn Island.is_passport_for(self, id: Id, arrival: Parcel) -> Bool {
   @passport(id).origin == :arrived(arrival.kind, arrival.route[arrival.route.size - 1])
     and @passport(id).generation == arrival.generation
     and @passport(id).route == arrival.route.filter(stop => stop != @home()) + [@home()]
+}
+
+pub fn Island.pin(edit self, list: WantList) -> Pinning {
+  // A want list gives nothing: no gene, no passport and no line in the log.
+  claim identical(self, Island { ..old self, board: @board })
+
+  claim result == match (old @board).find(list.isle) {
+    _ if list.isle == @home() => Pinning.own_island
+    some(was) if was.list == list => :same_again
+    some(was) if was.list.day > list.day => :earlier
+    else => :pinned
+  }
+
+  claim if result == :pinned {
+    @board.find(list.isle) is some(now) and now.list == list and now.sent.is_empty()
+  } else {
+    identical(self, old self)
+  }
+
+  claim @has_same_pins_but(list.isle, old @board)
+
+  if list.isle == @home() { :own_island } else { @board.pin(list) }
+}
+
+// If another tab has just pinned a newer list from that friend, that one stays up.
+pub fn Island.take_down(edit self, list: WantList) {
+  claim @board.pins == (old @board.pins).filter(pin => pin.list != list)
+  claim identical(self, Island { ..old self, board: @board })
+
+  @board.take_down(list)
+}
+
+pub fn Island.mark_sent(edit self, friend: Isle, sent: Parcel) {
+  claim identical(self, Island { ..old self, board: @board })
+  claim @has_same_pins_but(friend, old @board)
+
+  if @posted.has(sent) { @board.mark_sent(friend, sent) }
+}
+
+pub spec fn Island.has_same_pins_but(self, changed: Isle, before: Board) -> Bool {
+  every friend: Isle { friend == changed or @board.find(friend) == before.find(friend) }
 }
 
 // Returns everything that's on the island: wild, in a bed or a pod, in the tin or in a jar.

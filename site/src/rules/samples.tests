@@ -1,7 +1,9 @@
 // Values for the other tests to use.
 import ./genes { Genome, Pair }
+import ./island { Island }
 import ./isles { Isle }
 import ./parcel { Kind, Parcel }
+import ./wants { WantList }
 
 // Reads a genome such as "00 12 00 35 00 00", which has the two ranks for each feature.
 pub fn genome(ranks: Str) -> Genome {
@@ -21,3 +23,13 @@ pub fn parcel_of(kind: Kind, ranks: Str, route: [Int]) -> Parcel {
     route: route.map(number => Isle.numbered(number)),
   }
 }
+
+// The list that an island makes, which has to need something.
+pub fn list_from(here: Island) -> WantList {
+  wants.list_of(here) else panic("it has nothing to ask for")
+}
+
+// Little Gannet Isle, on its first day.
+pub fn gannet() -> Island { Island(Isle.numbered(0)) }
+
+pub fn otter() -> Island { Island(Isle { first: 8, middle: 2, last: 27 }) }
