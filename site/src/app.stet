@@ -34,7 +34,7 @@ claim never uses Island.new except [Save.settle]
 
 // Nothing comes by sea unless it's read from a code, or traded for.
 claim never uses Register.admit except [Island.open, Island.trade]
-claim before Island.open(_, arrival) { code.read returned arrival }
+claim before Island.open(_, arrival) { code.read returned :parcel(arrival) }
 
 view Page() {
   <div class="light">

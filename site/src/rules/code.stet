@@ -6,6 +6,8 @@ import ./wants { WantList }
 // There's no 0, 1, I, L or O, since those are taken for each other in handwriting.
 const alphabet: [u8] = "23456789ABCDEFGHJKMNPQRSTUVWXYZ"
 
+pub type Mail = parcel(Parcel) | want_list(WantList)
+
 // A position counts from 0, and leaves out the gaps.
 pub type Mistake =
   | blank
@@ -19,13 +21,19 @@ pub fn write(parcel: Parcel) -> Text { spell(seal.sealed(parcel.digits())) }
 pub fn write_list(list: WantList) -> Text { spell(seal.sealed(list.digits())) }
 
 // Capitals and gaps make no difference to a code, and nor does one full stop at its very end.
-pub fn read(text: Str) -> Parcel fails Mistake {
+pub fn read(text: Str) -> Mail fails Mistake {
   spec digits_typed = digits_in(text.char_list())
   spec is_clean = not without_full_stop(text.char_list()).any(is_stray)
   claim if succeeds { is_clean and is_whole(digits_typed) }
   claim if is_clean and is_whole(digits_typed) {
     every sent: Parcel {
-      if parcel.stands_for(body_of(digits_typed), sent) { succeeds and result == sent }
+      if parcel.stands_for(body_of(digits_typed), sent) { succeeds and result == :parcel(sent) }
+    }
+  }
+
+  claim if is_clean and is_whole(digits_typed) {
+    every list: WantList {
+      if wants.stands_for(body_of(digits_typed), list) { succeeds and result == :want_list(list) }
     }
   }
 
@@ -34,8 +42,17 @@ pub fn read(text: Str) -> Parcel fails Mistake {
   digits = digits_in(text.char_list())
   if digits.is_empty() { fail Mistake.blank }
   if not parcel.is_parcel_size(digits.size - seal_size) { fail Mistake.wrong_length }
-  if not seal.is_sealed(digits) { fail Mistake.mistyped(seal.suspect(digits)) }
-  Parcel.from_digits(body_of(digits)) else fail Mistake.unknown_cargo
+  if not seal.is_sealed(digits) { fail mistake_behind(digits) }
+  if WantList.from_digits(body_of(digits)) is some(list) { return :want_list(list) }
+  :parcel(Parcel.from_digits(body_of(digits)) else fail Mistake.unknown_cargo)
+}
+
+// A want list that has lost its last three characters is as long as a parcel.
+fn mistake_behind(unsealed: [Digit]) -> Mistake {
+  suspect = seal.suspect(unsealed)
+  is_want_list = unsealed.first() == wants.first_digit and suspect != 0
+  if is_want_list and unsealed.size != wants.digit_count + seal_size { return :wrong_length }
+  :mistyped(suspect)
 }
 
 // Returns the characters that count, which are those that a Mistake's position is among.
@@ -90,7 +107,20 @@ fn is_gap(character: Char) -> Bool {
 
 fn is_stray(character: Char) -> Bool { digit_for(character) is none and not is_gap(character) }
 
-pub proof fn a_code_recreates_its_parcel(parcel: Parcel) { claim read(write(parcel)) == parcel }
+pub proof fn a_code_recreates_its_parcel(parcel: Parcel) {
+  claim read(write(parcel)) == :parcel(parcel)
+}
+
+pub proof fn a_code_recreates_its_want_list(list: WantList) {
+  claim read(write_list(list)) == :want_list(list)
+}
+
+// However it's typed, a code that begins with W is never taken for a parcel.
+pub proof fn a_want_list_never_passes_for_a_parcel(text: Str) {
+  require text.char_list().first() is some('W' | 'w')
+
+  claim read(text) fails or read(text) is :want_list(_)
+}
 
 // What makes no difference, as a person would put it, without the reader's own idea of a gap.
 spec fn is_ignored(character: Char, rest: [Char]) -> Bool {

@@ -1,10 +1,11 @@
 import ./isles { Isle }
-import ./samples { genome }
+import ./samples { gannet, genome, list_from }
 
 // These codes were worked out apart from this program. Codes that people have already sent depend
 // on them, so they must never change.
 const short_code = "SPEM-3925-594J-3PA9"
 const long_code = "PPPP-PPPZ-ZZ22-2223-2323-224J-3ZZZ-322"
+const list_code = "W4J3-222C-HCDH-GGH8-35A"
 
 fn short_parcel() -> Parcel {
   Parcel {
@@ -26,18 +27,18 @@ test "the shortest and the longest codes are written and read as they always wer
     route,
   }
 
-  expect write(short_parcel()) == short_code and read(short_code) == short_parcel()
-  expect write(long_parcel) == long_code and read(long_code) == long_parcel
+  expect write(short_parcel()) == short_code and read(short_code) == :parcel(short_parcel())
+  expect write(long_parcel) == long_code and read(long_code) == :parcel(long_parcel)
 }
 
 test "capitals, spaces and dashes make no difference" {
-  expect read(short_code.lower_ascii()) == short_parcel()
-  expect read(short_code.replace("-", "")) == short_parcel()
-  expect read(" {short_code.replace("-", " ")}\n") == short_parcel()
+  expect read(short_code.lower_ascii()) == :parcel(short_parcel())
+  expect read(short_code.replace("-", "")) == :parcel(short_parcel())
+  expect read(" {short_code.replace("-", " ")}\n") == :parcel(short_parcel())
 }
 
 test "every wrong letter is pointed out, wherever it is" {
-  letters = each(short_code, long_code).replace("-", "").into_bytes()
+  letters = each(short_code, long_code, list_code).replace("-", "").into_bytes()
   for at, right in letters {
     for wrong in "0123456789ABCDEFGHIJKLMNOPQRSTUVWXYZ".bytes {
       if wrong == right { continue }
@@ -50,7 +51,7 @@ test "every wrong letter is pointed out, wherever it is" {
 }
 
 test "any two different letters that change places are caught" {
-  letters = each(short_code, long_code).replace("-", "").into_bytes()
+  letters = each(short_code, long_code, list_code).replace("-", "").into_bytes()
   for later in 0..letters.size {
     for earlier in 0..later {
       var typed = copy letters
@@ -76,7 +77,41 @@ test "a sealed code is refused if it has a kind or a pair that doesn't exist" {
   expect mistake_in(spell(seal.sealed(digits))) == :unknown_cargo
 }
 
-test "any parcel reads back" (sent: Parcel) { expect read(write(sent)) == sent }
+test "any parcel reads back" (sent: Parcel) { expect read(write(sent)) == :parcel(sent) }
+
+test "any want list reads back, from a W and 18 more characters" (list: WantList) {
+  written = write_list(list)
+  expect written.starts_with("W") and characters_in(written).size == 19
+  expect read(written) == :want_list(list)
+  expect read("{written.lower_ascii().replace("-", "–")}.") == :want_list(list)
+}
+
+test "a want list with any character left out or added has the wrong length" {
+  letters = list_code.replace("-", "")
+  for at in 0..=letters.size {
+    for extra in alphabet {
+      expect mistake_in("{letters[..at]}{Char(extra)}{letters[at..]}") == :wrong_length
+    }
+
+    if at < letters.size {
+      expect mistake_in("{letters[..at]}{letters[at + 1..]}") == :wrong_length
+    }
+  }
+}
+
+// Each of these is as long as some parcel.
+expect mistake_in(list_code[..19]) == :wrong_length
+expect mistake_in("{list_code}222") == :wrong_length
+
+test "a sealed code that begins with W is refused unless it's a want list" {
+  var as_parcel = short_parcel().digits()
+  as_parcel[0] = wants.first_digit
+  var with_a_fifth_tick = list_from(gannet()).digits()
+  with_a_fifth_tick[each(7, 15)] = 16
+  for digits in [as_parcel, with_a_fifth_tick] {
+    expect mistake_in(spell(seal.sealed(digits))) == :unknown_cargo
+  }
+}
 
 const gaps = "- \t\r\n\u{a0}\u{2010}\u{2011}\u{2012}\u{2013}\u{2014}\u{2015}"
 
@@ -91,7 +126,7 @@ test "any code reads the same with any gaps anywhere, and a full stop at its end
   }
 
   if has_full_stop { typed.push('.') }
-  expect read(typed.map(character => "{character}").join("")) == sent
+  expect read(typed.map(character => "{character}").join("")) == :parcel(sent)
 }
 
 test "every other character beyond ASCII is refused, and pointed out" {

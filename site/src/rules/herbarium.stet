@@ -38,12 +38,7 @@ pub fn Herbarium.is_complete(self) -> Bool {
 proof fn a_full_count_has_every_form(collection: Herbarium) {
   claim (collection.pressings.size == genes.gene_count) == every gene: Gene { collection.has(gene) }
 
-  pigeonhole_in_range(
-    collection.pressings,
-    pressing => pressing.gene.place(),
-    0,
-    genes.gene_count,
-  )
+  pigeonhole_in_range(collection.pressings, pressing => pressing.gene.place(), 0, genes.gene_count)
   if every gene: Gene { collection.has(gene) } {
     places = collection.pressings.map(pressing => pressing.gene.place())
     prove every place in 0..genes.gene_count { places.has(place) } by {

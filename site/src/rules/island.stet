@@ -353,7 +353,9 @@ pub fn Island.mark_sent(edit self, friend: Isle, sent: Parcel) {
 }
 
 pub spec fn Island.has_same_pins_but(self, changed: Isle, before: Board) -> Bool {
-  every friend: Isle { friend == changed or @board.find(friend) == before.find(friend) }
+  every friend: Isle {
+    friend == changed or @board.find(friend) == before.find(friend)
+  }
 }
 
 // Returns everything that's on the island: wild, in a bed or a pod, in the tin or in a jar.

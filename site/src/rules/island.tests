@@ -75,12 +75,12 @@ test "a seed's code gives a friend the same genes, once" {
   written = code.write(ours.post_seed(seed) else panic("it's in the tin"))
   expect ours.tin == [3, 5] and ours.post_seed(seed) is none
 
-  expect theirs.open(code.read(written)) == 3 and theirs.genome(3) == ours.genome(seed)
+  expect theirs.open(samples.parcel_in(written)) == 3 and theirs.genome(3) == ours.genome(seed)
   expect theirs.passport(3).route == [ours.home(), theirs.home()]
   theirs.sow(4, 3)
   theirs.sleep()
   before = copy theirs
-  expect theirs.open(code.read(written.lower_ascii())) is none and theirs == before
+  expect theirs.open(samples.parcel_in(written.lower_ascii())) is none and theirs == before
 }
 
 test "twin seeds have codes of their own, and a flower's pollen always has the same one" {

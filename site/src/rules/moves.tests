@@ -6,6 +6,7 @@ import ./island { Bed, Island }
 import ./isles { Isle }
 import ./parcel { Parcel }
 import ./register { Id }
+import ./samples
 
 // A pick chooses among the passports that there are so far.
 pub type Move =
@@ -28,7 +29,7 @@ pub fn make(edit here: Island, move: Move) {
     :scatter(pick) => here.scatter([pick % count])
     :post_and_reopen(pick) => {
       sent = here.post_pollen(pick % count) else here.post_seed(pick % count) else return
-      _ = here.open(code.read(code.write(sent)))
+      _ = here.open(samples.parcel_in(code.write(sent)))
     }
     :open(arrival) => _ = here.open(arrival)
     :trade => _ = here.trade(here.tin.last() else return, here.offer() else return)

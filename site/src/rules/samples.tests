@@ -1,4 +1,5 @@
 // Values for the other tests to use.
+import ./code
 import ./genes { Genome, Pair }
 import ./island { Island }
 import ./isles { Isle }
@@ -22,6 +23,11 @@ pub fn parcel_of(kind: Kind, ranks: Str, route: [Int]) -> Parcel {
     serial: 7,
     route: route.map(number => Isle.numbered(number)),
   }
+}
+
+pub fn parcel_in(written: Str) -> Parcel {
+  :parcel(sent) = code.read(written) else panic("it's a want list")
+  sent
 }
 
 // The list that an island makes, which has to need something.

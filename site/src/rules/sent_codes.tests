@@ -4,6 +4,7 @@ import ./code
 import ./forms { form_name }
 import ./genes { Feature, Genome }
 import ./parcel { Parcel }
+import ./samples
 
 // Each has its kind, its generation, its sender, and its forms, with a hidden one after a slash.
 // The codes were worked out apart from this program.
@@ -54,18 +55,36 @@ fn meaning_of(sent: Parcel) -> Text {
 
 test "codes that have been sent still name the same islands and forms" {
   for line in sent_codes.lines() {
-    sent = code.read(line.cut(' ').0)
+    sent = samples.parcel_in(line.cut(' ').0)
     expect "{code.write(sent)} {meaning_of(sent)}" == line
   }
 }
 
 test "those codes have every word of an island's name, and every pair of each feature" {
-  parcels = sent_codes.lines().map(line => code.read(line.cut(' ').0))
+  parcels = sent_codes.lines().map(line => samples.parcel_in(line.cut(' ').0))
   for place in 0..3 {
     expect Set.of(parcels.map(sent => sent.sender().words()[place])).size == 31
   }
 
   for feature in Feature.all {
     expect Set.of(parcels.map(sent => sent.genome.pair(feature))).size == 21
+  }
+}
+
+// These want lists were worked out in the same way, and have every form between them.
+const sent_lists = """
+  W2Z9-2223-A262-423A-V62 Little Mermaid Stack, day 1: Round Saffron Veined Double Nautilus Tendril
+  W7YA-22Z4-23A2-6282-W4F South Comet Haven, day 31: Lance Coral Freckled Moth Lantern Blade
+  WCXB-2326-2423-A3A2-8CG Sunny Moon Sands, day 32: Heart Lagoon Banded Pompon Button Paddle
+  WHWC-322A-2628-2423-A2U Hidden Bramble Shoal, day 962: Spoon Orchid Peacock Simple Starfish Fern
+  WPVD-PU62-3A3A-2624-49G Green Thistle Ness, day 20000: Fringe Midnight Plain Compass Pearls Holly
+  WUUE-ZZZ2-8242-3A26-GFK Inner Clover Point, day 29791: Flame Shell Dipped Wheel Whiskers Kelp
+  """
+
+test "want lists that have been sent still name the same islands, days and forms" {
+  for line in sent_lists.lines() {
+    :want_list(list) = code.read(line.cut(' ').0) else panic("it's a parcel")
+    named = list.forms().map(gene => "{form_name(gene)}").join(" ")
+    expect "{code.write_list(list)} {list.isle.name()}, day {list.day}: {named}" == line
   }
 }

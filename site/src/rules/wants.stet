@@ -9,6 +9,8 @@ import ./seal { Digit, base }
 
 // A code spells this W, and no parcel begins with it.
 pub const first_digit: Digit = 27
+
+// That's the size of a parcel with two stops, so one check of a code's length does for both.
 pub const digit_count = 16
 
 // A list that's made on a later day has this one.
@@ -37,7 +39,9 @@ pub fn list_of(here: Island) -> WantList? {
   }
 
   claim if result is some(list) {
-    list.isle == here.home() and list.day == min(here.day, 29_791) and any gene: Gene { list.has(gene) }
+    list.isle == here.home()
+      and list.day == min(here.day, 29_791)
+      and any gene: Gene { list.has(gene) }
   }
 
   held = here.held()
@@ -54,7 +58,19 @@ spec fn is_needed(here: Island, gene: Gene) -> Bool {
   not here.has_gene(gene) and not here.herbarium.has(gene)
 }
 
+pub spec fn stands_for(digits: [Digit], list: WantList) -> Bool {
+  digits.size == digit_count
+    and digits[0] == first_digit
+    and list.isle == Isle { first: digits[1], middle: digits[2], last: digits[3] }
+    and list.day == (digits[4] * base + digits[5]) * base + digits[6] + 1
+    and every i in 0..digit_count - header_size {
+      digits[header_size + i] == digit_of(list.ticks, 4 * i)
+    }
+}
+
 pub fn WantList.digits(self) -> List<Digit> {
+  claim stands_for(result, self)
+
   nights = @day - 1
   var digits: List<Digit> = [first_digit, @isle.first, @isle.middle, @isle.last]
   digits.extend([nights / (base * base), nights / base % base, nights % base])
@@ -62,9 +78,33 @@ pub fn WantList.digits(self) -> List<Digit> {
   digits
 }
 
+pub fn WantList.from_digits(digits: [Digit]) -> WantList? {
+  claim every list: WantList {
+    if stands_for(digits, list) { result == list }
+  }
+
+  claim if result is not none { digits.first() == first_digit }
+
+  if digits.size != digit_count or digits[0] != first_digit { return none }
+  if digits[header_size..].any(digit => digit >= 16) { return none }
+
+  var ticks = [false; gene_count]
+  for place in 0..gene_count {
+    ticks[place] = (digits[header_size + place / 4] >> (place % 4)) & 1 == 1
+  }
+
+  WantList {
+    isle: Isle { first: digits[1], middle: digits[2], last: digits[3] },
+    day: (digits[4] * base + digits[5]) * base + digits[6] + 1,
+    ticks,
+  }
+}
+
 // Each of four ticks is a bit, with the first the lowest.
 fn digit_of(ticks: [Bool; gene_count], from: Size) -> Digit {
   bit(ticks[from]) + 2 * bit(ticks[from + 1]) + 4 * bit(ticks[from + 2]) + 8 * bit(ticks[from + 3])
 }
 
-fn bit(is_ticked: Bool) -> Int { if is_ticked { 1 } else { 0 } }
+fn bit(is_ticked: Bool) -> Int {
+  if is_ticked { 1 } else { 0 }
+}

@@ -59,8 +59,13 @@ fn open_draft() {
     return
   }
 
-  arrival = code.read(code_in(@draft)) catch mistake {
+  mail = code.read(code_in(@draft)) catch mistake {
     @refusal = :mistake(mistake)
+    return
+  }
+
+  :parcel(arrival) = mail else {
+    @refusal = :mistake(:unknown_cargo)
     return
   }
 

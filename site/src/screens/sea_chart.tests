@@ -1,5 +1,4 @@
 import test_tabs { BoundingBox, BrowserTab, css }
-import ../rules/code
 import ../rules/samples { parcel_of }
 import ../visits { new_island, visit }
 
@@ -68,7 +67,7 @@ test "a chart of nineteen islands can be read, dragged and zoomed out, on a phon
     "S9CD-H967-23YK-XV5E-FAP7-FQUZ-DW7M-RSU",
     "S3G9-3347-24YS-77PZ-BVTC-QJ8T-9MDZ-YSC",
   ] {
-    _ = here.open(code.read(written))
+    _ = here.open(samples.parcel_in(written))
   }
 
   tab = open_chart(here, each(390, 1280), 800)
