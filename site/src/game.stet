@@ -2,12 +2,14 @@
 import storage
 import ./navigation
 import ./older_save
+import ./rules/board { Pinning }
 import ./rules/genes { Gene, Luck }
 import ./rules/island { Bed, Island }
 import ./rules/isles { Isle }
 import ./rules/parcel { Parcel }
 import ./rules/register { Id }
 import ./rules/saves { Landing, Save }
+import ./rules/wants { WantList }
 
 const save_key = "seed-barrel"
 
@@ -63,6 +65,10 @@ pub fn post_seed(seed: Id) -> Parcel? { try play(here => here.post_seed(seed)) }
 
 // Returns none if the parcel has been opened before.
 pub fn open(arrival: Parcel) -> Id? { try play(here => here.open(arrival)) }
+
+pub fn pin(list: WantList) -> Pinning? { play(here => here.pin(list)) }
+
+pub fn take_down(list: WantList) { _ = play(here => here.take_down(list)) }
 
 // Returns none if the sailor won't make this trade.
 pub fn trade(payment: Id, wanted: Parcel) -> Id? { try play(here => here.trade(payment, wanted)) }

@@ -1,5 +1,6 @@
 // Which part of the page is showing.
 import ./rules/island { Bed }
+import ./rules/isles { Isle }
 import ./rules/parcel { Parcel }
 import ./rules/register { Id }
 
@@ -23,6 +24,11 @@ pub type Popup =
 
 pub var place = Place.garden
 pub var popup: Popup? = none
+
+// The friend whose want list the barrel is answering, for as long as that's pinned.
+pub var friend: Isle? = none
+
+pub fn choose_friend(next: Isle?) { @friend = next }
 
 pub fn go_to(next: Place) {
   @place = next

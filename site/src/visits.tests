@@ -1,8 +1,10 @@
 // Ways for the page tests to begin.
 import json
-import test_tabs { BrowserTab, open_tab }
+import test_tabs { BrowserTab, css, open_tab }
+import ./rules/code
 import ./rules/island { Island }
 import ./rules/isles { Isle }
+import ./rules/samples
 
 // Far Kettle Skerry. Its wild plants are a Veined Orchid Round, a Veined Coral Heart, and a Veined
 // Orchid Heart that hides the Tendril leaf. Each has a Wheel crown, a Button eye and Fern leaves.
@@ -28,4 +30,18 @@ pub fn open_code(tab: BrowserTab, text: Str) {
   tab.click("Barrel")
   tab.type("A friend’s code", text)
   tab.click("Open")
+}
+
+pub fn open_list_from(tab: BrowserTab, friend: Island) {
+  open_code(tab, code.write_list(samples.list_from(friend)))
+}
+
+// Returns the chosen list's forms that are "sent", "ready", "not-ready" or "not-here".
+pub fn forms_that_are(tab: BrowserTab, standing: Str) -> List<Text> {
+  tab.texts(css(".pinboard .{standing} .form-name"))
+}
+
+// Returns how many of its forms there are of each, in that order.
+pub fn tally_of(tab: BrowserTab) -> List<Int> {
+  ["sent", "ready", "not-ready", "not-here"].map(standing => forms_that_are(tab, standing).size)
 }

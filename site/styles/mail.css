@@ -1,5 +1,6 @@
-.mail { display: grid; grid-template-columns: repeat(2, minmax(0, 1fr)); gap: 1.25rem }
+.mail { display: grid; grid-template-columns: repeat(2, minmax(0, 1fr)); grid-template-rows: auto 1fr; gap: 1.25rem }
 .mail section { display: grid; gap: 0.6rem; align-content: start }
+.mail .outgoing { grid-area: 1 / 2 / span 2 }
 .outgoing .specimens { max-height: 25rem; overflow-y: auto; padding-right: 0.4rem }
 
 .mail .logbook { grid-column: 1 / -1; grid-template-columns: minmax(0, 1fr) }
@@ -40,6 +41,7 @@
 
 @media (width < 56rem) {
   .mail { grid-template-columns: minmax(0, 1fr) }
+  .mail .outgoing { grid-area: auto }
 }
 
 @media (width < 40rem) {

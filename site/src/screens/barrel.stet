@@ -1,28 +1,31 @@
 // The mail barrel, where codes are made and opened.
 import ../art/scenery { Barrel }
+import ../navigation
 import ../rules/island { Island }
 import ../rules/prospects
-import ./asking { AskButton }
 import ./logbook { Logbook }
 import ./opening { CodeForm }
+import ./pinboard { Pinboard }
 import ./posting { PostPollen, PostSeed }
 import ./specimen { Specimen }
 
 pub view MailBarrel(here: Island) {
+  live pin = if navigation.friend is some(friend) { here.board.find(friend) } else { none }
+
   <div class="mail">
     <section class="sheet incoming">
       <div class="barrel-words">
         <Barrel/>
         <div>
-          <h2>"Open a parcel"</h2>
+          <h2>"Open a parcel or a list"</h2>
           <p class="aside">
-            "Passing ships leave mail in this barrel, and carry off whatever is going their way. Each code opens once on each island."
+            "Passing ships leave mail in this barrel, and carry off whatever is going their way. Each parcel opens once on each island."
           </p>
         </div>
       </div>
       <CodeForm here={here}/>
-      <div class="row"><AskButton/></div>
     </section>
+    <Pinboard here={here} chosen={@pin}/>
     <Outgoing here={here}/>
     <Logbook here={here}/>
   </div>

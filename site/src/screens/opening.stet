@@ -1,23 +1,26 @@
 // Opening a friend's code.
 import router
 import unicode
+import widgets/toasts
 import ../game
 import ../navigation
 import ../rules/code { Mistake }
 import ../rules/island { Island }
 import ../rules/parcel { Parcel }
 import ../rules/register { Id }
+import ../rules/wants { WantList }
 import ../words
 import ./popup { Popup }
 import ./postcard { Postcard }
 
-type Refusal = mistake(Mistake) | opened_before(Parcel)
+type Refusal = mistake(Mistake) | opened_before(Parcel) | own_list(WantList) | earlier_list(WantList)
 
 // What's typed is kept while the player looks at other screens.
 var draft = ""
 var refusal: Refusal? = none
 
 pub live has_draft = not @draft.is_empty()
+pub live is_draft_a_want_list = is_want_list(@draft)
 
 // A link to the page may end with # and a code. It's filled in, and the player opens it. Until then
 // it stays in the address, so that a reload doesn't lose it.
@@ -53,6 +56,11 @@ fn has_several_links(text: Str) -> Bool {
   text.split_text("://").list()[1..].count(link => link.has('#')) > 1
 }
 
+fn is_want_list(text: Str) -> Bool {
+  mail = code.read(code_in(text)) catch _ { return false }
+  mail is :want_list(_)
+}
+
 fn open_draft() {
   if has_several_links(@draft) {
     @refusal = :mistake(:wrong_length)
@@ -64,18 +72,37 @@ fn open_draft() {
     return
   }
 
-  :parcel(arrival) = mail else {
-    @refusal = :mistake(:unknown_cargo)
-    return
+  match mail {
+    :parcel(arrival) => open_parcel(arrival)
+    :want_list(list) => pin_list(list)
   }
+}
 
+fn open_parcel(arrival: Parcel) {
   if game.open(arrival) is some(id) {
     edit_draft("")
     navigation.show(:arrived(arrival, id))
   } else {
-    @refusal = :opened_before(arrival)
-    forget_link()
+    refuse(:opened_before(arrival))
   }
+}
+
+fn pin_list(list: WantList) {
+  name = list.isle.name()
+  match game.pin(list) else return {
+    :pinned => toasts.show("The list from {name} is pinned.", kind: :success)
+    :same_again => toasts.show("That list from {name} is pinned already.")
+    :earlier => return refuse(:earlier_list(list))
+    :own_island => return refuse(:own_list(list))
+  }
+
+  edit_draft("")
+  navigation.choose_friend(list.isle)
+}
+
+fn refuse(reason: Refusal) {
+  @refusal = reason
+  forget_link()
 }
 
 pub view CodeForm(here: Island) {
@@ -107,12 +134,22 @@ pub view CodeForm(here: Island) {
   </form>
 }
 
-// A refusal lapses if a copy is restored from before its parcel was opened.
+// A refusal lapses if a copy is restored from before its parcel was opened, or if the later list is
+// taken down.
 fn explain(here: Island, refusal: Refusal) -> Text? {
   match refusal {
     :opened_before(arrival) => {
       entry = try here.opened.find(arrival)
       "You opened this parcel on day {entry.day}, and there’s nothing left in it."
+    }
+    :own_list(list) => {
+      if list.isle != here.home() { return none }
+      "This is your own island’s want list. Send it to a friend."
+    }
+    :earlier_list(list) => {
+      later = (try here.board.find(list.isle)).list
+      if later.day <= list.day { return none }
+      "This list is from day {list.day}, which is earlier than the one that’s pinned for {list.isle.name()}, from {words.day_of(later)}."
     }
     :mistake(:blank) => "Type or paste a code first."
     :mistake(:stray(_)) => "The marked character can’t be right. Codes have only letters and digits, and never 0, 1, I, L or O."

@@ -30,7 +30,8 @@ pub view Welcome() {
       }
       if opening.has_draft {
         <p class="alert" role="status">
-          "A friend has sent you a parcel. Settle an island, and it’ll be waiting in your barrel."
+          "A friend has sent you {if opening.is_draft_a_want_list { "a want list" } else { "a parcel" }}. "
+          "Settle an island, and it’ll be waiting in your barrel."
         </p>
       }
       <div class="landfall">
