@@ -2,6 +2,7 @@
 import storage
 import ./navigation
 import ./older_save
+import ./rules/answers { Postable }
 import ./rules/board { Pinning }
 import ./rules/genes { Gene, Luck }
 import ./rules/island { Bed, Island }
@@ -59,9 +60,9 @@ pub fn dig_up(bed: Bed, plant: Id) { _ = play(here => here.dig_up(bed, plant)) }
 
 pub fn scatter(seeds: [Id]) { _ = play(here => here.scatter(seeds)) }
 
-pub fn post_pollen(flower: Id) -> Parcel? { try play(here => here.post_pollen(flower)) }
-
-pub fn post_seed(seed: Id) -> Parcel? { try play(here => here.post_seed(seed)) }
+pub fn post(item: Postable, friend: Isle?) -> Parcel? {
+  try play(here => answers.post(edit here, item, friend))
+}
 
 // Returns none if the parcel has been opened before.
 pub fn open(arrival: Parcel) -> Id? { try play(here => here.open(arrival)) }

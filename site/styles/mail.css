@@ -1,6 +1,7 @@
 .mail { display: grid; grid-template-columns: repeat(2, minmax(0, 1fr)); grid-template-rows: auto 1fr; gap: 1.25rem }
 .mail section { display: grid; gap: 0.6rem; align-content: start }
 .mail .outgoing { grid-area: 1 / 2 / span 2 }
+.outgoing h3 { font-size: 1.1rem }
 .outgoing .specimens { max-height: 25rem; overflow-y: auto; padding-right: 0.4rem }
 
 .mail .logbook { grid-column: 1 / -1; grid-template-columns: minmax(0, 1fr) }

@@ -16,3 +16,5 @@ button.thumbnail:hover { rotate: 24deg }
 .label { padding: 0 0.45em; border: 1px solid #c9a02e; border-radius: 4px; font-size: 0.76rem; line-height: 1.45 }
 .label.new { background: var(--gold); font-weight: 600 }
 .label.hides { border-style: dashed; background: #fff4cf }
+.label.wanted { border-color: var(--sea); background: #d5eae9 }
+.label.unseen { border-style: dashed; background: none }

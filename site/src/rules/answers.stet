@@ -2,28 +2,24 @@
 import ./board { Pin }
 import ./genes { Gene, Genome }
 import ./island { Island }
-import ./parcel { Parcel }
+import ./isles { Isle }
+import ./parcel { Kind, Parcel }
+import ./prospects
 import ./register { Id, wild_count }
 
-// Rows that tie are listed in this order.
-pub type Source = wild_seed | pollen | tin
-
-pub data Postable { source: Source, id: Id }
+// A flower's pollen, or a seed that's wild or in the tin.
+pub data Postable { kind: Kind, id: Id }
 
 pub fn postables(here: Island) -> List<Postable> {
   claim every item: Postable { result.has(item) == can_post(here, item) }
 
-  List.filled_by(wild_count, id => Postable { source: :wild_seed, id })
-    + here.flowers().map(id => Postable { source: :pollen, id })
-    + here.tin.map(id => Postable { source: :tin, id })
+  seeds = prospects.seeds_by_promise(here) + List.filled_by(wild_count, id => id)
+  here.flowers().map(id => Postable { kind: :pollen, id })
+    + seeds.map(id => Postable { kind: :seed, id })
 }
 
 pub spec fn can_post(here: Island, item: Postable) -> Bool {
-  match item.source {
-    :wild_seed => item.id < wild_count
-    :pollen => here.is_in_flower(item.id)
-    :tin => here.tin.has(item.id)
-  }
+  if item.kind == :pollen { here.is_in_flower(item.id) } else { here.has_seed(item.id) }
 }
 
 // Something that could be posted carries this gene.
@@ -59,4 +55,60 @@ fn standing_of(gene: Gene, pin: Pin, to_hand: [Genome], held: [Genome]) -> Stand
   if pin.sent_with(gene) is some(sent) { return :sent(sent) }
   if to_hand.any(genome => genome.carries(gene)) { return :ready }
   if held.any(genome => genome.carries(gene)) { :not_ready } else { :not_here }
+}
+
+// Something to post, and the forms that it carries and a friend still wants.
+pub data Row { key item: Postable, shown: List<Gene>, hidden: List<Gene> }
+
+// Returns all that's worth posting to this friend, with the best first.
+pub fn rows(here: Island, pin: Pin) -> List<Row> {
+  claim every item: Postable {
+    result.any(row => row.item == item) == (can_post(here, item) and any gene: Gene {
+      here.genome(item.id).carries(gene) and pin.still_wants(gene)
+    })
+  }
+
+  claim every row in result {
+    every gene: Gene {
+      genome = here.genome(row.item.id)
+      is_wanted = genome.carries(gene) and pin.still_wants(gene)
+      row.shown.has(gene) == (is_wanted and genome.shows(gene))
+        and row.hidden.has(gene) == (is_wanted and not genome.shows(gene))
+    }
+  }
+
+  postables(here)
+    .map(item => row_for(item, here.genome(item.id), pin))
+    .filter(row => row.shown.size + row.hidden.size > 0)
+    .sorted_by(row => (-row.shown.size - row.hidden.size, -row.shown.size, cost_of(row.item), row.item.id))
+}
+
+fn row_for(item: Postable, genome: Genome, pin: Pin) -> Row {
+  wanted = genome.genes().filter(gene => pin.still_wants(gene))
+  Row {
+    item,
+    shown: wanted.filter(gene => genome.shows(gene)),
+    hidden: wanted.filter(gene => not genome.shows(gene)),
+  }
+}
+
+pub fn Postable.is_in_tin(self) -> Bool { @kind == :seed and @id >= wild_count }
+
+// Wild seed comes before pollen, and pollen before the tin.
+fn cost_of(item: Postable) -> Int {
+  if item.is_in_tin() { 2 } else if item.kind == :pollen { 1 } else { 0 }
+}
+
+// Posts a parcel. If it's for a friend, the forms that it carries are marked sent on their list.
+pub fn post(edit here: Island, item: Postable, friend: Isle?) -> Parcel? {
+  claim (result is not none) == can_post(old here, item)
+  claim if friend is some(isle) { here.has_same_pins_but(isle, old here.board) } else { here.board == old here.board }
+
+  sent = try match item.kind {
+    :pollen => here.post_pollen(item.id)
+    :seed => here.post_seed(item.id)
+  }
+
+  if friend is some(isle) { here.mark_sent(isle, sent) }
+  sent
 }

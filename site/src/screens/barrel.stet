@@ -1,13 +1,14 @@
 // The mail barrel, where codes are made and opened.
 import ../art/scenery { Barrel }
 import ../navigation
+import ../rules/answers
+import ../rules/board { Pin }
 import ../rules/island { Island }
-import ../rules/prospects
 import ./logbook { Logbook }
 import ./opening { CodeForm }
 import ./pinboard { Pinboard }
-import ./posting { PostPollen, PostSeed }
-import ./specimen { Specimen }
+import ./posting { PostButton }
+import ./specimen { Specimen, WantedForms }
 
 pub view MailBarrel(here: Island) {
   live pin = if navigation.friend is some(friend) { here.board.find(friend) } else { none }
@@ -26,31 +27,45 @@ pub view MailBarrel(here: Island) {
       <CodeForm here={here}/>
     </section>
     <Pinboard here={here} chosen={@pin}/>
-    <Outgoing here={here}/>
+    <Outgoing here={here} chosen={@pin}/>
     <Logbook here={here}/>
   </div>
 }
 
-view Outgoing(here: Island) {
-  <section class="sheet outgoing">
+view Outgoing(here: Island, chosen: Pin?) {
+  <section class="sheet outgoing" tabindex="-1">
     <h2>"Leave something for a friend"</h2>
     <p class="aside">
-      "Pollen costs you nothing. A seed leaves your tin, and grows into just what you see."
+      "Pollen and wild seed cost you nothing. Any other seed leaves your tin, and grows into just what you see."
     </p>
-    <ul class="specimens" tabindex="-1">
-      for flower in here.flowers() {
-        <Specimen here={here} id={flower} has_passport>
-          <PostPollen id={flower} class="small"/>
-        </Specimen>
-      }
-      for seed in prospects.seeds_by_promise(here) row_height 72 {
-        <Specimen here={here} id={seed} has_passport>
-          <PostSeed here={here} id={seed} class="small"/>
-        </Specimen>
-      }
-    </ul>
-    if here.flowers().is_empty() and here.tin.is_empty() {
-      <p>"Nothing is in flower, and your tin is empty. Sow some wild seed in the garden."</p>
+    if chosen is some(pin) {
+      <Answers here={here} pin={pin} key={pin.list.isle}/>
+    } else {
+      <ul class="specimens" tabindex="-1">
+        for item in answers.postables(here) key item row_height 72 {
+          <Specimen here={here} id={item.id} has_passport>
+            <PostButton here={here} item={item} class="small"/>
+          </Specimen>
+        }
+      </ul>
     }
   </section>
+}
+
+view Answers(here: Island, pin: Pin) {
+  live rows = answers.rows(here, pin)
+  live friend = pin.list.isle
+
+  <h3>"For {@friend.name()}"</h3>
+  <ul class="specimens" tabindex="-1">
+    for row in @rows row_height 96 {
+      <Specimen here={here} id={row.item.id} has_passport>
+        view labels() { <WantedForms row={row}/> }
+        <PostButton here={here} item={row.item} friend={@friend} class="small"/>
+      </Specimen>
+    }
+  </ul>
+  if @rows.is_empty() {
+    <p>"Nothing that you could post has a form that they still want."</p>
+  }
 }

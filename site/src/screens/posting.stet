@@ -2,8 +2,10 @@
 import icons { Icon }
 import ../game
 import ../navigation
+import ../rules/answers { Postable }
 import ../rules/code
 import ../rules/island { Island }
+import ../rules/isles { Isle }
 import ../rules/parcel { Parcel }
 import ../rules/register { Id }
 import ../words
@@ -13,29 +15,33 @@ import ./sharing { CodeToSend }
 import ./warnings { is_sure, seed_warning }
 
 pub view PostButtons(here: Island, id: Id) {
-  if here.is_in_flower(id) { <PostPollen id={id}/> }
-  if here.has_seed(id) { <PostSeed here={here} id={id}/> }
+  if here.is_in_flower(id) {
+    <PostButton here={here} item={Postable { kind: :pollen, id }}/>
+  }
+  if here.has_seed(id) {
+    <PostButton here={here} item={Postable { kind: :seed, id }}/>
+  }
 }
 
-pub view PostPollen(id: Id, ...button) {
+// With a friend, it marks their list too.
+pub view PostButton(here: Island, item: Postable, friend: Isle? = none, ...button) {
+  live number = words.number_of(item.id)
+
   <button
-    aria-label="Post pollen from {words.number_of(id)}"
-    on.click={navigation.show(:posted(game.post_pollen(id) else return))}
+    aria-label={
+      if item.kind == :pollen { "Post pollen from {@number}" } else { "Post seed {@number}" }
+    }
+    on.click={await post(here, item, friend)}
     ...
   >
-    <Icon name={icons.sparkles}/>"Post pollen"
+    <Icon name={if item.kind == :pollen { icons.sparkles } else { icons.bean }}/>
+    "Post {item.kind.name}"
   </button>
 }
 
-pub view PostSeed(here: Island, id: Id, ...button) {
-  <button aria-label="Post seed {words.number_of(id)}" on.click={await post_seed(here, id)} ...>
-    <Icon name={icons.bean}/>"Post seed"
-  </button>
-}
-
-fn post_seed(here: Island, seed: Id) {
-  if not await is_sure("Post it", seed_warning(here, seed)) { return }
-  navigation.show(:posted(game.post_seed(seed) else return))
+fn post(here: Island, item: Postable, friend: Isle?) {
+  if item.kind == :seed and not await is_sure("Post it", seed_warning(here, item.id)) { return }
+  navigation.show(:posted(game.post(item, friend) else return))
 }
 
 pub view Posted(here: Island, sent: Parcel) {

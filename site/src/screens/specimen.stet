@@ -1,6 +1,7 @@
 // A plant, a seed or a jar of pollen, as a row of a list.
 import ../art/flower { Bloom }
 import ../navigation
+import ../rules/answers { Row }
 import ../rules/forms { flower_name, gene_name }
 import ../rules/genes { Genome }
 import ../rules/herbarium { Herbarium }
@@ -54,5 +55,15 @@ pub view NewForms(genome: Genome, collection: Herbarium) {
   <div class="labels">
     for gene in @news.shown key gene { <span class="label new">"New: {gene_name(gene)}"</span> }
     for gene in @news.hidden key gene { <span class="label hides">"Hides {gene_name(gene)}"</span> }
+  </div>
+}
+
+// A friend's forms aren't gold, as that's for the ones that this island needs.
+pub view WantedForms(row: Row) {
+  <div class="labels">
+    for gene in row.shown key gene { <span class="label wanted">"Shows {gene_name(gene)}"</span> }
+    for gene in row.hidden key gene {
+      <span class="label wanted unseen">"Hides {gene_name(gene)}"</span>
+    }
   </div>
 }

@@ -1,0 +1,115 @@
+import test_tabs { BrowserTab, css, in_row, open_tab }
+import ../rules/backup
+import ../rules/samples { gannet, otter, parcel_in }
+import ../visits { forms_that_are, new_island, open_code, open_list_from, rows_of, tally_of, visit }
+
+with test_tabs
+
+const flame = "SPEM-3925-594J-3PA9"
+const wild_3 = "S7G7-72K2-244J-3XQZ"
+
+fn post(tab: BrowserTab, label: Str) -> Text {
+  tab.click(label)
+  written = tab.texts(css(".code.written"))[0]
+  tab.click("Close")
+  written
+}
+
+test "with no friend chosen, the barrel lists pollen, the tin and wild seed, with its gold marks" {
+  tab = visit(new_island())
+  open_code(tab, flame)
+  tab.click("Close")
+  expect rows_of(tab)
+    == ["pollen 1", "pollen 2", "pollen 3", "seed 4", "seed 1", "seed 2", "seed 3"]
+  expect tab.texts(css(".outgoing .label.new")).has("New: Flame petal")
+  expect post(tab, "Post seed No. 3") == wild_3 and rows_of(tab).has("seed 3")
+}
+
+test "posting a row marks its forms for that friend alone, and that lasts" {
+  set_time_limit(120s)
+  tab = visit(new_island())
+  open_list_from(tab, gannet())
+  expect rows_of(tab) == ["seed 3", "pollen 3", "seed 1", "seed 2", "pollen 1", "pollen 2"]
+  expect tab.texts(css(".outgoing .label"))[..6] == [
+    "Shows Heart petal", "Shows Orchid color", "Shows Veined marking", "Shows Wheel crown",
+    "Shows Button eye", "Hides Tendril leaf",
+  ]
+  expect tab.count(css(".outgoing .label.new, .outgoing .label.hides")) == 0
+  expect post(tab, "Post seed No. 3") == wild_3
+  expect rows_of(tab) == ["seed 1", "seed 2", "pollen 1", "pollen 2"]
+  tab.click(css(".sent .form:last-child button"))
+  expect tab.copied() == wild_3
+  open_list_from(tab, otter())
+  expect_both_lists(tab)
+  tab.reload()
+  expect_both_lists(tab)
+
+  for label in ["How to play", "Save a copy"] { tab.click(label) }
+  phone = open_tab("/", browser: "phone")
+  phone.add_file("copy.json", "application/json", tab.downloads()[0].body)
+  phone.type("Restore a copy", "copy.json")
+  expect_both_lists(phone)
+}
+
+fn expect_both_lists(tab: BrowserTab) {
+  tab.click("Barrel")
+  tab.type("Friend", "Little Gannet Isle")
+  expect tab.texts(css(".sent .code")) == List.filled_by(6, _ => "{wild_3}")
+  expect forms_that_are(tab, "ready") == ["Round petal", "Coral color"]
+  tab.type("Friend", "Misty Otter Rest")
+  expect forms_that_are(tab, "sent").is_empty()
+  expect forms_that_are(tab, "ready") == ["Round petal", "Coral color", "Button eye", "Fern leaf"]
+}
+
+test "marks outlast the same list, but not a later one, which shuts out the earlier" {
+  set_time_limit(120s)
+  tab = visit(new_island())
+  open_list_from(tab, gannet())
+  for label in ["Post seed No. 3", "Post seed No. 1"] { _ = post(tab, label) }
+  tab.type("Friend", "None chosen (1 pinned)")
+  saved = tab.stored(:unsent, "seed-barrel")
+  open_list_from(tab, gannet())
+  expect tally_of(tab) == [7, 1, 0, 19] and tab.stored(:unsent, "seed-barrel") == saved
+
+  var later = gannet()
+  _ = later.open(parcel_in(wild_3))
+  later.sleep()
+  open_list_from(tab, later)
+  expect tally_of(tab) == [0, 2, 0, 19]
+  expect forms_that_are(tab, "ready") == ["Round petal", "Coral color"]
+  open_list_from(tab, gannet())
+  expect tab.texts(css("#refusal")) == [
+    "This list is from day 1, which is earlier than the one that’s pinned for Little Gannet Isle, from day 2.",
+  ]
+
+  tab.click("Take down")
+  expect tab.count(css("#refusal p")) == 0
+  tab.click("Open")
+  expect tally_of(tab) == [0, 8, 0, 19] and tab.count(css(".logbook .code")) == 2
+}
+
+test "a row warns of an only source, and marks nothing unless it's posted" {
+  set_time_limit(120s)
+  tab = visit(new_island())
+  open_code(tab, flame)
+  tab.click("Close")
+  open_list_from(tab, gannet())
+  expect rows_of(tab)[0] == "seed 4"
+  expect tab.count(in_row("Freckled Coral Flame", css(".label.wanted"))) == 8
+  tab.click("Post seed No. 4")
+  expect tab.has_text(css("dialog.confirm"), "It’s the island’s only source of Flame petal")
+  tab.click("Cancel")
+  expect tally_of(tab) == [0, 14, 0, 13]
+  tab.click("Post seed No. 4")
+  _ = post(tab, "Post it anyway")
+  expect tally_of(tab) == [8, 6, 0, 13]
+}
+
+test "posting from a passport marks nothing, even with a friend chosen" {
+  tab = visit(new_island())
+  open_list_from(tab, gannet())
+  for label in ["Garden", "Passport No. 3"] { tab.click(label) }
+  expect post(tab, each("Post seed No. 3", "Post pollen from No. 3")).size == 19
+  tab.click("Barrel")
+  expect tally_of(tab) == [0, 8, 0, 19]
+}
