@@ -1,5 +1,6 @@
 // What a browser keeps: one island, or none. Other files can change it only by the methods here.
 import json { Json }
+import ./bundles { Bundle }
 import ./genes { Luck }
 import ./island { Island }
 import ./isles { Isle }
@@ -65,6 +66,14 @@ pub fn Save.play<R: Owned>(edit self, move: pure fn(edit Island) -> R) -> R? {
   claim (result is none) == (old @island is none)
 
   if edit @island is some(here) { some(move(edit here)) } else { none }
+}
+
+// Returns false if the bundle was packed on another island, or is no longer what would be packed.
+pub fn Save.post_bundle(edit self, bundle: Bundle, agreed: Landing) -> Bool {
+  claim result == (old @landing == agreed and old @island is some(was) and bundles.bundle_for(was, bundle.friend) == bundle)
+  claim result or identical(self, old self)
+
+  @landing == agreed and edit @island is some(here) and bundles.post(edit here, bundle)
 }
 
 pub fn Save.abandon(edit self, agreed: Landing) {

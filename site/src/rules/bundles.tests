@@ -1,0 +1,118 @@
+import ./code
+import ./forms { form_name }
+import ./moves { Move }
+import ./register { Id }
+import ./samples { gannet, list_from, parcel_in }
+import ./wants
+
+const flame = "SPEM-3925-594J-3PA9"
+
+// Far Kettle Skerry, once it has opened these codes and then Little Gannet Isle's list.
+fn kettle_with(codes: [Str]) -> Island {
+  var here = Island(Isle.numbered(2419))
+  for written in codes { _ = here.open(parcel_in(written)) }
+  _ = here.pin(list_from(gannet()))
+  here
+}
+
+fn summary(here: Island) -> Text {
+  bundle = bundle_for(here, gannet().home())
+  rows = bundle.contents.map(it => "{it.row.item.kind.name} {it.row.item.id + 1}")
+  "{rows.join(", ")} / {bundle.held_back.map(gene => "{form_name(gene)}").join(", ")}"
+}
+
+expect summary(kettle_with([flame]))
+  == "seed 3, seed 1, seed 2 / Flame, Peacock, Simple, Starfish, Whiskers, Blade"
+
+test "once the only Flame blooms, its pollen goes first, and the friend gets all that was ready" {
+  var here = kettle_with([flame]), friend = gannet()
+  here.sow(3, 3)
+  for _ in 0..2 { moves.make(edit here, :tend_all(0)) }
+  expect summary(here) == "pollen 4, seed 3, seed 1 / "
+  expect post(edit here, bundle_for(here, friend.home())) and summary(here) == " / "
+  codes = here.posted.entries.map(entry => code.write(entry.parcel))
+  expect codes == ["PPEM-3925-254J-3C2E", "S7G7-72K2-244J-3XQZ", "S2G7-7272-224J-3B2X"]
+
+  for written in codes { _ = friend.open(parcel_in(written)) }
+  not_here = answers.standings(here, here.board.pins[0]).filter(it => it.standing == :not_here)
+  expect not_here.size == 13 and list_from(friend).forms() == not_here.map(it => it.gene)
+}
+
+test "of two seeds that hide the Flame, a bundle takes one, and not once the other has gone" {
+  var here = kettle_with(["SKG7-72K4-2DHM-X2MX", "SHE7-7274-2EHM-XJWC"])
+  bundle = bundle_for(here, gannet().home())
+  expect summary(here) == "seed 4, seed 1, seed 2 / "
+  _ = here.post_seed(4)
+  before = copy here
+  expect not post(edit here, bundle) and here == before
+  expect summary(here) == "seed 3, seed 1, seed 2 / Flame"
+}
+
+// A slow reading of the ticket. A choice's rank is 0 for wild seed, 1 for pollen and 2 for the tin.
+data Choice { rank: Int, id: Id }
+
+fn slow_rows(here: Island, wanted: [Gene]) -> List<Choice> {
+  var choices = List<Choice>()
+  for id in 0..here.register.size() {
+    if not wanted.any(gene => here.genome(id).carries(gene)) { continue }
+    for rank, is_here in [id < 3, here.is_in_flower(id), here.tin.has(id)] {
+      if is_here { choices.push(Choice { rank, id }) }
+    }
+  }
+
+  // Each sort is stable, so the last one counts most.
+  choices.sort_by(it => it.rank)
+  choices.sort_by(it => -wanted.count(gene => here.genome(it.id).shows(gene)))
+  choices.sort_by(it => -wanted.count(gene => here.genome(it.id).carries(gene)))
+  choices
+}
+
+fn can_spare(here: Island, seeds: [Id]) -> Bool {
+  var after = copy here
+  after.scatter(seeds)
+  (had, has) = (moves.genes_on(here), moves.genes_on(after))
+  genes.all_genes().all(gene => has.has(gene) or not had.has(gene) or here.herbarium.has(gene))
+}
+
+fn choice_of(row: Row) -> Choice {
+  id = row.item.id
+  Choice { id, rank: if row.item.kind == :pollen { 1 } else if id < 3 { 0 } else { 2 } }
+}
+
+test "the rows and the bundle agree with a slow reading of the rules" (
+  home: Isle,
+  gifts: [Parcel; 8],
+  later: List<Move>,
+  ticks: [Bool; 36],
+) {
+  set_time_limit(120s)
+  var here = Island(home)
+
+  // The first gifts have twins, so that some seeds can be spared and then their twins can't.
+  for gift in gifts { _ = here.open(gift) }
+  for gift in gifts[..3] {
+    _ = here.open(Parcel { ..gift, serial: (gift.serial + 1) % 961 })
+  }
+
+  for move in later { moves.make(edit here, move) }
+  list = wants.WantList { isle: Isle { ..home, last: (home.last + 1) % 31 }, day: 1, ticks }
+  _ = here.pin(list)
+  var wanted = list.forms(), taken = List<Choice>(), gone = List<Id>()
+  expect answers.rows(here, here.board.pins[0]).map(choice_of) == slow_rows(here, wanted)
+
+  while slow_rows(here, wanted).first_where(it => it.rank < 2 or can_spare(here, gone + [it.id]))
+      is some(top) {
+    taken.push(top)
+    if top.rank == 2 { gone.push(top.id) }
+    wanted.retain(gene => not here.genome(top.id).carries(gene))
+  }
+
+  bundle = bundle_for(here, list.isle)
+  expect bundle.contents.map(it => choice_of(it.row)) == taken
+  expect bundle.held_back == wanted.filter(gene => not slow_rows(here, [gene]).is_empty())
+
+  tin = here.tin.filter(seed => not gone.has(seed))
+  expect post(edit here, bundle) and here.tin == tin
+  expect here.board.pins[0].sent == bundle.contents.map(it => it.parcel)
+  expect list.forms().filter(gene => here.board.pins[0].still_wants(gene)) == wanted
+}
