@@ -12,6 +12,7 @@ import ./rules/saves { Save }
 import ./screens/almanac
 import ./screens/copies
 import ./screens/frame { Frame }
+import ./screens/packing { BundleQuestion }
 import ./screens/welcome { Welcome }
 
 const config = site.Config { base: "./" }
@@ -40,6 +41,7 @@ view Page() {
   <div class="light">
     <Parts/>
     if game.current is some(here) { <Frame here={here}/> } else { <Welcome/> }
+    <BundleQuestion/>
     <dialog.ConfirmDialog/>
     <toasts.ToastList/>
   </div>

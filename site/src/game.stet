@@ -4,6 +4,7 @@ import ./navigation
 import ./older_save
 import ./rules/answers { Postable }
 import ./rules/board { Pinning }
+import ./rules/bundles { Bundle }
 import ./rules/genes { Gene, Luck }
 import ./rules/island { Bed, Island }
 import ./rules/isles { Isle }
@@ -62,6 +63,11 @@ pub fn scatter(seeds: [Id]) { _ = play(here => here.scatter(seeds)) }
 
 pub fn post(item: Postable, friend: Isle?) -> Parcel? {
   try play(here => answers.post(edit here, item, friend))
+}
+
+// Returns false if another tab has changed islands, or changed what would be packed.
+pub fn post_bundle(bundle: Bundle, agreed: Landing) -> Bool {
+  update(it => it.post_bundle(bundle, agreed))
 }
 
 // Returns none if the parcel has been opened before.

@@ -1,4 +1,5 @@
 // Which part of the page is showing.
+import ./rules/bundles { Bundle }
 import ./rules/island { Bed }
 import ./rules/isles { Isle }
 import ./rules/parcel { Parcel }
@@ -20,6 +21,7 @@ pub type Popup =
   | almanac
   | asking
   | posted(Parcel)
+  | bundled(Bundle)
   | arrived(arrival: Parcel, id: Id)
 
 pub var place = Place.garden

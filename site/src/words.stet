@@ -1,4 +1,5 @@
 // Phrases that several screens use.
+import ./rules/answers { Postable }
 import ./rules/forms { gene_name }
 import ./rules/genes { Gene }
 import ./rules/parcel
@@ -24,8 +25,8 @@ pub fn generation_of(passport: Passport) -> Text {
   }
 }
 
-pub fn day_of(list: WantList) -> Text {
-  if list.day == wants.last_day { "day {list.day} or later" } else { "day {list.day}" }
+pub fn day_of(asked: WantList) -> Text {
+  if asked.day == wants.last_day { "day {asked.day} or later" } else { "day {asked.day}" }
 }
 
 pub table contents_of(kind: parcel.Kind) -> Str {
@@ -33,10 +34,15 @@ pub table contents_of(kind: parcel.Kind) -> Str {
   :seed   => "a seed"
 }
 
+pub fn source_of(item: Postable) -> Literal {
+  if item.is_in_tin() { "Seed from the tin" } else if item.kind == :pollen { "Pollen" } else { "Wild seed" }
+}
+
 pub fn pinches(count: Int) -> Text { count.with_noun("pinch", "pinches") }
 
-pub fn list_genes(genes: [Gene]) -> Text {
-  names = genes.map(gene => gene_name(gene))
+pub fn list_genes(genes: [Gene]) -> Text { list(genes.map(gene => gene_name(gene))) }
+
+pub fn list(names: [Text]) -> Text {
   last = names.last() else return ""
   if names.size == 1 { last } else { "{names[..names.size - 1].join(", ")} and {last}" }
 }

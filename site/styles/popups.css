@@ -6,7 +6,7 @@ dialog::backdrop { background: #1d3a44a8 }
 .popup[open].roomy { width: 40rem }
 .popup > * { margin: 0 }
 .popup > header { display: flex; gap: 1rem; align-items: center; justify-content: space-between }
-.frame .popup > header h2 { margin: 0; font-size: 1.5rem }
+.popup > header h2 { margin: 0; font-size: 1.5rem }
 .popup ul.mother { padding: 0.1rem 0.8rem; border-radius: var(--radius); background: var(--paper) }
 
 .almanac section { gap: 0.1rem }

@@ -7,8 +7,8 @@
 .form .detail { flex: none; width: 2.3rem }
 
 .mail .pinboard { grid-template-columns: minmax(0, 1fr) }
-.pinboard header { display: flex; gap: 0.5rem; align-items: center; justify-content: space-between }
-.pinboard header button { flex: none }
+.pinboard header, .outgoing header { display: flex; gap: 0.5rem; align-items: center; justify-content: space-between }
+.pinboard header button, .outgoing header button { flex: none }
 .pinboard select { width: 100%; background-color: #fff }
 .pinboard h4 { margin: 0 0 0.25rem; font: 600 1.02rem var(--font-heading) }
 .pinboard h4 small { color: var(--faded); font: 0.8rem var(--font-sans) }
@@ -21,3 +21,6 @@
 .not-ready .form, .not-here .form { border-style: dashed }
 .not-here .form { background: none; color: var(--faded) }
 .not-here .detail { opacity: 0.6 }
+
+.held-back { padding: 0.6rem 0.8rem; border: 1px dashed #c9a02e; border-radius: var(--radius); background: #fff4cf }
+.bundled .code { font-size: 0.9rem; user-select: all }

@@ -6,6 +6,7 @@ import ../rules/board { Pin }
 import ../rules/island { Island }
 import ./logbook { Logbook }
 import ./opening { CodeForm }
+import ./packing { PackButton }
 import ./pinboard { Pinboard }
 import ./posting { PostButton }
 import ./specimen { Specimen, WantedForms }
@@ -56,7 +57,7 @@ view Answers(here: Island, pin: Pin) {
   live rows = answers.rows(here, pin)
   live friend = pin.list.isle
 
-  <h3>"For {@friend.name()}"</h3>
+  <header><h3>"For {@friend.name()}"</h3><PackButton friend={@friend}/></header>
   <ul class="specimens" tabindex="-1">
     for row in @rows row_height 96 {
       <Specimen here={here} id={row.item.id} has_passport>

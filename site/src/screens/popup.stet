@@ -4,10 +4,14 @@ import widgets/dialog
 import ../navigation
 
 pub view Popup(title: Str, children: view(), ...dialog) {
-  <dialog.Dialog class="popup" aria-label={title} on.close={navigation.close_popup()} ...>
+  <TitledDialog title={title} on.close={navigation.close_popup()} ...>children()</TitledDialog>
+}
+
+pub view TitledDialog(title: Str, on.close, children: view(), ...dialog) {
+  <dialog.Dialog class="popup" aria-label={title} on.close={on.close()} ...>
     <header>
       <h2>{title}</h2>
-      <button class="ghost icon" aria-label="Close" on.click={navigation.close_popup()}>
+      <button class="ghost icon" aria-label="Close" on.click={on.close()}>
         <Icon name={icons.x}/>
       </button>
     </header>

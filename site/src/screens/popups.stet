@@ -5,6 +5,7 @@ import ./almanac { Almanac }
 import ./asking { Asking }
 import ./breeding
 import ./opening
+import ./packing { Bundled }
 import ./passport { PassportPopup }
 import ./posting
 
@@ -19,6 +20,7 @@ pub view Popups(here: Island) {
     :almanac => <Almanac here={here}/>
     :asking => <Asking here={here}/>
     :posted(sent) => <posting.Posted here={here} sent={sent}/>
+    :bundled(bundle) => <Bundled here={here} bundle={bundle}/>
     :arrived(arrival, id) => <opening.Arrived here={here} arrival={arrival} id={id}/>
   }
 }

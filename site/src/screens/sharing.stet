@@ -6,16 +6,14 @@ import widgets/toasts
 // The page opens the barrel at whatever code follows the # in its address.
 fn link_to(written: Str) -> Text { "{browser.window.location.href.cut('#').0}#{written}" }
 
+const cannot_copy = "This browser won’t copy it, so select the code instead."
+
 pub view CodeToSend(written: Str) {
   var notice = ""
 
   fn copy_text(take text: Text, what: Literal) {
     is_copied = await Clipboard.write(text)
-    @notice = if is_copied {
-      "The {what} is copied."
-    } else {
-      "This browser won’t copy it, so select the code instead."
-    }
+    @notice = if is_copied { "The {what} is copied." } else { cannot_copy }
   }
 
   <p class="code written">{written}</p>
@@ -25,6 +23,22 @@ pub view CodeToSend(written: Str) {
     </button>
     <button on.click={await copy_text(link_to(written), "link")}>
       <Icon name={icons.link}/>"Copy link"
+    </button>
+    <span class="aside" role="status">{@notice}</span>
+  </div>
+}
+
+pub view CopyLinks(codes: [Text]) {
+  var notice = ""
+
+  fn copy_links() {
+    is_copied = await Clipboard.write(codes.map(written => link_to(written)).join("\n"))
+    @notice = if is_copied { "Copied {codes.size.with_noun("link", "links")}." } else { cannot_copy }
+  }
+
+  <div class="row">
+    <button class="primary" on.click={await copy_links()}>
+      <Icon name={icons.link}/>"Copy all links"
     </button>
     <span class="aside" role="status">{@notice}</span>
   </div>
@@ -48,6 +62,6 @@ fn copy_code(take written: Text) {
   if await Clipboard.write(written) {
     toasts.show("The code is copied.", kind: :success)
   } else {
-    toasts.show("This browser won’t copy it, so select the code instead.", kind: :warning)
+    toasts.show(cannot_copy, kind: :warning)
   }
 }

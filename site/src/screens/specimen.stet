@@ -19,7 +19,7 @@ pub view Specimen(
   labels: view() = view() {
     <NewForms genome={here.genome(id)} collection={here.herbarium}/>
   },
-  children: view(),
+  children: view() = view() {},
 ) {
   live genome = here.genome(id)
 
