@@ -2,7 +2,7 @@
 .mail section { display: grid; gap: 0.6rem; align-content: start }
 .mail .outgoing { grid-area: 1 / 2 / span 2 }
 .outgoing h3 { font-size: 1.1rem }
-.outgoing .specimens { max-height: 25rem; overflow-y: auto; padding-right: 0.4rem }
+.outgoing .specimens { max-height: max(25rem, 70dvh); overflow-y: auto; padding-right: 0.4rem }
 
 .mail .logbook { grid-column: 1 / -1; grid-template-columns: minmax(0, 1fr) }
 .logged { display: flex; gap: 0.6rem; align-items: center; font: 600 1rem var(--font-heading) }
@@ -43,6 +43,7 @@
 @media (width < 56rem) {
   .mail { grid-template-columns: minmax(0, 1fr) }
   .mail .outgoing { grid-area: auto }
+  .outgoing .specimens { max-height: 25rem }
 }
 
 @media (width < 40rem) {

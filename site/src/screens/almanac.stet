@@ -31,6 +31,22 @@ pub view Almanac(here: Island) {
         "where a new sailor ties up every three days."
       </p>
     </section>
+    <section>
+      <h3>"Want lists"</h3>
+      <p>
+        "“Ask a friend”, at the barrel or the herbarium, gives a code for the forms that you need. Open a friend’s "
+        "to pin it at the barrel. Each form on it is sent, ready to post, not ready (it’s elsewhere on your island) "
+        "or not here. While that friend is chosen, the barrel lists just what they still want, and posting it "
+        "there marks it sent. Their next list replaces this one."
+      </p>
+    </section>
+    <section>
+      <h3>"Bundles"</h3>
+      <p>
+        "“Pack a bundle” gathers all that’s ready for the chosen friend, and asks before it posts. It holds back "
+        "your last source of any form that you haven’t pressed. Send them the links, to open one at a time."
+      </p>
+    </section>
     <p class="aside">
       "Your island is saved in this browser, and nowhere else. Save a copy to keep it safe, or to take it to another device."
     </p>

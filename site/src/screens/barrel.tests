@@ -1,6 +1,7 @@
 import test_tabs { BrowserTab, css, in_row, open_tab }
 import ../rules/backup
-import ../rules/samples { gannet, otter, parcel_in }
+import ../rules/isles { Isle }
+import ../rules/samples { gannet, list_from, otter, parcel_in, parcel_of }
 import ../visits { forms_that_are, new_island, open_code, open_list_from, rows_of, tally_of, visit }
 
 with test_tabs
@@ -112,4 +113,39 @@ test "posting from a passport marks nothing, even with a friend chosen" {
   expect post(tab, each("Post seed No. 3", "Post pollen from No. 3")).size == 19
   tab.click("Barrel")
   expect tally_of(tab) == [0, 8, 0, 19]
+}
+
+test "the barrel fits a phone, with 30 lists pinned and the longest codes on one" {
+  set_time_limit(120s)
+  var here = new_island()
+  for pair in ["01 ", "01 ", "23 ", "23 ", "45 "] {
+    _ = here.open(parcel_of(:seed, pair.repeat(6), [1, 2, 3, 4, 5, 6 + here.tin.size]))
+  }
+
+  for i in 1..30 { _ = here.pin(list_from(Island(Isle.numbered(i * 997)))) }
+  tab = visit(here)
+  tab.resize(390, 800)
+  open_list_from(tab, Island(Isle { first: 16, middle: 30, last: 19 }))
+  expect tab.count(css(".pinboard option")) == 31
+  expect tab.value("Friend") == "Crooked Mermaid Landing"
+  for step in ["Pack a bundle", css(".packing .primary")] {
+    tab.click(step)
+    expect not tab.overflows_horizontally(css("dialog"))
+  }
+
+  tab.click("Close")
+  expect tab.texts(css(".sent .code")).any(written => written.size == 38)
+  expect not tab.overflows_horizontally(css("html"))
+  expect not tab.overflows_horizontally(css(".pinboard"))
+  tab.click("Ask a friend")
+  expect not tab.overflows_horizontally(css("dialog"))
+
+  tab.reload()
+  tab.click("Barrel")
+  for friend in ["None chosen (30 pinned)", "Crooked Mermaid Landing"] {
+    tab.type("Friend", friend)
+    field = tab.bounding_box("A friend’s code")
+    expect field.y >= 0.0 and field.y + field.height <= 800.0
+    expect not tab.overflows_horizontally(css("html"))
+  }
 }

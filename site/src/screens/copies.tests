@@ -116,6 +116,7 @@ test "on a phone, five bad files leave one refusal, which goes when a good one i
   for attempt in 1..=5 {
     restore(tab, "bad file {attempt}")
     expect tab.texts(css(".bad-copy, .toast")) == [refusal]
+    for box in tab.bounding_boxes(css(".almanac .row > *")) { expect box.y + box.height <= 800.0 }
   }
 
   restore(tab, backup.write(Island(Isle.numbered(0))))

@@ -112,7 +112,7 @@ view Item(here: Island, packed: Packed, children: view()) {
 }
 
 pub view Bundled(here: Island, bundle: Bundle) {
-  <Popup title="They’re in the barrel" class="roomy bundled">
+  <Popup title="The bundle is in the barrel" class="roomy bundled">
     <p class="aside">"Send these to {bundle.friend.name()}, who opens them one at a time."</p>
     <CopyLinks codes={bundle.contents.map(packed => code.write(packed.parcel))}/>
     <ul class="specimens">

@@ -68,7 +68,7 @@ view PinnedList(here: Island, pin: Pin) {
   <Group
     class="not-here"
     title="Not here"
-    note="on your island"
+    note="nothing of yours carries them"
     forms={@all.filter(it => it.standing == :not_here)}
   />
 }
