@@ -19,8 +19,9 @@ pub fn bundle_for(here: Island, friend: Isle) -> Bundle {
 
 // Returns false, and posts nothing, if this is no longer just what would be packed.
 pub fn post(edit here: Island, agreed: Bundle) -> Bool {
-  if bundle_for(here, agreed.friend) != agreed { return false }
-  _ = pack(edit here, agreed.friend)
+  var trial = copy here
+  if pack(edit trial, agreed.friend) != agreed { return false }
+  here = trial
   true
 }
 
