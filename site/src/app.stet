@@ -4,7 +4,9 @@ import widgets/toasts
 import ./art/parts { Parts }
 import ./game
 import ./older_save
+import ./rules/answers
 import ./rules/backup
+import ./rules/bundles
 import ./rules/code
 import ./rules/island { Island }
 import ./rules/register { Register }
@@ -36,6 +38,14 @@ claim never uses Island.new except [Save.settle]
 // Nothing comes by sea unless it's read from a code, or traded for.
 claim never uses Register.admit except [Island.open, Island.trade]
 claim before Island.open(_, arrival) { code.read returned :parcel(arrival) }
+
+// Only a list that's read from a code is pinned, and only posting for that friend marks it.
+claim before Island.pin(_, list) { code.read returned :want_list(list) }
+claim never uses Island.mark_sent except [answers.post]
+
+// A bundle is only posted by the button that answers its question.
+claim never uses bundles.post except [Save.post_bundle]
+claim never uses Save.post_bundle except [packing.accept]
 
 view Page() {
   <div class="light">

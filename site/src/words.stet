@@ -35,7 +35,13 @@ pub table contents_of(kind: parcel.Kind) -> Str {
 }
 
 pub fn source_of(item: Postable) -> Literal {
-  if item.is_in_tin() { "Seed from the tin" } else if item.kind == :pollen { "Pollen" } else { "Wild seed" }
+  if item.is_in_tin() {
+    "Seed from the tin"
+  } else if item.kind == :pollen {
+    "Pollen"
+  } else {
+    "Wild seed"
+  }
 }
 
 pub fn pinches(count: Int) -> Text { count.with_noun("pinch", "pinches") }

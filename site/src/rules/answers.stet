@@ -47,8 +47,30 @@ pub fn standings(here: Island, pin: Pin) -> List<Wanted> {
     }
   }
 
-  (to_hand, held) = (postables(here).map(item => here.genome(item.id)), here.held())
+  (to_hand, held) = (genomes_to_hand(here), here.held())
   pin.list.forms().map(gene => Wanted { gene, standing: standing_of(gene, pin, to_hand, held) })
+}
+
+pub proof fn a_sent_form_is_in_a_parcel_in_the_log(here: Island, pin: Pin) {
+  require here.board.pins.has(pin)
+
+  claim every wanted in standings(here, pin) {
+    if wanted.standing is :sent(sent) { here.posted.has(sent) and sent.genome.carries(wanted.gene) }
+  }
+}
+
+fn genomes_to_hand(here: Island) -> List<Genome> {
+  claim every gene: Gene {
+    result.any(genome => genome.carries(gene)) == is_to_hand(here, gene)
+  }
+
+  items = postables(here)
+  prove every id: Id {
+    (here.has_seed(id) or here.is_in_flower(id))
+      == (items.has(Postable { kind: :seed, id }) or items.has(Postable { kind: :pollen, id }))
+  }
+
+  items.map(item => here.genome(item.id))
 }
 
 fn standing_of(gene: Gene, pin: Pin, to_hand: [Genome], held: [Genome]) -> Standing {
@@ -63,9 +85,9 @@ pub data Row { key item: Postable, shown: List<Gene>, hidden: List<Gene> }
 // Returns all that's worth posting to this friend, with the best first.
 pub fn rows(here: Island, pin: Pin) -> List<Row> {
   claim every item: Postable {
-    result.any(row => row.item == item) == (can_post(here, item) and any gene: Gene {
-      here.genome(item.id).carries(gene) and pin.still_wants(gene)
-    })
+    result.any(row => row.item == item)
+      == (can_post(here, item)
+        and any gene: Gene { here.genome(item.id).carries(gene) and pin.still_wants(gene) })
   }
 
   claim every row in result {
@@ -80,10 +102,21 @@ pub fn rows(here: Island, pin: Pin) -> List<Row> {
   postables(here)
     .map(item => row_for(item, here.genome(item.id), pin))
     .filter(row => row.shown.size + row.hidden.size > 0)
-    .sorted_by(row => (-row.shown.size - row.hidden.size, -row.shown.size, cost_of(row.item), row.item.id))
+    .sorted_by(
+      row => (-row.shown.size - row.hidden.size, -row.shown.size, cost_of(row.item), row.item.id)
+    )
 }
 
 fn row_for(item: Postable, genome: Genome, pin: Pin) -> Row {
+  claim result.item == item and every gene: Gene {
+    is_wanted = genome.carries(gene) and pin.still_wants(gene)
+    result.shown.has(gene) == (is_wanted and genome.shows(gene))
+      and result.hidden.has(gene) == (is_wanted and not genome.shows(gene))
+  }
+
+  claim (result.shown.size + result.hidden.size > 0)
+    == any gene: Gene { genome.carries(gene) and pin.still_wants(gene) }
+
   wanted = genome.genes().filter(gene => pin.still_wants(gene))
   Row {
     item,
@@ -102,7 +135,35 @@ fn cost_of(item: Postable) -> Int {
 // Posts a parcel. If it's for a friend, the forms that it carries are marked sent on their list.
 pub fn post(edit here: Island, item: Postable, friend: Isle?) -> Parcel? {
   claim (result is not none) == can_post(old here, item)
-  claim if friend is some(isle) { here.has_same_pins_but(isle, old here.board) } else { here.board == old here.board }
+  claim if result is some(sent) {
+    sent.kind == item.kind and sent.genome == here.genome(item.id) and here.posted.has(sent)
+  }
+
+  claim here.tin == (old here.tin).filter(seed => item.kind == :pollen or seed != item.id)
+  claim has_only_posted(old here, here)
+  claim every gene: Gene {
+    if result is some(sent) and not sent.genome.carries(gene) {
+      is_to_hand(here, gene) == is_to_hand(old here, gene)
+    }
+  }
+
+  claim every other: Parcel {
+    here.posted.has(other) == (result == other or (old here).posted.has(other))
+  }
+
+  claim if result is some(sent)
+      and friend is some(isle)
+      and (old here.board).find(isle) is some(was) {
+    here.board.find(isle) is some(now) and now.list == was.list and every other: Parcel {
+      now.sent.has(other) == (other == sent or was.sent.has(other))
+    }
+  }
+
+  claim if friend is some(isle) {
+    here.has_same_pins_but(isle, old here.board)
+  } else {
+    here.board == old here.board
+  }
 
   sent = try match item.kind {
     :pollen => here.post_pollen(item.id)
@@ -111,4 +172,15 @@ pub fn post(edit here: Island, item: Postable, friend: Isle?) -> Parcel? {
 
   if friend is some(isle) { here.mark_sent(isle, sent) }
   sent
+}
+
+// Posting touches nothing but the tin, the log and the lists, and the log only grows.
+pub spec fn has_only_posted(before: Island, after: Island) -> Bool {
+  identical(after.register, before.register)
+    and identical(after.herbarium, before.herbarium)
+    and identical(after.beds, before.beds)
+    and identical(after.jars, before.jars)
+    and identical(after.opened, before.opened)
+    and after.day == before.day
+    and before.posted.entries.is_prefix_of(after.posted.entries)
 }

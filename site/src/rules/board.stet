@@ -12,7 +12,11 @@ pub fn Pin.sent_with(self, gene: Gene) -> Parcel? {
   @sent.first_where(sent => sent.genome.carries(gene))
 }
 
-pub fn Pin.still_wants(self, gene: Gene) -> Bool { @list.has(gene) and @sent_with(gene) is none }
+pub fn Pin.still_wants(self, gene: Gene) -> Bool {
+  claim result == (@list.has(gene) and every sent in @sent { not sent.genome.carries(gene) })
+
+  @list.has(gene) and @sent_with(gene) is none
+}
 
 pub type Pinning = pinned | same_again | earlier | own_island
 

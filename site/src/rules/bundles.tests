@@ -67,7 +67,7 @@ fn slow_rows(here: Island, wanted: [Gene]) -> List<Choice> {
   choices
 }
 
-fn can_spare(here: Island, seeds: [Id]) -> Bool {
+fn loses_nothing_without(here: Island, seeds: [Id]) -> Bool {
   var after = copy here
   after.scatter(seeds)
   (had, has) = (moves.genes_on(here), moves.genes_on(after))
@@ -100,7 +100,8 @@ test "the rows and the bundle agree with a slow reading of the rules" (
   var wanted = list.forms(), taken = List<Choice>(), gone = List<Id>()
   expect answers.rows(here, here.board.pins[0]).map(choice_of) == slow_rows(here, wanted)
 
-  while slow_rows(here, wanted).first_where(it => it.rank < 2 or can_spare(here, gone + [it.id]))
+  while slow_rows(here, wanted)
+        .first_where(it => it.rank < 2 or loses_nothing_without(here, gone + [it.id]))
       is some(top) {
     taken.push(top)
     if top.rank == 2 { gone.push(top.id) }

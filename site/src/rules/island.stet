@@ -128,6 +128,8 @@ pub fn Island.is_in_flower(self, id: Id) -> Bool {
 
 // Returns the plants that are in flower. A wild one may be in several beds, but is listed once.
 pub fn Island.flowers(self) -> List<Id> {
+  claim every id: Id { result.has(id) == @is_in_flower(id) }
+
   var flowers = List<Id>()
   for bed in @beds {
     if bed is some(plant) and plant.is_in_flower() and not flowers.has(plant.id) {
@@ -348,6 +350,14 @@ pub fn Island.take_down(edit self, list: WantList) {
 pub fn Island.mark_sent(edit self, friend: Isle, sent: Parcel) {
   claim identical(self, Island { ..old self, board: @board })
   claim @has_same_pins_but(friend, old @board)
+  claim match (old @board).find(friend) {
+    some(was) if @posted.has(sent) => @board.find(friend) is some(now)
+      and now.list == was.list
+      and every other: Parcel {
+        now.sent.has(other) == (other == sent or was.sent.has(other))
+      }
+    else => identical(self, old self)
+  }
 
   if @posted.has(sent) { @board.mark_sent(friend, sent) }
 }

@@ -70,8 +70,15 @@ pub fn Save.play<R: Owned>(edit self, move: pure fn(edit Island) -> R) -> R? {
 
 // Returns false if the bundle was packed on another island, or is no longer what would be packed.
 pub fn Save.post_bundle(edit self, bundle: Bundle, agreed: Landing) -> Bool {
-  claim result == (old @landing == agreed and old @island is some(was) and bundles.bundle_for(was, bundle.friend) == bundle)
+  claim result
+    == (old @landing == agreed
+      and old @island is some(was)
+      and bundles.bundle_for(was, bundle.friend) == bundle)
   claim result or identical(self, old self)
+  claim if result and old @island is some(was) and @island is some(now) {
+    bundles.is_posted(bundle.friend, bundle.contents, was, now)
+      and bundles.keeps_every_need(was, now)
+  }
 
   @landing == agreed and edit @island is some(here) and bundles.post(edit here, bundle)
 }

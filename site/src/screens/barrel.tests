@@ -1,5 +1,4 @@
 import test_tabs { BrowserTab, css, in_row, open_tab }
-import ../rules/backup
 import ../rules/isles { Isle }
 import ../rules/samples { gannet, list_from, otter, parcel_in, parcel_of }
 import ../visits { forms_that_are, new_island, open_code, open_list_from, rows_of, tally_of, visit }

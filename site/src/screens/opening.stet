@@ -13,7 +13,11 @@ import ../words
 import ./popup { Popup }
 import ./postcard { Postcard }
 
-type Refusal = mistake(Mistake) | opened_before(Parcel) | own_list(WantList) | earlier_list(WantList)
+type Refusal =
+  | mistake(Mistake)
+  | opened_before(Parcel)
+  | own_list(WantList)
+  | earlier_list(WantList)
 
 // What's typed is kept while the player looks at other screens.
 var draft = ""

@@ -33,7 +33,11 @@ pub view CopyLinks(codes: [Text]) {
 
   fn copy_links() {
     is_copied = await Clipboard.write(codes.map(written => link_to(written)).join("\n"))
-    @notice = if is_copied { "Copied {codes.size.with_noun("link", "links")}." } else { cannot_copy }
+    @notice = if is_copied {
+      "Copied {codes.size.with_noun("link", "links")}."
+    } else {
+      cannot_copy
+    }
   }
 
   <div class="row">
