@@ -124,10 +124,6 @@ pub proof fn a_want_list_never_passes_for_a_parcel(text: Str) {
   require text.char_list().first() is some('W' | 'w')
 
   claim read(text) fails or read(text) is :want_list(_)
-
-  typed = text.char_list()
-  prove typed == [typed[0]] + typed[1..]
-  prove digits_in([typed[0]] + typed[1..]) == [wants.first_digit] + digits_in(typed[1..])
 }
 
 // What makes no difference, as a person would put it, without the reader's own idea of a gap.
