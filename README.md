@@ -9,7 +9,7 @@ written in Stet, whose pages are experimental. It has only been tried in Chromiu
 
     stet run --watch                  # serves it at http://127.0.0.1:8080
     stet prove --thorough
-    stet test --thorough --scripts    # needs Chromium, and node for the script
+    stet test --thorough --scripts    # needs Chromium, and node for the scripts
     stet release                      # writes site/dist, which works from any folder
 
 ## How to play
@@ -43,6 +43,9 @@ written in Stet, whose pages are experimental. It has only been tried in Chromiu
 | Sailors offer a gene that your island lacks whenever their cargo has one | Just that, for every island and cargo. A trade is made just when the payment is a home-bred seed from the tin that shows any wish. It swaps that for the seed on offer, which leaves the cargo and keeps its islands. A wish is for a color and then a petal that's been pressed and is still on the island. A new cargo comes every third night, and at no other time. | What's in a cargo. That the jetty shows that offer and those payments. Which of several such seeds is chosen. |
 | The collection can only be completed by swapping | An island starts with just its three wild plants. Every gene in a passport, and every pressed form, is also in one of those or in something that came by sea. Only opening a parcel or trading brings anything by sea, and the page opens only a parcel that it has read from a code. A form is pressed just when it blooms, with that day's date, and is never lost or counted twice. The herbarium is complete just when it has all 36. | That the wild plants have nine genes, and are what they always were, on all 29,791 islands. That sailors alone are enough, in six whole games. |
 | Every bloom carries a passport of its ancestry | Every plant, seed and jar has a passport, which never changes. A flower takes just the pollen that was chosen, from a flower or a jar, and keeps it until it's harvested or dug up. The passports of a pod's seeds name that plant and that pollen as parents. A seed has one gene of each pair from each of them, and their islands and home, but no others. | The order of a seed's islands. That the page passes on the bed and the pollen that were clicked. What the passport, the family tree and the chart draw. |
+| A want list reads back exactly, and gives nobody a gene | It has its island's name and day, and just the forms that the island lacks and hasn't pressed, and there's no list if there are none. Reading its code gives that list, and mistyping is caught as above. No code that begins with W is read as a parcel. Pinning changes nothing on the island but that friend's list, which is replaced, kept or refused by the rules below. | That its code begins with W, has 19 characters and is spelled as it always was: six recorded codes cover every form. What the page says and draws. |
+| A form is marked sent only if a parcel in the log carries it | Just that, on any island, and it's checked when a save or a copy is read. Every other form on a list is ready, not ready or not here, as it should be. A friend's rows are just what could be posted with a form that they still want, and name those forms. Posting for a friend marks that parcel on their list alone, and other posting marks none. | The order of the rows, against a slow model. That the page passes on the chosen friend from a row, and none from a passport. |
+| A bundle never costs the last source of a form that isn't pressed | Just that. It carries every ready form that it doesn't name as held back, and holds one back only if all that's left with it are such last seeds. Posting it logs and marks exactly its parcels, and takes just its seeds from the tin. It's posted just when it's still what would be packed, on the island that it was packed on, and otherwise nothing changes. | Which rows it takes, and in what order, against that model, and that packing ends. That the page shows the bundle, and passes on that bundle and island at a yes. |
 
 It's also proved that:
 
@@ -81,6 +84,11 @@ about an island's own moves, and restoring a copy takes it back to an earlier da
   generation up to 30, and the last six islands in its passport. A cross lists the seed parent's
   islands and then the pollen's, so a code can leave off the friend who has just sent the seed
   parent, and the chart can join two islands that nothing sailed between.
+- A want list carries its day up to 29,791. Later lists all say "day 29791 or later", and none of them
+  counts as earlier than another.
+- A wild seed, or a flower's pollen, always has the same code, and an island opens a code once. So if a
+  friend loses a form and asks again, a row or a bundle may mark it sent with a code that they've
+  already opened. Send them a seed that you've bred with it instead.
 - A code doesn't carry parents, so a family tree stops at what came by sea.
 - Passports are all kept. A whole game takes about 25 KB of the browser's 5 MB, which fills after
   about 2,000 harvests, or 500 if each line has visited 100 islands. The page then says that it can't
@@ -88,7 +96,10 @@ about an island's own moves, and restoring a copy takes it back to an earlier da
 - Browsers have no lock on their storage, so if two tabs move in the same instant, one move may be lost.
 - After a crash, the page may open as it stood a minute earlier, and catches up in a moment. Whatever
   is done in that moment is dropped.
-- An older page doesn't see the island once this one has opened it.
+- A page from before copies doesn't see the island once this one has opened it. One from before want
+  lists can't open their codes, and drops the pinned lists if it makes a move.
+- On an island that fills the browser's storage, packing and posting a bundle take about two seconds
+  each (test/largest_bundle.mjs).
 
 ## Where the brief was silent
 
@@ -100,12 +111,16 @@ about an island's own moves, and restoring a copy takes it back to an earlier da
 - Any number of islands can open a code, once each.
 - A link's code stays in the address until it's opened or typed over, so a reload doesn't lose it.
 - Twins get different codes, until 961 of them have been posted. A flower's pollen keeps its code.
-- An island is known only by its name, so two players who draw the same name share a stamp.
+- An island is known only by its name, so two players who draw the same name share a stamp and a
+  place for a list, and can't pin each other's. A friend who restores an earlier copy has their lists
+  refused as earlier, until you take the pinned one down.
 - Codes catch mistakes, but not cheats: anyone who reads the source can write one.
 - A want list's 19 characters are counted as a parcel's are, without the dashes.
 - Each friend has one list. One from an earlier day is refused, as is your own island's. The same list
   again only chooses that friend, and any other replaces it, with nothing marked sent.
 - Lists and their marks are saved. Which friend is chosen belongs to the tab, and a reload chooses none.
+- A friend's rows go by the most forms, then the most that are shown, then wild seed before pollen
+  before the tin, and then the lowest number.
 - With no friend chosen, the barrel lists pollen, then the tin, and then wild seed.
 - A yes to a bundle still holds if another tab has only played on, and the bundle would be the same.
 - Several links that are pasted together are refused, as several codes are.
@@ -113,13 +128,16 @@ about an island's own moves, and restoring a copy takes it back to an earlier da
 
 ## The code
 
-In site/src, rules/ has the genes, codes, sailors and the island, with no vars or views. game.stet
-saves the island, art/ has the drawings and screens/ has the views. The styles are in site/styles.
+In site/src, rules/ has the genes, codes, sailors, want lists, bundles and the island, with no vars or
+views. game.stet saves the island, art/ has the drawings and screens/ has the views. The styles are in
+site/styles.
 Codes that have been sent depend on the order of the forms and of the words in islands' names, so
 never reorder those, or edit the codes in rules/sent_codes.tests or the save in older_save.json. After
 changing a saved type, run `stet accept` and commit saved/.
 
 It uses Stet's look, icons, dialogs, toasts, tabs, file button, data table and zoomable. It leaves out
 extra/tree_view, which draws an indented outline where the passport wants a pedigree of pictures, and
-the tooltips and combobox, as nothing is only explained on hover or picked by typing. A plant's genes
-and the herbarium are a list and a picture grid, with nothing to sort, so they aren't data tables.
+the tooltips and combobox, as nothing is only explained on hover or picked by typing. A friend is chosen
+in the browser's own select, which suits a phone and needs none of the markup that widgets/menus adds.
+A plant's genes, the herbarium and a want list are lists and picture grids, with nothing to sort, so
+they aren't data tables. A bad copy's refusal isn't a toast, as those pile up and can't be cleared.

@@ -4,10 +4,13 @@ import ../visits { new_island, open_code, visit }
 
 with test_tabs
 
+// The island also has to refuse the list as its own.
 fn forms_asked_for(tab: BrowserTab) -> List<Text> {
   tab.click("Ask a friend")
-  forms = tab.texts(css(".asking .form"))
+  (forms, written) = (tab.texts(css(".asking .form")), tab.texts(css(".code.written"))[0])
   tab.click("Close")
+  open_code(tab, written)
+  expect tab.has_text(css("#refusal"), "your own island’s want list")
   forms
 }
 

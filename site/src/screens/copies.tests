@@ -1,7 +1,7 @@
 import json
 import test_tabs { BrowserTab, TestFile, css, open_tab }
 import ../rules/isles { Isle }
-import ../visits { leave, new_island, open_code, save_of, visit }
+import ../visits { leave, new_island, open_code, open_list_from, save_of, visit }
 
 with test_tabs
 
@@ -52,6 +52,20 @@ test "a copy is restored on the first screen of another browser, with no questio
   expect phone.texts(css("#refusal"))
     == ["You opened this parcel on day 1, and there’s nothing left in it."]
   expect save_a_copy(phone) == file
+}
+
+const older_copy: Str = embed "../older_save.json"
+
+test "a copy from before there were want lists restores, with none" {
+  set_time_limit(120s)
+  tab = visit(new_island())
+  open_list_from(tab, Island(Isle.numbered(0)))
+  expect tab.count(css(".pinboard .form")) == 27
+  tab.click("How to play")
+  restore(tab, older_copy)
+  tab.click("Restore")
+  expect tab.texts(css(".day")) == ["Day 5"]
+  expect tab.count(css(".pinboard select, .pinboard .form")) == 0
 }
 
 test "restoring over an island asks first, and merges nothing" {

@@ -163,3 +163,11 @@ test "with nothing to pack, it says why" {
   expect tab.texts(css(".packing p"))[0] == "There’s nothing to pack. {reason}"
   expect tab.count(css(".packing .primary")) == 0
 }
+
+test "nothing panics under random steps that begin at a bundle" {
+  set_time_limit(120s)
+  tab = pack_on(with_two_flames())
+  tab.click(each("Post 3 parcels", "Cancel"))
+  tab.run_random_steps(40)
+  expect tab.count(css("h1")) == 1
+}
