@@ -31,7 +31,13 @@ pub Board is Json
 
 pub fn Board.new() -> Board { Board {} }
 
-pub fn Board.find(self, friend: Isle) -> Pin? { @pins.first_where(pin => pin.list.isle == friend) }
+pub fn Board.find(self, friend: Isle) -> Pin? {
+  claim every pin: Pin {
+    (result == pin) == (@pins.has(pin) and pin.list.isle == friend)
+  }
+
+  @pins.first_where(pin => pin.list.isle == friend)
+}
 
 pub fn Board.pin(edit self, list: WantList) -> Pinning {
   at = @pins.find_where(pin => pin.list.isle == list.isle) else {
