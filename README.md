@@ -18,7 +18,10 @@ written in Stet, whose pages are experimental. It has only been tried in Chromiu
   ripe the next morning. A plant has two genes for each of six features. It shows one and hides the
   other, so cross it with itself to bring a hidden form out. Choose any plant to see its passport.
 - **Barrel.** Leave pollen or a seed to get a code or a link, and open the codes that friends send.
-  Its log has every code, to copy again.
+  Its log has each code, to copy again, until you remove its row.
+- **Tidying the log.** "Remove" takes a row out at once, but asks first about a seed that was posted
+  from the tin, as that exists only as its code. "Clear the log" takes them all, after a yes. A row
+  leaves the log in no other way, and tidying never changes what's growing or stored on the island.
 - **Want lists.** "Ask a friend", at the barrel or the herbarium, gives a code for the forms that your
   island lacks and hasn't pressed. Opening a friend's pins it at the barrel, and shows each form as
   sent, ready, not ready or not here. With that friend chosen, the barrel lists only what carries a
@@ -123,6 +126,14 @@ about an island's own moves, and restoring a copy takes it back to an earlier da
   before the tin, and then the lowest number.
 - With no friend chosen, the barrel lists pollen, then the tin, and then wild seed.
 - A yes to a bundle still holds if another tab has only played on, and the bundle would be the same.
+- A form is marked sent only if a parcel in the log carries it. So removing a posted row takes that
+  parcel's marks off every want list, and the log says so beforehand. Posting it again for that friend
+  puts them back.
+- The island remembers a removed row, out of sight. So a parcel that's been opened still can't be opened
+  again, and no twin is given a code that's been sent. Tidying makes no room in the browser's storage,
+  and a saved copy still holds those parcels.
+- A yes is about just the rows that were asked about. One that another tab removes and posts again
+  meanwhile is a new row, and stays.
 - Several links that are pasted together are refused, as several codes are.
 - Days pass only when you sleep, plants never die, and wild seed never runs out.
 
