@@ -55,7 +55,9 @@ pub proof fn a_sent_form_is_in_a_parcel_in_the_log(here: Island, pin: Pin) {
   require here.board.pins.has(pin)
 
   claim every wanted in standings(here, pin) {
-    if wanted.standing is :sent(sent) { here.posted.has(sent) and sent.genome.carries(wanted.gene) }
+    if wanted.standing is :sent(sent) {
+      here.posted.has_row_for(sent) and sent.genome.carries(wanted.gene)
+    }
   }
 }
 
@@ -136,7 +138,7 @@ fn cost_of(item: Postable) -> Int {
 pub fn post(edit here: Island, item: Postable, friend: Isle?) -> Parcel? {
   claim (result is not none) == can_post(old here, item)
   claim if result is some(sent) {
-    sent.kind == item.kind and sent.genome == here.genome(item.id) and here.posted.has(sent)
+    sent.kind == item.kind and sent.genome == here.genome(item.id) and here.posted.has_row_for(sent)
   }
 
   claim here.tin == (old here.tin).filter(seed => item.kind == :pollen or seed != item.id)
@@ -149,6 +151,8 @@ pub fn post(edit here: Island, item: Postable, friend: Isle?) -> Parcel? {
 
   claim every other: Parcel {
     here.posted.has(other) == (result == other or (old here).posted.has(other))
+      and here.posted.has_row_for(other)
+        == (result == other or (old here).posted.has_row_for(other))
   }
 
   claim if result is some(sent)
@@ -182,5 +186,6 @@ pub spec fn has_only_posted(before: Island, after: Island) -> Bool {
     and identical(after.jars, before.jars)
     and identical(after.opened, before.opened)
     and after.day == before.day
-    and before.posted.entries.is_prefix_of(after.posted.entries)
+    and after.posted.remembers(before.posted)
+    and after.posted.keeps_rows_of(before.posted)
 }

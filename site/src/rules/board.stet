@@ -2,6 +2,7 @@
 import json { Json }
 import ./genes { Gene }
 import ./isles { Isle }
+import ./ledger { Ledger }
 import ./parcel { Parcel }
 import ./wants { WantList }
 
@@ -56,4 +57,8 @@ pub fn Board.take_down(edit self, list: WantList) { @pins.retain(pin => pin.list
 pub fn Board.mark_sent(edit self, friend: Isle, sent: Parcel) {
   at = @pins.find_where(pin => pin.list.isle == friend) else return
   if not @pins[at].sent.has(sent) { @pins[at].sent.push(sent) }
+}
+
+pub fn Board.keep_marks_in(edit self, posted: Ledger) {
+  @pins = @pins.map(pin => Pin { ..pin, sent: pin.sent.filter(sent => posted.has_row_for(sent)) })
 }

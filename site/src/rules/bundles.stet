@@ -158,13 +158,14 @@ pub spec fn is_posted(friend: Isle, contents: [Packed], before: Island, after: I
     packed.parcel.kind == packed.row.item.kind
       and packed.row.item.id < before.register.size()
       and packed.parcel.genome == before.register.passports[packed.row.item.id].genome
-      and after.posted.has(packed.parcel)
+      and after.posted.has_row_for(packed.parcel)
       and is_marked(after, friend, packed.parcel)
   })
     and answers.has_only_posted(before, after)
     and (every other: Parcel {
       contents.any(it => it.parcel == other)
         or (after.posted.has(other) == before.posted.has(other)
+          and after.posted.has_row_for(other) == before.posted.has_row_for(other)
           and is_marked(after, friend, other) == is_marked(before, friend, other))
     })
     and after.has_same_pins_but(friend, before.board)

@@ -22,6 +22,18 @@ pub type Bed = Int where 0 <= it < bed_count
 // Pollen from another island. Each cross takes a pinch.
 pub data Jar is Json { key id: Id, pinches: Int }
 
+pub table Deed | label: Str {
+  opened       | "Opened"
+  posted       | "Posted"
+}
+
+pub data LogRow { deed: Deed, entry: Entry }
+
+// Such a seed exists only as its code.
+pub fn LogRow.is_seed_from_tin(self) -> Bool {
+  @deed == :posted and @entry.parcel.kind == :seed and @entry.passport >= wild_count
+}
+
 pub type Island {
   pub readonly register: Register,
   pub readonly day: Day = 1,
@@ -53,14 +65,18 @@ pub type Island {
   }
   // A form is only marked sent by a parcel that's in the log.
   claim every pin in @board.pins {
-    every sent in pin.sent { @posted.has(sent) }
+    every sent in pin.sent { @posted.has_row_for(sent) }
   }
   // No move makes the island forget a parcel that it has opened or posted, or a form that it has
   // pressed.
   claim every method {
-    (old @opened.entries).is_prefix_of(@opened.entries)
-      and (old @posted.entries).is_prefix_of(@posted.entries)
+    @opened.remembers(old @opened)
+      and @posted.remembers(old @posted)
       and (old @herbarium.pressings).is_prefix_of(@herbarium.pressings)
+  }
+  // A row stays in the log until it's removed.
+  claim every method except [remove_rows] {
+    @opened.keeps_rows_of(old @opened) and @posted.keeps_rows_of(old @posted)
   }
   // A plant stays in its bed until it's dug up, and keeps the pollen that it took until its
   // harvest.
@@ -86,8 +102,8 @@ pub type Island {
   claim every method except [sow, harvest, scatter, post_seed, open, trade] { @tin == old @tin }
   claim every method except [pollinate, open] { @jars == old @jars }
   claim every method except [trade, sleep] { @visit == old @visit }
-  claim every method except [open] { @opened == old @opened }
-  claim every method except [pin, take_down, mark_sent] { @board == old @board }
+  claim every method except [open, remove_rows] { @opened == old @opened }
+  claim every method except [pin, take_down, mark_sent, remove_rows] { @board == old @board }
   // Only a night's sleep passes a day, brings a plant into flower or presses a form.
   claim every method except [sleep, press_blooms] {
     @day == old @day and @herbarium == old @herbarium and every gene: Gene {
@@ -244,7 +260,7 @@ pub fn Island.post_pollen(edit self, flower: Id) -> Parcel? {
   claim if result is some(sent) { sent.genome == @genome(flower) and sent.kind == :pollen }
   claim if result is some(sent) { @register.is_packed_in(flower, sent) }
   claim (result is not none) == (old self).is_in_flower(flower)
-  claim if result is some(sent) { @posted.has(sent) }
+  claim if result is some(sent) { @posted.has_row_for(sent) }
 
   if not @is_in_flower(flower) { return none }
   @post(flower, :pollen)
@@ -258,7 +274,7 @@ pub fn Island.post_seed(edit self, seed: Id) -> Parcel? {
   claim @tin == (old @tin).filter(other => other != seed)
 
   // The seed has gone, so its code has to be in the log.
-  claim if result is some(sent) { @posted.has(sent) }
+  claim if result is some(sent) { @posted.has_row_for(sent) }
 
   if not @has_seed(seed) { return none }
   @tin.retain(other => other != seed)
@@ -276,7 +292,7 @@ fn Island.post(edit self, id: Id, kind: Kind) -> Parcel {
     sent.serial = (sent.serial + 1) % parcel.serial_count
   }
 
-  @posted.enter(Entry { parcel: sent, passport: id, day: @day })
+  @posted.enter(sent, id, @day)
   sent
 }
 
@@ -306,7 +322,7 @@ pub fn Island.open(edit self, arrival: Parcel) -> Id? {
     :pollen => @jars.push(Jar { id, pinches: pinches_in_a_jar })
   }
 
-  @opened.enter(Entry { parcel: arrival, passport: id, day: @day })
+  @opened.enter(arrival, id, @day)
   id
 }
 
@@ -351,7 +367,7 @@ pub fn Island.mark_sent(edit self, friend: Isle, sent: Parcel) {
   claim identical(self, Island { ..old self, board: @board })
   claim @has_same_pins_but(friend, old @board)
   claim match (old @board).find(friend) {
-    some(was) if @posted.has(sent) => @board.find(friend) is some(now)
+    some(was) if @posted.has_row_for(sent) => @board.find(friend) is some(now)
       and now.list == was.list
       and every other: Parcel {
         now.sent.has(other) == (other == sent or was.sent.has(other))
@@ -359,13 +375,53 @@ pub fn Island.mark_sent(edit self, friend: Isle, sent: Parcel) {
     else => identical(self, old self)
   }
 
-  if @posted.has(sent) { @board.mark_sent(friend, sent) }
+  if @posted.has_row_for(sent) { @board.mark_sent(friend, sent) }
 }
 
 pub spec fn Island.has_same_pins_but(self, changed: Isle, before: Board) -> Bool {
   every friend: Isle {
     friend == changed or @board.find(friend) == before.find(friend)
   }
+}
+
+// Returns what's been opened and then what's been posted, each with the latest first.
+pub fn Island.log(self) -> List<LogRow> {
+  claim every row: LogRow { result.has(row) == @is_in_log(row) }
+
+  @opened.rows().reversed().map(entry => LogRow { deed: :opened, entry })
+    + @posted.rows().reversed().map(entry => LogRow { deed: :posted, entry })
+}
+
+pub spec fn Island.is_in_log(self, row: LogRow) -> Bool {
+  if row.deed == :opened { @opened.rows().has(row.entry) } else { @posted.rows().has(row.entry) }
+}
+
+// A mark needs its parcel to be in the log, so a posted row takes its marks with it.
+pub fn Island.remove_rows(edit self, rows: [LogRow]) {
+  claim @is_tidied(rows, old self)
+
+  @opened.remove(entries_of(rows, :opened))
+  @posted.remove(entries_of(rows, :posted))
+  @board.keep_marks_in(@posted)
+}
+
+fn entries_of(rows: [LogRow], deed: Deed) -> List<Entry> {
+  claim every entry: Entry { result.has(entry) == rows.has(LogRow { deed, entry }) }
+
+  rows.filter(row => row.deed == deed).map(row => row.entry)
+}
+
+// Just these rows have left the log, and just their marks have left the lists.
+pub spec fn Island.is_tidied(self, rows: [LogRow], before: Island) -> Bool {
+  identical(self, Island { ..before, opened: @opened, posted: @posted, board: @board })
+    and (every row: LogRow {
+      @is_in_log(row) == (before.is_in_log(row) and not rows.has(row))
+    })
+    and @board.pins.size == before.board.pins.size
+    and every i, was in before.board.pins {
+      @board.pins[i].list == was.list
+        and @board.pins[i].sent == was.sent.filter(sent => @posted.has_row_for(sent))
+    }
 }
 
 // Returns everything that's on the island: wild, in a bed or a pod, in the tin or in a jar.

@@ -18,6 +18,7 @@ pub type Move =
   | post_and_reopen(pick: u8)
   | open(Parcel)
   | trade
+  | remove_row(pick: u8)
 
 pub fn make(edit here: Island, move: Move) {
   count = here.register.size()
@@ -33,6 +34,10 @@ pub fn make(edit here: Island, move: Move) {
     }
     :open(arrival) => _ = here.open(arrival)
     :trade => _ = here.trade(here.tin.last() else return, here.offer() else return)
+    :remove_row(pick) => {
+      rows = here.log()
+      if not rows.is_empty() { here.remove_rows([rows[pick % rows.size]]) }
+    }
   }
 }
 

@@ -2,7 +2,7 @@
 import json { Json }
 import ./bundles { Bundle }
 import ./genes { Luck }
-import ./island { Island }
+import ./island { Island, LogRow }
 import ./isles { Isle }
 
 // Each island that comes to this browser has a landing of its own, even if it has an earlier one's
@@ -16,17 +16,24 @@ pub type Save { pub readonly island: Island? = none, pub readonly landing: Landi
   claim every method except [abandon, restore] {
     if old @island is some(was) { @island is some(now) and goes_on_from(now, was) }
   }
+  // And only removing a row takes it out of that island's log.
+  claim every method except [abandon, restore, remove_rows] {
+    if old @island is some(was) and @island is some(now) {
+      now.opened.keeps_rows_of(was.opened) and now.posted.keeps_rows_of(was.posted)
+    }
+  }
 
 pub Save is Json
 
-// It's the same island, no earlier, with all of its passports, pressings and log.
+// It's the same island, no earlier, with all of its passports and pressings. It remembers every
+// parcel that it has opened or posted.
 spec fn goes_on_from(now: Island, was: Island) -> Bool {
   now.home() == was.home()
     and now.day >= was.day
     and was.register.passports.is_prefix_of(now.register.passports)
     and was.herbarium.pressings.is_prefix_of(now.herbarium.pressings)
-    and was.opened.entries.is_prefix_of(now.opened.entries)
-    and was.posted.entries.is_prefix_of(now.posted.entries)
+    and now.opened.remembers(was.opened)
+    and now.posted.remembers(was.posted)
 }
 
 pub fn Save.new() -> Save { Save {} }
@@ -81,6 +88,17 @@ pub fn Save.post_bundle(edit self, bundle: Bundle, agreed: Landing) -> Bool {
   }
 
   @landing == agreed and edit @island is some(here) and bundles.post(edit here, bundle)
+}
+
+// Another island's log may have the very same rows.
+pub fn Save.remove_rows(edit self, rows: [LogRow], agreed: Landing) {
+  claim if old @landing == agreed and old @island is some(was) {
+    @island is some(now) and now.is_tidied(rows, was)
+  } else {
+    identical(self, old self)
+  }
+
+  if @landing == agreed and edit @island is some(here) { here.remove_rows(rows) }
 }
 
 pub fn Save.abandon(edit self, agreed: Landing) {

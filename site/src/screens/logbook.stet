@@ -3,8 +3,7 @@ import fields
 import extra/data_table
 import ../rules/code
 import ../rules/forms { flower_name }
-import ../rules/island { Island }
-import ../rules/ledger { Entry }
+import ../rules/island { Island, LogRow }
 import ../rules/register { Id }
 import ./sharing { LoggedCode }
 import ./specimen { PassportButton }
@@ -12,10 +11,11 @@ import ./specimen { PassportButton }
 data Row { day: Int, event: Text, flower: Text, sender: Text, code: Text, passport: Id }
 Row is fields.Fields
 
-fn row_for(entry: Entry, deed: Str) -> Row {
+fn row_for(logged: LogRow) -> Row {
+  entry = logged.entry
   Row {
     day: entry.day,
-    event: "{deed} {entry.parcel.kind.name}",
+    event: "{logged.deed.label} {entry.parcel.kind.name}",
     flower: flower_name(entry.parcel.genome),
     sender: entry.parcel.sender().name(),
     code: code.write(entry.parcel),
@@ -24,8 +24,7 @@ fn row_for(entry: Entry, deed: Str) -> Row {
 }
 
 pub view Logbook(here: Island) {
-  live rows = here.opened.entries.reversed().map(entry => row_for(entry, "Opened"))
-    + here.posted.entries.reversed().map(entry => row_for(entry, "Posted"))
+  live rows = here.log().map(logged => row_for(logged))
   live columns = [
     data_table.column("flower", "Flower"),
     data_table.column("event", "Parcel"),
