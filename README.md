@@ -143,8 +143,8 @@ In site/src, rules/ has the genes, codes, sailors, want lists, bundles and the i
 views. game.stet saves the island, art/ has the drawings and screens/ has the views. The styles are in
 site/styles.
 Codes that have been sent depend on the order of the forms and of the words in islands' names, so
-never reorder those, or edit the codes in rules/sent_codes.tests or the save in older_save.json. After
-changing a saved type, run `stet accept` and commit saved/.
+never reorder those, or edit the codes in rules/sent_codes.tests, the save in older_save.json or the
+copy in older_copy.json. After changing a saved type, run `stet accept` and commit saved/.
 
 It uses Stet's look, icons, dialogs, toasts, tabs, file button, data table and zoomable. It leaves out
 extra/tree_view, which draws an indented outline where the passport wants a pedigree of pictures, and

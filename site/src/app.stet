@@ -9,11 +9,13 @@ import ./rules/backup
 import ./rules/bundles
 import ./rules/code
 import ./rules/island { Island }
+import ./rules/ledger { Ledger }
 import ./rules/register { Register }
 import ./rules/saves { Save }
 import ./screens/almanac
 import ./screens/copies
 import ./screens/frame { Frame }
+import ./screens/logbook
 import ./screens/packing { BundleQuestion }
 import ./screens/welcome { Welcome }
 
@@ -46,6 +48,15 @@ claim never uses Island.mark_sent except [answers.post]
 // A bundle is only posted by the button that answers its question.
 claim never uses bundles.post except [Save.post_bundle]
 claim never uses Save.post_bundle except [packing.accept]
+
+// Only the log's buttons remove a row, and a seed that was posted from the tin only after a yes.
+claim never uses Ledger.remove except [Island.remove_rows]
+claim never uses Island.remove_rows except [Save.remove_rows]
+claim never uses Save.remove_rows except [logbook.remove]
+
+claim before Save.remove_rows(_, rows, _) {
+  dialog.confirm returned true or every row in rows { not row.is_seed_from_tin() }
+}
 
 view Page() {
   <div class="light">

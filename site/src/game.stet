@@ -6,7 +6,7 @@ import ./rules/answers { Postable }
 import ./rules/board { Pinning }
 import ./rules/bundles { Bundle }
 import ./rules/genes { Gene, Luck }
-import ./rules/island { Bed, Island }
+import ./rules/island { Bed, Island, LogRow }
 import ./rules/isles { Isle }
 import ./rules/parcel { Parcel }
 import ./rules/register { Id }
@@ -72,6 +72,8 @@ pub fn post_bundle(bundle: Bundle, agreed: Landing) -> Bool {
 
 // Returns none if the parcel has been opened before.
 pub fn open(arrival: Parcel) -> Id? { try play(here => here.open(arrival)) }
+
+pub fn remove_rows(rows: [LogRow], agreed: Landing) { update(it => it.remove_rows(rows, agreed)) }
 
 pub fn pin(list: WantList) -> Pinning? { play(here => here.pin(list)) }
 

@@ -8,6 +8,7 @@
 .logged { display: flex; gap: 0.6rem; align-items: center; font: 600 1rem var(--font-heading) }
 .logged .thumbnail { width: 2.2rem }
 .logged .icon { flex: none }
+.logbook td { white-space: normal }
 .logbook .code { font-size: 0.85rem; user-select: all }
 
 .barrel-words { display: flex; gap: 1.2rem; align-items: center }
@@ -44,6 +45,7 @@
   .mail { grid-template-columns: minmax(0, 1fr) }
   .mail .outgoing { grid-area: auto }
   .outgoing .specimens { max-height: 25rem }
+  .logbook .remove { min-height: 44px }
 }
 
 @media (width < 40rem) {

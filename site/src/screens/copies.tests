@@ -83,7 +83,7 @@ test "restoring over an island asks first, and merges nothing" {
   tab.click("Restore")
   expect tab.texts(css(".day, .seeds h2 small")) == ["Day 1", "0 seeds"]
   tab.click("Barrel")
-  expect tab.is_visible("Nothing has come or gone yet.")
+  expect tab.is_visible("Nothing in the log.")
   open_code(tab, seed_code)
   tab.click("Close")
   open_code(tab, seed_code)

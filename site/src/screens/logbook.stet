@@ -1,19 +1,23 @@
-// A table of every parcel that has gone through the barrel.
+// A table of the parcels that have gone through the barrel, and the ways to tidy it.
 import fields
 import extra/data_table
+import ../game
 import ../rules/code
 import ../rules/forms { flower_name }
 import ../rules/island { Island, LogRow }
 import ../rules/register { Id }
 import ./sharing { LoggedCode }
 import ./specimen { PassportButton }
+import ./warnings
 
-data Row { day: Int, event: Text, flower: Text, sender: Text, code: Text, passport: Id }
+// `at` is its position in the island's log.
+data Row { at: Size, day: Int, event: Text, flower: Text, sender: Text, code: Text, passport: Id }
 Row is fields.Fields
 
-fn row_for(logged: LogRow) -> Row {
+fn row_for(at: Size, logged: LogRow) -> Row {
   entry = logged.entry
   Row {
+    at,
     day: entry.day,
     event: "{logged.deed.label} {entry.parcel.kind.name}",
     flower: flower_name(entry.parcel.genome),
@@ -23,27 +27,72 @@ fn row_for(logged: LogRow) -> Row {
   }
 }
 
+const marks_warning =
+  "If you remove a parcel that was sent for a want list, its forms are no longer marked sent there."
+
+// Returns false if the player says no.
+fn remove(take row: LogRow) -> Bool {
+  asked_about = game.landing
+  if row.is_seed_from_tin() {
+    detail = "It was posted from your tin, and exists only as its code, {code.write(row.entry.parcel)}. Send that first, or the seed is lost."
+    if not await warnings.confirm("Remove this seed’s row?", detail, "Remove") { return false }
+  }
+
+  game.remove_rows([row], asked_about)
+  true
+}
+
 pub view Logbook(here: Island) {
-  live rows = here.log().map(logged => row_for(logged))
+  live log = here.log()
+  live rows = List.filled_by(@log.size, at => row_for(at, @log[at]))
   live columns = [
     data_table.column("flower", "Flower"),
     data_table.column("event", "Parcel"),
     data_table.column("sender", "From"),
     data_table.column("code", "Code", sortable: false, cell_class: "wrap"),
     data_table.column("day", "Day"),
+    data_table.actions_column("Tidying", width: 104),
   ]
   live table =
     data_table.table(@rows, row => "{row.event} {row.code}", @columns, default_sort: "-day")
 
-  <section class="sheet logbook">
+  // Counts from the top of the first page, in the table's order.
+  fn place_of(row: Row) -> Int? {
+    @table.offset + try @table.page.find_where(it => it.record.at == row.at)
+  }
+
+  // The log asks, and not the row, which another tab's move may push off this page meanwhile.
+  action remove_row(logged: LogRow, place: Int) {
+    skip if running
+
+    if not await remove(logged) { return }
+    left = (game.current else return).log().size
+    Window.focus(if left == 0 { "logbook" } else { "remove-{min(place, left - 1)}" })
+  }
+
+  <section id="logbook" class="sheet logbook" tabindex="-1">
     <h2>"The barrel’s log"</h2>
-    <data_table.Table table={@table} label="The barrel’s log" empty="Nothing has come or gone yet.">
+    if here.board.pins.any(pin => not pin.sent.is_empty()) { <p class="aside">{marks_warning}</p> }
+    <data_table.Table table={@table} label="The barrel’s log" empty="Nothing in the log.">
       view cell(row, field) {
         match field {
           "flower" => <span class="logged">
             <PassportButton here={here} id={row.passport}/>{row.flower}
           </span>
           "code" => <LoggedCode written={row.code}/>
+          "actions" => {
+            place = place_of(row) else return
+            // The focus moves on to the next row's button, which a held key mustn't press too.
+            <button
+              id="remove-{place}"
+              class="small remove"
+              aria-label="Remove {row.event.lower_ascii()} {row.code}"
+              on.keydown.enter={if event.repeat { event.prevent_default() }}
+              on.click={remove_row(@log[row.at], place)}
+            >
+              "Remove"
+            </button>
+          }
           else => "{@table.cell_text(row, field)}"
         }
       }

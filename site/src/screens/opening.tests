@@ -71,7 +71,7 @@ test "a mistyped character is marked, and the code opens once it's mended" {
   expect tab.texts(css("#refusal")) == [wrong_length]
   open_code(tab, "")
   expect tab.texts(css("#refusal")) == ["Type or paste a code first."]
-  expect tab.is_visible("Nothing has come or gone yet.")
+  expect tab.is_visible("Nothing in the log.")
   open_code(tab, seed_code)
   expect tab.texts(css(".postcard h3")) == ["Freckled Coral Flame"]
     and tab.value("A friend’s code") == ""
@@ -139,7 +139,7 @@ test "a touched code that's also wrong opens nothing, and the right character is
 
   open_code(tab, "SPEM-3925-594J-3PA.")
   expect tab.texts(css("#refusal")) == [wrong_length]
-  expect tab.is_visible("Nothing has come or gone yet.")
+  expect tab.is_visible("Nothing in the log.")
 }
 
 test "a letter that codes never use isn't taken for the one that it looks like" {
@@ -226,8 +226,8 @@ test "the log lists what has come and gone, with the latest first" {
   forwarded = tab.texts(css(".code.written"))[0]
   tab.click("Close")
   expect tab.texts(css(".logbook td")) == [
-    "Freckled Coral Flame", "Posted seed", "Little Gannet Isle", forwarded, "2",
-    "Freckled Coral Flame", "Opened seed", "Far Kettle Skerry", seed_code, "1",
+    "Freckled Coral Flame", "Posted seed", "Little Gannet Isle", forwarded, "2", "Remove",
+    "Freckled Coral Flame", "Opened seed", "Far Kettle Skerry", seed_code, "1", "Remove",
   ]
 }
 

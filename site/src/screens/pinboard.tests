@@ -27,7 +27,7 @@ test "a list that's opened or followed is pinned and chosen, and brings nothing 
   expect tab.value("Friend") == "Far Kettle Skerry" and tab.value("A friend’s code") == ""
   expect tab.count(css(".pinboard .form .detail")) == 27
   expect not tab.texts(css(".pinboard .form-name")).has("Tendril leaf")
-  expect tab.is_visible("Nothing has come or gone yet.")
+  expect tab.is_visible("Nothing in the log.")
   tab.click("Chart")
   expect tab.texts(css("main")) == chart
   tab.click("Garden")

@@ -58,7 +58,7 @@ test "every kind of row in the log copies its own code" {
   expect codes.size == 5
   tab.focus(css(".logbook tbody tr:first-child .thumbnail"))
   for written in codes {
-    for key in ["tab", "enter", "tab"] { tab.press(key) }
+    for key in ["tab", "enter", "tab", "tab"] { tab.press(key) }
     expect tab.copied() == written
   }
 }

@@ -1,0 +1,214 @@
+import test_tabs { BrowserTab, css, open_tab }
+import ../rules/island { Island }
+import ../rules/samples { gannet, parcel_in, parcel_of }
+import ../visits {
+  forms_that_are, new_island, open_code, open_list_from, rows_of, save_of, tally_of, visit,
+}
+
+with test_tabs
+
+const pollen_1 = "P2G7-7272-224J-38XU"
+const wild_1 = "S2G7-7272-224J-3B2X"
+const wild_3 = "S7G7-72K2-244J-3XQZ"
+const flame = "SPEM-3925-594J-3PA9"
+const forwarded = "SPEM-3925-254J-3F5H"
+
+fn at_the_barrel(here: Island) -> BrowserTab {
+  tab = visit(here)
+  tab.click("Barrel")
+  tab
+}
+
+fn second_tab() -> BrowserTab {
+  tab = open_tab("/", browser: "ours")
+  tab.click("Barrel")
+  tab
+}
+
+// Pollen 1 and wild 3 have been posted, and the Flame has been opened.
+fn with_three_rows() -> Island {
+  var here = new_island()
+  _ = (here.post_pollen(0), here.post_seed(2), here.open(parcel_in(flame)))
+  here
+}
+
+fn with_seeds_opened(count: Int) -> Island {
+  var here = new_island()
+  for n in 0..count {
+    _ = here.open(parcel_of(:seed, "{n % 6}5 {n / 6 % 6}5 22 22 00 22", [n, 1, 2, 3, 4, 5]))
+  }
+
+  here
+}
+
+fn post(tab: BrowserTab, label: Str) {
+  tab.click(label)
+  tab.click("Close")
+}
+
+fn codes_in(tab: BrowserTab) -> List<Text> { tab.texts(css(".logbook .code")) }
+
+fn column_of(tab: BrowserTab, number: Int) -> List<Text> {
+  tab.texts(css(".logbook td:nth-child({number})"))
+}
+
+fn question_in(tab: BrowserTab) -> Text { tab.texts(css("dialog.confirm p")).join(" ") }
+
+fn passport_4(tab: BrowserTab) -> List<Text> {
+  tab.click(css(`.outgoing [aria-label="Passport No. 4"]`))
+  shown = tab.texts(css("dialog"))
+  tab.click("Close")
+  shown
+}
+
+fn restore(tab: BrowserTab, written: [u8]) {
+  tab.add_file("copy.json", "application/json", written)
+  tab.type("Restore a copy", "copy.json")
+}
+
+test "rows go at once, and stay gone after a reload, in another tab and in a copy" {
+  set_time_limit(120s)
+  (tab, other) = (at_the_barrel(with_three_rows()), second_tab())
+  passport = passport_4(tab)
+  for label in ["Remove posted pollen {pollen_1}", "Remove opened seed {flame}"] {
+    tab.click(label)
+    expect tab.count(css("dialog")) == 0
+  }
+
+  expect codes_in(tab) == [wild_3] and codes_in(other) == [wild_3]
+  expect rows_of(tab).has("seed 4") and passport_4(tab) == passport
+  tab.reload()
+  tab.click("Barrel")
+  expect codes_in(tab) == [wild_3]
+
+  for label in ["How to play", "Save a copy"] { tab.click(label) }
+  phone = open_tab("/", browser: "phone")
+  restore(phone, tab.downloads()[0].body)
+  open_code(phone, flame)
+  expect codes_in(phone) == [wild_3]
+  expect phone.texts(css("#refusal"))
+    == ["You opened this parcel on day 1, and there’s nothing left in it."]
+}
+
+test "a seed that was posted from the tin goes only after a yes, and its code still opens" {
+  set_time_limit(120s)
+  tab = visit(new_island())
+  open_code(tab, flame)
+  for label in ["Close", "Post seed No. 4", "Post it anyway", "Close"] { tab.click(label) }
+  tab.click("Remove posted seed {forwarded}")
+  expect question_in(tab).contains(forwarded)
+  tab.click("Cancel")
+  expect codes_in(tab) == [flame, forwarded]
+  tab.click("Remove posted seed {forwarded}")
+  tab.click(css("dialog button", text: "Remove"))
+  expect codes_in(tab) == [flame]
+  tab.click("Garden")
+  expect tab.texts(css(".seeds h2 small")) == ["0 seeds"]
+
+  friend = visit(gannet(), browser: "theirs")
+  open_code(friend, forwarded)
+  expect friend.texts(css(".postcard h3")) == ["Freckled Coral Flame"]
+  friend.click("To the garden")
+  expect friend.texts(css(".seeds h2 small")) == ["1 seed"]
+}
+
+test "posting again brings a removed row back, with its code and today's day" {
+  set_time_limit(120s)
+  tab = at_the_barrel(new_island())
+  for label in ["Post pollen from No. 1", "Post seed No. 3"] { post(tab, label) }
+  for label in ["Remove posted pollen {pollen_1}", "Sleep", "Sleep"] { tab.click(label) }
+  for label in ["Post pollen from No. 1", "Post seed No. 3"] { post(tab, label) }
+  expect codes_in(tab) == [pollen_1, wild_3] and column_of(tab, 5) == ["3", "1"]
+}
+
+test "when its last page empties, the log shows the one before, in the same order" {
+  set_time_limit(120s)
+  tab = visit(with_seeds_opened(26))
+  tab.click("Chart")
+  chart = tab.texts(css("main"))
+  for label in ["Barrel", "Flower", "Next page"] { tab.click(label) }
+  tab.resize(390, 800)
+  last = column_of(tab, 1)
+  expect last.size == 1 and not tab.overflows_horizontally(css("html"))
+  tab.click(css(".logbook .remove"))
+  flowers = column_of(tab, 1)
+  expect flowers.size == 25 and flowers + last == (flowers + last).sorted()
+  button = css(".logbook tr:last-child .remove")
+  expect tab.is_focused(button) and tab.bounding_box(button).height >= 44.0
+  expect not tab.overflows_horizontally(css("html"))
+  expect not tab.overflows_horizontally(css(".logbook :has(> table)"))
+
+  // It doesn't go back to the second page once there is one again.
+  post(tab, "Post pollen from No. 1")
+  expect column_of(tab, 1) == (flowers + ["Veined Orchid Round"]).sorted()[..25]
+  tab.click("Garden")
+  expect tab.texts(css(".seeds h2 small")) == ["26 seeds"]
+  tab.click("Chart")
+  expect tab.texts(css("main")) == chart
+}
+
+// An older page wrote this, for the island that `with_three_rows` makes.
+const older_copy: Str = embed "../older_copy.json"
+
+test "a copy from before rows could be removed has them all, and a keyboard removes each" {
+  set_time_limit(120s)
+  tab = open_tab("/")
+  restore(tab, older_copy.bytes)
+  tab.click("Barrel")
+  expect codes_in(tab) == [flame, wild_3, pollen_1]
+
+  // The focus goes to the next row's button, but a key that's held doesn't press that too.
+  tab.focus("Remove posted seed {wild_3}")
+  tab.key_down("enter")
+  tab.key_repeat("enter")
+  tab.key_up("enter")
+  expect codes_in(tab) == [flame, pollen_1] and tab.is_focused("Remove posted pollen {pollen_1}")
+  for key in ["space", "enter"] { tab.press(key) }
+  expect tab.is_visible("Nothing in the log.") and tab.is_focused(css(".logbook"))
+}
+
+test "a removed row's forms are no longer marked sent, and the log says so first" {
+  set_time_limit(120s)
+  tab = visit(new_island())
+  open_list_from(tab, gannet())
+  expect not tab.is_visible(marks_warning)
+  for label in ["Post seed No. 3", "Post seed No. 1"] { post(tab, label) }
+  expect tally_of(tab) == [7, 1, 0, 19] and tab.is_visible(marks_warning)
+  tab.click("Remove posted seed {wild_3}")
+  expect forms_that_are(tab, "ready") == ["Heart petal", "Coral color", "Tendril leaf"]
+  expect tab.texts(css(".sent .code")) == List.filled_by(5, _ => "{wild_1}")
+}
+
+test "a question stays while another tab pushes its row onto the next page" {
+  set_time_limit(120s)
+  var here = with_seeds_opened(24)
+  _ = here.post_seed(3)
+  (tab, other) = (at_the_barrel(here), second_tab())
+  tab.click(css(".logbook tr:last-child .remove"))
+  post(other, "Post pollen from No. 1")
+  tab.click(css("dialog button", text: "Remove"))
+  expect codes_in(tab).size == 25 and column_of(tab, 2)[23..] == ["Opened seed", "Posted pollen"]
+}
+
+test "a row isn't removed from an island that has replaced the one on the screen" {
+  tab = at_the_barrel(with_three_rows())
+  saved = save_of(with_three_rows()).replace(`{"island"`, `{"landing":7,"island"`)
+  tab.store(:unsent, "seed-barrel", saved, is_heard: false)
+  tab.click("Remove opened seed {flame}")
+  expect codes_in(tab) == [flame, wild_3, pollen_1]
+}
+
+test "the buttons are in sight on a phone, whichever way it's held" {
+  set_time_limit(120s)
+  var here = new_island()
+  longest = [1, 2, 3, 4, 5, 16 * 961 + 30 * 31 + 19]  // It ends at Crooked Mermaid Landing.
+  _ = here.open(parcel_of(:pollen, "33 55 33 22 00 22", longest))
+  tab = at_the_barrel(here)
+  for (width, height) in [(320, 568), (390, 800), (740, 360), (800, 390), (932, 430)] {
+    tab.resize(width, height)
+    expect not tab.overflows_horizontally(css("html"))
+    button = tab.bounding_box(css(".logbook .remove"))
+    expect button.x + button.width <= F64(width)
+    expect not tab.overflows_horizontally(css(".logbook :has(> table)"))
+  }
+}
