@@ -52,7 +52,7 @@ claim never uses Save.post_bundle except [packing.accept]
 // Only the log's buttons remove a row, and a seed that was posted from the tin only after a yes.
 claim never uses Ledger.remove except [Island.remove_rows]
 claim never uses Island.remove_rows except [Save.remove_rows]
-claim never uses Save.remove_rows except [logbook.remove]
+claim never uses Save.remove_rows except [logbook.remove, logbook.clear]
 
 claim before Save.remove_rows(_, rows, _) {
   dialog.confirm returned true or every row in rows { not row.is_seed_from_tin() }

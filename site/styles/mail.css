@@ -5,6 +5,7 @@
 .outgoing .specimens { max-height: max(25rem, 70dvh); overflow-y: auto; padding-right: 0.4rem }
 
 .mail .logbook { grid-column: 1 / -1; grid-template-columns: minmax(0, 1fr) }
+.logbook header { display: flex; gap: 0.5rem; align-items: center; justify-content: space-between }
 .logged { display: flex; gap: 0.6rem; align-items: center; font: 600 1rem var(--font-heading) }
 .logged .thumbnail { width: 2.2rem }
 .logged .icon { flex: none }
@@ -45,7 +46,7 @@
   .mail { grid-template-columns: minmax(0, 1fr) }
   .mail .outgoing { grid-area: auto }
   .outgoing .specimens { max-height: 25rem }
-  .logbook .remove { min-height: 44px }
+  .logbook .remove, .logbook header button { min-height: 44px }
 }
 
 @media (width < 40rem) {

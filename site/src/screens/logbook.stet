@@ -1,6 +1,7 @@
 // A table of the parcels that have gone through the barrel, and the ways to tidy it.
 import fields
 import extra/data_table
+import widgets/dialog
 import ../game
 import ../rules/code
 import ../rules/forms { flower_name }
@@ -30,7 +31,9 @@ fn row_for(at: Size, logged: LogRow) -> Row {
 const marks_warning =
   "If you remove a parcel that was sent for a want list, its forms are no longer marked sent there."
 
-// Returns false if the player says no.
+fn has_marks(here: Island) -> Bool { here.board.pins.any(pin => not pin.sent.is_empty()) }
+
+// This and `clear` return false if the player says no.
 fn remove(take row: LogRow) -> Bool {
   asked_about = game.landing
   if row.is_seed_from_tin() {
@@ -40,6 +43,26 @@ fn remove(take row: LogRow) -> Bool {
 
   game.remove_rows([row], asked_about)
   true
+}
+
+fn clear(here: Island) -> Bool {
+  claim before game.remove_rows(_, _) { dialog.confirm returned true }
+
+  (rows, asked_about) = (here.log(), game.landing)
+  detail = what_will_go(rows) + if has_marks(here) { " {marks_warning}" } else { "" }
+  if not await warnings.confirm("Clear the log?", detail, "Clear") { return false }
+  game.remove_rows(rows, asked_about)
+  true
+}
+
+fn what_will_go(rows: [LogRow]) -> Text {
+  all = rows.size.with_noun("row", "rows")
+  seeds = rows.count(row => row.is_seed_from_tin())
+  if seeds == 0 {
+    return "{all} will go, and none is a seed posted from your tin."
+  }
+
+  "{all} will go, including {seeds.with_noun("seed", "seeds")} posted from your tin. Such a seed exists only as its code, so send that first."
 }
 
 pub view Logbook(here: Island) {
@@ -70,9 +93,18 @@ pub view Logbook(here: Island) {
     Window.focus(if left == 0 { "logbook" } else { "remove-{min(place, left - 1)}" })
   }
 
+  action clear_log() {
+    skip if running
+
+    if await clear(here) { Window.focus("logbook") }
+  }
+
   <section id="logbook" class="sheet logbook" tabindex="-1">
-    <h2>"The barrel’s log"</h2>
-    if here.board.pins.any(pin => not pin.sent.is_empty()) { <p class="aside">{marks_warning}</p> }
+    <header>
+      <h2>"The barrel’s log"</h2>
+      if not @log.is_empty() { <button on.click={clear_log()}>"Clear the log"</button> }
+    </header>
+    if has_marks(here) { <p class="aside">{marks_warning}</p> }
     <data_table.Table table={@table} label="The barrel’s log" empty="Nothing in the log.">
       view cell(row, field) {
         match field {

@@ -1,4 +1,5 @@
 import test_tabs { BrowserTab, css, open_tab }
+import ../rules/backup
 import ../rules/island { Island }
 import ../rules/samples { gannet, parcel_in, parcel_of }
 import ../visits {
@@ -211,4 +212,73 @@ test "the buttons are in sight on a phone, whichever way it's held" {
     expect button.x + button.width <= F64(width)
     expect not tab.overflows_horizontally(css(".logbook :has(> table)"))
   }
+}
+
+fn with_four_rows() -> Island {
+  var here = with_three_rows()
+  _ = here.post_seed(3)
+  here
+}
+
+test "clearing the log says what will go, and waits for a yes" {
+  set_time_limit(120s)
+  tab = at_the_barrel(with_four_rows())
+  tab.press_in("Clear the log", "enter")
+  expect question_in(tab)
+    == "4 rows will go, including 1 seed posted from your tin. Such a seed exists only as its code, so send that first."
+  tab.click("Cancel")
+  expect codes_in(tab) == [flame, forwarded, wild_3, pollen_1] and tab.is_focused("Clear the log")
+  for label in ["Clear the log", "Clear"] { tab.click(label) }
+  expect tab.is_visible("Nothing in the log.") and not tab.is_visible("Clear the log")
+  expect tab.is_focused(css(".logbook"))
+}
+
+test "clearing takes the rows on every page, and warns of the marks that go with them" {
+  set_time_limit(120s)
+  tab = visit(with_seeds_opened(26))
+  open_list_from(tab, gannet())
+  post(tab, "Post seed No. 3")
+  tab.click("Clear the log")
+  expect question_in(tab)
+    == "27 rows will go, and none is a seed posted from your tin. {marks_warning}"
+  expect tally_of(tab)[0] == 6
+  tab.click("Clear")
+  expect tab.is_visible("Nothing in the log.") and tally_of(tab)[0] == 0
+}
+
+test "a row that another tab adds while it asks stays, heard of or not" {
+  set_time_limit(120s)
+  tab = at_the_barrel(with_four_rows())
+  tab.click("Clear the log")
+  if each("heard", "unheard") == "heard" {
+    post(second_tab(), "Post seed No. 1")
+  } else {
+    var later = with_four_rows()
+    _ = later.post_seed(0)
+    tab.store(:unsent, "seed-barrel", save_of(later), is_heard: false)
+  }
+
+  tab.click("Clear")
+  expect codes_in(tab) == [wild_1]
+}
+
+test "so does one that it removes and posts again, on the same day" {
+  set_time_limit(120s)
+  (tab, other) = (at_the_barrel(with_four_rows()), second_tab())
+  tab.click("Clear the log")
+  other.click("Remove posted pollen {pollen_1}")
+  post(other, "Post pollen from No. 1")
+  tab.click("Clear")
+  expect codes_in(tab) == [pollen_1]
+}
+
+test "a yes removes nothing from a copy that another tab has restored meanwhile" {
+  set_time_limit(120s)
+  (tab, other) = (at_the_barrel(with_four_rows()), second_tab())
+  tab.click(each("Clear the log", "Remove posted seed {forwarded}"))
+  other.click("How to play")
+  restore(other, backup.write(with_four_rows()).bytes)
+  other.click("Restore")
+  tab.click(css("dialog .danger"))
+  expect codes_in(tab) == [flame, forwarded, wild_3, pollen_1]
 }
