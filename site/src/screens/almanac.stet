@@ -47,6 +47,14 @@ pub view Almanac(here: Island) {
         "your last source of any form that you haven’t pressed. Send them the links, to open one at a time."
       </p>
     </section>
+    <section>
+      <h3>"Tidying the log"</h3>
+      <p>
+        "“Remove” takes a row out of the barrel’s log, and “Clear the log” takes them all. A seed that you posted "
+        "from your tin exists only as its code, so you’re asked first. Codes that you’ve sent still work, and those "
+        "that you’ve opened stay used. A removed parcel is no longer marked sent on a friend’s want list."
+      </p>
+    </section>
     <p class="aside">
       "Your island is saved in this browser, and nowhere else. Save a copy to keep it safe, or to take it to another device."
     </p>

@@ -282,3 +282,9 @@ test "a yes removes nothing from a copy that another tab has restored meanwhile"
   tab.click(css("dialog .danger"))
   expect codes_in(tab) == [flame, forwarded, wild_3, pollen_1]
 }
+
+test "How to play mentions tidying" {
+  tab = visit(new_island())
+  tab.click("How to play")
+  expect tab.has_text(css(".almanac"), "“Remove” takes a row out of the barrel’s log")
+}
