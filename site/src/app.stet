@@ -49,13 +49,19 @@ claim never uses Island.mark_sent except [answers.post]
 claim never uses bundles.post except [Save.post_bundle]
 claim never uses Save.post_bundle except [packing.accept]
 
-// Only the log's buttons remove a row, and a seed that was posted from the tin only after a yes.
+// Only the log's buttons remove rows. Without a yes, just one goes, and it's never a seed that was
+// posted from the tin.
 claim never uses Ledger.remove except [Island.remove_rows]
 claim never uses Island.remove_rows except [Save.remove_rows]
 claim never uses Save.remove_rows except [logbook.remove, logbook.clear]
 
 claim before Save.remove_rows(_, rows, _) {
-  dialog.confirm returned true or every row in rows { not row.is_seed_from_tin() }
+  dialog.confirm returned true
+    or (rows.size == 1 and every row in rows {
+      row.deed == :opened
+        or row.entry.parcel.kind == :pollen
+        or row.entry.passport < register.wild_count
+    })
 }
 
 view Page() {

@@ -73,6 +73,11 @@ pub fn Ledger.enter(edit self, parcel: Parcel, passport: Id, day: Int) {
     else => identical(self, old self)
   }
 
+  claim every other: Parcel {
+    @has(other) == (other == parcel or (old self).has(other))
+      and @has_row_for(other) == (other == parcel or (old self).has_row_for(other))
+  }
+
   at = @entries.find_where(entry => entry.parcel == parcel) else {
     @entries.push(Entry { parcel, passport, day })
     return
@@ -87,6 +92,13 @@ pub fn Ledger.remove(edit self, rows: [Entry]) {
   claim @rows() == (old self).rows().filter(row => not rows.has(row))
 
   chosen = Set.of(rows)
-  @entries =
-    @entries.map(entry => Entry { ..entry, is_removed: entry.is_removed or chosen.has(entry) })
+  var entries = List<Entry>()
+  for at, entry in @entries {
+    invariant entries.filter(it => not it.is_removed)
+      == @entries[..at].filter(it => not it.is_removed).filter(row => not rows.has(row))
+
+    entries.push(Entry { ..entry, is_removed: entry.is_removed or chosen.has(entry) })
+  }
+
+  @entries = entries
 }

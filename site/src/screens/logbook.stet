@@ -1,7 +1,6 @@
 // A table of the parcels that have gone through the barrel, and the ways to tidy it.
 import fields
 import extra/data_table
-import widgets/dialog
 import ../game
 import ../rules/code
 import ../rules/forms { flower_name }
@@ -46,8 +45,6 @@ fn remove(take row: LogRow) -> Bool {
 }
 
 fn clear(here: Island) -> Bool {
-  claim before game.remove_rows(_, _) { dialog.confirm returned true }
-
   (rows, asked_about) = (here.log(), game.landing)
   detail = what_will_go(rows) + if has_marks(here) { " {marks_warning}" } else { "" }
   if not await warnings.confirm("Clear the log?", detail, "Clear") { return false }
