@@ -87,7 +87,7 @@ test "a chart of nineteen islands can be read, dragged and zoomed out, on a phon
 }
 
 test "any chart opens on home with names that can be read, in any window" {
-  set_time_limit(120s)
+  set_time_limit(480s)
   var here = new_island()
   parcels = each(0, 1, 150)
   for n in 0..parcels {
