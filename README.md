@@ -40,15 +40,17 @@ written in Stet, whose pages are experimental. It has only been tried in Chromiu
 
 | Rule | Proved | Only tested |
 |-|-|-|
-| A code recreates exactly the same genes | A posted parcel has its plant's genes, its generation and the last six islands in its passport, and stays in the log. Reading the code for any parcel gives that parcel. Opening it gives one seed or jar with those genes, and its sender, generation and islands in the passport. | That codes are spelled as they always were, and still name the same islands and forms: 31 recorded codes cover every word and every pair of genes. That the page passes them along unchanged. That twins get different codes. |
+| A code recreates exactly the same genes | A posted parcel has its plant's genes, its generation and the last six islands in its passport, and stays in the log until its row is removed. Reading the code for any parcel gives that parcel. Opening it gives one seed or jar with those genes, and its sender, generation and islands in the passport. | That codes are spelled as they always were, and still name the same islands and forms: 31 recorded codes cover every word and every pair of genes. That the page passes them along unchanged. That twins get different codes, even once one's row is removed. |
 | One mistyped character is caught | A good code is refused if one character is changed, left out or added, unless that only alters a capital, a gap or one full stop at the very end. So is one with a character beyond ASCII that isn't a gap. | That the right character is pointed out, and that two which change places are caught. That a code opens whatever gaps it has. Taking a code out of a pasted link, or out of the spaces around it. |
-| Importing it twice gives nothing extra | A parcel opens the first time, and opening it again changes nothing. No move makes an island forget one that it has opened, brings back a seed that's gone, or refills a jar. | That this lasts through a reload, and holds across two tabs. |
+| Importing it twice gives nothing extra | A parcel opens the first time, and opening it again changes nothing. No move, even removing its row, makes an island forget one that it has opened, brings back a seed that's gone, or refills a jar. | That this lasts through a reload, and holds across two tabs. |
 | Sailors offer a gene that your island lacks whenever their cargo has one | Just that, for every island and cargo. A trade is made just when the payment is a home-bred seed from the tin that shows any wish. It swaps that for the seed on offer, which leaves the cargo and keeps its islands. A wish is for a color and then a petal that's been pressed and is still on the island. A new cargo comes every third night, and at no other time. | What's in a cargo. That the jetty shows that offer and those payments. Which of several such seeds is chosen. |
 | The collection can only be completed by swapping | An island starts with just its three wild plants. Every gene in a passport, and every pressed form, is also in one of those or in something that came by sea. Only opening a parcel or trading brings anything by sea, and the page opens only a parcel that it has read from a code. A form is pressed just when it blooms, with that day's date, and is never lost or counted twice. The herbarium is complete just when it has all 36. | That the wild plants have nine genes, and are what they always were, on all 29,791 islands. That sailors alone are enough, in six whole games. |
 | Every bloom carries a passport of its ancestry | Every plant, seed and jar has a passport, which never changes. A flower takes just the pollen that was chosen, from a flower or a jar, and keeps it until it's harvested or dug up. The passports of a pod's seeds name that plant and that pollen as parents. A seed has one gene of each pair from each of them, and their islands and home, but no others. | The order of a seed's islands. That the page passes on the bed and the pollen that were clicked. What the passport, the family tree and the chart draw. |
 | A want list reads back exactly, and gives nobody a gene | It has its island's name and day, and just the forms that the island lacks and hasn't pressed, and there's no list if there are none. Reading its code gives that list, and mistyping is caught as above. No code that begins with W is read as a parcel. Pinning changes nothing on the island but that friend's list, which is replaced, kept or refused by the rules below. | That its code begins with W, has 19 characters and is spelled as it always was: six recorded codes cover every form. What the page says and draws. |
 | A form is marked sent only if a parcel in the log carries it | Just that, on any island, and it's checked when a save or a copy is read. Every other form on a list is ready, not ready or not here, as it should be. A friend's rows are just what could be posted with a form that they still want, and name those forms. Posting for a friend marks that parcel on their list alone, and other posting marks none. | The order of the rows, against a slow model. That the page passes on the chosen friend from a row, and none from a passport. |
 | A bundle never costs the last source of a form that isn't pressed | Just that. It carries every ready form that it doesn't name as held back, and holds one back only if all that's left with it are such last seeds. Posting it logs and marks exactly its parcels, and takes just its seeds from the tin. It's posted just when it's still what would be packed, on the island that it was packed on, and otherwise nothing changes. | Which rows it takes, and in what order, against that model, and that packing ends. That the page shows the bundle, and passes on that bundle and island at a yes. |
+| A row leaves the log only when it's removed, and a seed from the tin only after a yes | No other move takes a row out of an island's log, or changes it. Removing takes just the rows that it's given, and only from the island that it's told. Without a yes, the page removes just one row, which is an opened parcel, pollen or wild seed. Posting a parcel always leaves a row for it. | That the page passes on the row that was clicked, or those that it asked about, and that island. That a posted row names the right passport, which tells the tin's seeds from wild ones. What the questions say. That a row comes back with its code and today's day, against a slow model. Sorting, paging and the focus. That rows stay gone after a reload and in other tabs. |
+| Tidying never changes what's growing or stored | It changes nothing but the log and the marks on want lists. Every list stays pinned, and loses just the marks of the parcels that have left the log. | That the screens show the same tin, passport and chart afterwards. |
 
 It's also proved that:
 
@@ -61,7 +63,7 @@ It's also proved that:
 - Reading a copy gives exactly the island that was written, and restoring puts just that island in the
   save. That the page downloads and reads the file unchanged is only tested.
 - Settling never replaces an island, and after any move it's the same island, no earlier, with all of
-  its passports, pressings and log.
+  its passports and pressings, and it remembers every parcel that it has opened or posted.
 - An "only source" warning lists just the needed forms that the island has before a move and not after
   it. That it tries the right move, and that the page shows it, is only tested.
 
@@ -100,9 +102,11 @@ about an island's own moves, and restoring a copy takes it back to an earlier da
 - After a crash, the page may open as it stood a minute earlier, and catches up in a moment. Whatever
   is done in that moment is dropped.
 - A page from before copies doesn't see the island once this one has opened it. One from before want
-  lists can't open their codes, and drops the pinned lists if it makes a move.
+  lists can't open their codes, and drops the pinned lists if it makes a move. One from before tidying
+  shows the removed rows, and puts them back if it makes a move.
 - On an island that fills the browser's storage, packing and posting a bundle take about two seconds
-  each (test/largest_bundle.mjs).
+  each (test/largest_bundle.mjs). Clearing a log of 11,000 rows takes under a second
+  (test/largest_log.mjs).
 
 ## Where the brief was silent
 
@@ -142,9 +146,9 @@ about an island's own moves, and restoring a copy takes it back to an earlier da
 In site/src, rules/ has the genes, codes, sailors, want lists, bundles and the island, with no vars or
 views. game.stet saves the island, art/ has the drawings and screens/ has the views. The styles are in
 site/styles.
-Codes that have been sent depend on the order of the forms and of the words in islands' names, so
-never reorder those, or edit the codes in rules/sent_codes.tests, the save in older_save.json or the
-copy in older_copy.json. After changing a saved type, run `stet accept` and commit saved/.
+Codes that have been sent depend on the order of the forms and of the words in islands' names, so never
+reorder those, or edit the codes in rules/sent_codes.tests, the save in older_save.json or the copy in
+older_copy.json. After changing a saved type, run `stet accept` and commit saved/.
 
 It uses Stet's look, icons, dialogs, toasts, tabs, file button, data table and zoomable. It leaves out
 extra/tree_view, which draws an indented outline where the passport wants a pedigree of pictures, and
