@@ -38,48 +38,49 @@ written in Stet, whose pages are experimental. It has only been tried in Chromiu
 
 ## The rules that it keeps
 
+Four things go for every rule below:
+
+- The proofs are about what a move does to an island. That each button makes the right move and no
+  other, on what you chose, is only tested. So is all that the page says and draws.
+- That a move is saved is only tested: through a reload, in other tabs, and after the browser is killed
+  (test/killed_browser.mjs). Nothing is saved once the browser's storage is full (see Limits).
+- The rules hold while you play one island. Leaving it, or restoring a copy, replaces all of it, with
+  its log and its memory of the codes that it has opened and sent.
+- The proofs trust Stet's runtime, and the two functions that write to storage: `update` in game.stet,
+  and `carry_over` in older_save.stet.
+
 | Rule | Proved | Only tested |
 |-|-|-|
-| A code recreates exactly the same genes | A posted parcel has its plant's genes, its generation and the last six islands in its passport, and stays in the log until its row is removed. Reading the code for any parcel gives that parcel. Opening it gives one seed or jar with those genes, and its sender, generation and islands in the passport. | That codes are spelled as they always were, and still name the same islands and forms: 31 recorded codes cover every word and every pair of genes. That the page passes them along unchanged. That twins get different codes, even once one's row is removed. |
-| One mistyped character is caught | A good code is refused if one character is changed, left out or added, unless that only alters a capital, a gap or one full stop at the very end. So is one with a character beyond ASCII that isn't a gap. | That the right character is pointed out, and that two which change places are caught. That a code opens whatever gaps it has. Taking a code out of a pasted link, or out of the spaces around it. |
-| Importing it twice gives nothing extra | A parcel opens the first time, and opening it again changes nothing. No move, even removing its row, makes an island forget one that it has opened, brings back a seed that's gone, or refills a jar. | That this lasts through a reload, and holds across two tabs. |
-| Sailors offer a gene that your island lacks whenever their cargo has one | Just that, for every island and cargo. A trade is made just when the payment is a home-bred seed from the tin that shows any wish. It swaps that for the seed on offer, which leaves the cargo and keeps its islands. A wish is for a color and then a petal that's been pressed and is still on the island. A new cargo comes every third night, and at no other time. | What's in a cargo. That the jetty shows that offer and those payments. Which of several such seeds is chosen. |
-| The collection can only be completed by swapping | An island starts with just its three wild plants. Every gene in a passport, and every pressed form, is also in one of those or in something that came by sea. Only opening a parcel or trading brings anything by sea, and the page opens only a parcel that it has read from a code. A form is pressed just when it blooms, with that day's date, and is never lost or counted twice. The herbarium is complete just when it has all 36. | That the wild plants have nine genes, and are what they always were, on all 29,791 islands. That sailors alone are enough, in six whole games. |
-| Every bloom carries a passport of its ancestry | Every plant, seed and jar has a passport, which never changes. A flower takes just the pollen that was chosen, from a flower or a jar, and keeps it until it's harvested or dug up. The passports of a pod's seeds name that plant and that pollen as parents. A seed has one gene of each pair from each of them, and their islands and home, but no others. | The order of a seed's islands. That the page passes on the bed and the pollen that were clicked. What the passport, the family tree and the chart draw. |
-| A want list reads back exactly, and gives nobody a gene | It has its island's name and day, and just the forms that the island lacks and hasn't pressed, and there's no list if there are none. Reading its code gives that list, and mistyping is caught as above. No code that begins with W is read as a parcel. Pinning changes nothing on the island but that friend's list, which is replaced, kept or refused by the rules below. | That its code begins with W, has 19 characters and is spelled as it always was: six recorded codes cover every form. What the page says and draws. |
-| A form is marked sent only if a parcel in the log carries it | Just that, on any island, and it's checked when a save or a copy is read. Every other form on a list is ready, not ready or not here, as it should be. A friend's rows are just what could be posted with a form that they still want, and name those forms. Posting for a friend marks that parcel on their list alone, and other posting marks none. | The order of the rows, against a slow model. That the page passes on the chosen friend from a row, and none from a passport. |
-| A bundle never costs the last source of a form that isn't pressed | Just that. It carries every ready form that it doesn't name as held back, and holds one back only if all that's left with it are such last seeds. Posting it logs and marks exactly its parcels, and takes just its seeds from the tin. It's posted just when it's still what would be packed, on the island that it was packed on, and otherwise nothing changes. | Which rows it takes, and in what order, against that model, and that packing ends. That the page shows the bundle, and passes on that bundle and island at a yes. |
-| A row leaves the log only when it's removed, and a seed from the tin only after a yes | No other move takes a row out of an island's log, or changes it. Removing takes just the rows that it's given, and only from the island that it's told. Without a yes, the page removes just one row, which is an opened parcel, pollen or wild seed. Posting a parcel always leaves a row for it. | That the page passes on the row that was clicked, or those that it asked about, and that island. That a posted row names the right passport, which tells the tin's seeds from wild ones. What the questions say. That a row comes back with its code and today's day, against a slow model. Sorting, paging and the focus. That rows stay gone after a reload and in other tabs. |
-| Tidying never changes what's growing or stored | It changes nothing but the log and the marks on want lists. Every list stays pinned, and loses just the marks of the parcels that have left the log. | That the screens show the same tin, passport and chart afterwards. |
+| A code recreates exactly the same genes | A posted parcel has its plant's genes and generation, and the last six islands in its passport. Its code reads back as that parcel. Opening it gives one seed or jar with those genes, and a passport with its sender, generation and islands. | That old codes still mean what they did: 31 recorded codes cover every word of an island's name and every pair of genes. That seeds with the same genes get different codes, even after a row is removed. |
+| One mistyped character is caught | A code is refused if one character is changed, left out or added. Capitals, gaps (spaces and dashes) and a last full stop don't count as mistakes. Any other character beyond ASCII is refused. | That the wrong character is pointed out, and that two swapped characters are caught. That a code opens whatever gaps it has. Finding the code in a pasted link, or among spaces. |
+| Importing it twice gives nothing extra | A parcel opens the first time, and opening it again changes nothing, even if its row has been removed. No move brings back a seed that's gone, or refills a jar. | |
+| Sailors offer a gene that your island lacks whenever their cargo has one | The rule, for every island and cargo. A sailor takes any home-bred seed from your tin that shows the form they wish for, if they have a wish, and nothing else. You get the seed on offer, with its islands, and it leaves the cargo. After a trade, they wish only for a form that you've pressed and still have. A new cargo comes every third night, and at no other time. | What's in a cargo. Which seed is offered, if several have a gene that you lack. |
+| The collection can only be completed by swapping | An island starts with just its three wild plants. Any other gene came from a code or a trade. A form is pressed when it first blooms, with that day's date, and is never lost or counted twice. The herbarium is complete just when it has all 36. | That the wild plants have nine genes, and are what they always were, on all 29,791 islands. That sailors alone are enough, in six whole games. |
+| Every bloom carries a passport of its ancestry | Every plant, seed and jar has a passport, which never changes. A crossed flower keeps its pollen until it's harvested or dug up, and its seeds name that flower and that pollen as parents. A seed has one gene of each pair from each parent. Its islands are just its parents' and home. | The order of a seed's islands. |
+| A want list reads back exactly, and gives nobody a gene | It has its island's name and day, and just the forms that the island lacks and hasn't pressed. If there are none, there's no list. Its code reads back as that list, and mistyping is caught as above. No code that begins with W is read as a parcel. Pinning a list changes nothing but that friend's list. | That its code begins with W and has 19 characters. That old codes still mean what they did: six recorded codes cover every form. |
+| A form is marked sent only if a parcel in the log carries it | The rule, on any island. Every other form on a list is rightly marked ready, not ready or not here. With a friend chosen, the barrel lists just what you could post that has a form they still want. Posting for a friend marks their list alone, and other posting marks none. | The order of what's listed. |
+| A bundle never costs the last source of a form that isn't pressed | After a bundle, something on the island still carries each such form that it had before. **That may be only the pollen in a pod or a jar, whose seeds might not inherit it.** A bundle carries every ready form that it doesn't name as held back, and holds one back only to spare a last source. Posting it logs and marks just its parcels, and takes just its seeds from the tin. If the island has been replaced, or the bundle would now differ, nothing is posted. | Which parcels it picks, in what order, and that packing ends. |
+| A row leaves the log only when it's removed, and a seed from the tin only after a yes | Posting always leaves a row, and no move but removal takes a row out or changes it. Removal takes just the chosen rows, and none from an island that has replaced yours. Without a yes, rows go only one at a time, and never the row of a seed from the tin. | That a posted row records rightly whether its seed was wild or from the tin. That posting again brings a row back with today's day. Sorting, paging and the keyboard's focus. |
+| Tidying never changes what's growing or stored | Removing rows changes nothing but the log and the marks on want lists. Every list stays pinned, and loses just the marks of the parcels that were removed. | |
 
 It's also proved that:
 
 - Only sleeping passes a day, and a plant stays in its bed until it's dug up.
-- The spare seeds are the home-bred ones with no form that the herbarium needs, and scattering takes
-  from the tin just the seeds that it's given. That the button gives it the spare ones is only tested.
-- The page leaves an island, or restores a copy over one, only after a yes. A yes is about one island,
-  and does nothing to another that's been settled or restored since. That the page passes on which
-  island it asked about is only tested.
-- Reading a copy gives exactly the island that was written, and restoring puts just that island in the
-  save. That the page downloads and reads the file unchanged is only tested.
-- Settling never replaces an island, and after any move it's the same island, no earlier, with all of
-  its passports and pressings, and it remembers every parcel that it has opened or posted.
-- An "only source" warning lists just the needed forms that the island has before a move and not after
-  it. That it tries the right move, and that the page shows it, is only tested.
+- The spare seeds are the home-bred ones with no form that the herbarium needs. Scattering takes just
+  the chosen seeds from the tin.
+- The page leaves an island, or restores a copy over one, only after a yes. That yes does nothing to
+  another island that's been settled or restored meanwhile.
+- A copy reads back as exactly the island that was saved, and restoring gives just that island.
+- Settling never replaces an island. No move turns back its day, or loses a passport or a pressed form.
+- An "only source" warning names just the unpressed forms that the island would no longer carry. As
+  with a bundle, pollen in a pod or a jar counts as carrying a form.
 
-The odds that a cross shows, the hints and the rest of the page are only tested. One test follows the
-hints to a complete herbarium, after any moves at all.
+The odds that a cross shows, the hints, and carrying over an older page's save are only tested. One test
+follows the hints to a complete herbarium, after any moves at all.
 
-The proofs are about the page's own moves, and those about the page as a whole trust Stet's runtime.
-They also trust the two functions that can write to storage: `update` in game.stet, which is one line,
-and `carry_over`, which moves an older page's save.
-
-An island comes back as it last stood after the browser is killed, and an older page's save is carried
-over whole. Both are only tested, by killing a real Chromium in test/killed_browser.mjs.
-
-A save or a copy is checked each time that it's read: its passports have to fit their parents, and its
-pressed forms their plants. That doesn't catch one that's been carefully forged. The table's rules are
-about an island's own moves, and restoring a copy takes it back to an earlier day.
+A save or a copy is checked each time that it's read: its passports have to fit their parents, its
+pressed forms their plants, and its sent marks the log. That doesn't catch one that's been carefully
+forged.
 
 ## Limits
 
