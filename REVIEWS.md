@@ -51,3 +51,58 @@ after a removal. I found nothing that loses data on an island of ordinary size.
 
 README.md's limit on a page from before tidying isn't quite what I saw. Left open in a tab, that page
 showed the removed rows, but its move didn't put them back: it said that it couldn't save.
+
+## 2027-01-09, a second look, at 25a7d3e
+
+The review above kept mostly to the log and the codes, so I tried the garden, the jetty, the warnings and
+copies, in the built site in Chromium. These all behaved: four whole games played by the hints, with 444
+rows of odds worked out separately, 68 passports read back and 44 codes opened in a second browser; double
+clicks and a held Enter on sowing, trading and posting; every row of a tin of 335 seeds, by scrolling and by
+Tab; a tin of 6,000; screens from 320 pixels wide; dark mode in an Arabic locale; a subfolder and plain
+HTTP; blocked storage; a save cut short; a 3 GB file chosen as a copy; and Back after another tab's restore.
+A chart of over 4,000 islands took 12 seconds to open.
+
+I found three small bugs. Each starts on a new Far Kettle Skerry.
+
+### Bugs
+
+1. **A yes to an "only source" warning can cost a form that no warning named.**
+   - Input: open `SPG7-7273-2322-2EK8` and `SPP7-7273-2422-2NG7`, which both carry Flame petal. Choose
+     "Post seed" on No. 5, and leave its question open. In a second tab, post No. 4. Back in the first,
+     choose "Post it anyway".
+   - Right: the question names Flame petal too, or is asked again. README.md says that the warning names
+     "just the unpressed forms that the island would no longer carry". A bundle's yes lapses in this case.
+   - Seen: the second tab asks nothing, and the first still names only Midnight color. Both seeds go, and
+     the herbarium says that Captain Nkechi carries Flame. Opening one's own posted code is the way back.
+
+2. **The jetty warns of losing a form that the trade itself brings.**
+   - Input: open `P4G7-7273-2322-2RBT`, and cross beds 1, 2 and 3 with it. Sleep, harvest all three, and
+     scatter Nos. 6 to 13. At the jetty, trade No. 5 for the Dipped Saffron Lance.
+   - Right: no warning, by that same sentence of README.md, as the island still carries Lance petal afterward.
+   - Seen: "It's the island's only source of Lance petal", which puts the player off a trade that costs no
+     form. After "Trade it anyway", the herbarium says of Lance, "You have the gene".
+
+3. **A link that opens when it's followed is refused when it's copied from the address and pasted.**
+   - Input: follow a link that ends `#SPEM–3925–594J–3PA9`, with a mail program's en dashes. Paste the
+     page's address, which now ends `#SPEM%E2%80%933925%E2%80%93594J%E2%80%933PA9`, at the barrel.
+   - Right: the seed. It's the same link, and README.md says that a code opens whatever gaps it has.
+   - Seen: "The marked character can't be right", over `SPEM-%E2%-80%9-3392-…`. Spaces as `%20` do the same.
+
+### For the owner to decide
+
+- **An older want list from the same day replaces the newer one, and wipes the marks.** Open
+  `SKG7-72K4-2DHM-X2MX`, `SHE7-7274-2EHM-XJWC`, `SPEM-3925-594J-3PA9` and the list `W222-2222-4A22-2222-83X`.
+  A bundle posts No. 4 for Flame petal. Open the friend's next list, `W222-2222-2A22-2222-6GQ`, which no
+  longer wants it, and then the first one again. A bundle now offers No. 5 for Flame. A friend needn't sleep
+  between two lists, so this is easy to meet. Should a list that would drop marks ask first?
+- **A code can leave off the very friend whose form it carries.** Open `SPG7-7273-2322-2EK8`, a Flame from
+  Little Gannet Isle, and `P2G7-7273-2333-3555-6667-7788-8HSA`. Grow No. 4, cross it with No. 5, and post a
+  seed. Its passport has seven islands, and its code has all but Little Gannet Isle. README.md gives this
+  limit, but the page doesn't. Should it say when islands are left off?
+- **Another tab's move cancels "Restore a copy" without a word,** if it comes while the file is being chosen.
+  How to play closes, and the chosen file does nothing. No data is lost. I handed the file over through the
+  browser's debugger, and not a real file window.
+
+Two of README.md's limits are as it says. A page from before tidying, opened afterward, shows the removed
+rows and puts them back with its first move, which the review above hadn't tried. When two tabs opened codes
+at the same instant, ten times, nine of the twenty moves were lost. At 5 ms apart, none was.
