@@ -1,6 +1,9 @@
+import json
 import test_tabs { BrowserTab, css }
 import ../rules/backup
+import ../rules/saves { Save }
 import ../visits { new_island, open_code, visit }
+import ../rules/island { Island }
 
 with test_tabs
 
@@ -36,4 +39,47 @@ test "every screen warns for as long as the latest move isn't saved" {
   open_code(tab, "SKG7-72K4-2DHM-X2MX")
   tab.click("Close")
   expect warnings_on(tab) == [warning]
+}
+
+type Step = fill_storage | make_room | sleep | sow | post_pollen | cancel_leaving
+
+// `here` follows the moves that are made on the page.
+fn take_step(tab: BrowserTab, edit here: Island, step: Step) {
+  match step {
+    :fill_storage | :make_room => tab.set_storage_full(step == :fill_storage)
+    :sleep => {
+      tab.click("Sleep")
+      here.sleep()
+    }
+    :sow => {
+      here.sow(here.empty_bed() else return, 0)
+      tab.click("Sow No. 1")
+    }
+    :post_pollen => {
+      for label in ["Bed 1: Veined Orchid Round", "Post pollen from No. 1", "Close"] {
+        tab.click(label)
+      }
+
+      _ = here.post_pollen(0)
+    }
+    :cancel_leaving => for label in [
+      "How to play",
+      "Leave this island for good",
+      "Cancel",
+      "Close",
+    ] {
+      tab.click(label)
+    }
+  }
+}
+
+test "whatever is done, the page warns just when a reload would lose something" (steps: [Step; 8]) {
+  set_time_limit(120s)
+  var here = new_island()
+  tab = visit(here)
+  for step in steps {
+    take_step(tab, edit here, step)
+    saved = json.try_decode<Save>(tab.stored(:unsent, "seed-barrel") else "")?.island
+    expect warnings_on(tab).size == if saved == here { 0 } else { 1 }
+  }
 }
