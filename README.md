@@ -35,6 +35,8 @@ written in Stet, whose pages are experimental. It has only been tried in Chromiu
 - **How to play** has "Save a copy", which downloads the island as a file, and "Restore a copy", which
   is also on the first screen. Restoring asks before it replaces an island. Nothing is merged, so a
   code that was opened after the copy was saved can be opened once more.
+- **If your latest move isn't saved,** as when storage is full or blocked, every screen and popup says
+  so, and offers "Save a copy". That can't be dismissed, and goes once a move is saved.
 
 ## The rules that it keeps
 
@@ -100,6 +102,8 @@ forged.
   about 2,000 harvests, or 500 if each line has visited 100 islands. The page then says that it can't
   save, and only leaving the island or restoring a smaller one makes room.
 - Browsers have no lock on their storage, so if two tabs move in the same instant, one move may be lost.
+- If another tab saves while this one has play that isn't saved, neither undoes the other. This one
+  goes on warning, even once there's room. Save a copy, reload, and restore it to keep its play.
 - After a crash, the page may open as it stood a minute earlier, and catches up in a moment. Whatever
   is done in that moment is dropped.
 - A page from before copies doesn't see the island once this one has opened it. One from before want

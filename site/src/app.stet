@@ -17,6 +17,7 @@ import ./screens/copies
 import ./screens/frame { Frame }
 import ./screens/logbook
 import ./screens/packing { BundleQuestion }
+import ./screens/unsaved { UnsavedWarning }
 import ./screens/welcome { Welcome }
 
 const config = site.Config { base: "./" }
@@ -67,6 +68,7 @@ claim before Save.remove_rows(_, rows, _) {
 view Page() {
   <div class="light">
     <Parts/>
+    <UnsavedWarning/>
     if game.current is some(here) { <Frame here={here}/> } else { <Welcome/> }
     <BundleQuestion/>
     <dialog.ConfirmDialog/>

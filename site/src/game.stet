@@ -18,12 +18,19 @@ const save_key = "seed-barrel"
 var area = older_save.carry_over(save_key)
 
 // A popup may be about something that another tab has just used up.
-live save = storage.slot(save_key, Save(), area: @area, on.outside_change: navigation.close_popup())
+live save = storage.slot(
+  save_key,
+  Save(),
+  area: @area,
+  shows_notice: false,
+  on.outside_change: navigation.close_popup(),
+)
 
 // This is none until the player has settled somewhere.
 pub live current = @save.value.island
 pub live landing = @save.value.landing
 pub live is_unreadable = @save.is_unreadable
+pub live is_unsaved = @save.has_failed
 
 // A tab that's been frozen may have missed what another has saved.
 pub fn catch_up() { @save.read_again() }

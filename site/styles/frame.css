@@ -19,6 +19,14 @@
 .aside { color: var(--faded); font-size: 0.9rem }
 [tabindex="-1"]:focus { outline: none }
 
+.unsaved { display: flex; gap: 0.75rem; align-items: center; justify-content: center }
+.unsaved button { flex: none }
+.light > .unsaved { flex: none; margin: 0; border-radius: 0 }
+
+/* The screen scrolls below the warning, which so stays in sight and covers nothing. */
+.light:has(> .unsaved) { display: flex; flex-direction: column; height: 100dvh }
+.unsaved ~ :is(.frame, .welcome) { position: relative; flex: 1; width: 100%; min-height: 0; overflow-y: auto }
+
 @media (width < 68rem) {
   .masthead { flex-wrap: wrap; column-gap: 0.5rem }
   .title { flex: 1; min-width: 0 }

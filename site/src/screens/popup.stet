@@ -2,6 +2,7 @@
 import icons { Icon }
 import widgets/dialog
 import ../navigation
+import ./unsaved { UnsavedWarning }
 
 pub view Popup(title: Str, children: view(), ...dialog) {
   <TitledDialog title={title} on.close={navigation.close_popup()} ...>children()</TitledDialog>
@@ -15,6 +16,8 @@ pub view TitledDialog(title: Str, on.close, children: view(), ...dialog) {
         <Icon name={icons.x}/>
       </button>
     </header>
+    // A dialog may hide the page's own warning.
+    <UnsavedWarning/>
     children()
   </dialog.Dialog>
 }

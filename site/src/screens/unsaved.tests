@@ -1,8 +1,9 @@
 import json
-import test_tabs { BrowserTab, css }
+import random
+import test_tabs { BrowserTab, css, open_tab }
 import ../rules/backup
 import ../rules/saves { Save }
-import ../visits { new_island, open_code, visit }
+import ../visits { leave, new_island, open_code, visit }
 import ../rules/island { Island }
 
 with test_tabs
@@ -41,6 +42,66 @@ test "every screen warns for as long as the latest move isn't saved" {
   expect warnings_on(tab) == [warning]
 }
 
+test "on a phone it covers nothing, has no way to dismiss it, and stays in sight" {
+  set_time_limit(120s)
+  tab = visit(new_island())
+  tab.resize(390, 800)
+  tab.set_storage_full(true)
+  tab.click("Sow No. 3")
+  for place in places {
+    tab.click(place)
+    tab.press("escape")
+    tab.scroll_by(css(".masthead"), 0, 2000)
+    (strip, screen) = (tab.bounding_box(css(".unsaved")), tab.bounding_box(css(".frame")))
+    expect strip.y == 0.0 and not strip.overlaps(screen)
+    expect not tab.overflows_horizontally(css("html, .frame, .unsaved"))
+    expect tab.texts(css(".unsaved button")) == ["Save a copy"] and not tab.is_visible("Dismiss")
+  }
+}
+
+test "a long tin can still be scrolled to its end once the warning has come" {
+  set_time_limit(120s)
+  var here = new_island()
+  for _ in 0..60 {
+    here.pollinate(0, 0)
+    here.sleep()
+    _ = here.harvest(0, [0, 0, 0])
+  }
+
+  tab = visit(here)
+  tab.resize(390, 800)
+  tab.set_storage_full(true)
+  tab.click("Sleep")
+  expect warnings_on(tab) == [warning] and not tab.is_visible("Sow No. 4")
+  tab.scroll_by(css(".masthead"), 0, 100_000)
+  expect tab.is_visible("Sow No. 4")
+}
+
+test "a popup warns too, and so does the first screen if leaving wasn't saved" {
+  tab = visit(new_island())
+  tab.set_storage_full(true)
+  for label in ["Passport No. 1", "Post seed No. 1"] { tab.click(label) }
+  expect tab.texts(css("dialog .unsaved p")) == [warning]
+  tab.click("Close")
+  leave(tab)
+  expect warnings_on(tab) == [
+    "Leaving your island wasn’t saved, so it may be back after a reload. If you settle again, save a copy.",
+  ]
+}
+
+test "if another tab saves meanwhile, this one keeps its play and its warning, and undoes nothing" {
+  set_time_limit(120s)
+  (tab, other) = (visit(new_island()), open_tab("/", browser: "ours"))
+  tab.set_storage_full(true)
+  tab.click("Sleep")
+  tab.set_storage_full(false)
+  other.click("Sow No. 1")
+  saved = other.stored(:unsent, "seed-barrel")
+  tab.click("Sleep")
+  expect tab.texts(css(".day")) == ["Day 3"] and warnings_on(tab) == [warning]
+  expect tab.stored(:unsent, "seed-barrel") == saved and warnings_on(other).is_empty()
+}
+
 type Step = fill_storage | make_room | sleep | sow | post_pollen | cancel_leaving
 
 // `here` follows the moves that are made on the page.
@@ -73,12 +134,12 @@ fn take_step(tab: BrowserTab, edit here: Island, step: Step) {
   }
 }
 
-test "whatever is done, the page warns just when a reload would lose something" (steps: [Step; 8]) {
+test "whatever is done, the page warns just when a reload would lose something" {
   set_time_limit(120s)
-  var here = new_island()
+  var here = new_island(), dice = random.new(each(1, 2, 3))
   tab = visit(here)
-  for step in steps {
-    take_step(tab, edit here, step)
+  for _ in 0..40 {
+    take_step(tab, edit here, Step.all[dice.below(Step.all.size)])
     saved = json.try_decode<Save>(tab.stored(:unsent, "seed-barrel") else "")?.island
     expect warnings_on(tab).size == if saved == here { 0 } else { 1 }
   }
