@@ -5,12 +5,17 @@ import ./rules/code
 import ./rules/island { Island }
 import ./rules/isles { Isle }
 import ./rules/samples
+import ./rules/saves { Save }
 
 // Far Kettle Skerry. Its wild plants are a Veined Orchid Round, a Veined Coral Heart, and a Veined
 // Orchid Heart that hides the Tendril leaf. Each has a Wheel crown, a Button eye and Fern leaves.
 pub fn new_island() -> Island { Island(Isle.numbered(2419)) }
 
 pub fn save_of(here: Island) -> Text { "\{\"island\":{json.encode(here)}}" }
+
+pub fn saved_in(tab: BrowserTab) -> Island {
+  json.try_decode<Save>(tab.stored(:unsent, "seed-barrel") else "")?.island else panic("there's no save")
+}
 
 // Opens the page in a browser that has this island saved.
 pub fn visit(here: Island, browser: Str = "ours") -> BrowserTab {

@@ -1,9 +1,7 @@
-import json
 import random
 import test_tabs { BrowserTab, css, open_tab }
 import ../rules/backup
-import ../rules/saves { Save }
-import ../visits { leave, new_island, open_code, visit }
+import ../visits { leave, new_island, open_code, saved_in, visit }
 import ../rules/island { Island }
 
 with test_tabs
@@ -140,7 +138,6 @@ test "whatever is done, the page warns just when a reload would lose something" 
   tab = visit(here)
   for _ in 0..40 {
     take_step(tab, edit here, Step.all[dice.below(Step.all.size)])
-    saved = json.try_decode<Save>(tab.stored(:unsent, "seed-barrel") else "")?.island
-    expect warnings_on(tab).size == if saved == here { 0 } else { 1 }
+    expect warnings_on(tab).size == if saved_in(tab) == here { 0 } else { 1 }
   }
 }
