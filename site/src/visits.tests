@@ -14,7 +14,8 @@ pub fn new_island() -> Island { Island(Isle.numbered(2419)) }
 pub fn save_of(here: Island) -> Text { "\{\"island\":{json.encode(here)}}" }
 
 pub fn saved_in(tab: BrowserTab) -> Island {
-  json.try_decode<Save>(tab.stored(:unsent, "seed-barrel") else "")?.island else panic("there's no save")
+  json.try_decode<Save>(tab.stored(:unsent, "seed-barrel") else "")?.island
+    else panic("there's no save")
 }
 
 // Opens the page in a browser that has this island saved.

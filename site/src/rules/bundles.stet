@@ -121,7 +121,8 @@ fn ready_forms(here: Island, friend: Isle) -> List<Gene> {
 
 pub spec fn keeps_every_need(before: Island, after: Island) -> Bool {
   every gene: Gene {
-    if before.has_gene(gene) and not before.herbarium.has(gene) { after.has_gene(gene) }
+    not after.has_lost_last(gene, before)
+      and if before.has_gene(gene) and not before.herbarium.has(gene) { after.has_gene(gene) }
   }
 }
 

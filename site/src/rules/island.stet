@@ -467,6 +467,23 @@ pub spec fn Island.has_gene(self, gene: Gene) -> Bool {
   any id, passport in @register.passports { @has_in_stock(id) and passport.genome.carries(gene) }
 }
 
+// Pollen is no safe source, since its seeds might not inherit the gene.
+pub spec fn Island.has_plant_or_seed_with(self, gene: Gene) -> Bool {
+  any id, passport in @register.passports {
+    passport.genome.carries(gene)
+      and (id < wild_count
+        or @tin.has(id)
+        or any bed in @beds { bed is some(plant) and plant.id == id })
+  }
+}
+
+// Whether this form isn't pressed, and its last plant or seed has gone since `before`.
+pub spec fn Island.has_lost_last(self, gene: Gene, before: Island) -> Bool {
+  not before.herbarium.has(gene)
+    and before.has_plant_or_seed_with(gene)
+    and not @has_plant_or_seed_with(gene)
+}
+
 // The offer is worked out afresh each time, so it follows whatever the island gains or loses.
 pub fn Island.offer(self) -> Parcel? {
   claim (result is none) == @visit.cargo.is_empty()

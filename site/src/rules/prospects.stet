@@ -63,6 +63,10 @@ pub fn lost_with_seed(here: Island, seed: Id) -> List<Gene> {
 
 fn lost_between(before: Island, after: Island) -> List<Gene> {
   claim every gene: Gene {
+    if after.has_lost_last(gene, before) { result.has(gene) }
+  }
+
+  claim every gene: Gene {
     result.has(gene)
       == (not before.herbarium.has(gene) and before.has_gene(gene) and not after.has_gene(gene))
   }
