@@ -27,7 +27,10 @@ written in Stet, whose pages are experimental. It has only been tried in Chromiu
   sent, ready, not ready or not here. With that friend chosen, the barrel lists only what carries a
   form that they still want, best first, and posting it there marks those forms sent.
 - **Bundles.** "Pack a bundle" takes the top row again and again, and posts them all after a yes. It
-  passes over a seed that would by then be your last source of a form that you haven't pressed.
+  passes over a seed that would by then be your last plant or seed with a form that you haven't pressed.
+- **Warnings.** Posting, trading, scattering and digging up ask first if they'd cost a pod, or the last
+  plant or seed with an unpressed form. Pollen in a pod or a jar is no safe source, and the question
+  says if only that would be left.
 - **Jetty.** A new sailor calls every three days, and trades seeds for ones that you've bred.
 - **Herbarium.** A form is pressed when it first blooms. Press all 36.
 - **Chart.** It shows the islands that your flowers have come by way of. It opens on home, close

@@ -3,8 +3,8 @@ import ./answers { Postable, Row }
 import ./genes { Gene }
 import ./island { Island }
 import ./isles { Isle }
+import ./losses
 import ./parcel { Parcel }
-import ./prospects
 import ./register { Id }
 
 pub data Packed { row: Row, parcel: Parcel }
@@ -27,7 +27,7 @@ pub fn post(edit here: Island, agreed: Bundle) -> Bool {
     identical(here, old here)
   }
 
-  // A bundle never costs the last source of a form that hasn't been pressed.
+  // A bundle never costs the last plant or seed with a form that hasn't been pressed.
   claim keeps_every_need(old here, here)
 
   // It carries every ready form that it doesn't name as held back.
@@ -92,7 +92,10 @@ fn can_spare(here: Island, item: Postable) -> Bool {
   claim result
     or (item.kind == :seed and item.id >= register.wild_count and is_last_source(here, item.id))
 
-  not item.is_in_tin() or prospects.lost_with_seed(here, item.id).is_empty()
+  if not item.is_in_tin() { return true }
+  var after = copy here
+  after.scatter([item.id])
+  losses.last_sources_lost(here, after).is_empty()
 }
 
 // The seeds that were taken earlier have left the tin, so this one is judged together with them.
@@ -126,7 +129,7 @@ pub spec fn keeps_every_need(before: Island, after: Island) -> Bool {
   }
 }
 
-// All that could be posted with this gene is a seed in the tin, and the last source of some need.
+// All that could be posted with this gene is a seed in the tin, and the last with some need.
 spec fn is_only_in_last_seeds(here: Island, gene: Gene) -> Bool {
   every item: Postable {
     if answers.can_post(here, item) and here.genome(item.id).carries(gene) {
@@ -138,8 +141,10 @@ spec fn is_only_in_last_seeds(here: Island, gene: Gene) -> Bool {
 spec fn is_last_source(here: Island, seed: Id) -> Bool {
   any gene: Gene {
     not here.herbarium.has(gene)
-      and here.has_gene(gene)
-      and every other in here.stock() { other == seed or not here.genome(other).carries(gene) }
+      and here.has_plant_or_seed_with(gene)
+      and every other, passport in here.register.passports {
+        other == seed or not here.is_plant_or_seed(other) or not passport.genome.carries(gene)
+      }
   }
 }
 

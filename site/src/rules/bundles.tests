@@ -70,7 +70,7 @@ fn slow_rows(here: Island, wanted: [Gene]) -> List<Choice> {
 fn loses_nothing_without(here: Island, seeds: [Id]) -> Bool {
   var after = copy here
   after.scatter(seeds)
-  (had, has) = (moves.genes_on(here), moves.genes_on(after))
+  (had, has) = (moves.genes_in_plants_and_seeds(here), moves.genes_in_plants_and_seeds(after))
   genes.all_genes().all(gene => has.has(gene) or not had.has(gene) or here.herbarium.has(gene))
 }
 
@@ -93,6 +93,9 @@ test "the rows and the bundle agree with a slow reading of the rules" (
   for gift in gifts[..3] {
     _ = here.open(Parcel { ..gift, serial: (gift.serial + 1) % 961 })
   }
+
+  // Others have their pollen in a jar, which doesn't make them spare.
+  for gift in gifts[2..5] { _ = here.open(Parcel { ..gift, kind: :pollen }) }
 
   for move in later { moves.make(edit here, move) }
   list = wants.WantList { isle: Isle { ..home, last: (home.last + 1) % 31 }, day: 1, ticks }

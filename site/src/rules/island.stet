@@ -444,6 +444,16 @@ pub fn Island.held(self) -> List<Genome> {
   @stock().map(id => @genome(id))
 }
 
+// Returns what `held` does, without the pollen.
+pub fn Island.plants_and_seeds(self) -> List<Genome> {
+  claim every gene: Gene {
+    result.any(genome => genome.carries(gene)) == @has_plant_or_seed_with(gene)
+  }
+
+  ids = List.filled_by(wild_count, id => id) + @beds.filter_map(bed => bed?.id) + @tin
+  ids.map(id => @genome(id))
+}
+
 // The herbarium has no form that didn't either grow wild here or come over the sea.
 pub proof fn forms_are_wild_or_swapped(island: Island, gene: Gene) {
   require island.herbarium.has(gene)
@@ -467,13 +477,14 @@ pub spec fn Island.has_gene(self, gene: Gene) -> Bool {
   any id, passport in @register.passports { @has_in_stock(id) and passport.genome.carries(gene) }
 }
 
+pub spec fn Island.is_plant_or_seed(self, id: Id) -> Bool {
+  id < wild_count or @tin.has(id) or any bed in @beds { bed is some(plant) and plant.id == id }
+}
+
 // Pollen is no safe source, since its seeds might not inherit the gene.
 pub spec fn Island.has_plant_or_seed_with(self, gene: Gene) -> Bool {
   any id, passport in @register.passports {
-    passport.genome.carries(gene)
-      and (id < wild_count
-        or @tin.has(id)
-        or any bed in @beds { bed is some(plant) and plant.id == id })
+    @is_plant_or_seed(id) and passport.genome.carries(gene)
   }
 }
 

@@ -49,6 +49,14 @@ fn tend_all(edit here: Island, luck: Luck) {
   }
 }
 
+pub fn genes_in_plants_and_seeds(here: Island) -> Set<Gene> {
+  var ids: List<Id> = [0, 1, 2]
+  ids.extend(here.tin)
+  for plant in here.beds.filter_map(bed => bed) { ids.push(plant.id) }
+
+  Set.of(ids.flat_map(id => here.genome(id).genes()))
+}
+
 pub fn genes_on(here: Island) -> Set<Gene> {
   var ids: List<Id> = [0, 1, 2]
   ids.extend(here.tin)

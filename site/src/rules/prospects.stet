@@ -1,7 +1,7 @@
 // What the seeds and crosses on an island could add to its herbarium.
 import ./genes { Gene, Genome }
 import ./herbarium { Herbarium }
-import ./island { Bed, Island }
+import ./island { Island }
 import ./register { Id }
 
 // The forms that a plant has and the herbarium doesn't.
@@ -44,38 +44,6 @@ pub fn spare_seeds(here: Island) -> List<Id> {
   here.tin.filter(
     seed => here.passport(seed).origin is :bred(_, _)
       and here.herbarium.wanted_in(here.genome(seed)).is_empty()
-  )
-}
-
-// Returns the needed forms that the island would lose with the plant in this bed, and its pod.
-pub fn lost_with_plant(here: Island, bed: Bed, plant: Id) -> List<Gene> {
-  var after = copy here
-  after.dig_up(bed, plant)
-  lost_between(here, after)
-}
-
-// Returns the needed forms that the island would lose if this seed left the tin.
-pub fn lost_with_seed(here: Island, seed: Id) -> List<Gene> {
-  var after = copy here
-  after.scatter([seed])
-  lost_between(here, after)
-}
-
-fn lost_between(before: Island, after: Island) -> List<Gene> {
-  claim every gene: Gene {
-    if after.has_lost_last(gene, before) { result.has(gene) }
-  }
-
-  claim every gene: Gene {
-    result.has(gene)
-      == (not before.herbarium.has(gene) and before.has_gene(gene) and not after.has_gene(gene))
-  }
-
-  (had, has) = (before.held(), after.held())
-  genes.all_genes().filter(
-    gene => not before.herbarium.has(gene)
-      and had.any(genome => genome.carries(gene))
-      and not has.any(genome => genome.carries(gene))
   )
 }
 

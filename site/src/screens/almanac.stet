@@ -44,7 +44,7 @@ pub view Almanac(here: Island) {
       <h3>"Bundles"</h3>
       <p>
         "“Pack a bundle” gathers all that’s ready for the chosen friend, and asks before it posts. It holds back "
-        "your last source of any form that you haven’t pressed. Send them the links, to open one at a time."
+        "your last seed with any form that you haven’t pressed, unless a plant has it too. Send them the links, to open one at a time."
       </p>
     </section>
     <section>

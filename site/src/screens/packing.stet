@@ -99,7 +99,7 @@ view HeldBack(bundle: Bundle) {
 
   <p class="held-back">
     <strong>"Held back: {words.list_genes(bundle.held_back)}."</strong>
-    " Sending more would cost you the last source of a form that you haven’t pressed. Sow that seed, and its pollen will do."
+    " Sending more would cost your last seed with a form that you haven’t pressed. Sow that seed, and its pollen will do."
   </p>
 }
 

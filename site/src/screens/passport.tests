@@ -133,17 +133,21 @@ test "a plant isn't called the only source of a form if its pollen is in another
   tab = visit(here)
   tab.click("Bed 4: Veined Orchid Round")
   tab.click("Dig up")
-  expect tab.count(css("dialog")) == 0 and tab.is_visible("Sow bed 4")
+  expect tab.is_visible(
+    "It’s the last plant or seed with Flame petal. Only pollen would be left, and its seeds might not inherit that."
+  )
 }
 
-test "scattering a seed warns of the forms that no jar has, and only those" {
+test "scattering a seed tells the forms that no jar has from those that one does" {
   var here = new_island()
   _ = here.open(parcel_of(:pollen, "55 44 22 22 00 22", [1]))
   _ = here.open(parcel_of(:seed, "55 45 22 22 00 22", [1]))
   tab = visit(here)
   tab.click("Passport No. 5")
   tab.click("Scatter")
-  expect tab.is_visible("It’s the island’s only source of Midnight color.")
+  expect tab.is_visible(
+    "It’s the island’s only source of Midnight color. It’s the last plant or seed with Flame petal. Only pollen would be left, and its seeds might not inherit that."
+  )
   tab.click("Cancel")
   expect tab.texts(css(".seeds h2 small")) == ["1 seed"]
 }

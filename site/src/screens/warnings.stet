@@ -1,29 +1,38 @@
 // Asks before the player gives up something that would be hard to get back.
 import widgets/dialog
 import ../game
-import ../rules/genes { Gene }
 import ../rules/island { Bed, Island }
-import ../rules/prospects
+import ../rules/losses { Loss }
 import ../rules/register { Id }
 import ../words
 
 pub fn seed_warning(here: Island, seed: Id) -> Text {
-  rarity_warning(prospects.lost_with_seed(here, seed))
+  warning_of(losses.cost_of(here, it => it.scatter([seed])))
 }
 
 pub fn digging_warning(here: Island, bed: Bed, plant: Id) -> Text {
-  pod_warning = if here.beds[bed]?.mate() is none { "" } else { "Its pod will be lost. " }
-  pod_warning + rarity_warning(prospects.lost_with_plant(here, bed, plant))
+  warning_of(losses.cost_of(here, it => it.dig_up(bed, plant)))
 }
 
-fn rarity_warning(rare: [Gene]) -> Text {
-  if rare.is_empty() { "" } else { "It’s the island’s only source of {words.list_genes(rare)}." }
+fn warning_of(loss: Loss) -> Text {
+  var sentences = List<Text>()
+  if not loss.pods.is_empty() { sentences.push("Its pod will be lost.") }
+  if not loss.gone.is_empty() {
+    sentences.push("It’s the island’s only source of {words.list_genes(loss.gone)}.")
+  }
+
+  if not loss.left_in_pollen.is_empty() {
+    sentences.push("It’s the last plant or seed with {words.list_genes(loss.left_in_pollen)}.")
+    sentences.push("Only pollen would be left, and its seeds might not inherit that.")
+  }
+
+  sentences.join(" ")
 }
 
 // Nobody is asked unless there's something to warn of.
 pub fn is_sure(deed: Str, take warning: Text) -> Bool {
   if warning.is_empty() { return true }
-  await confirm("Are you sure?", warning.trim(), "{deed} anyway")
+  await confirm("Are you sure?", warning, "{deed} anyway")
 }
 
 // A yes is only about the island that was asked about. Another tab may have replaced it since.

@@ -1,11 +1,28 @@
 import ./isles { Isle }
-import ./moves { Move, genes_on }
+import ./moves { Move, genes_in_plants_and_seeds, genes_on }
 import ./parcel { Parcel }
 
-fn needed_and_gone(before: Island, after: Island) -> List<Gene> {
+// A slow reading of the rules.
+pub fn slow_loss(before: Island, after: Island) -> Loss {
+  var loss = Loss {}
   (had, has) = (genes_on(before), genes_on(after))
-  genes.all_genes()
-    .filter(gene => had.has(gene) and not has.has(gene) and not before.herbarium.has(gene))
+  (was_safe, is_safe) = (genes_in_plants_and_seeds(before), genes_in_plants_and_seeds(after))
+  for gene in genes.all_genes().filter(gene => not before.herbarium.has(gene)) {
+    if had.has(gene) and not has.has(gene) {
+      loss.gone.push(gene)
+    } else if was_safe.has(gene) and not is_safe.has(gene) {
+      loss.left_in_pollen.push(gene)
+    }
+  }
+
+  for bed in 0..island.bed_count {
+    if before.beds[bed]?.stage is some(:pollinated(father) | :ripe(father))
+        and after.beds[bed] is none {
+      loss.pods.push(Pod { bed, father })
+    }
+  }
+
+  loss
 }
 
 test "a warning names just the needed forms that the island would lose" (
@@ -26,12 +43,12 @@ test "a warning names just the needed forms that the island would lose" (
     plant = here.beds[bed] else continue
     var after = copy here
     after.dig_up(bed, plant.id)
-    expect lost_with_plant(here, bed, plant.id) == needed_and_gone(here, after)
+    expect cost_of(here, it => it.dig_up(bed, plant.id)) == slow_loss(here, after)
   }
 
   for seed in [0, 1, 2] + here.tin {
     var after = copy here
     _ = after.post_seed(seed)
-    expect lost_with_seed(here, seed) == needed_and_gone(here, after)
+    expect cost_of(here, it => it.scatter([seed])) == slow_loss(here, after)
   }
 }

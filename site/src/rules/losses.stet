@@ -1,0 +1,80 @@
+// What a move costs an island that would be hard to get back.
+import ./genes { Gene }
+import ./island { Bed, Island }
+import ./register { Id }
+
+pub data Pod { bed: Bed, father: Id }
+
+// The forms are those that haven't been pressed. Nothing at all has the ones that are gone.
+pub data Loss { gone: List<Gene> = [], left_in_pollen: List<Gene> = [], pods: List<Pod> = [] }
+
+pub fn Loss.names(self, gene: Gene) -> Bool { @gone.has(gene) or @left_in_pollen.has(gene) }
+
+// Makes the move on a copy, so what it brings counts as well as what it takes.
+pub fn cost_of<R>(here: Island, move: fn(edit Island) -> R) -> Loss {
+  var after = copy here
+  _ = move(edit after)
+  between(here, after)
+}
+
+pub fn between(before: Island, after: Island) -> Loss {
+  claim every gene: Gene {
+    result.gone.has(gene)
+      == (not before.herbarium.has(gene) and before.has_gene(gene) and not after.has_gene(gene))
+  }
+
+  claim every gene: Gene {
+    result.left_in_pollen.has(gene) == (after.has_lost_last(gene, before) and after.has_gene(gene))
+  }
+
+  claim every pod: Pod { result.pods.has(pod) == is_dug_up(pod, before, after) }
+
+  // A form's last plant or seed never goes unnamed, and no form that still has one is named.
+  claim every gene: Gene {
+    if after.has_lost_last(gene, before) { result.names(gene) }
+  }
+
+  claim every gene: Gene {
+    if result.names(gene) { not after.has_plant_or_seed_with(gene) }
+  }
+
+  (had, has) = (before.held(), after.held())
+  Loss {
+    gone: genes.all_genes().filter(
+      gene => not before.herbarium.has(gene)
+        and had.any(genome => genome.carries(gene))
+        and not has.any(genome => genome.carries(gene))
+    ),
+    left_in_pollen: last_sources_lost(before, after)
+      .filter(gene => has.any(genome => genome.carries(gene))),
+    pods: pods_on(before).filter(pod => after.beds[pod.bed] is none),
+  }
+}
+
+pub fn last_sources_lost(before: Island, after: Island) -> List<Gene> {
+  claim every gene: Gene { result.has(gene) == after.has_lost_last(gene, before) }
+
+  (had, has) = (before.plants_and_seeds(), after.plants_and_seeds())
+  genes.all_genes().filter(
+    gene => not before.herbarium.has(gene)
+      and had.any(genome => genome.carries(gene))
+      and not has.any(genome => genome.carries(gene))
+  )
+}
+
+pub spec fn is_dug_up(pod: Pod, before: Island, after: Island) -> Bool {
+  before.beds[pod.bed]?.mate() == pod.father and after.beds[pod.bed] is none
+}
+
+fn pods_on(here: Island) -> List<Pod> {
+  claim every pod: Pod {
+    result.has(pod) == (here.beds[pod.bed]?.mate() == pod.father)
+  }
+
+  var pods = List<Pod>()
+  for bed in 0..island.bed_count {
+    if here.beds[bed]?.mate() is some(father) { pods.push(Pod { bed, father }) }
+  }
+
+  pods
+}
