@@ -71,3 +71,27 @@ test "so it does if a jar has the form, and posting that seed asks" {
   tab.click("Post seed No. 4")
   expect question_on(tab) == only_pollen_left
 }
+
+// Only No. 5 is left of the seeds that this pollen sets on the wild plants.
+fn island_with_one_seed_of(pollen: Str) -> Island {
+  var here = island_with([pollen])
+  for bed in 0..3 { here.pollinate(bed, 3) }
+  here.sleep()
+  for bed in 0..3 { _ = here.harvest(bed, [0, 0, 0]) }
+  here.scatter([5, 6, 7, 8, 9, 10, 11, 12])
+  here
+}
+
+test "a trade doesn't ask about a form that the offered seed brings" {
+  tab = visit(island_with_one_seed_of("P4G7-7273-2322-2RBT"))
+  click_each(tab, ["Jetty", "Trade No. 5"])
+  expect question_on(tab) == ""
+  expect tab.is_visible("The Dipped Saffron Lance seed is in your tin.")
+}
+
+test "it still asks about one that it doesn't bring" {
+  tab = visit(island_with_one_seed_of("PPG7-7273-2322-2BG5"))
+  click_each(tab, ["Jetty", "Trade No. 5"])
+  expect tab.texts(css(".postcard h3")) == ["Dipped Saffron Lance"]
+  expect question_on(tab) == "It’s the island’s only source of Flame petal."
+}
