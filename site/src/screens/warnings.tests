@@ -1,6 +1,11 @@
+import random
 import test_tabs { BrowserTab, css }
+import ../rules/forms { gene_name }
 import ../rules/genes { Gene }
 import ../rules/island { Island }
+import ../rules/losses
+import ../rules/parcel { Kind, Parcel }
+import ../rules/register { Id }
 import ../rules/samples { list_from, parcel_in }
 import ../visits { new_island, open_code, saved_in, visit }
 
@@ -94,4 +99,73 @@ test "it still asks about one that it doesn't bring" {
   click_each(tab, ["Jetty", "Trade No. 5"])
   expect tab.texts(css(".postcard h3")) == ["Dipped Saffron Lance"]
   expect question_on(tab) == "It’s the island’s only source of Flame petal."
+}
+
+// Its genes are from the sailor's cargo, so that a trade may bring them back.
+fn open_gift(edit here: Island, kind: Kind, edit dice: random.Rng) -> Id {
+  cargo = copy here.visit.cargo
+  genome =
+    genes.cross(cargo[dice.below(cargo.size)].genome, here.genome(0), dice.below(genes.luck_count))
+  here.open(Parcel { ..cargo[0], kind, genome }) else panic("it's new")
+}
+
+// It has a friend's plant, a pod, and six seeds from a jar that's been used up.
+fn crowded_island(edit dice: random.Rng) -> Island {
+  var here = new_island()
+  here.sow(3, open_gift(edit here, :seed, edit dice))
+  jar = open_gift(edit here, :pollen, edit dice)
+  for bed in 0..3 { here.pollinate(bed, jar) }
+  here.sleep()
+  for bed in 0..2 {
+    luck = dice.below(genes.luck_count)
+    _ = here.harvest(bed, [luck, 4095 - luck, luck / 2])
+  }
+
+  here
+}
+
+// Returns the clicks for each way that there is to give something up.
+fn ways_to_part(here: Island) -> List<List<Text>> {
+  var ways = List<List<Text>>()
+  for bed, plant in here.beds {
+    if plant is not none {
+      ways.push(["Garden", css("#bed-{bed + 1} > .plain"), "Dig up"])
+    }
+  }
+
+  for seed in here.tin {
+    number = "No. {seed + 1}"
+    ways.push(["Garden", "Passport {number}", "Scatter"])
+    ways.push(["Garden", "Passport {number}", "Post seed {number}"])
+  }
+
+  ways
+}
+
+test "any question names just what its move then costs" {
+  set_time_limit(120s)
+  var dice = random.new(each(1, 2, 3, 4))
+  tab = visit(crowded_island(edit dice))
+  loop {
+    before = saved_in(tab)
+    ways = ways_to_part(before)
+    if ways.is_empty() { break }
+
+    // The last seed goes to the sailor, since that's when most is at stake.
+    if before.tin is [seed] and before.would_sailor_take(seed) {
+      click_each(tab, ["Jetty", "Trade No. {seed + 1}"])
+    } else {
+      click_each(tab, ways[dice.below(ways.size)])
+    }
+
+    question = question_on(tab)
+    if not question.is_empty() { tab.click(css("dialog.confirm button", showing: "anyway")) }
+    if tab.count(css("dialog")) > 0 { tab.click("Close") }
+
+    loss = losses.slow_loss(before, saved_in(tab))
+    expect saved_in(tab) != before
+    expect genes.all_genes().all(gene => question.contains(gene_name(gene)) == loss.names(gene))
+    expect question.contains("Its pod") == not loss.pods.is_empty()
+    expect question.contains("Only pollen") == not loss.left_in_pollen.is_empty()
+  }
 }
