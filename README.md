@@ -30,7 +30,7 @@ written in Stet, whose pages are experimental. It has only been tried in Chromiu
   passes over a seed that would by then be your last plant or seed with a form that you haven't pressed.
 - **Warnings.** Posting, trading, scattering and digging up ask first if they'd cost a pod, or the last
   plant or seed with an unpressed form. Pollen in a pod or a jar is no safe source, and the question
-  says if only that would be left.
+  says if only that would be left. A form that the sailor's seed shows or hides isn't lost by a trade.
 - **Jetty.** A new sailor calls every three days, and trades seeds for ones that you've bred.
 - **Herbarium.** A form is pressed when it first blooms. Press all 36.
 - **Chart.** It shows the islands that your flowers have come by way of. It opens on home, close

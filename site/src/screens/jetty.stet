@@ -12,7 +12,7 @@ import ../rules/sailors
 import ../words
 import ./postcard { Postcard }
 import ./specimen { Specimen }
-import ./warnings { is_sure, seed_warning }
+import ./warnings { is_sure, trading_warning }
 
 pub view Jetty(here: Island) {
   <div class="jetty">
@@ -114,7 +114,7 @@ view Price(here: Island, offer: Parcel) {
 }
 
 fn trade(here: Island, payment: Id, take offer: Parcel) {
-  if not await is_sure("Trade it", seed_warning(here, payment)) { return }
+  if not await is_sure("Trade it", trading_warning(here, payment, offer)) { return }
   if game.trade(payment, offer) is not none {
     toasts.show("The {flower_name(offer.genome)} seed is in your tin.", kind: :success)
   } else {

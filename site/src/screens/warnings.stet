@@ -3,11 +3,16 @@ import widgets/dialog
 import ../game
 import ../rules/island { Bed, Island }
 import ../rules/losses { Loss }
+import ../rules/parcel { Parcel }
 import ../rules/register { Id }
 import ../words
 
 pub fn seed_warning(here: Island, seed: Id) -> Text {
   warning_of(losses.cost_of(here, it => it.scatter([seed])))
+}
+
+pub fn trading_warning(here: Island, payment: Id, offer: Parcel) -> Text {
+  warning_of(losses.cost_of(here, it => it.trade(payment, offer)))
 }
 
 pub fn digging_warning(here: Island, bed: Bed, plant: Id) -> Text {
