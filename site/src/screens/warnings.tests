@@ -1,5 +1,5 @@
 import random
-import test_tabs { BrowserTab, css }
+import test_tabs { BrowserTab, css, open_tab }
 import ../rules/forms { gene_name }
 import ../rules/genes { Gene }
 import ../rules/island { Island }
@@ -99,6 +99,53 @@ test "it still asks about one that it doesn't bring" {
   click_each(tab, ["Jetty", "Trade No. 5"])
   expect tab.texts(css(".postcard h3")) == ["Dipped Saffron Lance"]
   expect question_on(tab) == "It’s the island’s only source of Flame petal."
+}
+
+const midnight = "It’s the island’s only source of Midnight color."
+const flame_and_midnight = "It’s the island’s only source of Flame petal and Midnight color."
+
+// Nos. 4 and 5 both have the Flame petal, and No. 5 has the Midnight color too.
+fn with_two_flames() -> Island { island_with(["SPG7-7273-2322-2EK8", "SPP7-7273-2422-2NG7"]) }
+
+test "a yes asks again if another tab has posted the other Flame meanwhile" {
+  set_time_limit(120s)
+  (tab, other) = (visit(with_two_flames()), open_tab("/", browser: "ours"))
+  (screen, button, yes) = each(
+    ("Barrel", "Post seed No. 5", "Post it anyway"),
+    ("Passport No. 5", "Scatter", "Scatter anyway"),
+  )
+  click_each(tab, [screen, button])
+  expect question_on(tab) == midnight
+  click_each(other, ["Barrel", "Post seed No. 4"])
+  expect question_on(other) == ""
+  saved = saved_in(other)
+  tab.click(yes)
+  expect question_on(tab) == flame_and_midnight and saved_in(tab) == saved
+
+  answer = each("Cancel", yes)
+  tab.click(answer)
+  expect question_on(tab) == "" and saved_in(tab).tin.has(4) == (answer == "Cancel")
+}
+
+test "a yes holds if another tab has only slept" {
+  (tab, other) = (visit(with_two_flames()), open_tab("/", browser: "ours"))
+  click_each(tab, ["Barrel", "Post seed No. 5"])
+  other.click("Sleep")
+  tab.click("Post it anyway")
+  expect tab.is_visible("It’s in the barrel") and saved_in(tab).tin == [3]
+}
+
+test "a yes to digging up asks again if a pod has been set meanwhile" {
+  set_time_limit(120s)
+  (tab, other) = (visit(island_growing([heart])), open_tab("/", browser: "ours"))
+  click_each(tab, [css("#bed-4 > .plain"), "Dig up"])
+  expect question_on(tab) == "It’s the island’s only source of Flame petal."
+  click_each(other, ["Cross bed 4", "Use pollen from No. 1"])
+  tab.click("Dig up anyway")
+  expect question_on(tab) == "Its pod will be lost. It’s the island’s only source of Flame petal."
+  expect saved_in(tab).beds[3]?.mate() == 0
+  tab.click("Dig up anyway")
+  expect tab.is_visible("Sow bed 4")
 }
 
 // Its genes are from the sailor's cargo, so that a trade may bring them back.
