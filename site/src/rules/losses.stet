@@ -62,7 +62,17 @@ pub fn last_sources_lost(before: Island, after: Island) -> List<Gene> {
   )
 }
 
-pub spec fn is_dug_up(pod: Pod, before: Island, after: Island) -> Bool {
+// No form has lost its last plant or seed, and no pod has been dug up, unless `agreed` names it.
+pub spec fn costs_only(agreed: Loss, before: Island, after: Island) -> Bool {
+  (every gene: Gene {
+    if after.has_lost_last(gene, before) { agreed.names(gene) }
+  })
+    and every pod: Pod {
+      if is_dug_up(pod, before, after) { agreed.pods.has(pod) }
+    }
+}
+
+spec fn is_dug_up(pod: Pod, before: Island, after: Island) -> Bool {
   before.beds[pod.bed]?.mate() == pod.father and after.beds[pod.bed] is none
 }
 

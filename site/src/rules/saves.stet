@@ -4,6 +4,7 @@ import ./bundles { Bundle }
 import ./genes { Luck }
 import ./island { Island, LogRow }
 import ./isles { Isle }
+import ./losses { Loss }
 
 // Each island that comes to this browser has a landing of its own, even if it has an earlier one's
 // name. A yes is about one landing.
@@ -21,6 +22,10 @@ pub type Save { pub readonly island: Island? = none, pub readonly landing: Landi
     if old @island is some(was) and @island is some(now) {
       now.opened.keeps_rows_of(was.opened) and now.posted.keeps_rows_of(was.posted)
     }
+  }
+  // No move takes the last plant or seed with an unpressed form, or digs up a pod, unasked.
+  claim every method except [abandon, restore] {
+    if old @island is some(was) and @island is some(now) { losses.costs_only(Loss {}, was, now) }
   }
 
 pub Save is Json
