@@ -31,6 +31,7 @@ written in Stet, whose pages are experimental. It has only been tried in Chromiu
 - **Warnings.** Posting, trading, scattering and digging up ask first if they'd cost a pod, or the last
   plant or seed with an unpressed form. Pollen in a pod or a jar is no safe source, and the question
   says if only that would be left. A form that the sailor's seed shows or hides isn't lost by a trade.
+  If another tab has raised the cost by the time of your yes, nothing is done, and you're asked again.
 - **Jetty.** A new sailor calls every three days, and trades seeds for ones that you've bred.
 - **Herbarium.** A form is pressed when it first blooms. Press all 36.
 - **Chart.** It shows the islands that your flowers have come by way of. It opens on home, close

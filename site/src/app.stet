@@ -10,6 +10,7 @@ import ./rules/bundles
 import ./rules/code
 import ./rules/island { Island }
 import ./rules/ledger { Ledger }
+import ./rules/losses { Loss }
 import ./rules/register { Register }
 import ./rules/saves { Save }
 import ./screens/almanac
@@ -18,6 +19,7 @@ import ./screens/frame { Frame }
 import ./screens/logbook
 import ./screens/packing { BundleQuestion }
 import ./screens/unsaved { UnsavedWarning }
+import ./screens/warnings
 import ./screens/welcome { Welcome }
 
 const config = site.Config { base: "./" }
@@ -49,6 +51,11 @@ claim never uses Island.mark_sent except [answers.post]
 // A bundle is only posted by the button that answers its question.
 claim never uses bundles.post except [Save.post_bundle]
 claim never uses Save.post_bundle except [packing.accept]
+
+// Nothing counts as agreed to unless the player has said yes to losing just that.
+claim before Save.give_up(_, _, agreed) {
+  agreed.loss == Loss {} or warnings.accepts(agreed.loss) returned true
+}
 
 // Only the log's buttons remove rows. Without a yes, just one goes, and it's never a seed that was
 // posted from the tin.

@@ -10,7 +10,7 @@ import ./rules/island { Bed, Island, LogRow }
 import ./rules/isles { Isle }
 import ./rules/parcel { Parcel }
 import ./rules/register { Id }
-import ./rules/saves { Landing, Save }
+import ./rules/saves { Consent, Landing, Save }
 import ./rules/wants { WantList }
 
 const save_key = "seed-barrel"
@@ -36,7 +36,9 @@ pub live is_unsaved = @save.has_failed
 pub fn catch_up() { @save.read_again() }
 
 // Every change goes through here. It's made to the newest save, which another tab may have written.
-fn update<R: Owned>(change: pure fn(edit Save) -> R) -> R { @save.change(change) }
+fn update<R: Owned, E>(change: pure fn(edit Save) -> R fails E) -> R fails E {
+  @save.change(change)
+}
 
 pub fn settle(home: Isle) {
   chance = luck()
@@ -53,6 +55,11 @@ pub fn abandon(agreed: Landing) { update(it => it.abandon(agreed)) }
 
 fn play<R: Owned>(move: pure fn(edit Island) -> R) -> R? { update(it => it.play(move)) }
 
+// This fails with the move's Loss, if that's more than was agreed.
+fn give_up<R: Owned>(move: pure fn(edit Island) -> R, agreed: Consent) -> R? {
+  update(it => it.give_up(move, agreed))
+}
+
 pub fn sow(bed: Bed, seed: Id) { _ = play(here => here.sow(bed, seed)) }
 
 pub fn water(bed: Bed) { _ = play(here => here.water(bed)) }
@@ -64,12 +71,14 @@ pub fn harvest(bed: Bed) -> List<Id> {
   play(here => here.harvest(bed, lucks)) else []
 }
 
-pub fn dig_up(bed: Bed, plant: Id) { _ = play(here => here.dig_up(bed, plant)) }
+pub fn dig_up(bed: Bed, plant: Id, agreed: Consent) {
+  _ = give_up(here => here.dig_up(bed, plant), agreed)
+}
 
-pub fn scatter(seeds: [Id]) { _ = play(here => here.scatter(seeds)) }
+pub fn scatter(seeds: [Id], agreed: Consent) { _ = give_up(here => here.scatter(seeds), agreed) }
 
-pub fn post(item: Postable, friend: Isle?) -> Parcel? {
-  try play(here => answers.post(edit here, item, friend))
+pub fn post(item: Postable, friend: Isle?, agreed: Consent) -> Parcel? {
+  try give_up(here => answers.post(edit here, item, friend), agreed)
 }
 
 // Returns false if another tab has changed islands, or changed what would be packed.
@@ -87,7 +96,9 @@ pub fn pin(list: WantList) -> Pinning? { play(here => here.pin(list)) }
 pub fn take_down(list: WantList) { _ = play(here => here.take_down(list)) }
 
 // Returns none if the sailor won't make this trade.
-pub fn trade(payment: Id, wanted: Parcel) -> Id? { try play(here => here.trade(payment, wanted)) }
+pub fn trade(payment: Id, wanted: Parcel, agreed: Consent) -> Id? {
+  try give_up(here => here.trade(payment, wanted), agreed)
+}
 
 fn luck() -> Luck { Random.below(genes.luck_count) }
 

@@ -3,6 +3,7 @@ import ./genes { Gene }
 import ./island { Bed, Island }
 import ./register { Id }
 
+// A pod's seeds are only drawn at its harvest, so another with the same parents is as good.
 pub data Pod { bed: Bed, father: Id }
 
 // The forms are those that haven't been pressed. Nothing at all has the ones that are gone.
@@ -10,11 +11,15 @@ pub data Loss { gone: List<Gene> = [], left_in_pollen: List<Gene> = [], pods: Li
 
 pub fn Loss.names(self, gene: Gene) -> Bool { @gone.has(gene) or @left_in_pollen.has(gene) }
 
-// Makes the move on a copy, so what it brings counts as well as what it takes.
-pub fn cost_of<R>(here: Island, move: fn(edit Island) -> R) -> Loss {
-  var after = copy here
-  _ = move(edit after)
-  between(here, after)
+// A form counts as named whether or not pollen was to be left.
+pub fn Loss.covers(self, other: Loss) -> Bool {
+  claim result
+    == ((every gene: Gene {
+      if other.names(gene) { @names(gene) }
+    }) and every pod in other.pods { @pods.has(pod) })
+
+  (other.gone + other.left_in_pollen).all(gene => @names(gene))
+    and other.pods.all(pod => @pods.has(pod))
 }
 
 pub fn between(before: Island, after: Island) -> Loss {

@@ -43,12 +43,12 @@ test "a warning names just the needed forms that the island would lose" (
     plant = here.beds[bed] else continue
     var after = copy here
     after.dig_up(bed, plant.id)
-    expect cost_of(here, it => it.dig_up(bed, plant.id)) == slow_loss(here, after)
+    expect between(here, after) == slow_loss(here, after)
   }
 
   for seed in [0, 1, 2] + here.tin {
     var after = copy here
     _ = after.post_seed(seed)
-    expect cost_of(here, it => it.scatter([seed])) == slow_loss(here, after)
+    expect between(here, after) == slow_loss(here, after)
   }
 }

@@ -10,6 +10,9 @@ import ./losses { Loss }
 // name. A yes is about one landing.
 pub type Landing = Int
 
+// What the player has agreed to lose, and on which island.
+pub data Consent { landing: Landing, loss: Loss = Loss {} }
+
 pub type Save { pub readonly island: Island? = none, pub readonly landing: Landing = 0 }
   // Only settling and restoring make a landing, and theirs is a new one.
   claim every method except [settle, restore] { @landing == old @landing }
@@ -23,8 +26,9 @@ pub type Save { pub readonly island: Island? = none, pub readonly landing: Landi
       now.opened.keeps_rows_of(was.opened) and now.posted.keeps_rows_of(was.posted)
     }
   }
-  // No move takes the last plant or seed with an unpressed form, or digs up a pod, unasked.
-  claim every method except [abandon, restore] {
+  // Any move that could take the last plant or seed with an unpressed form, or dig up a pod, has to
+  // go through `give_up`.
+  claim every method except [abandon, restore, give_up] {
     if old @island is some(was) and @island is some(now) { losses.costs_only(Loss {}, was, now) }
   }
 
@@ -78,6 +82,26 @@ pub fn Save.play<R: Owned>(edit self, move: pure fn(edit Island) -> R) -> R? {
   claim (result is none) == (old @island is none)
 
   if edit @island is some(here) { some(move(edit here)) } else { none }
+}
+
+// Makes a move that takes something off the island, and returns none if that island has gone. If
+// the move would cost more than was agreed, this fails with its whole cost.
+pub fn Save.give_up<R: Owned>(edit self, move: pure fn(edit Island) -> R, agreed: Consent) -> R?
+    fails Loss {
+  claim (succeeds and result is none) == (old @island is none or old @landing != agreed.landing)
+  claim if fails or result is none { identical(self, old self) }
+  claim if old @island is some(was) and @island is some(now) {
+    losses.costs_only(agreed.loss, was, now)
+  }
+
+  if @landing != agreed.landing { return none }
+  here = try @island
+  var trial = copy here
+  outcome = move(edit trial)
+  cost = losses.between(here, trial)
+  if not agreed.loss.covers(cost) { fail cost }
+  @island = trial
+  some(outcome)
 }
 
 // Returns false if the bundle was packed on another island, or is no longer what would be packed.

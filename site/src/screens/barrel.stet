@@ -45,7 +45,7 @@ view Outgoing(here: Island, chosen: Pin?) {
       <ul class="specimens" tabindex="-1">
         for item in answers.postables(here) key item row_height 72 {
           <Specimen here={here} id={item.id} has_passport>
-            <PostButton here={here} item={item} class="small"/>
+            <PostButton item={item} class="small"/>
           </Specimen>
         }
       </ul>
@@ -62,7 +62,7 @@ view Answers(here: Island, pin: Pin) {
     for row in @rows row_height 96 {
       <Specimen here={here} id={row.item.id} has_passport>
         view labels() { <WantedForms row={row}/> }
-        <PostButton here={here} item={row.item} friend={@friend} class="small"/>
+        <PostButton item={row.item} friend={@friend} class="small"/>
       </Specimen>
     }
   </ul>

@@ -12,7 +12,7 @@ import ../rules/sailors
 import ../words
 import ./postcard { Postcard }
 import ./specimen { Specimen }
-import ./warnings { is_sure, trading_warning }
+import ./warnings { with_consent }
 
 pub view Jetty(here: Island) {
   <div class="jetty">
@@ -94,7 +94,7 @@ view Price(here: Island, offer: Parcel) {
           <button
             class="small"
             aria-label="Trade {words.number_of(seed)}"
-            on.click={await trade(here, seed, offer)}
+            on.click={await trade(seed, offer)}
           >
             "Trade"
           </button>
@@ -113,9 +113,9 @@ view Price(here: Island, offer: Parcel) {
   </section>
 }
 
-fn trade(here: Island, payment: Id, take offer: Parcel) {
-  if not await is_sure("Trade it", trading_warning(here, payment, offer)) { return }
-  if game.trade(payment, offer) is not none {
+fn trade(payment: Id, take offer: Parcel) {
+  bought = await with_consent("Trade it", agreed => game.trade(payment, offer, agreed)) else return
+  if bought is not none {
     toasts.show("The {flower_name(offer.genome)} seed is in your tin.", kind: :success)
   } else {
     toasts.show("Things have changed, so that trade wasn’t made.", kind: :warning)

@@ -13,7 +13,7 @@ import ../words
 import ./pedigree { Pedigree }
 import ./popup { Popup }
 import ./posting
-import ./warnings { digging_warning, is_sure, seed_warning }
+import ./warnings { with_consent }
 
 // `bed` is where the holder is growing, if that's where its passport was opened.
 pub view PassportPopup(here: Island, holder: Id, bed: Bed?) {
@@ -75,26 +75,22 @@ view Form(gene: Gene, collection: Herbarium) {
 
 view Disposal(here: Island, id: Id, bed: Bed?) {
   if bed is some(bed_number) {
-    <button class="ghost end" on.click={await dig_up(here, bed_number, id)}>
+    <button class="ghost end" on.click={await dig_up(bed_number, id)}>
       <Icon name={icons.shovel}/>"Dig up"
     </button>
   } else if here.tin.has(id) {
-    <button class="ghost end" on.click={await scatter(here, id)}>
+    <button class="ghost end" on.click={await scatter(id)}>
       <Icon name={icons.wind}/>"Scatter"
     </button>
   }
 }
 
-fn dig_up(here: Island, bed: Bed, id: Id) {
-  if await is_sure("Dig up", digging_warning(here, bed, id)) {
-    game.dig_up(bed, id)
-    navigation.return_to(bed)
-  }
+fn dig_up(bed: Bed, id: Id) {
+  await with_consent("Dig up", agreed => game.dig_up(bed, id, agreed)) else return
+  navigation.return_to(bed)
 }
 
-fn scatter(here: Island, seed: Id) {
-  if await is_sure("Scatter", seed_warning(here, seed)) {
-    game.scatter([seed])
-    navigation.close_popup()
-  }
+fn scatter(seed: Id) {
+  await with_consent("Scatter", agreed => game.scatter([seed], agreed)) else return
+  navigation.close_popup()
 }

@@ -12,26 +12,26 @@ import ../words
 import ./popup { Popup }
 import ./postcard { Postcard }
 import ./sharing { CodeToSend }
-import ./warnings { is_sure, seed_warning }
+import ./warnings { with_consent }
 
 pub view PostButtons(here: Island, id: Id) {
   if here.is_in_flower(id) {
-    <PostButton here={here} item={Postable { kind: :pollen, id }}/>
+    <PostButton item={Postable { kind: :pollen, id }}/>
   }
   if here.has_seed(id) {
-    <PostButton here={here} item={Postable { kind: :seed, id }}/>
+    <PostButton item={Postable { kind: :seed, id }}/>
   }
 }
 
 // With a friend, it marks their list too.
-pub view PostButton(here: Island, item: Postable, friend: Isle? = none, ...button) {
+pub view PostButton(item: Postable, friend: Isle? = none, ...button) {
   live number = words.number_of(item.id)
 
   <button
     aria-label={
       if item.kind == :pollen { "Post pollen from {@number}" } else { "Post seed {@number}" }
     }
-    on.click={await post(here, item, friend)}
+    on.click={await post(item, friend)}
     ...
   >
     <Icon name={if item.kind == :pollen { icons.sparkles } else { icons.bean }}/>
@@ -39,9 +39,9 @@ pub view PostButton(here: Island, item: Postable, friend: Isle? = none, ...butto
   </button>
 }
 
-fn post(here: Island, item: Postable, friend: Isle?) {
-  if item.kind == :seed and not await is_sure("Post it", seed_warning(here, item.id)) { return }
-  navigation.show(:posted(game.post(item, friend) else return))
+fn post(item: Postable, friend: Isle?) {
+  sent = await with_consent("Post it", agreed => game.post(item, friend, agreed)) else return
+  navigation.show(:posted(sent else return))
 }
 
 pub view Posted(here: Island, sent: Parcel) {

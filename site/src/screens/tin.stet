@@ -65,7 +65,7 @@ pub view SeedLists(here: Island, bed: Bed?, on.sow) {
 fn scatter_spares(take spares: List<Id>) {
   detail = "You bred them, and every form that they carry is in your herbarium. Sailors take such seeds in trade."
   if await warnings.confirm("Scatter {spares.size} seeds to the wind?", detail, "Scatter") {
-    game.scatter(spares)
+    _ = await warnings.with_consent("Scatter", agreed => game.scatter(spares, agreed))
   }
 }
 

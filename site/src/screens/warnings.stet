@@ -1,22 +1,28 @@
 // Asks before the player gives up something that would be hard to get back.
 import widgets/dialog
 import ../game
-import ../rules/island { Bed, Island }
 import ../rules/losses { Loss }
-import ../rules/parcel { Parcel }
-import ../rules/register { Id }
+import ../rules/saves { Consent }
 import ../words
 
-pub fn seed_warning(here: Island, seed: Id) -> Text {
-  warning_of(losses.cost_of(here, it => it.scatter([seed])))
+// Tries a move, and asks whenever it would cost more than has been agreed. Another tab may raise
+// the cost while a question is open. Returns none if the player says no.
+pub fn with_consent<R: Owned>(deed: Literal, attempt: fn(Consent) -> R fails Loss) -> R? {
+  landing = game.landing
+  var loss = Loss {}, title = "Are you sure?"
+  { return some(attempt(Consent { landing })) } catch cost { loss = cost }
+  while await accepts(loss, title, deed) {
+    { return some(attempt(Consent { landing, loss })) } catch cost { loss = cost }
+    title = "Things have changed. Are you still sure?"
+  }
+
+  none
 }
 
-pub fn trading_warning(here: Island, payment: Id, offer: Parcel) -> Text {
-  warning_of(losses.cost_of(here, it => it.trade(payment, offer)))
-}
+fn accepts(loss: Loss, title: Str, deed: Literal) -> Bool {
+  claim if result { dialog.confirm(detail: warning_of(loss)) returned true }
 
-pub fn digging_warning(here: Island, bed: Bed, plant: Id) -> Text {
-  warning_of(losses.cost_of(here, it => it.dig_up(bed, plant)))
+  await confirm(title, warning_of(loss), "{deed} anyway")
 }
 
 fn warning_of(loss: Loss) -> Text {
@@ -32,12 +38,6 @@ fn warning_of(loss: Loss) -> Text {
   }
 
   sentences.join(" ")
-}
-
-// Nobody is asked unless there's something to warn of.
-pub fn is_sure(deed: Str, take warning: Text) -> Bool {
-  if warning.is_empty() { return true }
-  await confirm("Are you sure?", warning, "{deed} anyway")
 }
 
 // A yes is only about the island that was asked about. Another tab may have replaced it since.

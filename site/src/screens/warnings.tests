@@ -1,13 +1,14 @@
 import random
 import test_tabs { BrowserTab, css, open_tab }
+import ../rules/code
 import ../rules/forms { gene_name }
 import ../rules/genes { Gene }
 import ../rules/island { Island }
 import ../rules/losses
 import ../rules/parcel { Kind, Parcel }
 import ../rules/register { Id }
-import ../rules/samples { list_from, parcel_in }
-import ../visits { new_island, open_code, saved_in, visit }
+import ../rules/samples { list_from, parcel_in, parcel_of }
+import ../visits { new_island, open_code, save_of, saved_in, visit }
 
 with test_tabs
 
@@ -146,6 +147,64 @@ test "a yes to digging up asks again if a pod has been set meanwhile" {
   expect saved_in(tab).beds[3]?.mate() == 0
   tab.click("Dig up anyway")
   expect tab.is_visible("Sow bed 4")
+}
+
+test "a yes to one pod isn't a yes to the next, from other pollen" {
+  set_time_limit(120s)
+  var here = new_island()
+  here.pollinate(0, 1)
+  here.sleep()
+  (tab, other) = (visit(here), open_tab("/", browser: "ours"))
+  click_each(tab, [css("#bed-1 > .plain"), "Dig up"])
+  click_each(other, ["Harvest bed 1", "Close", "Cross bed 1", "Use pollen from No. 3"])
+  tab.click("Dig up anyway")
+  expect tab.is_visible("Things have changed. Are you still sure?")
+  expect question_on(tab) == "Its pod will be lost." and saved_in(tab).beds[0]?.mate() == 2
+}
+
+test "a yes to a trade asks again if it now costs more, and holds if it costs less" {
+  set_time_limit(120s)
+
+  // No. 5 has the Flame petal and the Midnight color. No. 14 has just the Flame.
+  var here = island_with_one_seed_of(code.write(parcel_of(:pollen, "55 55 22 22 00 22", [0])))
+  _ = here.open(parcel_of(:seed, "55 44 22 22 00 22", [0]))
+  tab = visit(here)
+  click_each(tab, ["Jetty", "Trade No. 5"])
+  expect question_on(tab) == midnight
+
+  costs_more = each(true, false)
+  if costs_more {
+    here.scatter([13])
+  } else {
+    _ = here.open(parcel_of(:seed, "00 55 22 22 00 22", [0]))
+  }
+
+  tab.store(:unsent, "seed-barrel", save_of(here))
+  tab.click("Trade it anyway")
+  expect question_on(tab) == if costs_more { flame_and_midnight } else { "" }
+  expect saved_in(tab).tin.has(4) == costs_more
+}
+
+test "a tab that hasn't heard that the other Flame has gone still asks" {
+  var here = with_two_flames()
+  tab = visit(here)
+  tab.click("Passport No. 4")
+  here.scatter([4])
+  tab.store(:unsent, "seed-barrel", save_of(here), is_heard: false)
+  tab.click(each("Post seed No. 4", "Scatter"))
+  expect question_on(tab) == "It’s the island’s only source of Flame petal."
+    and saved_in(tab) == here
+}
+
+test "a double click on one yes doesn't answer the next question too" {
+  set_time_limit(120s)
+  var here = with_two_flames()
+  tab = visit(here)
+  click_each(tab, ["Barrel", "Post seed No. 5"])
+  here.scatter([3])
+  tab.store(:unsent, "seed-barrel", save_of(here))
+  tab.double_click("Post it anyway")
+  expect question_on(tab) == flame_and_midnight and saved_in(tab) == here
 }
 
 // Its genes are from the sailor's cargo, so that a trade may bring them back.
