@@ -2,7 +2,7 @@ import test_tabs { BrowserTab, css, open_tab }
 import ../rules/code
 import ../rules/isles { Isle }
 import ../rules/samples { parcel_of }
-import ../visits { new_island, open_code, visit }
+import ../visits { new_island, open_code, saved_in, visit }
 
 with test_tabs
 
@@ -120,6 +120,41 @@ test "so does a link that's followed" {
   tab.visit("/#SPEM%E2%80%933925%E2%80%93594J%E2%80%933PA9.")
   tab.click("Open")
   expect tab.texts(css(".postcard h3")) == ["Freckled Coral Flame"]
+}
+
+test "so does a link that's copied from the address, unless an escape is broken" {
+  set_time_limit(120s)
+  tab = visit(new_island())
+  open_code(tab, "https://example.org/#SPEM%E2%80%933925%E2%80%93594J%E2%80%933PA9")
+  expect tab.texts(css(".postcard h3")) == ["Freckled Coral Flame"] and saved_in(tab).tin == [3]
+  tab.click("Close")
+  open_code(tab, "https://example.org/#SPEM%203925%20594J%203PA9")
+  expect tab.has_text(css("#refusal"), "You opened this parcel on day 1")
+  for text in ["https://example.org/#SPEM%E2%803925-594J-3PA9", "SPEM%203925%20594J%203PA9"] {
+    open_code(tab, text)
+    expect tab.has_text(css("#refusal"), "The marked character can’t be right.")
+  }
+}
+
+test "two links are refused though the second has no https, and then each code opens" {
+  set_time_limit(120s)
+  tab = visit(new_island())
+  for text in [
+    "https://example.org/#SKG7-72K4-2DHM-X2MX example.org/#SHE7-7274-2EHM-XJWC",
+    "https://example.org/#SPG7-7273-2322-2EK8 #SPP7-7273-2422-2NG7",
+  ] {
+    open_code(tab, text)
+    expect tab.texts(css("#refusal")) == [wrong_length] and saved_in(tab).tin.is_empty()
+  }
+
+  for written in [
+    "SKG7-72K4-2DHM-X2MX", "SHE7-7274-2EHM-XJWC", "SPG7-7273-2322-2EK8", "SPP7-7273-2422-2NG7",
+  ] {
+    open_code(tab, written)
+    tab.click("Close")
+  }
+
+  expect saved_in(tab).tin == [3, 4, 5, 6]
 }
 
 test "a touched code that's also wrong opens nothing, and the right character is marked" {
