@@ -1,7 +1,8 @@
+import random
 import test_tabs { BrowserTab, css, open_tab }
 import ../rules/code
 import ../rules/isles { Isle }
-import ../rules/samples { parcel_of }
+import ../rules/samples { parcel_in, parcel_of }
 import ../visits { new_island, open_code, saved_in, visit }
 
 with test_tabs
@@ -87,9 +88,7 @@ test "part of a code opens nothing, and nor do two codes or links that are paste
     "SPEM-3925-594J-3PA9 S7G7-72K2-244J-3XQZ",
     "https://example.org/#SPEM-3925-594J-3PA9\nhttps://example.org/#S7G7-72K2-244J-3XQZ",
   ] {
-    tab.type("A friend’s code", "")
-    tab.paste("A friend’s code", text)
-    tab.click("Open")
+    paste_and_open(tab, text)
     expect tab.texts(css("#refusal")) == [wrong_length]
   }
 
@@ -155,6 +154,65 @@ test "two links are refused though the second has no https, and then each code o
   }
 
   expect saved_in(tab).tin == [3, 4, 5, 6]
+}
+
+const harmless = ["-", "%2d", "%20", "%09", "%C2%A0", "%E2%80%93", "%e2%80%94"]
+const harmful = ["%", "%2", "%zz", "%E2%80", "%2520", "%23", "+", "%C3%A9"]
+
+fn draw_fragment(edit dice: random.Rng) -> Text {
+  var fragment = ""
+  for byte in seed_code.bytes {
+    fragment += match dice.below(24) {
+      0 => "{Char(byte)}{harmful[dice.below(harmful.size)]}"
+      1..=4 => "{Char(byte)}{harmless[dice.below(harmless.size)]}"
+      5..=8 => "%{byte.hex(2)}"
+      else => "{Char(byte)}"
+    }
+  }
+
+  fragment + ["", ".", "%2E", ".%20", "%E2%80%83"][dice.below(5)]
+}
+
+test "any link is answered the same whether it's followed or pasted" {
+  set_time_limit(120s)
+  var here = new_island(), dice = random.new(1), answers = Set<List<Text>>()
+  _ = here.open(parcel_in(seed_code))
+  tab = visit(here)
+  for _ in 0..30 {
+    fragment = draw_fragment(edit dice)
+    tab.visit("/#{fragment}")
+    tab.click("Open")
+    followed = tab.texts(css("#refusal p, .proofread mark"))
+    paste_and_open(tab, "https://example.org/#{fragment}")
+    expect tab.texts(css("#refusal p, .proofread mark")) == followed
+    answers.add(followed)
+  }
+
+  expect answers.size > 3
+    and answers.has(["You opened this parcel on day 1, and there’s nothing left in it."])
+}
+
+fn paste_and_open(tab: BrowserTab, text: Str) {
+  tab.type("A friend’s code", "")
+  tab.paste("A friend’s code", text)
+  tab.click("Open")
+}
+
+test "however two links begin and are joined, neither opens" {
+  set_time_limit(120s)
+  tab = visit(new_island())
+  tab.click("Barrel")
+  starts = ["https://example.org/", "HTTP://example.org/?to=https://a.b", "www.example.org", ""]
+  for first in starts {
+    for second in starts {
+      for joint in [" ", "", ", and "] {
+        paste_and_open(tab, "{first}#{seed_code}{joint}{second}#S7G7-72K2-244J-3XQZ")
+        expect tab.texts(css("#refusal")) == [wrong_length]
+      }
+    }
+  }
+
+  expect saved_in(tab) == new_island()
 }
 
 test "a touched code that's also wrong opens nothing, and the right character is marked" {
