@@ -147,7 +147,8 @@ forged.
   and a saved copy still holds those parcels.
 - A yes is about just the rows that were asked about. One that another tab removes and posts again
   meanwhile is a new row, and stays.
-- Several links that are pasted together are refused, as several codes are.
+- A pasted link's code is read as if the link were followed, so its escapes count, but a "%" in a bare
+  code is a mistake. Any text with more than one "#" is refused, as several codes are.
 - Days pass only when you sleep, plants never die, and wild seed never runs out.
 
 ## The code

@@ -48,17 +48,16 @@ pub fn edit_draft(text: Str) {
   forget_link()
 }
 
-// A whole link may be pasted in place of its code.
-fn code_in(text: Str) -> Str {
+// A whole link may be pasted in place of its code. Its escapes are read as the router reads them.
+fn code_in(text: Str) -> Text {
   trimmed = unicode.trim(text)
-  is_link = trimmed.lower_ascii().starts_with("http")
-  if is_link { trimmed.cut_last('#').1 else trimmed } else { trimmed }
+  if not trimmed.lower_ascii().starts_with("http") { return trimmed }
+  fragment = trimmed.cut_last('#').1 else return trimmed
+  unicode.trim(fragment.percent_decode_lenient().utf8_lossy())
 }
 
 // `code_in` would take the last of them, and the player might think that all had been opened.
-fn has_several_links(text: Str) -> Bool {
-  text.split_text("://").list()[1..].count(link => link.has('#')) > 1
-}
+fn has_several_links(text: Str) -> Bool { text.bytes.count(byte => byte == '#') > 1 }
 
 fn is_want_list(text: Str) -> Bool {
   mail = code.read(code_in(text)) catch _ { return false }
