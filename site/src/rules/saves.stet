@@ -1,7 +1,7 @@
 // What a browser keeps: one island, or none. Other files can change it only by the methods here.
 import json { Json }
 import ./bundles { Bundle }
-import ./genes { Luck }
+import ./genes { Gene, Luck }
 import ./island { Island, LogRow }
 import ./isles { Isle }
 import ./losses { Loss }
@@ -91,8 +91,15 @@ pub fn Save.give_up<R: Owned>(edit self, move: pure fn(edit Island) -> R, agreed
   claim (succeeds and result is none) == (old @island is none or old @landing != agreed.landing)
   claim if fails or result is none { identical(self, old self) }
   claim if old @island is some(was) and @island is some(now) {
-    losses.costs_only(agreed.loss, was, now)
+    losses.costs_only(agreed.loss, was, now) and every gene: Gene {
+      if was.has_gene(gene) and not was.herbarium.has(gene) {
+        now.has_gene(gene) or agreed.loss.names(gene)
+      }
+    }
   }
+
+  // Nobody is asked again about what they've agreed to.
+  claim if fails cost { not agreed.loss.covers(cost) }
 
   if @landing != agreed.landing { return none }
   here = try @island
