@@ -49,7 +49,8 @@ Four things go for every rule below:
 - The proofs are about what a move does to an island. That each button makes the right move and no
   other, on what you chose, is only tested. So is all that the page says and draws.
 - That a move is saved is only tested: through a reload, in other tabs, and after the browser is killed
-  (test/killed_browser.mjs). Nothing is saved once the browser's storage is full (see Limits).
+  (test/killed_browser.mjs). So is the warning when it isn't, with storage that's full or blocked
+  (test/unsaved_play.mjs).
 - The rules hold while you play one island. Leaving it, or restoring a copy, replaces all of it, with
   its log and its memory of the codes that it has opened and sent.
 - The proofs trust Stet's runtime, and the two functions that write to storage: `update` in game.stet,
@@ -58,14 +59,16 @@ Four things go for every rule below:
 | Rule | Proved | Only tested |
 |-|-|-|
 | A code recreates exactly the same genes | A posted parcel has its plant's genes and generation, and the last six islands in its passport. Its code reads back as that parcel. Opening it gives one seed or jar with those genes, and a passport with its sender, generation and islands. | That old codes still mean what they did: 31 recorded codes cover every word of an island's name and every pair of genes. That seeds with the same genes get different codes, even after a row is removed. |
-| One mistyped character is caught | A code is refused if one character is changed, left out or added. Capitals, gaps (spaces and dashes) and a last full stop don't count as mistakes. Any other character beyond ASCII is refused. | That the wrong character is pointed out, and that two swapped characters are caught. That a code opens whatever gaps it has. Finding the code in a pasted link, or among spaces. |
+| One mistyped character is caught | A code is refused if one character is changed, left out or added. Capitals, gaps (spaces and dashes) and a last full stop don't count as mistakes. Any other character beyond ASCII is refused. | That the wrong character is pointed out, and that two swapped characters are caught. That a code opens whatever gaps it has. Finding the code in a pasted link, or among spaces. That a pasted link is read as a followed one is, and that several are refused. |
 | Importing it twice gives nothing extra | A parcel opens the first time, and opening it again changes nothing, even if its row has been removed. No move brings back a seed that's gone, or refills a jar. | |
 | Sailors offer a gene that your island lacks whenever their cargo has one | The rule, for every island and cargo. A sailor takes any home-bred seed from your tin that shows the form they wish for, if they have a wish, and nothing else. You get the seed on offer, with its islands, and it leaves the cargo. After a trade, they wish only for a form that you've pressed and still have. A new cargo comes every third night, and at no other time. | What's in a cargo. Which seed is offered, if several have a gene that you lack. |
 | The collection can only be completed by swapping | An island starts with just its three wild plants. Any other gene came from a code or a trade. A form is pressed when it first blooms, with that day's date, and is never lost or counted twice. The herbarium is complete just when it has all 36. | That the wild plants have nine genes, and are what they always were, on all 29,791 islands. That sailors alone are enough, in six whole games. |
 | Every bloom carries a passport of its ancestry | Every plant, seed and jar has a passport, which never changes. A crossed flower keeps its pollen until it's harvested or dug up, and its seeds name that flower and that pollen as parents. A seed has one gene of each pair from each parent. Its islands are just its parents' and home. | The order of a seed's islands. |
 | A want list reads back exactly, and gives nobody a gene | It has its island's name and day, and just the forms that the island lacks and hasn't pressed. If there are none, there's no list. Its code reads back as that list, and mistyping is caught as above. No code that begins with W is read as a parcel. Pinning a list changes nothing but that friend's list. | That its code begins with W and has 19 characters. That old codes still mean what they did: six recorded codes cover every form. |
 | A form is marked sent only if a parcel in the log carries it | The rule, on any island. Every other form on a list is rightly marked ready, not ready or not here. With a friend chosen, the barrel lists just what you could post that has a form they still want. Posting for a friend marks their list alone, and other posting marks none. | The order of what's listed. |
-| A bundle never costs the last source of a form that isn't pressed | After a bundle, something on the island still carries each such form that it had before. **That may be only the pollen in a pod or a jar, whose seeds might not inherit it.** A bundle carries every ready form that it doesn't name as held back, and holds one back only to spare a last source. Posting it logs and marks just its parcels, and takes just its seeds from the tin. If the island has been replaced, or the bundle would now differ, nothing is posted. | Which parcels it picks, in what order, and that packing ends. |
+| The last plant or seed with an unpressed form goes only after a yes that names it | No move takes such a plant or seed, or digs up a pod, unless you've said yes to a question about that form or pod. Nor does digging up take the last of a form that only a pod has. The cost is judged on the save that the move is made on, and if it's more than you agreed to, nothing changes. | That the question's words say what it's about. That you're then asked again with the whole cost, and that a yes holds if the cost is no more. |
+| A warning names only forms that would have no plant or seed | Between any two states of an island, the forms to name are just the unpressed ones that have lost their last plant or seed, or left altogether. Each is rightly said to be gone, or left in pollen. | That those two states are from before and after your move, with the sailor's seed counted. |
+| A bundle never costs the last plant or seed with an unpressed form | After a bundle, a plant or a seed still carries each such form that one did before. A bundle carries every ready form that it doesn't name as held back, and holds one back only to spare such a last seed. Posting it logs and marks just its parcels, and takes just its seeds from the tin. If the island has been replaced, or the bundle would now differ, nothing is posted. | Which parcels it picks, in what order, and that packing ends. |
 | A row leaves the log only when it's removed, and a seed from the tin only after a yes | Posting always leaves a row, and no move but removal takes a row out or changes it. Removal takes just the chosen rows, and none from an island that has replaced yours. Without a yes, rows go only one at a time, and never the row of a seed from the tin. | That a posted row records rightly whether its seed was wild or from the tin. That posting again brings a row back with today's day. Sorting, paging and the keyboard's focus. |
 | Tidying never changes what's growing or stored | Removing rows changes nothing but the log and the marks on want lists. Every list stays pinned, and loses just the marks of the parcels that were removed. | |
 
@@ -78,8 +81,6 @@ It's also proved that:
   another island that's been settled or restored meanwhile.
 - A copy reads back as exactly the island that was saved, and restoring gives just that island.
 - Settling never replaces an island. No move turns back its day, or loses a passport or a pressed form.
-- An "only source" warning names just the unpressed forms that the island would no longer carry. As
-  with a bundle, pollen in a pod or a jar counts as carrying a form.
 
 The odds that a cross shows, the hints, and carrying over an older page's save are only tested. One test
 follows the hints to a complete herbarium, after any moves at all.
@@ -105,6 +106,11 @@ forged.
 - Passports are all kept. A whole game takes about 25 KB of the browser's 5 MB, which fills after
   about 2,000 harvests, or 500 if each line has visited 100 islands. The page then says that it can't
   save, and only leaving the island or restoring a smaller one makes room.
+- Tidying takes a little storage, so a nearly full browser may not save it.
+- Of a friend's two lists from one day, the last opened wins, with nothing marked sent.
+- After restoring an earlier copy, a new seed can get a code that's been sent.
+- Another tab's move closes How to play, and drops a file that's being chosen there.
+- "Rows per page" is hidden while all rows fit, until you come back to the barrel.
 - Browsers have no lock on their storage, so if two tabs move in the same instant, one move may be lost.
 - If another tab saves while this one has play that isn't saved, neither undoes the other. This one
   goes on warning, even once there's room. Save a copy, reload, and restore it to keep its play.
@@ -138,6 +144,10 @@ forged.
 - A friend's rows go by the most forms, then the most that are shown, then wild seed before pollen
   before the tin, and then the lowest number.
 - With no friend chosen, the barrel lists pollen, then the tin, and then wild seed.
+- A yes to losing a form holds even if the pollen that was to be left has gone meanwhile, since the form
+  was named. A yes to losing a pod holds for a later one in that bed only if it's from the same pollen.
+- Leaving an island and restoring a copy have their own questions, which name no forms. Harvesting
+  doesn't ask, though a pod's seeds may not inherit a form that only its pollen had.
 - A yes to a bundle still holds if another tab has only played on, and the bundle would be the same.
 - A form is marked sent only if a parcel in the log carries it. So removing a posted row takes that
   parcel's marks off every want list, and the log says so beforehand. Posting it again for that friend
@@ -153,9 +163,9 @@ forged.
 
 ## The code
 
-In site/src, rules/ has the genes, codes, sailors, want lists, bundles and the island, with no vars or
-views. game.stet saves the island, art/ has the drawings and screens/ has the views. The styles are in
-site/styles.
+In site/src, rules/ has the genes, codes, sailors, want lists, bundles, losses and the island, with no
+vars or views. game.stet saves the island, art/ has the drawings and screens/ has the views. The styles
+are in site/styles.
 Codes that have been sent depend on the order of the forms and of the words in islands' names, so never
 reorder those, or edit the codes in rules/sent_codes.tests, the save in older_save.json or the copy in
 older_copy.json. After changing a saved type, run `stet accept` and commit saved/.
@@ -166,3 +176,4 @@ the tooltips and combobox, as nothing is only explained on hover or picked by ty
 in the browser's own select, which suits a phone and needs none of the markup that widgets/menus adds.
 A plant's genes, the herbarium and a want list are lists and picture grids, with nothing to sort, so
 they aren't data tables. A bad copy's refusal isn't a toast, as those pile up and can't be cleared.
+Nor is the warning about unsaved play, as a toast can be dismissed, and covers buttons on a phone.
