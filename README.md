@@ -119,7 +119,7 @@ forged.
 - A page from before copies doesn't see the island once this one has opened it. One from before want
   lists can't open their codes, and drops the pinned lists if it makes a move. One from before tidying
   shows the removed rows, and puts them back if it makes a move.
-- On an island that fills the browser's storage, packing and posting a bundle take about two seconds
+- On an island that fills the browser's storage, packing and posting a bundle take a few seconds
   each (test/largest_bundle.mjs). Clearing a log of 11,000 rows takes under a second
   (test/largest_log.mjs).
 

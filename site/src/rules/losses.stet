@@ -1,5 +1,6 @@
 // What a move costs an island that would be hard to get back.
-import ./genes { Gene }
+import ./genes { Gene, Genome }
+import ./herbarium { Herbarium }
 import ./island { Bed, Island }
 import ./register { Id }
 
@@ -43,15 +44,10 @@ pub fn between(before: Island, after: Island) -> Loss {
     if result.names(gene) { not after.has_plant_or_seed_with(gene) }
   }
 
-  (had, has) = (before.held(), after.held())
+  gone = needs_dropped(before.held(), after.held(), before.herbarium)
   Loss {
-    gone: genes.all_genes().filter(
-      gene => not before.herbarium.has(gene)
-        and had.any(genome => genome.carries(gene))
-        and not has.any(genome => genome.carries(gene))
-    ),
-    left_in_pollen: last_sources_lost(before, after)
-      .filter(gene => has.any(genome => genome.carries(gene))),
+    left_in_pollen: last_sources_lost(before, after).filter(gene => not gone.has(gene)),
+    gone,
     pods: pods_on(before).filter(pod => after.beds[pod.bed] is none),
   }
 }
@@ -59,9 +55,12 @@ pub fn between(before: Island, after: Island) -> Loss {
 pub fn last_sources_lost(before: Island, after: Island) -> List<Gene> {
   claim every gene: Gene { result.has(gene) == after.has_lost_last(gene, before) }
 
-  (had, has) = (before.plants_and_seeds(), after.plants_and_seeds())
+  needs_dropped(before.plants_and_seeds(), after.plants_and_seeds(), before.herbarium)
+}
+
+fn needs_dropped(had: [Genome], has: [Genome], collection: Herbarium) -> List<Gene> {
   genes.all_genes().filter(
-    gene => not before.herbarium.has(gene)
+    gene => not collection.has(gene)
       and had.any(genome => genome.carries(gene))
       and not has.any(genome => genome.carries(gene))
   )
