@@ -158,7 +158,8 @@ forged.
 - A yes is about just the rows that were asked about. One that another tab removes and posts again
   meanwhile is a new row, and stays.
 - A pasted link's code is read as if the link were followed, so its escapes count, but a "%" in a bare
-  code is a mistake. Any text with more than one "#" is refused, as several codes are.
+  code is a mistake. Any text with more than one "#" is refused, as several codes are. So is a pasted
+  link that doesn't begin with "http".
 - Days pass only when you sleep, plants never die, and wild seed never runs out.
 
 ## The code
