@@ -101,6 +101,17 @@ test "a yes to leaving one island doesn't erase the next, which another tab has 
   expect first.stored(:unsent, "seed-barrel") == saved
 }
 
+test "nor does it take the player from the barrel, or clear what they've typed" {
+  tab = visit(new_island())
+  tab.click("Barrel")
+  tab.type("A friend’s code", "SPEM")
+  for label in ["How to play", "Leave this island for good"] { tab.click(label) }
+  saved = save_of(new_island()).replace(`{"island"`, `{"landing":7,"island"`)
+  tab.store(:unsent, "seed-barrel", saved, is_heard: false)
+  tab.click("Leave")
+  expect tab.value("A friend’s code") == "SPEM"
+}
+
 test "a yes to scattering one island's seeds doesn't scatter a gift on the next" {
   var here = new_island()
   here.pollinate(0, 0)

@@ -21,6 +21,22 @@ test "the herbarium tells what's pressed, what's hiding here, and who carries th
   expect tab.texts(css("dialog h2")) == ["Veined Coral Heart"]
 }
 
+test "seeds with all 36 genes press nothing, and leave the sailor nothing new to offer" {
+  var here = new_island()
+  for written in ["S333-3334-2922-29EY", "SAAA-AAA4-2922-2MHC", "SNNN-NNN4-2922-2R4P"] {
+    _ = here.open(samples.parcel_in(written))
+  }
+
+  tab = visit(here)
+  tab.click("Herbarium")
+  expect tab.texts(css(".herbarium h2")) == ["8 of 36 forms pressed"]
+  expect tab.texts(css(".missing small")) == ["You have the gene"; 28]
+  tab.click("Jetty")
+  expect tab.texts(css(".postcard h3")) == ["Veined Coral Lance"]
+  expect tab.texts(css(".offer .pitch"))
+    == ["“You have every gene in my hold already, but this one’s a beauty.”"]
+}
+
 test "the page has a drawing for every petal, marking, eye and leaf" {
   tab = visit(new_island())
   for rank in 0..6 {

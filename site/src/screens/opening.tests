@@ -13,6 +13,8 @@ const seed_code = "SPEM-3925-594J-3PA9"
 const wrong_length =
   "This code is too short or too long. Check that it’s whole, and open one at a time."
 
+const stray = "The marked character can’t be right. Codes have only letters and digits, and never 0, 1, I, L or O."
+
 fn friends_tab() -> BrowserTab { visit(Island(Isle.numbered(0)), browser: "theirs") }
 
 test "pollen that's posted in one browser has the same genes in another" {
@@ -154,6 +156,42 @@ test "two links are refused though the second has no https, and then each code o
   }
 
   expect saved_in(tab).tin == [3, 4, 5, 6]
+}
+
+test "each kind of text that opens nothing has its own sentence" {
+  set_time_limit(120s)
+  tab = visit(new_island())
+  for (text, sentence, marked) in [
+    ("example.org/#SPEM-3925-594J-3PA9", stray, "L"),
+    ("https://example.org/", stray, ":"),
+    ("https://example.org/#", "Type or paste a code first.", ""),
+    ("SPEM-3925-594K-4PA9", "More than one character is wrong. Check the whole code.", ""),
+    ("2PEM-3925-594J-3XJH", "This code holds nothing that grows in these waters.", ""),
+    ("https://example.org/#SPG7-7273-2322-2EK8#SPP7-7273-2422-2NG7", wrong_length, ""),
+  ] {
+    tab.click("Barrel")
+    paste_and_open(tab, text)
+    expect tab.texts(css("#refusal p"))[0] == sentence
+    expect tab.texts(css(".proofread mark")).join("") == marked
+    expect tab.attribute("A friend’s code", "aria-invalid") == "true"
+  }
+
+  expect saved_in(tab) == new_island()
+}
+
+test "following a link with two codes marks the # between them" {
+  tab = visit(new_island())
+  tab.visit("/#SPG7-7273-2322-2EK8#SPP7-7273-2422-2NG7")
+  tab.click("Open")
+  expect tab.texts(css("#refusal p")) == [stray, "SPG7-7273-2322-2EK8-#SPP-7727-3242-22NG-7"]
+  expect tab.texts(css(".proofread mark")) == ["#"] and saved_in(tab) == new_island()
+}
+
+test "if several links are waiting, the first screen goes by the last, and then none opens" {
+  tab = open_tab("/#https://example.org/#{seed_code}#W4J3-222C-HCDH-GGH8-35A")
+  expect tab.has_text(css(".alert"), "A friend has sent you a want list.")
+  for label in ["Settle here", "Open"] { tab.click(label) }
+  expect tab.texts(css("#refusal")) == [wrong_length]
 }
 
 const harmless = ["-", "%2d", "%20", "%09", "%C2%A0", "%E2%80%93", "%e2%80%94"]

@@ -51,6 +51,14 @@ test "an island's own list is refused, and a mistyped one is proofread" {
   expect tab.stored(:unsent, "seed-barrel") == saved
 }
 
+test "a list from the last day that a code can hold says so, and is pinned once" {
+  tab = visit(new_island())
+  open_code(tab, "W222-ZZZ2-4222-2222-VWK")
+  expect heading(tab) == ["Little Gannet Isle", "Asked for 1 form on day 29791 or later"]
+  open_code(tab, "W222-ZZZ2-4222-2222-VWK")
+  expect tab.is_visible("That list from Little Gannet Isle is pinned already.")
+}
+
 test "each form is ready, not ready or not here" {
   tab = visit(new_island())
   open_list_from(tab, gannet())

@@ -136,6 +136,45 @@ test "a yes holds if another tab has only slept" {
   expect tab.is_visible("It’s in the barrel") and saved_in(tab).tin == [3]
 }
 
+test "a yes does nothing, and asks nothing more, if another tab has restored the very same island" {
+  set_time_limit(120s)
+  (tab, other) = (visit(with_two_flames()), open_tab("/", browser: "ours"))
+  click_each(tab, ["How to play", "Save a copy", "Close"])
+  (screen, button, yes) = each(
+    ("Barrel", "Post seed No. 5", "Post it anyway"),
+    ("Passport No. 5", "Scatter", "Scatter anyway"),
+  )
+  click_each(tab, [screen, button])
+  expect question_on(tab) == midnight
+  other.click("How to play")
+  other.add_file("copy.json", "application/json", tab.downloads()[0].body)
+  other.type("Restore a copy", "copy.json")
+  other.click("Restore")
+  tab.click(yes)
+  expect tab.count(css("dialog")) == 0
+  expect saved_in(tab).tin == [3, 4] and saved_in(tab) == with_two_flames()
+}
+
+test "a yes to losing a form holds though the pollen that was to be left has gone" {
+  set_time_limit(120s)
+  (tab, other) =
+    (visit(island_with([round, "PHE7-7274-2EHM-XFT9"])), open_tab("/", browser: "ours"))
+  click_each(tab, ["Barrel", "Post seed No. 4"])
+  expect question_on(tab) == only_pollen_left
+  for bed in 1..=3 {
+    click_each(other, ["Cross bed {bed}", "Use pollen from No. 5"])
+  }
+
+  for bed in 1..=3 {
+    click_each(other, [css("#bed-{bed} > .plain"), "Dig up"])
+    expect question_on(other) == "Its pod will be lost."
+    other.click("Dig up anyway")
+  }
+
+  tab.click("Post it anyway")
+  expect question_on(tab) == "" and tab.texts(css(".code.written")) == ["SHE7-7274-25HM-X4J3-V6C"]
+}
+
 test "a yes to digging up asks again if a pod has been set meanwhile" {
   set_time_limit(120s)
   (tab, other) = (visit(island_growing([heart])), open_tab("/", browser: "ours"))
@@ -160,6 +199,36 @@ test "a yes to one pod isn't a yes to the next, from other pollen" {
   tab.click("Dig up anyway")
   expect tab.is_visible("Things have changed. Are you still sure?")
   expect question_on(tab) == "Its pod will be lost." and saved_in(tab).beds[0]?.mate() == 2
+}
+
+test "but it holds for the next pod from the same pollen" {
+  set_time_limit(120s)
+  (tab, other) = (visit(new_island()), open_tab("/", browser: "ours"))
+  click_each(tab, [
+    "Cross bed 1",
+    "Use pollen from No. 2",
+    "Sleep",
+    css("#bed-1 > .plain"),
+    "Dig up",
+  ])
+  expect question_on(tab) == "Its pod will be lost."
+  click_each(other, ["Harvest bed 1", "Close", "Cross bed 1", "Use pollen from No. 2"])
+  tab.click("Dig up anyway")
+  expect question_on(tab) == "" and tab.is_visible("Sow bed 1") and saved_in(tab).tin == [3, 4, 5]
+}
+
+test "a trade on an island that's been replaced is reported, unless a question was open" {
+  is_asked = each(true, false)
+  here =
+    island_with_one_seed_of(if is_asked { "PPG7-7273-2322-2BG5" } else { "P4G7-7273-2322-2RBT" })
+  tab = visit(here)
+  tab.click("Jetty")
+  if is_asked { tab.click("Trade No. 5") }
+  saved = save_of(here).replace(`{"island"`, `{"landing":7,"island"`)
+  tab.store(:unsent, "seed-barrel", saved, is_heard: false)
+  tab.click(if is_asked { "Trade it anyway" } else { "Trade No. 5" })
+  expect tab.is_visible("Things have changed, so that trade wasn’t made.") == not is_asked
+  expect question_on(tab) == "" and saved_in(tab) == here
 }
 
 test "a yes to a trade asks again if it now costs more, and holds if it costs less" {
