@@ -12,25 +12,33 @@ import ./rules/island { Island }
 import ./rules/ledger { Ledger }
 import ./rules/losses { Loss }
 import ./rules/register { Register }
-import ./rules/saves { Save }
+import ./rules/saves { Consent, Save }
 import ./screens/almanac
 import ./screens/copies
 import ./screens/frame { Frame }
 import ./screens/logbook
 import ./screens/packing { BundleQuestion }
+import ./screens/questions
 import ./screens/unsaved { UnsavedWarning }
 import ./screens/warnings
 import ./screens/welcome { Welcome }
 
 const config = site.Config { base: "./" }
 
+// Each question is asked in the one place that notes which island it's about.
+claim never uses dialog.confirm except [questions.ask]
+
+spec fn is_a_yes(agreed: Consent) -> Bool {
+  dialog.confirm returned true and questions.ask returned some(agreed)
+}
+
 // An island is never erased unless the player has said yes to leaving it.
-claim before Save.abandon(_, _) { dialog.confirm returned true }
+claim before Save.abandon(_, agreed) { is_a_yes(agreed) }
 claim never uses Save.abandon except [almanac.ask_to_leave]
 
 // Nor is it replaced without a yes, or by anything but a copy that has been read and checked.
 claim before Save.restore(_, copied, agreed, _) {
-  backup.read returned some(copied) and (agreed is none or dialog.confirm returned true)
+  backup.read returned some(copied) and if agreed is some(consent) { is_a_yes(consent) }
 }
 
 claim never uses Save.restore except [copies.restore_from]
@@ -54,7 +62,7 @@ claim never uses Save.post_bundle except [packing.accept]
 
 // Nothing counts as agreed to unless the player has said yes to losing just that.
 claim before Save.give_up(_, _, agreed) {
-  agreed.loss == Loss {} or warnings.accepts(agreed.loss) returned true
+  agreed.loss == Loss {} or warnings.consent_to(agreed.loss) returned some(agreed)
 }
 
 // Only the log's buttons remove rows. Without a yes, just one goes, and it's never a seed that was
@@ -63,8 +71,8 @@ claim never uses Ledger.remove except [Island.remove_rows]
 claim never uses Island.remove_rows except [Save.remove_rows]
 claim never uses Save.remove_rows except [logbook.remove, logbook.clear]
 
-claim before Save.remove_rows(_, rows, _) {
-  dialog.confirm returned true
+claim before Save.remove_rows(_, rows, agreed) {
+  is_a_yes(agreed)
     or (rows.size == 1 and every row in rows {
       row.deed == :opened
         or row.entry.parcel.kind == :pollen

@@ -10,7 +10,7 @@ import ./rules/island { Bed, Island, LogRow }
 import ./rules/isles { Isle }
 import ./rules/parcel { Parcel }
 import ./rules/register { Id }
-import ./rules/saves { Consent, Landing, Save }
+import ./rules/saves { Consent, Save }
 import ./rules/wants { WantList }
 
 const save_key = "seed-barrel"
@@ -28,12 +28,16 @@ live save = storage.slot(
 
 // This is none until the player has settled somewhere.
 pub live current = @save.value.island
-pub live landing = @save.value.landing
 pub live is_unreadable = @save.is_unreadable
 pub live is_unsaved = @save.has_failed
 
 // A tab that's been frozen may have missed what another has saved.
 pub fn catch_up() { @save.read_again() }
+
+// Returns a go-ahead for the island that's on the screen.
+pub fn consent() -> Consent { @save.value.consent() }
+
+pub fn honors(agreed: Consent) -> Bool { @save.value.honors(agreed) }
 
 // Every change goes through here. It's made to the newest save, which another tab may have written.
 fn update<R: Owned, E>(change: pure fn(edit Save) -> R fails E) -> R fails E {
@@ -46,12 +50,12 @@ pub fn settle(home: Isle) {
 }
 
 // Returns false if there's an island here that the player hasn't agreed to lose.
-pub fn restore(copied: Island, agreed: Landing?) -> Bool {
+pub fn restore(copied: Island, agreed: Consent?) -> Bool {
   chance = luck()
   update(it => it.restore(copied, agreed, chance))
 }
 
-pub fn abandon(agreed: Landing) { update(it => it.abandon(agreed)) }
+pub fn abandon(agreed: Consent) { update(it => it.abandon(agreed)) }
 
 fn play<R: Owned>(move: pure fn(edit Island) -> R) -> R? { update(it => it.play(move)) }
 
@@ -82,14 +86,14 @@ pub fn post(item: Postable, friend: Isle?, agreed: Consent) -> Parcel? {
 }
 
 // Returns false if another tab has changed islands, or changed what would be packed.
-pub fn post_bundle(bundle: Bundle, agreed: Landing) -> Bool {
+pub fn post_bundle(bundle: Bundle, agreed: Consent) -> Bool {
   update(it => it.post_bundle(bundle, agreed))
 }
 
 // Returns none if the parcel has been opened before.
 pub fn open(arrival: Parcel) -> Id? { try play(here => here.open(arrival)) }
 
-pub fn remove_rows(rows: [LogRow], agreed: Landing) { update(it => it.remove_rows(rows, agreed)) }
+pub fn remove_rows(rows: [LogRow], agreed: Consent) { update(it => it.remove_rows(rows, agreed)) }
 
 pub fn pin(list: WantList) -> Pinning? { play(here => here.pin(list)) }
 

@@ -7,11 +7,15 @@ import ./isles { Isle }
 import ./losses { Loss }
 
 // Each island that comes to this browser has a landing of its own, even if it has an earlier one's
-// name. A yes is about one landing.
+// name.
 pub type Landing = Int
 
-// What the player has agreed to lose, and on which island.
-pub data Consent { landing: Landing, loss: Loss = Loss {} }
+// The player's go-ahead for a move: the one island that it's about, and what they've agreed to lose
+// there. Each method that takes one refuses it for any other island. That's the check that protects
+// an island, as it's made on the newest save.
+pub type Consent { pub readonly landing: Landing, pub readonly loss: Loss = Loss {} }
+
+pub fn Consent.to_lose(self, take loss: Loss) -> Consent { Consent { landing: @landing, loss } }
 
 pub type Save { pub readonly island: Island? = none, pub readonly landing: Landing = 0 }
   // Only settling and restoring make a landing, and theirs is a new one.
@@ -47,6 +51,12 @@ spec fn goes_on_from(now: Island, was: Island) -> Bool {
 
 pub fn Save.new() -> Save { Save {} }
 
+// Returns a go-ahead for this island, which agrees to no loss.
+pub fn Save.consent(self) -> Consent { Consent { landing: @landing } }
+
+// A go-ahead lapses once another island has been settled or restored.
+pub fn Save.honors(self, agreed: Consent) -> Bool { @landing == agreed.landing }
+
 // If another tab has just settled, its island is kept.
 pub fn Save.settle(edit self, home: Isle, luck: Luck) {
   claim if old @island is none {
@@ -59,15 +69,16 @@ pub fn Save.settle(edit self, home: Isle, luck: Luck) {
 }
 
 // Returns false if there's an island here that the player hasn't agreed to lose.
-pub fn Save.restore(edit self, copied: Island, agreed: Landing?, luck: Luck) -> Bool {
-  claim result == (old @island is none or old @landing == agreed)
+pub fn Save.restore(edit self, copied: Island, agreed: Consent?, luck: Luck) -> Bool {
+  claim result == (old @island is none or old @landing == agreed?.landing)
   claim if result {
     identical(@island, some(copied)) and @landing > old @landing
   } else {
     identical(self, old self)
   }
 
-  if @island is not none and @landing != agreed { return false }
+  is_agreed = agreed is some(consent) and @honors(consent)
+  if @island is not none and not is_agreed { return false }
   self = @landed(copied, luck)
   true
 }
@@ -101,7 +112,7 @@ pub fn Save.give_up<R: Owned>(edit self, move: pure fn(edit Island) -> R, agreed
   // Nobody is asked again about what they've agreed to.
   claim if fails cost { not agreed.loss.covers(cost) }
 
-  if @landing != agreed.landing { return none }
+  if not @honors(agreed) { return none }
   here = try @island
   var trial = copy here
   outcome = move(edit trial)
@@ -112,9 +123,9 @@ pub fn Save.give_up<R: Owned>(edit self, move: pure fn(edit Island) -> R, agreed
 }
 
 // Returns false if the bundle was packed on another island, or is no longer what would be packed.
-pub fn Save.post_bundle(edit self, bundle: Bundle, agreed: Landing) -> Bool {
+pub fn Save.post_bundle(edit self, bundle: Bundle, agreed: Consent) -> Bool {
   claim result
-    == (old @landing == agreed
+    == (old @landing == agreed.landing
       and old @island is some(was)
       and bundles.bundle_for(was, bundle.friend) == bundle)
   claim result or identical(self, old self)
@@ -123,22 +134,22 @@ pub fn Save.post_bundle(edit self, bundle: Bundle, agreed: Landing) -> Bool {
       and bundles.keeps_every_need(was, now)
   }
 
-  @landing == agreed and edit @island is some(here) and bundles.post(edit here, bundle)
+  @honors(agreed) and edit @island is some(here) and bundles.post(edit here, bundle)
 }
 
 // Another island's log may have the very same rows.
-pub fn Save.remove_rows(edit self, rows: [LogRow], agreed: Landing) {
-  claim if old @landing == agreed and old @island is some(was) {
+pub fn Save.remove_rows(edit self, rows: [LogRow], agreed: Consent) {
+  claim if old @landing == agreed.landing and old @island is some(was) {
     @island is some(now) and now.is_tidied(rows, was)
   } else {
     identical(self, old self)
   }
 
-  if @landing == agreed and edit @island is some(here) { here.remove_rows(rows) }
+  if @honors(agreed) and edit @island is some(here) { here.remove_rows(rows) }
 }
 
-pub fn Save.abandon(edit self, agreed: Landing) {
-  claim if old @landing == agreed { @island is none } else { identical(self, old self) }
+pub fn Save.abandon(edit self, agreed: Consent) {
+  claim if old @landing == agreed.landing { @island is none } else { identical(self, old self) }
 
-  if @landing == agreed { @island = none }
+  if @honors(agreed) { @island = none }
 }

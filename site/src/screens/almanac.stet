@@ -5,7 +5,7 @@ import ../rules/island { Island }
 import ./copies { RestoreCopy, SaveCopy }
 import ./opening
 import ./popup { Popup }
-import ./warnings
+import ./questions
 
 pub view Almanac(here: Island) {
   <Popup title="The islander’s almanac" class="roomy almanac">
@@ -70,10 +70,8 @@ pub view Almanac(here: Island) {
 
 fn ask_to_leave(take name: Text) {
   detail = "Its plants, seeds and herbarium will be lost. Codes that you’ve sent will still work."
-  asked_about = game.landing
-  if await warnings.confirm("Leave {name}?", detail, "Leave") {
-    navigation.go_to(:garden)
-    opening.edit_draft("")
-    game.abandon(asked_about)
-  }
+  agreed = await questions.confirm("Leave {name}?", detail, "Leave") else return
+  navigation.go_to(:garden)
+  opening.edit_draft("")
+  game.abandon(agreed)
 }

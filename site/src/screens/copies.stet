@@ -1,13 +1,13 @@
 // Saving a copy of the island as a file, and restoring one.
 import icons { Icon }
 import uploads
-import widgets/dialog
 import widgets/toasts
 import ../game
 import ../navigation
 import ../rules/backup
 import ../rules/island { Island }
-import ../rules/saves { Landing }
+import ../rules/saves { Consent }
+import ./questions
 
 pub view SaveCopy(here: Island) {
   <button on.click={download(here)}><Icon name={icons.download}/>"Save a copy"</button>
@@ -56,14 +56,12 @@ fn restore_from(file: File) {
   }
 
   game.catch_up()
-  var agreed: Landing? = none
+  var agreed: Consent? = none
   if game.current is some(here) {
-    agreed = game.landing
     title = "Replace {name_and_day(here)}?"
     detail = "The copy is of {name_and_day(copied)}. Nothing is merged, so whatever isn’t in the copy will be lost."
-    if not await dialog.confirm(title, detail: detail, accept: "Restore", is_destructive: true) {
-      return
-    }
+    agreed = await questions.ask(title, detail, "Restore")
+    if agreed is none { return }
   }
 
   if game.restore(copied, agreed) {

@@ -114,10 +114,11 @@ view Price(here: Island, offer: Parcel) {
 }
 
 fn trade(payment: Id, take offer: Parcel) {
-  bought = await with_consent("Trade it", agreed => game.trade(payment, offer, agreed)) else return
-  if bought is not none {
-    toasts.show("The {flower_name(offer.genome)} seed is in your tin.", kind: :success)
-  } else {
-    toasts.show("Things have changed, so that trade wasn’t made.", kind: :warning)
-  }
+  await with_consent("Trade it", agreed => {
+    if game.trade(payment, offer, agreed) is not none {
+      toasts.show("The {flower_name(offer.genome)} seed is in your tin.", kind: :success)
+    } else {
+      toasts.show("Things have changed, so that trade wasn’t made.", kind: :warning)
+    }
+  })
 }

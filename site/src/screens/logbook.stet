@@ -6,9 +6,10 @@ import ../rules/code
 import ../rules/forms { flower_name }
 import ../rules/island { Island, LogRow }
 import ../rules/register { Id }
+import ../rules/saves { Consent }
+import ./questions
 import ./sharing { LoggedCode }
 import ./specimen { PassportButton }
-import ./warnings
 
 // `at` is its position in the island's log.
 data Row { at: Size, day: Int, event: Text, flower: Text, sender: Text, code: Text, passport: Id }
@@ -32,23 +33,25 @@ const marks_warning =
 
 fn has_marks(here: Island) -> Bool { here.board.pins.any(pin => not pin.sent.is_empty()) }
 
-// This and `clear` return false if the player says no.
+// This and `clear` return false if the player says no, or their yes has lapsed.
 fn remove(take row: LogRow) -> Bool {
-  asked_about = game.landing
-  if row.is_seed_from_tin() {
-    detail = "It was posted from your tin, and exists only as its code, {code.write(row.entry.parcel)}. Send that first, or the seed is lost."
-    if not await warnings.confirm("Remove this seed’s row?", detail, "Remove") { return false }
-  }
-
-  game.remove_rows([row], asked_about)
+  agreed = await consent_to_remove(row) else return false
+  game.remove_rows([row], agreed)
   true
 }
 
+// For most rows, pressing the button is enough.
+fn consent_to_remove(row: LogRow) -> Consent? {
+  if not row.is_seed_from_tin() { return game.consent() }
+  detail = "It was posted from your tin, and exists only as its code, {code.write(row.entry.parcel)}. Send that first, or the seed is lost."
+  await questions.confirm("Remove this seed’s row?", detail, "Remove")
+}
+
 fn clear(here: Island) -> Bool {
-  (rows, asked_about) = (here.log(), game.landing)
+  rows = here.log()
   detail = what_will_go(rows) + if has_marks(here) { " {marks_warning}" } else { "" }
-  if not await warnings.confirm("Clear the log?", detail, "Clear") { return false }
-  game.remove_rows(rows, asked_about)
+  agreed = await questions.confirm("Clear the log?", detail, "Clear") else return false
+  game.remove_rows(rows, agreed)
   true
 }
 

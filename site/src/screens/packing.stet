@@ -8,15 +8,16 @@ import ../rules/bundles { Bundle, Packed }
 import ../rules/code
 import ../rules/island { Island }
 import ../rules/isles { Isle }
-import ../rules/saves { Landing }
+import ../rules/saves { Consent }
 import ../words
 import ./popup { Popup, TitledDialog }
 import ./sharing { CopyLinks, LoggedCode }
 import ./specimen { Specimen, WantedForms }
 
 // A bundle that's waiting for a yes. A popup would close at another tab's move, but this stays to
-// be answered, so it has the island as it was.
-data Proposal { bundle: Bundle, here: Island, landing: Landing }
+// be answered, so it has the island as it was. `questions.ask` can't draw its parcels, so this
+// holds the Consent that a yes will give.
+data Proposal { bundle: Bundle, here: Island, consent: Consent }
 
 var proposal: Proposal? = none
 
@@ -29,13 +30,13 @@ pub view PackButton(friend: Isle) {
 fn propose(friend: Isle) {
   game.catch_up()
   here = game.current else return
-  @proposal = Proposal { bundle: bundles.bundle_for(here, friend), here, landing: game.landing }
+  @proposal = Proposal { bundle: bundles.bundle_for(here, friend), here, consent: game.consent() }
 }
 
 fn accept() {
-  agreed = @proposal.take() else return
-  if game.post_bundle(agreed.bundle, agreed.landing) {
-    navigation.show(:bundled(agreed.bundle))
+  Proposal { bundle, consent, .. } = @proposal.take() else return
+  if game.post_bundle(bundle, consent) {
+    navigation.show(:bundled(bundle))
   } else {
     toasts.show(
       "Another tab has changed the island or what would be packed, so nothing was posted.",

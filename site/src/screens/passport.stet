@@ -86,11 +86,15 @@ view Disposal(here: Island, id: Id, bed: Bed?) {
 }
 
 fn dig_up(bed: Bed, id: Id) {
-  await with_consent("Dig up", agreed => game.dig_up(bed, id, agreed)) else return
-  navigation.return_to(bed)
+  await with_consent("Dig up", agreed => {
+    game.dig_up(bed, id, agreed)
+    navigation.return_to(bed)
+  })
 }
 
 fn scatter(seed: Id) {
-  await with_consent("Scatter", agreed => game.scatter([seed], agreed)) else return
-  navigation.close_popup()
+  await with_consent("Scatter", agreed => {
+    game.scatter([seed], agreed)
+    navigation.close_popup()
+  })
 }

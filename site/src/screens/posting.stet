@@ -40,8 +40,9 @@ pub view PostButton(item: Postable, friend: Isle? = none, ...button) {
 }
 
 fn post(item: Postable, friend: Isle?) {
-  sent = await with_consent("Post it", agreed => game.post(item, friend, agreed)) else return
-  navigation.show(:posted(sent else return))
+  await with_consent("Post it", agreed => {
+    if game.post(item, friend, agreed) is some(sent) { navigation.show(:posted(sent)) }
+  })
 }
 
 pub view Posted(here: Island, sent: Parcel) {

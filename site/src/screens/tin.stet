@@ -4,6 +4,7 @@ import ../rules/island { Bed, Island }
 import ../rules/prospects
 import ../rules/register { Id }
 import ../words
+import ./questions
 import ./specimen { Specimen }
 import ./warnings
 
@@ -64,8 +65,9 @@ pub view SeedLists(here: Island, bed: Bed?, on.sow) {
 
 fn scatter_spares(take spares: List<Id>) {
   detail = "You bred them, and every form that they carry is in your herbarium. Sailors take such seeds in trade."
-  if await warnings.confirm("Scatter {spares.size} seeds to the wind?", detail, "Scatter") {
-    _ = await warnings.with_consent("Scatter", agreed => game.scatter(spares, agreed))
+  if await questions.confirm("Scatter {spares.size} seeds to the wind?", detail, "Scatter")
+      is not none {
+    await warnings.with_consent("Scatter", agreed => game.scatter(spares, agreed))
   }
 }
 

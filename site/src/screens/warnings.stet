@@ -4,25 +4,25 @@ import ../game
 import ../rules/losses { Loss }
 import ../rules/saves { Consent }
 import ../words
+import ./questions
 
-// Tries a move, and asks whenever it would cost more than has been agreed. Another tab may raise
-// the cost while a question is open. Returns none if the player says no.
-pub fn with_consent<R: Owned>(deed: Literal, attempt: fn(Consent) -> R fails Loss) -> R? {
-  landing = game.landing
+// `attempt` makes a move and shows what came of it, or fails if the move would cost more than has
+// been agreed. This then asks, and tries again after a yes. It may ask more than once, since
+// another tab can raise the cost while a question is open.
+pub fn with_consent(verb: Literal, attempt: fn(Consent) fails Loss) {
   var loss = Loss {}, title = "Are you sure?"
-  { return some(attempt(Consent { landing })) } catch cost { loss = cost }
-  while await accepts(loss, title, deed) {
-    { return some(attempt(Consent { landing, loss })) } catch cost { loss = cost }
+  { return attempt(game.consent()) } catch cost { loss = cost }
+  while await consent_to(loss, title, verb) is some(agreed) {
+    { return attempt(agreed) } catch cost { loss = cost }
     title = "Things have changed. Are you still sure?"
   }
-
-  none
 }
 
-fn accepts(loss: Loss, title: Str, deed: Literal) -> Bool {
-  claim if result { dialog.confirm(detail: warning_of(loss)) returned true }
+fn consent_to(loss: Loss, title: Str, verb: Literal) -> Consent? {
+  claim if result is not none { dialog.confirm(detail: warning_of(loss)) returned true }
 
-  await confirm(title, warning_of(loss), "{deed} anyway")
+  agreed = try await questions.confirm(title, warning_of(loss), "{verb} anyway")
+  agreed.to_lose(loss)
 }
 
 fn warning_of(loss: Loss) -> Text {
@@ -38,12 +38,4 @@ fn warning_of(loss: Loss) -> Text {
   }
 
   sentences.join(" ")
-}
-
-// A yes is only about the island that was asked about. Another tab may have replaced it since.
-pub fn confirm(take title: Text, take detail: Text, take accept: Text) -> Bool {
-  asked_about = game.landing
-  is_agreed = await dialog.confirm(title, detail: detail, accept: accept, is_destructive: true)
-  game.catch_up()
-  is_agreed and game.landing == asked_about
 }
