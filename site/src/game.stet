@@ -81,6 +81,10 @@ pub fn dig_up(bed: Bed, plant: Id, agreed: Consent) {
 
 pub fn scatter(seeds: [Id], agreed: Consent) { _ = give_up(here => here.scatter(seeds), agreed) }
 
+pub fn scatter_spares(seeds: [Id], agreed: Consent) {
+  update(it => it.scatter_spares(seeds, agreed))
+}
+
 pub fn post(item: Postable, friend: Isle?, agreed: Consent) -> Parcel? {
   try give_up(here => answers.post(edit here, item, friend), agreed)
 }

@@ -5,6 +5,8 @@ import ./genes { Gene, Luck }
 import ./island { Island, LogRow }
 import ./isles { Isle }
 import ./losses { Loss }
+import ./prospects
+import ./register { Id }
 
 // Each island that comes to this browser has a landing of its own, even if it has an earlier one's
 // name.
@@ -120,6 +122,23 @@ pub fn Save.give_up<R: Owned>(edit self, move: pure fn(edit Island) -> R, agreed
   if not agreed.loss.covers(cost) { fail cost }
   @island = trial
   some(outcome)
+}
+
+// Spare seeds have no unpressed form, so scattering them never needs a warning.
+pub fn Save.scatter_spares(edit self, seeds: [Id], agreed: Consent) {
+  claim if old @landing == agreed.landing and old @island is some(was) {
+    @island is some(now) and every seed: Id {
+      now.tin.has(seed)
+        == (was.tin.has(seed) and not (seeds.has(seed) and prospects.spare_seeds(was).has(seed)))
+    }
+  } else {
+    identical(self, old self)
+  }
+
+  if @honors(agreed) and edit @island is some(here) {
+    chosen = Set.of(seeds)
+    here.scatter(prospects.spare_seeds(here).filter(seed => chosen.has(seed)))
+  }
 }
 
 // Returns false if the bundle was packed on another island, or is no longer what would be packed.

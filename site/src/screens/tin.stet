@@ -6,7 +6,6 @@ import ../rules/register { Id }
 import ../words
 import ./questions
 import ./specimen { Specimen }
-import ./warnings
 
 pub view Tin(here: Island) {
   <aside class="sheet tin" aria-label="Stores" tabindex="-1">
@@ -64,11 +63,10 @@ pub view SeedLists(here: Island, bed: Bed?, on.sow) {
 }
 
 fn scatter_spares(take spares: List<Id>) {
+  title = "Scatter {spares.size} seeds to the wind?"
   detail = "You bred them, and every form that they carry is in your herbarium. Sailors take such seeds in trade."
-  if await questions.confirm("Scatter {spares.size} seeds to the wind?", detail, "Scatter")
-      is not none {
-    await warnings.with_consent("Scatter", agreed => game.scatter(spares, agreed))
-  }
+  agreed = await questions.confirm(title, detail, "Scatter") else return
+  game.scatter_spares(spares, agreed)
 }
 
 view Seed(here: Island, seed: Id, bed: Bed?, on.sow) {
