@@ -2,11 +2,11 @@
 import storage
 import ./navigation
 import ./older_save
-import ./rules/answers { Postable }
+import ./rules/answers
 import ./rules/board { Pinning }
 import ./rules/bundles { Bundle }
 import ./rules/genes { Gene, Luck }
-import ./rules/island { Bed, Island, LogRow }
+import ./rules/island { Bed, Island, LogRow, Postable }
 import ./rules/isles { Isle }
 import ./rules/parcel { Parcel }
 import ./rules/register { Id }

@@ -1,7 +1,7 @@
 // Phrases that several screens use.
-import ./rules/answers { Postable }
 import ./rules/forms { gene_name }
 import ./rules/genes { Gene }
+import ./rules/island { Postable }
 import ./rules/parcel
 import ./rules/register { Id, Passport }
 import ./rules/wants { WantList }

@@ -1,9 +1,9 @@
 // What a gardener might usefully do next.
-import ./genes { Gene }
+import ./genes { Gene, Genome }
 import ./island { Island }
 import ./plants { Plant }
 import ./prospects { news_in }
-import ./register { Id }
+import ./register { Id, wild_seeds }
 import ./sailors
 
 pub type Step =
@@ -34,7 +34,6 @@ pub fn next_step(here: Island) -> Step {
   if growing.is_empty() { return :sow_wild }
 
   // Sailors count a wild gene as one that the island has, so waiting may never bring it.
-  wild_seeds: List<Id> = List.filled_by(register.wild_count, id => id)
   sowing_of(here, seed_worth_sowing(here, wild_seeds, growing) else return :share)
 }
 
@@ -44,11 +43,16 @@ fn sowing_of(here: Island, seed: Id) -> Step {
 
 // A seed is worth sowing if it's ahead of everything in the beds, for some form that's needed.
 fn seed_worth_sowing(here: Island, seeds: [Id], growing: [Plant]) -> Id? {
+  in_beds = genomes_of(here, growing)
   seeds.first_where(seed => {
     news = news_in(here.genome(seed), here.herbarium)
     news.shown.any(gene => not is_on_its_way(here, growing, gene))
-      or news.hidden.any(gene => not growing.any(plant => here.genome(plant.id).carries(gene)))
+      or news.hidden.any(gene => not gene.is_in(in_beds))
   })
+}
+
+fn genomes_of(here: Island, growing: [Plant]) -> List<Genome> {
+  growing.map(plant => here.genome(plant.id))
 }
 
 fn is_on_its_way(here: Island, growing: [Plant], gene: Gene) -> Bool {
@@ -57,7 +61,8 @@ fn is_on_its_way(here: Island, growing: [Plant], gene: Gene) -> Bool {
 
 fn is_offer_useful(here: Island) -> Bool {
   offer = here.offer() else return false
-  sailors.lacking_in(offer.genome, here.held()).any(gene => not here.herbarium.has(gene))
+  sailors.lacking_in(offer.genome, here.genomes_including_pollen())
+    .any(gene => not here.herbarium.has(gene))
 }
 
 fn cross_worth_making(here: Island, growing: [Plant]) -> Step? {
@@ -71,11 +76,10 @@ fn cross_worth_making(here: Island, growing: [Plant]) -> Step? {
   }
 
   if growing.any(plant => plant.mate() is not none) { return none }
+  in_beds = genomes_of(here, growing)
   for jar in here.jars {
     wanted = here.herbarium.wanted_in(here.genome(jar.id))
-    if wanted.any(gene => not growing.any(plant => here.genome(plant.id).carries(gene))) {
-      return :use_jar(jar.id)
-    }
+    if wanted.any(gene => not gene.is_in(in_beds)) { return :use_jar(jar.id) }
   }
 
   if not is_offer_useful(here) or here.visit.wish is not none { return none }

@@ -64,7 +64,7 @@ test "whatever has been done, following the hints completes the herbarium" (
     step = next_step(here)
 
     // The gardener is only left to wait for others once there's nothing more to bring out.
-    expect step != :share or here.stock().all(id => worth(here, id) == 0)
+    expect step != :share or here.stock_including_pollen().all(id => worth(here, id) == 0)
     follow(edit here, step, edit rng)
 
     // A sailor who was said to want a cross's seeds is still in port when they're ripe.

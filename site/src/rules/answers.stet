@@ -1,19 +1,16 @@
 // What an island could send in answer to a friend's want list.
 import ./board { Pin }
 import ./genes { Gene, Genome }
-import ./island { Island }
+import ./island { Island, Postable }
 import ./isles { Isle }
-import ./parcel { Kind, Parcel }
+import ./parcel { Parcel }
 import ./prospects
-import ./register { Id, wild_count }
-
-// A flower's pollen, or a seed that's wild or in the tin.
-pub data Postable { kind: Kind, id: Id }
+import ./register { Id, wild_seeds }
 
 pub fn postables(here: Island) -> List<Postable> {
   claim every item: Postable { result.has(item) == can_post(here, item) }
 
-  seeds = prospects.seeds_by_promise(here) + List.filled_by(wild_count, id => id)
+  seeds = prospects.seeds_by_promise(here) + wild_seeds
   here.flowers().map(id => Postable { kind: :pollen, id })
     + seeds.map(id => Postable { kind: :seed, id })
 }
@@ -47,7 +44,7 @@ pub fn standings(here: Island, pin: Pin) -> List<Wanted> {
     }
   }
 
-  (to_hand, held) = (genomes_to_hand(here), here.held())
+  (to_hand, held) = (genomes_to_hand(here), here.genomes_including_pollen())
   pin.list.forms().map(gene => Wanted { gene, standing: standing_of(gene, pin, to_hand, held) })
 }
 
@@ -77,8 +74,8 @@ fn genomes_to_hand(here: Island) -> List<Genome> {
 
 fn standing_of(gene: Gene, pin: Pin, to_hand: [Genome], held: [Genome]) -> Standing {
   if pin.sent_with(gene) is some(sent) { return :sent(sent) }
-  if to_hand.any(genome => genome.carries(gene)) { return :ready }
-  if held.any(genome => genome.carries(gene)) { :not_ready } else { :not_here }
+  if gene.is_in(to_hand) { return :ready }
+  if gene.is_in(held) { :not_ready } else { :not_here }
 }
 
 // Something to post, and the forms that it carries and a friend still wants.
@@ -126,8 +123,6 @@ fn row_for(item: Postable, genome: Genome, pin: Pin) -> Row {
     hidden: wanted.filter(gene => not genome.shows(gene)),
   }
 }
-
-pub fn Postable.is_in_tin(self) -> Bool { @kind == :seed and @id >= wild_count }
 
 // Wild seed comes before pollen, and pollen before the tin.
 fn cost_of(item: Postable) -> Int {

@@ -1,7 +1,7 @@
 // Answering a whole want list at once.
-import ./answers { Postable, Row }
+import ./answers { Row }
 import ./genes { Gene }
-import ./island { Island }
+import ./island { Island, Postable }
 import ./isles { Isle }
 import ./losses
 import ./parcel { Parcel }

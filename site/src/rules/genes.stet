@@ -71,6 +71,8 @@ pub fn Genome.shows(self, gene: Gene) -> Bool { @pair(gene.feature).shown == gen
 
 pub fn Genome.carries(self, gene: Gene) -> Bool { @pair(gene.feature).has(gene.rank) }
 
+pub fn Gene.is_in(self, genomes: [Genome]) -> Bool { genomes.any(genome => genome.carries(self)) }
+
 pub fn Genome.shown(self, feature: Feature) -> Gene { Gene { feature, rank: @pair(feature).shown } }
 
 pub fn Genome.hidden(self, feature: Feature) -> Gene {

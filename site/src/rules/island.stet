@@ -8,7 +8,7 @@ import ./isles { Isle }
 import ./ledger { Entry, Ledger }
 import ./parcel { Kind, Parcel }
 import ./plants { Plant }
-import ./register { Id, Passport, Register, wild_count }
+import ./register { Id, Passport, Register, wild_count, wild_seeds }
 import ./sailors { Visit }
 import ./wants { WantList }
 

@@ -1,7 +1,7 @@
-import ./answers { Postable }
+import ./answers
 import ./backup
 import ./code
-import ./island { Deed, Island }
+import ./island { Deed, Island, Postable }
 import ./isles { Isle }
 import ./samples { gannet, list_from, otter, parcel_in }
 

@@ -44,7 +44,11 @@ pub fn between(before: Island, after: Island) -> Loss {
     if result.names(gene) { not after.has_plant_or_seed_with(gene) }
   }
 
-  gone = needs_dropped(before.held(), after.held(), before.herbarium)
+  gone = needs_dropped(
+    before.genomes_including_pollen(),
+    after.genomes_including_pollen(),
+    before.herbarium,
+  )
   Loss {
     left_in_pollen: last_sources_lost(before, after).filter(gene => not gone.has(gene)),
     gone,
@@ -55,15 +59,16 @@ pub fn between(before: Island, after: Island) -> Loss {
 pub fn last_sources_lost(before: Island, after: Island) -> List<Gene> {
   claim every gene: Gene { result.has(gene) == after.has_lost_last(gene, before) }
 
-  needs_dropped(before.plants_and_seeds(), after.plants_and_seeds(), before.herbarium)
+  needs_dropped(
+    before.genomes_excluding_pollen(),
+    after.genomes_excluding_pollen(),
+    before.herbarium,
+  )
 }
 
 fn needs_dropped(had: [Genome], has: [Genome], collection: Herbarium) -> List<Gene> {
-  genes.all_genes().filter(
-    gene => not collection.has(gene)
-      and had.any(genome => genome.carries(gene))
-      and not has.any(genome => genome.carries(gene))
-  )
+  genes.all_genes()
+    .filter(gene => not collection.has(gene) and gene.is_in(had) and not gene.is_in(has))
 }
 
 // No form has lost its last plant or seed, and no pod has been dug up, unless `agreed` names it.

@@ -10,6 +10,7 @@ pub type Id = Size
 
 // The wild plants have the first passports.
 pub const wild_count = 3
+pub const wild_seeds: List<Id> = List.filled_by(wild_count, id => id)
 
 pub type Origin = wild | bred(mother: Id, father: Id) | arrived(kind: Kind, sender: Isle)
 

@@ -75,7 +75,7 @@ pub fn lacking_in(genome: Genome, held: [Genome]) -> List<Gene> {
     result.has(gene) == (genome.carries(gene) and not held.any(other => other.carries(gene)))
   }
 
-  genome.genes().filter(gene => not held.any(other => other.carries(gene)))
+  genome.genes().filter(gene => not gene.is_in(held))
 }
 
 // Of the seeds that have a gene which the island lacks, or else of them all, this is the one that

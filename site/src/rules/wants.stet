@@ -44,9 +44,8 @@ pub fn list_of(here: Island) -> WantList? {
       and any gene: Gene { list.has(gene) }
   }
 
-  held = here.held()
-  needed = genes.all_genes()
-    .filter(gene => not here.herbarium.has(gene) and not held.any(genome => genome.carries(gene)))
+  held = here.genomes_including_pollen()
+  needed = genes.all_genes().filter(gene => not here.herbarium.has(gene) and not gene.is_in(held))
   if needed.is_empty() { return none }
 
   var ticks = [false; gene_count]

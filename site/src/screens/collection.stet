@@ -10,7 +10,7 @@ import ./asking { AskButton }
 
 pub view Collection(here: Island) {
   live pressed = here.herbarium.pressings.size
-  live held = here.held()
+  live held = here.genomes_including_pollen()
 
   if here.herbarium.is_complete() { <Wreath here={here}/> }
   <section class="sheet herbarium">
@@ -33,7 +33,7 @@ pub view Collection(here: Island) {
               if here.herbarium.find(gene) is some(pressing) {
                 <Pressed here={here} pressing={pressing}/>
               } else {
-                <Missing gene={gene} is_held={@held.any(genome => genome.carries(gene))}/>
+                <Missing gene={gene} is_held={gene.is_in(@held)}/>
               }
             </li>
           }

@@ -47,7 +47,7 @@ view Introduction(here: Island) {
 }
 
 view Offer(here: Island, offer: Parcel) {
-  live lacking = sailors.lacking_in(offer.genome, here.held())
+  live lacking = sailors.lacking_in(offer.genome, here.genomes_including_pollen())
   live others = here.visit.cargo.filter(seed => seed != offer)
 
   <section class="sheet offer">

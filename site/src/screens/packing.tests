@@ -158,7 +158,7 @@ test "with nothing to pack, it says why" {
   ticks[place] = true
   _ = here.open(parcel_of(kind, "55 44 22 22 00 22", [1]))
   _ = here.pin(WantList { isle: gannet().home(), day: 1, ticks })
-  _ = answers.post(edit here, answers.Postable { kind: :seed, id: 0 }, gannet().home())
+  _ = answers.post(edit here, island.Postable { kind: :seed, id: 0 }, gannet().home())
   tab = pack_on(here)
   expect tab.texts(css(".packing p"))[0] == "There’s nothing to pack. {reason}"
   expect tab.count(css(".packing .primary")) == 0

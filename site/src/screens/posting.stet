@@ -2,9 +2,8 @@
 import icons { Icon }
 import ../game
 import ../navigation
-import ../rules/answers { Postable }
 import ../rules/code
-import ../rules/island { Island }
+import ../rules/island { Island, Postable }
 import ../rules/isles { Isle }
 import ../rules/parcel { Parcel }
 import ../rules/register { Id }

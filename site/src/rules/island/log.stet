@@ -10,7 +10,7 @@ pub data LogRow { deed: Deed, entry: Entry }
 
 // Such a seed exists only as its code.
 pub fn LogRow.is_seed_from_tin(self) -> Bool {
-  @deed == :posted and @entry.parcel.kind == :seed and @entry.passport >= wild_count
+  @deed == :posted and Postable { kind: @entry.parcel.kind, id: @entry.passport }.is_in_tin()
 }
 
 // Returns what's been opened and then what's been posted, each with the latest first.

@@ -1,6 +1,11 @@
 // Posting parcels, and opening them.
 part of island
 
+// A flower's pollen, or a seed that's wild or in the tin.
+pub data Postable { kind: Kind, id: Id }
+
+pub fn Postable.is_in_tin(self) -> Bool { @kind == :seed and @id >= wild_count }
+
 // Leaves a flower's pollen in the barrel. The same flower always makes the same parcel.
 pub fn Island.post_pollen(edit self, flower: Id) -> Parcel? {
   claim if result is some(sent) { sent.genome == @genome(flower) and sent.kind == :pollen }

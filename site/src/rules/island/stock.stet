@@ -2,32 +2,33 @@
 part of island
 
 // Returns everything that's on the island: wild, in a bed or a pod, in the tin or in a jar.
-pub fn Island.stock(self) -> List<Id> {
+pub fn Island.stock_including_pollen(self) -> List<Id> {
   claim every id in result { id < @register.size() }
   claim every id: Id { result.has(id) == @has_in_stock(id) }
 
-  List.filled_by(wild_count, id => id)
+  wild_seeds
     + @beds.filter_map(bed => bed?.id)
     + @beds.filter_map(bed => bed?.mate())
     + @tin
     + @jars.map(jar => jar.id)
 }
 
-pub fn Island.held(self) -> List<Genome> {
+// These decide which genes the island lacks.
+pub fn Island.genomes_including_pollen(self) -> List<Genome> {
   claim every gene: Gene {
     result.any(genome => genome.carries(gene)) == @has_gene(gene)
   }
 
-  @stock().map(id => @genome(id))
+  @stock_including_pollen().map(id => @genome(id))
 }
 
-// Returns what `held` does, without the pollen.
-pub fn Island.plants_and_seeds(self) -> List<Genome> {
+// These are the plants and seeds, which decide whether a form is safe.
+pub fn Island.genomes_excluding_pollen(self) -> List<Genome> {
   claim every gene: Gene {
     result.any(genome => genome.carries(gene)) == @has_plant_or_seed_with(gene)
   }
 
-  ids = List.filled_by(wild_count, id => id) + @beds.filter_map(bed => bed?.id) + @tin
+  ids = wild_seeds + @beds.filter_map(bed => bed?.id) + @tin
   ids.map(id => @genome(id))
 }
 

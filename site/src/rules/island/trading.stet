@@ -9,7 +9,7 @@ pub fn Island.offer(self) -> Parcel? {
     result is some(offer) and @lacks_a_gene_of(offer.genome)
   }
 
-  sailors.choose_offer(@visit.cargo, @held(), @herbarium)
+  sailors.choose_offer(@visit.cargo, @genomes_including_pollen(), @herbarium)
 }
 
 spec fn Island.lacks_a_gene_of(self, genome: Genome) -> Bool {
@@ -74,9 +74,8 @@ spec fn Island.is_wish_for(self, feature: Feature, wish: Gene?) -> Bool {
 
 fn Island.next_wish(self, whim: Int) -> Gene? {
   feature: Feature = if @visit.wish is none { :color } else { :petal }
-  held = @held()
-  forms = genes.genes_of(feature)
-    .filter(gene => @herbarium.has(gene) and held.any(genome => genome.carries(gene)))
+  held = @genomes_including_pollen()
+  forms = genes.genes_of(feature).filter(gene => @herbarium.has(gene) and gene.is_in(held))
   if forms.is_empty() { none } else { forms[whim % forms.size] }
 }
 
