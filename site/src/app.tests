@@ -1,6 +1,6 @@
 import test_tabs { BrowserTab, css, open_tab }
-import ./rules/samples { parcel_of }
-import ./visits { leave, new_island, save_of, visit }
+import ./rules/samples { flame, new_island, parcel_of }
+import ./visits { leave, save_of, visit }
 
 with test_tabs
 
@@ -69,12 +69,12 @@ test "a code isn't used up if the island can't be saved" {
   tab = visit(new_island())
   tab.set_storage_full(true)
   tab.click("Barrel")
-  tab.type("A friend’s code", "SPEM-3925-594J-3PA9")
+  tab.type("A friend’s code", flame)
   tab.click("Open")
   tab.set_storage_full(false)
   tab.reload()
   tab.click("Barrel")
-  tab.type("A friend’s code", "SPEM-3925-594J-3PA9")
+  tab.type("A friend’s code", flame)
   tab.click("Open")
   expect tab.texts(css(".postcard h3")) == ["Freckled Coral Flame"]
 }
@@ -121,7 +121,7 @@ test "a yes to scattering one island's seeds doesn't scatter a gift on the next"
   first.click("Scatter 3 spare seeds")
   leave_and_settle_again(second)
   second.click("Barrel")
-  second.type("A friend’s code", "SPEM-3925-594J-3PA9")
+  second.type("A friend’s code", flame)
   second.click("Open")
   first.click("Scatter")
   expect first.texts(css(".seeds h2 small")) == ["1 seed"]

@@ -1,10 +1,8 @@
 import test_tabs { BrowserTab, css, open_blank_tab, wait }
+import ./rules/samples { flame, save_from_day_5 }
 import ./visits { leave }
 
 with test_tabs
-
-// An older page wrote this, for Far Kettle Skerry on day 5.
-const day_5: Str = embed "older_save.json"
 
 fn visit_with(older: Str, is_full: Bool = false) -> BrowserTab {
   tab = open_blank_tab()
@@ -16,20 +14,21 @@ fn visit_with(older: Str, is_full: Bool = false) -> BrowserTab {
 
 test "an older page's save is carried over whole" {
   set_time_limit(120s)
-  tab = visit_with(day_5)
-  expect tab.stored(:unsent, "seed-barrel") == day_5 and tab.stored(:local, "seed-barrel") is none
+  tab = visit_with(save_from_day_5)
+  expect tab.stored(:unsent, "seed-barrel") == save_from_day_5
+    and tab.stored(:local, "seed-barrel") is none
   expect tab.texts(css("h1, .day, .tally")) == ["Far Kettle Skerry", "Day 5", "8 of 36 forms"]
   expect tab.is_visible("Bed 4: Veined Coral Round") and tab.is_visible("Sow bed 5")
   expect tab.texts(css(".seeds h2 small")) == ["3 seeds"]
   tab.click("Barrel")
-  expect tab.texts(css(".logbook td .code"))[1..] == ["SPEM-3925-594J-3PA9"]
+  expect tab.texts(css(".logbook td .code"))[1..] == [flame]
 }
 
 test "an island that's been left doesn't come back, even if an older page saves it again" {
   set_time_limit(120s)
-  tab = visit_with(day_5)
+  tab = visit_with(save_from_day_5)
   leave(tab)
-  if each(false, true) { tab.store(:local, "seed-barrel", day_5) }
+  if each(false, true) { tab.store(:local, "seed-barrel", save_from_day_5) }
   tab.reload()
   wait(5s)
   name = tab.texts(css(".landfall h2"))[0]
@@ -39,8 +38,9 @@ test "an island that's been left doesn't come back, even if an older page saves 
 }
 
 test "an older save that can't be moved is played where it is, and moved when it can be" {
-  tab = visit_with(day_5, is_full: true)
-  expect tab.texts(css(".day")) == ["Day 5"] and tab.stored(:local, "seed-barrel") == day_5
+  tab = visit_with(save_from_day_5, is_full: true)
+  expect tab.texts(css(".day")) == ["Day 5"]
+    and tab.stored(:local, "seed-barrel") == save_from_day_5
   tab.set_storage_full(false)
   tab.click("Sleep")
   tab.reload()

@@ -3,13 +3,8 @@ import json
 import test_tabs { BrowserTab, css, open_tab }
 import ./rules/code
 import ./rules/island { Island }
-import ./rules/isles { Isle }
 import ./rules/samples
 import ./rules/saves { Save }
-
-// Far Kettle Skerry. Its wild plants are a Veined Orchid Round, a Veined Coral Heart, and a Veined
-// Orchid Heart that hides the Tendril leaf. Each has a Wheel crown, a Button eye and Fern leaves.
-pub fn new_island() -> Island { Island(Isle.numbered(2419)) }
 
 pub fn save_of(here: Island) -> Text { "\{\"island\":{json.encode(here)}}" }
 

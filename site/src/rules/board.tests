@@ -1,10 +1,10 @@
 import ./backup
 import ./island { Island }
-import ./samples { gannet, list_from, otter, parcel_of }
+import ./samples { gannet, list_from, new_island, otter, parcel_of, save_from_day_5 }
 
 // Far Kettle Skerry, which has sent its third wild seed in answer to Little Gannet Isle's list.
 fn answered() -> Island {
-  var here = Island(Isle.numbered(2419))
+  var here = new_island()
   for friend in [gannet(), otter()] { _ = here.pin(list_from(friend)) }
   sent = here.post_seed(2) else panic("it's wild")
   here.mark_sent(gannet().home(), sent)
@@ -55,8 +55,6 @@ test "a copy keeps the lists and their marks, and is refused if a mark isn't in 
   expect backup.read(written.replace(json.encode(here.posted), `{"entries":[]}`)) is none
 }
 
-const older_copy: Str = embed "../older_save.json"
-
 test "a copy from before there were want lists has none" {
-  expect backup.read(older_copy)?.board == Board()
+  expect backup.read(save_from_day_5)?.board == Board()
 }

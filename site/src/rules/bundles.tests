@@ -2,18 +2,8 @@ import ./code
 import ./forms { form_name }
 import ./moves { Move }
 import ./register { Id }
-import ./samples { gannet, list_from, parcel_in }
+import ./samples { asked_by_gannet, flame, gannet, hidden_flames, list_from, parcel_in }
 import ./wants
-
-const flame = "SPEM-3925-594J-3PA9"
-
-// Far Kettle Skerry, once it has opened these codes and then Little Gannet Isle's list.
-fn kettle_with(codes: [Str]) -> Island {
-  var here = Island(Isle.numbered(2419))
-  for written in codes { _ = here.open(parcel_in(written)) }
-  _ = here.pin(list_from(gannet()))
-  here
-}
 
 fn summary(here: Island) -> Text {
   bundle = bundle_for(here, gannet().home())
@@ -21,11 +11,11 @@ fn summary(here: Island) -> Text {
   "{rows.join(", ")} / {bundle.held_back.map(gene => "{form_name(gene)}").join(", ")}"
 }
 
-expect summary(kettle_with([flame]))
+expect summary(asked_by_gannet([flame]))
   == "seed 3, seed 1, seed 2 / Flame, Peacock, Simple, Starfish, Whiskers, Blade"
 
 test "once the only Flame blooms, its pollen goes first, and the friend gets all that was ready" {
-  var here = kettle_with([flame]), friend = gannet()
+  var here = asked_by_gannet([flame]), friend = gannet()
   here.sow(3, 3)
   for _ in 0..2 { moves.make(edit here, :tend_all(0)) }
   expect summary(here) == "pollen 4, seed 3, seed 1 / "
@@ -39,7 +29,7 @@ test "once the only Flame blooms, its pollen goes first, and the friend gets all
 }
 
 test "of two seeds that hide the Flame, a bundle takes one, and not once the other has gone" {
-  var here = kettle_with(["SKG7-72K4-2DHM-X2MX", "SHE7-7274-2EHM-XJWC"])
+  var here = asked_by_gannet(hidden_flames)
   bundle = bundle_for(here, gannet().home())
   expect summary(here) == "seed 4, seed 1, seed 2 / "
   _ = here.post_seed(4)

@@ -1,13 +1,10 @@
 import ./isles { Isle }
-import ./samples { gannet, genome, list_from }
+import ./samples { flame, gannet, genome, kettles_list, list_from }
 
-// These codes were worked out apart from this program. Codes that people have already sent depend
-// on them, so they must never change.
-const short_code = "SPEM-3925-594J-3PA9"
+// Like the samples' codes, this was worked out apart from this program, and must never change.
 const long_code = "PPPP-PPPZ-ZZ22-2223-2323-224J-3ZZZ-322"
-const list_code = "W4J3-222C-HCDH-GGH8-35A"
 
-fn short_parcel() -> Parcel {
+fn flame_parcel() -> Parcel {
   Parcel {
     kind: :seed,
     genome: genome("55 24 35 01 13 00"),
@@ -27,18 +24,18 @@ test "the shortest and the longest codes are written and read as they always wer
     route,
   }
 
-  expect write(short_parcel()) == short_code and read(short_code) == :parcel(short_parcel())
+  expect write(flame_parcel()) == flame and read(flame) == :parcel(flame_parcel())
   expect write(long_parcel) == long_code and read(long_code) == :parcel(long_parcel)
 }
 
 test "capitals, spaces and dashes make no difference" {
-  expect read(short_code.lower_ascii()) == :parcel(short_parcel())
-  expect read(short_code.replace("-", "")) == :parcel(short_parcel())
-  expect read(" {short_code.replace("-", " ")}\n") == :parcel(short_parcel())
+  expect read(flame.lower_ascii()) == :parcel(flame_parcel())
+  expect read(flame.replace("-", "")) == :parcel(flame_parcel())
+  expect read(" {flame.replace("-", " ")}\n") == :parcel(flame_parcel())
 }
 
 test "every wrong letter is pointed out, wherever it is" {
-  letters = each(short_code, long_code, list_code).replace("-", "").into_bytes()
+  letters = each(flame, long_code, kettles_list).replace("-", "").into_bytes()
   for at, right in letters {
     for wrong in "0123456789ABCDEFGHIJKLMNOPQRSTUVWXYZ".bytes {
       if wrong == right { continue }
@@ -51,7 +48,7 @@ test "every wrong letter is pointed out, wherever it is" {
 }
 
 test "any two different letters that change places are caught" {
-  letters = each(short_code, long_code, list_code).replace("-", "").into_bytes()
+  letters = each(flame, long_code, kettles_list).replace("-", "").into_bytes()
   for later in 0..letters.size {
     for earlier in 0..later {
       var typed = copy letters
@@ -68,11 +65,11 @@ fn mistake_in(text: [u8]) -> Mistake? {
 
 expect mistake_in(" - ") == :blank
 expect mistake_in("SQ-Eé") == :stray(3)
-expect mistake_in(short_code[1..]) == :wrong_length
-expect mistake_in("{short_code}2") == :wrong_length
+expect mistake_in(flame[1..]) == :wrong_length
+expect mistake_in("{flame}2") == :wrong_length
 
 test "a sealed code is refused if it has a kind or a pair that doesn't exist" {
-  var digits = short_parcel().digits()
+  var digits = flame_parcel().digits()
   digits[each(0, 1, 6)] = 21
   expect mistake_in(spell(seal.sealed(digits))) == :unknown_cargo
 }
@@ -87,7 +84,7 @@ test "any want list reads back, from a W and 18 more characters" (list: WantList
 }
 
 test "a want list with any character left out or added has the wrong length" {
-  letters = list_code.replace("-", "")
+  letters = kettles_list.replace("-", "")
   for at in 0..=letters.size {
     for extra in alphabet {
       expect mistake_in("{letters[..at]}{Char(extra)}{letters[at..]}") == :wrong_length
@@ -100,11 +97,11 @@ test "a want list with any character left out or added has the wrong length" {
 }
 
 // Each of these is as long as some parcel.
-expect mistake_in(list_code[..19]) == :wrong_length
-expect mistake_in("{list_code}222") == :wrong_length
+expect mistake_in(kettles_list[..19]) == :wrong_length
+expect mistake_in("{kettles_list}222") == :wrong_length
 
 test "a sealed code that begins with W is refused unless it's a want list" {
-  var as_parcel = short_parcel().digits()
+  var as_parcel = flame_parcel().digits()
   as_parcel[0] = wants.first_digit
   var with_a_fifth_tick = list_from(gannet()).digits()
   with_a_fifth_tick[each(7, 15)] = 16

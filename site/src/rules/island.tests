@@ -1,8 +1,6 @@
 import ./code
 import ./plants { Stage }
-import ./samples { parcel_of }
-
-fn new_island() -> Island { Island(Isle.numbered(2419)) }
+import ./samples { new_island, parcel_of }
 
 fn stage_in(island: Island, bed: Bed) -> Stage? { island.beds[bed]?.stage }
 

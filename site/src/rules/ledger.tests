@@ -2,12 +2,7 @@ import ./answers
 import ./backup
 import ./code
 import ./island { Deed, Island, Postable }
-import ./isles { Isle }
-import ./samples { gannet, list_from, otter, parcel_in }
-
-const flame = "SPEM-3925-594J-3PA9"
-
-fn new_island() -> Island { Island(Isle.numbered(2419)) }
+import ./samples { flame, gannet, list_from, new_island, otter, parcel_in }
 
 test "a parcel whose row is removed can't be opened again, even in a copy" {
   var here = new_island()
@@ -32,20 +27,20 @@ test "a twin doesn't get the code of a removed row, once the serial numbers have
 
 test "a removed row takes its own marks off every list, and no others" {
   var here = new_island()
-  (wild_1, wild_3) = (Postable { kind: :seed, id: 0 }, Postable { kind: :seed, id: 2 })
+  (first, third) = (Postable { kind: :seed, id: 0 }, Postable { kind: :seed, id: 2 })
   for friend in [gannet(), otter()] {
     _ = here.pin(list_from(friend))
-    _ = answers.post(edit here, wild_3, friend.home())
+    _ = answers.post(edit here, third, friend.home())
   }
 
-  kept = answers.post(edit here, wild_1, gannet().home()) else panic("it's wild")
+  kept = answers.post(edit here, first, gannet().home()) else panic("it's wild")
   _ = here.open(kept)
   here.remove_rows(here.log().filter(row => row.deed == :opened or row.entry.passport == 2))
   expect here.board.pins.map(pin => pin.sent) == [[kept], []]
   expect backup.read(backup.write(here)) == here
 
   // Its row comes back when it's posted again, but only a friend that it's for gets the marks.
-  again = answers.post(edit here, wild_3, otter().home()) else panic("it's wild")
+  again = answers.post(edit here, third, otter().home()) else panic("it's wild")
   expect here.board.pins.map(pin => pin.sent) == [[kept], [again]]
 }
 

@@ -6,6 +6,22 @@ import ./isles { Isle }
 import ./parcel { Kind, Parcel }
 import ./wants { WantList }
 
+// Far Kettle Skerry sent this Freckled Coral Flame seed, and made this list on its first day. Both
+// were worked out apart from this program, and must never change, as sent codes depend on them.
+pub const flame = "SPEM-3925-594J-3PA9"
+pub const kettles_list = "W4J3-222C-HCDH-GGH8-35A"
+
+// This is its third wild seed.
+pub const wild_3 = "S7G7-72K2-244J-3XQZ"
+
+// These two seeds hide the Flame petal, and have nothing else that it lacks.
+pub const heart_hiding_flame = "SKG7-72K4-2DHM-X2MX"
+pub const round_hiding_flame = "SHE7-7274-2EHM-XJWC"
+pub const hidden_flames = [heart_hiding_flame, round_hiding_flame]
+
+// A page from before want lists saved this for it. A save can be restored as a copy too.
+pub const save_from_day_5: Str = embed "../older_save.json"
+
 // Reads a genome such as "00 12 00 35 00 00", which has the two ranks for each feature.
 pub fn genome(ranks: Str) -> Genome {
   var pairs = [Pair(0, 0); 6]
@@ -33,6 +49,24 @@ pub fn parcel_in(written: Str) -> Parcel {
 // The list that an island makes, which has to need something.
 pub fn list_from(here: Island) -> WantList {
   wants.list_of(here) else panic("it has nothing to ask for")
+}
+
+// Far Kettle Skerry. Its wild plants are a Veined Orchid Round, a Veined Coral Heart, and a Veined
+// Orchid Heart that hides the Tendril leaf. Each has a Wheel crown, a Button eye and Fern leaves.
+pub fn new_island() -> Island { Island(Isle.numbered(2419)) }
+
+// Far Kettle Skerry, once it has opened these codes.
+pub fn island_with(codes: [Str]) -> Island {
+  var here = new_island()
+  for written in codes { _ = here.open(parcel_in(written)) }
+  here
+}
+
+// The same, with Little Gannet Isle's list pinned.
+pub fn asked_by_gannet(codes: [Str]) -> Island {
+  var here = island_with(codes)
+  _ = here.pin(list_from(gannet()))
+  here
 }
 
 // Little Gannet Isle, on its first day.

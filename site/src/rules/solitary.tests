@@ -3,6 +3,7 @@ import random
 import ./island { Island, bed_count }
 import ./isles { Isle }
 import ./register { Id }
+import ./samples { new_island }
 
 fn worth(here: Island, id: Id) -> Int {
   genome = here.genome(id)
@@ -56,7 +57,7 @@ test "sailors alone are enough to complete the herbarium" {
 }
 
 test "without swapping, the herbarium stops at the nine wild forms" {
-  var here = Island(Isle.numbered(2419)), rng = random.new(1)
+  var here = new_island(), rng = random.new(1)
   for _ in 0..100 { play_a_day(edit here, edit rng, false) }
   expect here.herbarium.pressings.size == 9
 }

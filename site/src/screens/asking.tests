@@ -1,6 +1,6 @@
 import test_tabs { BrowserTab, css }
-import ../rules/samples { parcel_of }
-import ../visits { new_island, open_code, visit }
+import ../rules/samples { flame, kettles_list, new_island, parcel_of }
+import ../visits { open_code, visit }
 
 with test_tabs
 
@@ -21,13 +21,11 @@ test "the barrel and the herbarium give a want list's code and link" {
   expect tab.texts(css(".list-heading h3, .list-heading p"))
     == ["Far Kettle Skerry", "Asked for 27 forms on day 1"]
 
-  // This was worked out apart from this program.
-  written = "W4J3-222C-HCDH-GGH8-35A"
-  expect tab.texts(css(".code.written")) == [written]
+  expect tab.texts(css(".code.written")) == [kettles_list]
   tab.click("Copy code")
-  expect tab.copied() == written
+  expect tab.copied() == kettles_list
   tab.click("Copy link")
-  expect (tab.copied() else "").ends_with("/#{written}")
+  expect (tab.copied() else "").ends_with("/#{kettles_list}")
 }
 
 test "a list leaves out what the island carries or has pressed, and regains what it loses" {
@@ -36,7 +34,7 @@ test "a list leaves out what the island carries or has pressed, and regains what
   tab.click("Barrel")
   first = forms_asked_for(tab)
   expect first.size == 27 and first.has("Kelp leaf") and not first.has("Tendril leaf")
-  open_code(tab, "SPEM-3925-594J-3PA9")
+  open_code(tab, flame)
   tab.click("Close")
   second = forms_asked_for(tab)
   expect second.size == 19

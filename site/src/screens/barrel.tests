@@ -1,12 +1,11 @@
 import test_tabs { BrowserTab, css, in_row, open_tab }
 import ../rules/isles { Isle }
-import ../rules/samples { gannet, list_from, otter, parcel_in, parcel_of }
-import ../visits { forms_that_are, new_island, open_code, open_list_from, rows_of, tally_of, visit }
+import ../rules/samples {
+  flame, gannet, list_from, new_island, otter, parcel_in, parcel_of, wild_3,
+}
+import ../visits { forms_that_are, open_code, open_list_from, rows_of, tally_of, visit }
 
 with test_tabs
-
-const flame = "SPEM-3925-594J-3PA9"
-const wild_3 = "S7G7-72K2-244J-3XQZ"
 
 fn post(tab: BrowserTab, label: Str) -> Text {
   tab.click(label)

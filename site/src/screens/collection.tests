@@ -1,7 +1,7 @@
 import test_tabs { css }
 import ../rules/forms { look_of }
-import ../rules/samples { genome, parcel_of }
-import ../visits { new_island, visit }
+import ../rules/samples { genome, island_with, new_island, parcel_of }
+import ../visits { visit }
 
 with test_tabs
 
@@ -22,12 +22,7 @@ test "the herbarium tells what's pressed, what's hiding here, and who carries th
 }
 
 test "seeds with all 36 genes press nothing, and leave the sailor nothing new to offer" {
-  var here = new_island()
-  for written in ["S333-3334-2922-29EY", "SAAA-AAA4-2922-2MHC", "SNNN-NNN4-2922-2R4P"] {
-    _ = here.open(samples.parcel_in(written))
-  }
-
-  tab = visit(here)
+  tab = visit(island_with(["S333-3334-2922-29EY", "SAAA-AAA4-2922-2MHC", "SNNN-NNN4-2922-2R4P"]))
   tab.click("Herbarium")
   expect tab.texts(css(".herbarium h2")) == ["8 of 36 forms pressed"]
   expect tab.texts(css(".missing small")) == ["You have the gene"; 28]

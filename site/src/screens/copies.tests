@@ -1,11 +1,10 @@
 import json
 import test_tabs { BrowserTab, TestFile, css, open_tab }
-import ../rules/isles { Isle }
-import ../visits { leave, new_island, open_code, open_list_from, save_of, visit }
+import ../rules/samples { flame, gannet, new_island, save_from_day_5 }
+import ../visits { leave, open_code, open_list_from, save_of, visit }
 
 with test_tabs
 
-const seed_code = "SPEM-3925-594J-3PA9"
 const refusal = "That file isn’t a whole copy of an island, so nothing has changed."
 
 fn save_a_copy(tab: BrowserTab) -> TestFile {
@@ -32,7 +31,7 @@ test "a copy is one file, which is named for the island and its day" {
 test "a copy is restored on the first screen of another browser, with no question" {
   set_time_limit(120s)
   ours = visit(new_island())
-  open_code(ours, seed_code)
+  open_code(ours, flame)
   for label in ["To the garden", "Cross bed 1", "Use pollen from No. 2", "Sleep", "Jetty"] {
     ours.click(label)
   }
@@ -48,21 +47,19 @@ test "a copy is restored on the first screen of another browser, with no questio
   expect phone.has_text(css(".seeds"), "Freckled Coral Flame")
   phone.click("Jetty")
   expect phone.texts(css(".jetty")) == ours.texts(css(".jetty"))
-  open_code(phone, seed_code)
+  open_code(phone, flame)
   expect phone.texts(css("#refusal"))
     == ["You opened this parcel on day 1, and there’s nothing left in it."]
   expect save_a_copy(phone) == file
 }
 
-const older_copy: Str = embed "../older_save.json"
-
 test "a copy from before there were want lists restores, with none" {
   set_time_limit(120s)
   tab = visit(new_island())
-  open_list_from(tab, Island(Isle.numbered(0)))
+  open_list_from(tab, gannet())
   expect tab.count(css(".pinboard .form")) == 27
   tab.click("How to play")
-  restore(tab, older_copy)
+  restore(tab, save_from_day_5)
   tab.click("Restore")
   expect tab.texts(css(".day")) == ["Day 5"]
   expect tab.count(css(".pinboard select, .pinboard .form")) == 0
@@ -72,7 +69,7 @@ test "restoring over an island asks first, and merges nothing" {
   set_time_limit(120s)
   tab = visit(new_island())
   file = save_a_copy(tab)
-  open_code(tab, seed_code)
+  open_code(tab, flame)
   for label in ["To the garden", "Sleep", "Sleep", "How to play"] { tab.click(label) }
   restore(tab, file.body)
   expect tab.has_text(css("dialog.confirm"), "Replace Far Kettle Skerry on day 3?")
@@ -84,9 +81,9 @@ test "restoring over an island asks first, and merges nothing" {
   expect tab.texts(css(".day, .seeds h2 small")) == ["Day 1", "0 seeds"]
   tab.click("Barrel")
   expect tab.is_visible("Nothing in the log.")
-  open_code(tab, seed_code)
+  open_code(tab, flame)
   tab.click("Close")
-  open_code(tab, seed_code)
+  open_code(tab, flame)
   expect tab.has_text(css("#refusal"), "nothing left in it")
   tab.click("Garden")
   expect tab.texts(css(".seeds h2 small")) == ["1 seed"]
@@ -133,7 +130,7 @@ test "on a phone, five bad files leave one refusal, which goes when a good one i
     for box in tab.bounding_boxes(css(".almanac .row > *")) { expect box.y + box.height <= 800.0 }
   }
 
-  restore(tab, backup.write(Island(Isle.numbered(0))))
+  restore(tab, backup.write(gannet()))
   expect tab.is_visible("Restore") and tab.count(css(".bad-copy, .toast")) == 0
   tab.click("Restore")
   expect tab.texts(css("h1")) == ["Little Gannet Isle"]
@@ -150,9 +147,9 @@ test "the first screen refuses a bad file too, and How to play doesn't repeat th
 test "a refusal of an opened code goes when an earlier copy is restored" {
   set_time_limit(120s)
   tab = visit(new_island())
-  open_code(tab, seed_code)
+  open_code(tab, flame)
   tab.click("Close")
-  open_code(tab, seed_code)
+  open_code(tab, flame)
   expect tab.has_text(css("#refusal"), "nothing left in it")
   tab.click("How to play")
   restore(tab, backup.write(new_island()))
@@ -166,7 +163,7 @@ test "a yes doesn't carry over to an island that another tab has settled or rest
   first.click("How to play")
   answer = each("Restore", "Leave")
   if answer == "Restore" {
-    restore(first, backup.write(Island(Isle.numbered(0))))
+    restore(first, backup.write(gannet()))
   } else {
     first.click("Leave this island for good")
   }
@@ -193,7 +190,7 @@ test "a yes still holds if another tab has only played on" {
   set_time_limit(120s)
   (first, second) = (visit(new_island()), open_tab("/", browser: "ours"))
   first.click("How to play")
-  restore(first, backup.write(Island(Isle.numbered(0))))
+  restore(first, backup.write(gannet()))
   second.click("Sleep")
   first.click("Restore")
   for tab in [first, second] {
@@ -204,7 +201,7 @@ test "a yes still holds if another tab has only played on" {
 test "the first screen asks too, if another tab has just settled" {
   tab = open_tab("/")
   tab.store(:unsent, "seed-barrel", save_of(new_island()), is_heard: false)
-  restore(tab, backup.write(Island(Isle.numbered(0))))
+  restore(tab, backup.write(gannet()))
   expect tab.has_text(css("dialog.confirm"), "Replace Far Kettle Skerry on day 1?")
   tab.click("Cancel")
   expect tab.stored(:unsent, "seed-barrel") == save_of(new_island())

@@ -1,6 +1,6 @@
 import test_tabs { css }
-import ../rules/samples { parcel_of }
-import ../visits { new_island, visit }
+import ../rules/samples { new_island, parcel_of }
+import ../visits { visit }
 
 with test_tabs
 

@@ -1,17 +1,13 @@
 import test_tabs { BrowserTab, css, open_tab }
 import ../rules/backup
 import ../rules/island { Island }
-import ../rules/samples { gannet, parcel_in, parcel_of }
-import ../visits {
-  forms_that_are, new_island, open_code, open_list_from, rows_of, save_of, tally_of, visit,
-}
+import ../rules/samples { flame, gannet, new_island, parcel_in, parcel_of, wild_3 }
+import ../visits { forms_that_are, open_code, open_list_from, rows_of, save_of, tally_of, visit }
 
 with test_tabs
 
 const pollen_1 = "P2G7-7272-224J-38XU"
 const wild_1 = "S2G7-7272-224J-3B2X"
-const wild_3 = "S7G7-72K2-244J-3XQZ"
-const flame = "SPEM-3925-594J-3PA9"
 const forwarded = "SPEM-3925-254J-3F5H"
 
 fn at_the_barrel(here: Island) -> BrowserTab {
@@ -149,12 +145,12 @@ test "when its last page empties, the log shows the one before, in the same orde
 }
 
 // An older page wrote this, for the island that `with_three_rows` makes.
-const older_copy: Str = embed "../older_copy.json"
+const copy_with_three_rows: Str = embed "../older_copy.json"
 
 test "a copy from before rows could be removed has them all, and a keyboard removes each" {
   set_time_limit(120s)
   tab = open_tab("/")
-  restore(tab, older_copy.bytes)
+  restore(tab, copy_with_three_rows.bytes)
   tab.click("Barrel")
   expect codes_in(tab) == [flame, wild_3, pollen_1]
 

@@ -1,21 +1,17 @@
 import random
 import test_tabs { BrowserTab, css, open_tab }
 import ../rules/code
-import ../rules/isles { Isle }
-import ../rules/samples { parcel_in, parcel_of }
-import ../visits { new_island, open_code, saved_in, visit }
+import ../rules/samples { flame, gannet, new_island, parcel_in, parcel_of }
+import ../visits { open_code, saved_in, visit }
 
 with test_tabs
-
-// A Freckled Coral Flame seed from Far Kettle Skerry, as in rules/code.tests.
-const seed_code = "SPEM-3925-594J-3PA9"
 
 const wrong_length =
   "This code is too short or too long. Check that it’s whole, and open one at a time."
 
 const stray = "The marked character can’t be right. Codes have only letters and digits, and never 0, 1, I, L or O."
 
-fn friends_tab() -> BrowserTab { visit(Island(Isle.numbered(0)), browser: "theirs") }
+fn friends_tab() -> BrowserTab { visit(gannet(), browser: "theirs") }
 
 test "pollen that's posted in one browser has the same genes in another" {
   (ours, theirs) = (visit(new_island()), friends_tab())
@@ -35,7 +31,7 @@ test "a code gives nothing the second time, however it's spelled, even after a r
   set_time_limit(120s)
   tab = visit(new_island())
   tab.click("Sleep")
-  open_code(tab, seed_code)
+  open_code(tab, flame)
   expect tab.is_visible(
     "It carries 8 forms that your herbarium needs: Flame petal, Freckled marking, Peacock marking, Simple crown, Compass crown, Starfish eye, Whiskers eye and Blade leaf."
   )
@@ -44,7 +40,7 @@ test "a code gives nothing the second time, however it's spelled, even after a r
   tab.click("Sleep")
   tab.reload()
   saved = tab.stored(:unsent, "seed-barrel")
-  open_code(tab, each(seed_code, " spem 3925594j3pa9 ", "https://example.com/#SPEM-3925-594J-3PA9"))
+  open_code(tab, each(flame, " spem 3925594j3pa9 ", "https://example.com/#SPEM-3925-594J-3PA9"))
   expect tab.texts(css("#refusal"))
     == ["You opened this parcel on day 2, and there’s nothing left in it."]
   expect tab.stored(:unsent, "seed-barrel") == saved
@@ -54,7 +50,7 @@ test "two tabs of one island can't both open a code" {
   (first, second) = (visit(new_island()), open_tab("/", browser: "ours"))
   for tab in [first, second] {
     tab.click("Barrel")
-    tab.type("A friend’s code", seed_code)
+    tab.type("A friend’s code", flame)
   }
 
   for tab in [first, second] { tab.click("Open") }
@@ -75,7 +71,7 @@ test "a mistyped character is marked, and the code opens once it's mended" {
   open_code(tab, "")
   expect tab.texts(css("#refusal")) == ["Type or paste a code first."]
   expect tab.is_visible("Nothing in the log.")
-  open_code(tab, seed_code)
+  open_code(tab, flame)
   expect tab.texts(css(".postcard h3")) == ["Freckled Coral Flame"]
     and tab.value("A friend’s code") == ""
 }
@@ -112,7 +108,7 @@ test "a code opens after a mail program has touched it, and only once" {
   )
   expect tab.texts(css(".postcard h3")) == ["Freckled Coral Flame"]
   tab.click("Close")
-  open_code(tab, seed_code)
+  open_code(tab, flame)
   expect tab.has_text(css("#refusal"), "You opened this parcel on day 1")
 }
 
@@ -188,7 +184,7 @@ test "following a link with two codes marks the # between them" {
 }
 
 test "if several links are waiting, the first screen goes by the last, and then none opens" {
-  tab = open_tab("/#https://example.org/#{seed_code}#W4J3-222C-HCDH-GGH8-35A")
+  tab = open_tab("/#https://example.org/#{flame}#W4J3-222C-HCDH-GGH8-35A")
   expect tab.has_text(css(".alert"), "A friend has sent you a want list.")
   for label in ["Settle here", "Open"] { tab.click(label) }
   expect tab.texts(css("#refusal")) == [wrong_length]
@@ -199,7 +195,7 @@ const harmful = ["%", "%2", "%zz", "%E2%80", "%2520", "%23", "+", "%C3%A9"]
 
 fn draw_fragment(edit dice: random.Rng) -> Text {
   var fragment = ""
-  for byte in seed_code.bytes {
+  for byte in flame.bytes {
     fragment += match dice.below(24) {
       0 => "{Char(byte)}{harmful[dice.below(harmful.size)]}"
       1..=4 => "{Char(byte)}{harmless[dice.below(harmless.size)]}"
@@ -214,7 +210,7 @@ fn draw_fragment(edit dice: random.Rng) -> Text {
 test "any link is answered the same whether it's followed or pasted" {
   set_time_limit(120s)
   var here = new_island(), dice = random.new(1), answers = Set<List<Text>>()
-  _ = here.open(parcel_in(seed_code))
+  _ = here.open(parcel_in(flame))
   tab = visit(here)
   for _ in 0..30 {
     fragment = draw_fragment(edit dice)
@@ -244,7 +240,7 @@ test "however two links begin and are joined, neither opens" {
   for first in starts {
     for second in starts {
       for joint in [" ", "", ", and "] {
-        paste_and_open(tab, "{first}#{seed_code}{joint}{second}#S7G7-72K2-244J-3XQZ")
+        paste_and_open(tab, "{first}#{flame}{joint}{second}#S7G7-72K2-244J-3XQZ")
         expect tab.texts(css("#refusal")) == [wrong_length]
       }
     }
@@ -290,7 +286,7 @@ test "a letter that codes never use isn't taken for the one that it looks like" 
 }
 
 test "a link waits for a new player to settle, and isn't followed again" {
-  tab = open_tab("/#{seed_code}")
+  tab = open_tab("/#{flame}")
   expect tab.has_text(css(".alert"), "A friend has sent you a parcel.")
   tab.click("Settle here")
   tab.click("Open")
@@ -300,7 +296,7 @@ test "a link waits for a new player to settle, and isn't followed again" {
 }
 
 test "a link's parcel is still waiting if the page is reloaded before the player settles" {
-  tab = open_tab("/#{seed_code}")
+  tab = open_tab("/#{flame}")
   tab.reload()
   expect tab.is_visible(
     "A friend has sent you a parcel. Settle an island, and it’ll be waiting in your barrel."
@@ -309,19 +305,19 @@ test "a link's parcel is still waiting if the page is reloaded before the player
 
 test "a link's code waits through anything, until it's opened or typed over" {
   set_time_limit(120s)
-  tab = open_tab("/#{seed_code}")
+  tab = open_tab("/#{flame}")
   for label in ["Sail on", "Settle here", "Sleep", "Jetty", "How to play"] {
     tab.click(label)
     tab.reload()
   }
 
   tab.click("Barrel")
-  expect tab.value("A friend’s code") == seed_code
+  expect tab.value("A friend’s code") == flame
   match each("opened", "opened before", "typed over") {
     "opened" => tab.click("Open")
     "opened before" => {
       tab.click("Open")
-      tab.visit("/#{seed_code}")
+      tab.visit("/#{flame}")
       tab.click("Open")
     }
     else => tab.type("A friend’s code", "S")
@@ -341,7 +337,7 @@ test "a link's code can be mended a key at a time" {
 }
 
 test "following a link keeps the rest of the page's address" {
-  tab = open_tab("/?from=mail#{seed_code}")
+  tab = open_tab("/?from=mail#{flame}")
   tab.click("Settle here")
   tab.click("Open")
   expect tab.address().starts_with("/?from=mail") and not tab.address().contains("SPEM")
@@ -349,7 +345,7 @@ test "following a link keeps the rest of the page's address" {
 
 test "the log lists what has come and gone, with the latest first" {
   tab = friends_tab()
-  open_code(tab, seed_code)
+  open_code(tab, flame)
   tab.click("Close")
   tab.click("Sleep")
   tab.click("Post seed No. 4")
@@ -358,7 +354,7 @@ test "the log lists what has come and gone, with the latest first" {
   tab.click("Close")
   expect tab.texts(css(".logbook td")) == [
     "Freckled Coral Flame", "Posted seed", "Little Gannet Isle", forwarded, "2", "Remove",
-    "Freckled Coral Flame", "Opened seed", "Far Kettle Skerry", seed_code, "1", "Remove",
+    "Freckled Coral Flame", "Opened seed", "Far Kettle Skerry", flame, "1", "Remove",
   ]
 }
 

@@ -1,27 +1,14 @@
 import test_tabs { BrowserTab, css, open_tab }
 import ../rules/backup
 import ../rules/parcel { Kind }
-import ../rules/samples { gannet, list_from, parcel_in, parcel_of }
+import ../rules/samples { asked_by_gannet, flame, gannet, hidden_flames, new_island, parcel_of }
 import ../rules/wants { WantList }
-import ../visits { leave, new_island, rows_of, save_of, tally_of, visit }
+import ../visits { leave, rows_of, save_of, tally_of, visit }
 
 with test_tabs
 
-const flame = "SPEM-3925-594J-3PA9"
-
 const nothing_posted =
   "Another tab has changed the island or what would be packed, so nothing was posted. ×"
-
-// Far Kettle Skerry, once it has opened these codes and then Little Gannet Isle's list.
-fn kettle_with(codes: [Str]) -> Island {
-  var here = new_island()
-  for written in codes { _ = here.open(parcel_in(written)) }
-  _ = here.pin(list_from(gannet()))
-  here
-}
-
-// Seeds No. 4 and No. 5 both hide the Flame petal.
-fn with_two_flames() -> Island { kettle_with(["SKG7-72K4-2DHM-X2MX", "SHE7-7274-2EHM-XJWC"]) }
 
 fn pack_on(here: Island) -> BrowserTab {
   tab = visit(here)
@@ -37,7 +24,7 @@ fn preview(tab: BrowserTab) -> List<Text> {
 
 test "a bundle holds back what's only in a last seed, until that blooms" {
   set_time_limit(120s)
-  tab = pack_on(kettle_with([flame]))
+  tab = pack_on(asked_by_gannet([flame]))
   expect preview(tab) == [
     "No. 3 · Wild seed",
     "No. 1 · Wild seed",
@@ -46,7 +33,7 @@ test "a bundle holds back what's only in a last seed, until that blooms" {
     "Held back: Flame petal, Peacock marking, Simple crown, Starfish eye, Whiskers eye and Blade leaf.",
   ]
   tab.click("Cancel")
-  expect tab.stored(:unsent, "seed-barrel") == save_of(kettle_with([flame]))
+  expect tab.stored(:unsent, "seed-barrel") == save_of(asked_by_gannet([flame]))
 
   for label in ["Garden", "Sow No. 4", "Sleep", "Water bed 4", "Sleep", "Barrel", "Pack a bundle"] {
     tab.click(label)
@@ -71,7 +58,7 @@ test "a bundle holds back what's only in a last seed, until that blooms" {
 
 test "a bundle takes one of two seeds with the Flame, even if another tab has played on" {
   set_time_limit(120s)
-  tab = pack_on(with_two_flames())
+  tab = pack_on(asked_by_gannet(hidden_flames))
   expect rows_of(tab)[..3] == ["seed 4", "seed 5", "seed 3"]
   expect preview(tab) == [
     "No. 4 · Seed from the tin",
@@ -81,7 +68,7 @@ test "a bundle takes one of two seeds with the Flame, even if another tab has pl
   ]
 
   meanwhile = each("nothing", "heard", "unheard")
-  var slept = with_two_flames()
+  var slept = asked_by_gannet(hidden_flames)
   slept.sleep()
   if meanwhile != "nothing" {
     tab.store(:unsent, "seed-barrel", save_of(slept), is_heard: meanwhile == "heard")
@@ -97,12 +84,12 @@ test "a bundle takes one of two seeds with the Flame, even if another tab has pl
 
 test "a yes posts nothing if another tab has posted the other Flame, heard of or not" {
   set_time_limit(120s)
-  tab = pack_on(with_two_flames())
+  tab = pack_on(asked_by_gannet(hidden_flames))
   is_heard = each(true, false)
   other = if is_heard {
     open_tab("/", browser: "ours")
   } else {
-    visit(with_two_flames(), browser: "apart")
+    visit(asked_by_gannet(hidden_flames), browser: "apart")
   }
 
   for label in ["Passport No. 5", "Post seed No. 5"] { other.click(label) }
@@ -124,13 +111,13 @@ test "a yes posts nothing if another tab has posted the other Flame, heard of or
 
 test "nor if it has left, restored the very same island, taken the list down or sent the bundle" {
   set_time_limit(120s)
-  (tab, other) = (pack_on(with_two_flames()), open_tab("/", browser: "ours"))
+  (tab, other) = (pack_on(asked_by_gannet(hidden_flames)), open_tab("/", browser: "ours"))
   deed = each("leaves", "restores", "takes down", "sends")
   if deed == "leaves" {
     leave(other)
   } else if deed == "restores" {
     other.click("How to play")
-    other.add_file("copy.json", "application/json", backup.write(with_two_flames()))
+    other.add_file("copy.json", "application/json", backup.write(asked_by_gannet(hidden_flames)))
     other.type("Restore a copy", "copy.json")
     other.click("Restore")
   } else {
@@ -166,7 +153,7 @@ test "with nothing to pack, it says why" {
 
 test "nothing panics under random steps that begin at a bundle" {
   set_time_limit(120s)
-  tab = pack_on(with_two_flames())
+  tab = pack_on(asked_by_gannet(hidden_flames))
   tab.click(each("Post 3 parcels", "Cancel"))
   tab.run_random_steps(40)
   expect tab.count(css("h1")) == 1

@@ -1,6 +1,6 @@
 import test_tabs { BrowserTab, css, role }
-import ../rules/samples { parcel_of }
-import ../visits { new_island, open_code, visit }
+import ../rules/samples { new_island, parcel_of }
+import ../visits { open_code, visit }
 
 with test_tabs
 

@@ -1,11 +1,8 @@
 import test_tabs { BrowserTab, css, open_tab }
-import ../rules/samples { gannet, otter, parcel_in, parcel_of }
-import ../visits { forms_that_are, new_island, open_code, open_list_from, tally_of, visit }
+import ../rules/samples { flame, gannet, kettles_list, new_island, otter, parcel_of }
+import ../visits { forms_that_are, open_code, open_list_from, tally_of, visit }
 
 with test_tabs
-
-// Far Kettle Skerry's list on its first day, as in asking.tests.
-const kettles_list = "W4J3-222C-HCDH-GGH8-35A"
 
 fn heading(tab: BrowserTab) -> List<Text> { tab.texts(css(".list-heading h3, .list-heading p")) }
 
@@ -67,7 +64,7 @@ test "each form is ready, not ready or not here" {
     "Button eye", "Tendril leaf",
   ]
   expect tally_of(tab) == [0, 8, 0, 19]
-  open_code(tab, "SPEM-3925-594J-3PA9")
+  open_code(tab, flame)
   tab.click("Close")
   expect tally_of(tab) == [0, 14, 0, 13]
   for label in ["Garden", "Sow No. 4", "Barrel"] { tab.click(label) }

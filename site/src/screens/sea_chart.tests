@@ -1,6 +1,6 @@
 import test_tabs { BoundingBox, BrowserTab, css }
-import ../rules/samples { parcel_of }
-import ../visits { new_island, visit }
+import ../rules/samples { island_with, new_island, parcel_of }
+import ../visits { visit }
 
 with test_tabs
 
@@ -61,14 +61,11 @@ fn expect_to_zoom_out_to(tab: BrowserTab, islands: Int) {
 
 test "a chart of nineteen islands can be read, dragged and zoomed out, on a phone or a desk" {
   set_time_limit(120s)
-  var here = new_island()
-  for written in [
+  here = island_with([
     "SEKP-N8J7-223S-UZRA-7CT5-VPEP-ZHZU-FUF",
     "S9CD-H967-23YK-XV5E-FAP7-FQUZ-DW7M-RSU",
     "S3G9-3347-24YS-77PZ-BVTC-QJ8T-9MDZ-YSC",
-  ] {
-    _ = here.open(samples.parcel_in(written))
-  }
+  ])
 
   tab = open_chart(here, each(390, 1280), 800)
   expect tab.texts(css(".sea-chart h2 small")) == ["18 other islands"]

@@ -1,5 +1,6 @@
 import test_tabs { css, open_tab }
-import ../visits { new_island, saved_in, visit }
+import ../rules/samples { new_island }
+import ../visits { saved_in, visit }
 
 with test_tabs
 

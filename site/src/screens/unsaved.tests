@@ -1,7 +1,8 @@
 import random
 import test_tabs { BrowserTab, css, open_tab }
 import ../rules/backup
-import ../visits { leave, new_island, open_code, saved_in, visit }
+import ../rules/samples { flame, new_island }
+import ../visits { leave, open_code, saved_in, visit }
 import ../rules/island { Island }
 
 with test_tabs
@@ -16,7 +17,7 @@ test "every screen warns for as long as the latest move isn't saved" {
   set_time_limit(120s)
   tab = visit(new_island())
   tab.set_storage_full(true)
-  open_code(tab, "SPEM-3925-594J-3PA9")
+  open_code(tab, flame)
   tab.click("Close")
   for _ in 0..3 { tab.click("Sleep") }
   for place in places {

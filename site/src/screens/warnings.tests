@@ -7,23 +7,16 @@ import ../rules/island { Island }
 import ../rules/losses
 import ../rules/parcel { Kind, Parcel }
 import ../rules/register { Id }
-import ../rules/samples { list_from, parcel_in, parcel_of }
-import ../visits { new_island, open_code, save_of, saved_in, visit }
+import ../rules/samples {
+  heart_hiding_flame, island_with, list_from, new_island, parcel_of, round_hiding_flame,
+}
+import ../visits { open_code, save_of, saved_in, visit }
 
 with test_tabs
 
-// These two seeds hide the Flame petal, and have nothing else that the island lacks.
-const heart = "SKG7-72K4-2DHM-X2MX"
-const round = "SHE7-7274-2EHM-XJWC"
 const wants_flame = "W222-2222-4222-2222-YG5"
 
 const only_pollen_left = "It’s the last plant or seed with Flame petal. Only pollen would be left, and its seeds might not inherit that."
-
-fn island_with(codes: [Str]) -> Island {
-  var here = new_island()
-  for written in codes { _ = here.open(parcel_in(written)) }
-  here
-}
 
 // No. 4 is in flower in bed 4.
 fn island_growing(codes: [Str]) -> Island {
@@ -43,7 +36,7 @@ fn question_on(tab: BrowserTab) -> Text { tab.texts(css("dialog.confirm p")).joi
 
 test "digging up the last plant with a form asks, though its pollen is in a pod" {
   set_time_limit(120s)
-  tab = visit(island_growing([heart]))
+  tab = visit(island_growing([heart_hiding_flame]))
   click_each(tab, ["Cross bed 1", "Use pollen from No. 4", css("#bed-4 > .plain"), "Dig up"])
   expect question_on(tab) == only_pollen_left
   tab.click("Cancel")
@@ -64,7 +57,7 @@ fn expect_flame_held_back(tab: BrowserTab) {
 
 test "a bundle holds back the last seed with a form, though a pod has its pollen" {
   set_time_limit(120s)
-  tab = visit(island_growing([heart, round]))
+  tab = visit(island_growing([heart_hiding_flame, round_hiding_flame]))
   click_each(tab, ["Cross bed 1", "Use pollen from No. 4", css("#bed-4 > .plain"), "Dig up"])
   expect tab.count(css("dialog")) == 0 and tab.is_visible("Sow bed 4")
   expect_flame_held_back(tab)
@@ -72,7 +65,7 @@ test "a bundle holds back the last seed with a form, though a pod has its pollen
 
 test "so it does if a jar has the form, and posting that seed asks" {
   set_time_limit(120s)
-  tab = visit(island_with([round, "PHE7-7274-2EHM-XFT9"]))
+  tab = visit(island_with([round_hiding_flame, "PHE7-7274-2EHM-XFT9"]))
   expect_flame_held_back(tab)
   tab.click("Post seed No. 4")
   expect question_on(tab) == only_pollen_left
@@ -106,11 +99,13 @@ const midnight = "It’s the island’s only source of Midnight color."
 const flame_and_midnight = "It’s the island’s only source of Flame petal and Midnight color."
 
 // Nos. 4 and 5 both have the Flame petal, and No. 5 has the Midnight color too.
-fn with_two_flames() -> Island { island_with(["SPG7-7273-2322-2EK8", "SPP7-7273-2422-2NG7"]) }
+fn island_with_two_flames() -> Island {
+  island_with(["SPG7-7273-2322-2EK8", "SPP7-7273-2422-2NG7"])
+}
 
 test "a yes asks again if another tab has posted the other Flame meanwhile" {
   set_time_limit(120s)
-  (tab, other) = (visit(with_two_flames()), open_tab("/", browser: "ours"))
+  (tab, other) = (visit(island_with_two_flames()), open_tab("/", browser: "ours"))
   (screen, button, yes) = each(
     ("Barrel", "Post seed No. 5", "Post it anyway"),
     ("Passport No. 5", "Scatter", "Scatter anyway"),
@@ -129,7 +124,7 @@ test "a yes asks again if another tab has posted the other Flame meanwhile" {
 }
 
 test "a yes holds if another tab has only slept" {
-  (tab, other) = (visit(with_two_flames()), open_tab("/", browser: "ours"))
+  (tab, other) = (visit(island_with_two_flames()), open_tab("/", browser: "ours"))
   click_each(tab, ["Barrel", "Post seed No. 5"])
   other.click("Sleep")
   tab.click("Post it anyway")
@@ -138,7 +133,7 @@ test "a yes holds if another tab has only slept" {
 
 test "a yes does nothing, and asks nothing more, if another tab has restored the very same island" {
   set_time_limit(120s)
-  (tab, other) = (visit(with_two_flames()), open_tab("/", browser: "ours"))
+  (tab, other) = (visit(island_with_two_flames()), open_tab("/", browser: "ours"))
   click_each(tab, ["How to play", "Save a copy", "Close"])
   (screen, button, yes) = each(
     ("Barrel", "Post seed No. 5", "Post it anyway"),
@@ -152,13 +147,15 @@ test "a yes does nothing, and asks nothing more, if another tab has restored the
   other.click("Restore")
   tab.click(yes)
   expect tab.count(css("dialog")) == 0
-  expect saved_in(tab).tin == [3, 4] and saved_in(tab) == with_two_flames()
+  expect saved_in(tab).tin == [3, 4] and saved_in(tab) == island_with_two_flames()
 }
 
 test "a yes to losing a form holds though the pollen that was to be left has gone" {
   set_time_limit(120s)
-  (tab, other) =
-    (visit(island_with([round, "PHE7-7274-2EHM-XFT9"])), open_tab("/", browser: "ours"))
+  (tab, other) = (
+    visit(island_with([round_hiding_flame, "PHE7-7274-2EHM-XFT9"])),
+    open_tab("/", browser: "ours"),
+  )
   click_each(tab, ["Barrel", "Post seed No. 4"])
   expect question_on(tab) == only_pollen_left
   for bed in 1..=3 {
@@ -177,7 +174,7 @@ test "a yes to losing a form holds though the pollen that was to be left has gon
 
 test "a yes to digging up asks again if a pod has been set meanwhile" {
   set_time_limit(120s)
-  (tab, other) = (visit(island_growing([heart])), open_tab("/", browser: "ours"))
+  (tab, other) = (visit(island_growing([heart_hiding_flame])), open_tab("/", browser: "ours"))
   click_each(tab, [css("#bed-4 > .plain"), "Dig up"])
   expect question_on(tab) == "It’s the island’s only source of Flame petal."
   click_each(other, ["Cross bed 4", "Use pollen from No. 1"])
@@ -255,7 +252,7 @@ test "a yes to a trade asks again if it now costs more, and holds if it costs le
 }
 
 test "a tab that hasn't heard that the other Flame has gone still asks" {
-  var here = with_two_flames()
+  var here = island_with_two_flames()
   tab = visit(here)
   tab.click("Passport No. 4")
   here.scatter([4])
@@ -267,7 +264,7 @@ test "a tab that hasn't heard that the other Flame has gone still asks" {
 
 test "a double click on one yes doesn't answer the next question too" {
   set_time_limit(120s)
-  var here = with_two_flames()
+  var here = island_with_two_flames()
   tab = visit(here)
   click_each(tab, ["Barrel", "Post seed No. 5"])
   here.scatter([3])
