@@ -1,6 +1,9 @@
 import test_tabs { BrowserTab, css, open_tab }
 import ./rules/samples { flame, new_island, parcel_of }
-import ./visits { leave, save_of, visit }
+import ./visits {
+  click_each, leave, open_code, replace_unheard, save_of, save_text_in, second_tab, storage_key,
+  store_save, visit,
+}
 
 with test_tabs
 
@@ -18,11 +21,11 @@ test "a player sails on to another island, settles, and is still there after a r
 test "a save that can't be read is reported, and kept" {
   tab = open_tab("/")
   expect tab.count(css(".alert")) == 0
-  tab.store(:unsent, "seed-barrel", "\{broken")
+  store_save(tab, "\{broken")
   tab.reload()
   expect tab.has_text(css(".alert"), "can’t be read")
   tab.click("Settle here")
-  expect tab.stored(:unsent, "seed-barrel.unread") == "\{broken"
+  expect tab.stored(:unsent, "{storage_key}.unread") == "\{broken"
 }
 
 test "an island is left only if the player says yes" {
@@ -68,19 +71,15 @@ test "nothing panics under random clicks, typing and reloads" {
 test "a code isn't used up if the island can't be saved" {
   tab = visit(new_island())
   tab.set_storage_full(true)
-  tab.click("Barrel")
-  tab.type("A friend’s code", flame)
-  tab.click("Open")
+  open_code(tab, flame)
   tab.set_storage_full(false)
   tab.reload()
-  tab.click("Barrel")
-  tab.type("A friend’s code", flame)
-  tab.click("Open")
+  open_code(tab, flame)
   expect tab.texts(css(".postcard h3")) == ["Freckled Coral Flame"]
 }
 
 test "a popup closes when another tab leaves the island" {
-  (first, second) = (visit(new_island()), open_tab("/", browser: "ours"))
+  (first, second) = (visit(new_island()), second_tab())
   first.click("Cross bed 1")
   leave_and_settle_again(second)
   expect first.count(css("dialog")) == 0 and first.texts(css("h1")) == second.texts(css("h1"))
@@ -92,22 +91,21 @@ fn leave_and_settle_again(tab: BrowserTab) {
 }
 
 test "a yes to leaving one island doesn't erase the next, which another tab has settled" {
-  (first, second) = (visit(new_island()), open_tab("/", browser: "ours"))
+  (first, second) = (visit(new_island()), second_tab())
   first.click("How to play")
   first.click("Leave this island for good")
   leave_and_settle_again(second)
-  saved = second.stored(:unsent, "seed-barrel")
+  saved = save_text_in(second)
   first.click("Leave")
-  expect first.stored(:unsent, "seed-barrel") == saved
+  expect save_text_in(first) == saved
 }
 
 test "nor does it take the player from the barrel, or clear what they've typed" {
   tab = visit(new_island())
   tab.click("Barrel")
   tab.type("A friend’s code", "SPEM")
-  for label in ["How to play", "Leave this island for good"] { tab.click(label) }
-  saved = save_of(new_island()).replace(`{"island"`, `{"landing":7,"island"`)
-  tab.store(:unsent, "seed-barrel", saved, is_heard: false)
+  click_each(tab, ["How to play", "Leave this island for good"])
+  replace_unheard(tab, new_island())
   tab.click("Leave")
   expect tab.value("A friend’s code") == "SPEM"
 }
@@ -117,12 +115,10 @@ test "a yes to scattering one island's seeds doesn't scatter a gift on the next"
   here.pollinate(0, 0)
   here.sleep()
   _ = here.harvest(0, [0, 0, 0])
-  (first, second) = (visit(here), open_tab("/", browser: "ours"))
+  (first, second) = (visit(here), second_tab())
   first.click("Scatter 3 spare seeds")
   leave_and_settle_again(second)
-  second.click("Barrel")
-  second.type("A friend’s code", flame)
-  second.click("Open")
+  open_code(second, flame)
   first.click("Scatter")
   expect first.texts(css(".seeds h2 small")) == ["1 seed"]
 }
@@ -130,7 +126,7 @@ test "a yes to scattering one island's seeds doesn't scatter a gift on the next"
 test "settling just after another tab has settled keeps that tab's island" {
   tab = open_tab("/")
   expect tab.texts(css(".landfall h2")) != ["Far Kettle Skerry"]
-  tab.store(:unsent, "seed-barrel", save_of(new_island()), is_heard: false)
+  store_save(tab, save_of(new_island()), is_heard: false)
   tab.click("Settle here")
   expect tab.texts(css("h1")) == ["Far Kettle Skerry"]
   expect open_tab("/").texts(css("h1")) == ["Far Kettle Skerry"]
@@ -152,13 +148,13 @@ test "a yes to leaving doesn't erase an island that this tab hasn't heard of yet
   tab.click("How to play")
   tab.click("Leave this island for good")
   saved = save_from_another_browser()
-  tab.store(:unsent, "seed-barrel", saved, is_heard: false)
+  store_save(tab, saved, is_heard: false)
   tab.click("Leave")
-  expect tab.stored(:unsent, "seed-barrel") == saved
+  expect save_text_in(tab) == saved
 }
 
 fn save_from_another_browser() -> Text {
   tab = open_tab("/", browser: "theirs")
   tab.click("Settle here")
-  tab.stored(:unsent, "seed-barrel") else panic("it has just settled")
+  save_text_in(tab) else panic("it has just settled")
 }

@@ -1,6 +1,6 @@
 import test_tabs { BrowserTab, css }
 import ../rules/samples { flame, kettles_list, new_island, parcel_of }
-import ../visits { open_code, visit }
+import ../visits { click_each, open_code, visit }
 
 with test_tabs
 
@@ -38,10 +38,8 @@ test "a list leaves out what the island carries or has pressed, and regains what
   tab.click("Close")
   second = forms_asked_for(tab)
   expect second.size == 19
-  for label in ["Garden", "Sow No. 4", "Sleep", "Water bed 4", "Sleep"] { tab.click(label) }
-  for label in ["Bed 4: Freckled Coral Flame", "Dig up", "Dig up anyway", "Herbarium"] {
-    tab.click(label)
-  }
+  click_each(tab, ["Garden", "Sow No. 4", "Sleep", "Water bed 4", "Sleep"])
+  click_each(tab, ["Bed 4: Freckled Coral Flame", "Dig up", "Dig up anyway", "Herbarium"])
 
   third = forms_asked_for(tab)
   expect third.size == 22
@@ -53,7 +51,7 @@ test "an island with every gene has nothing to ask for, and gets no code" {
   var here = new_island()
   for pair in ["01 ", "23 ", "45 "] { _ = here.open(parcel_of(:seed, pair.repeat(6), [0])) }
   tab = visit(here)
-  for label in ["Herbarium", "Ask a friend"] { tab.click(label) }
+  click_each(tab, ["Herbarium", "Ask a friend"])
   expect tab.has_text(css(".asking"), "There’s nothing to ask for.")
   expect tab.count(css(".asking .code, .asking .row")) == 0
 }

@@ -3,16 +3,12 @@ import ../rules/isles { Isle }
 import ../rules/samples {
   flame, gannet, list_from, new_island, otter, parcel_in, parcel_of, wild_3,
 }
-import ../visits { forms_that_are, open_code, open_list_from, rows_of, tally_of, visit }
+import ../visits {
+  click_each, forms_that_are, open_code, open_list_from, post_and_close, restore, rows_of,
+  save_a_copy, save_text_in, tally_of, visit,
+}
 
 with test_tabs
-
-fn post(tab: BrowserTab, label: Str) -> Text {
-  tab.click(label)
-  written = tab.texts(css(".code.written"))[0]
-  tab.click("Close")
-  written
-}
 
 test "with no friend chosen, the barrel lists pollen, the tin and wild seed, with its gold marks" {
   tab = visit(new_island())
@@ -21,7 +17,7 @@ test "with no friend chosen, the barrel lists pollen, the tin and wild seed, wit
   expect rows_of(tab)
     == ["pollen 1", "pollen 2", "pollen 3", "seed 4", "seed 1", "seed 2", "seed 3"]
   expect tab.texts(css(".outgoing .label.new")).has("New: Flame petal")
-  expect post(tab, "Post seed No. 3") == wild_3 and rows_of(tab).has("seed 3")
+  expect post_and_close(tab, "Post seed No. 3") == wild_3 and rows_of(tab).has("seed 3")
 }
 
 test "posting a row marks its forms for that friend alone, and that lasts" {
@@ -34,7 +30,7 @@ test "posting a row marks its forms for that friend alone, and that lasts" {
     "Shows Button eye", "Hides Tendril leaf",
   ]
   expect tab.count(css(".outgoing .label.new, .outgoing .label.hides")) == 0
-  expect post(tab, "Post seed No. 3") == wild_3
+  expect post_and_close(tab, "Post seed No. 3") == wild_3
   expect rows_of(tab) == ["seed 1", "seed 2", "pollen 1", "pollen 2"]
   tab.click(css(".sent .form:last-child button"))
   expect tab.copied() == wild_3
@@ -43,10 +39,8 @@ test "posting a row marks its forms for that friend alone, and that lasts" {
   tab.reload()
   expect_both_lists(tab)
 
-  for label in ["How to play", "Save a copy"] { tab.click(label) }
   phone = open_tab("/", browser: "phone")
-  phone.add_file("copy.json", "application/json", tab.downloads()[0].body)
-  phone.type("Restore a copy", "copy.json")
+  restore(phone, save_a_copy(tab).body)
   expect_both_lists(phone)
 }
 
@@ -64,11 +58,11 @@ test "marks outlast the same list, but not a later one, which shuts out the earl
   set_time_limit(120s)
   tab = visit(new_island())
   open_list_from(tab, gannet())
-  for label in ["Post seed No. 3", "Post seed No. 1"] { _ = post(tab, label) }
+  for label in ["Post seed No. 3", "Post seed No. 1"] { _ = post_and_close(tab, label) }
   tab.type("Friend", "None chosen (1 pinned)")
-  saved = tab.stored(:unsent, "seed-barrel")
+  saved = save_text_in(tab)
   open_list_from(tab, gannet())
-  expect tally_of(tab) == [7, 1, 0, 19] and tab.stored(:unsent, "seed-barrel") == saved
+  expect tally_of(tab) == [7, 1, 0, 19] and save_text_in(tab) == saved
 
   var later = gannet()
   _ = later.open(parcel_in(wild_3))
@@ -100,15 +94,15 @@ test "a row warns of an only source, and marks nothing unless it's posted" {
   tab.click("Cancel")
   expect tally_of(tab) == [0, 14, 0, 13]
   tab.click("Post seed No. 4")
-  _ = post(tab, "Post it anyway")
+  _ = post_and_close(tab, "Post it anyway")
   expect tally_of(tab) == [8, 6, 0, 13]
 }
 
 test "posting from a passport marks nothing, even with a friend chosen" {
   tab = visit(new_island())
   open_list_from(tab, gannet())
-  for label in ["Garden", "Passport No. 3"] { tab.click(label) }
-  expect post(tab, each("Post seed No. 3", "Post pollen from No. 3")).size == 19
+  click_each(tab, ["Garden", "Passport No. 3"])
+  expect post_and_close(tab, each("Post seed No. 3", "Post pollen from No. 3")).size == 19
   tab.click("Barrel")
   expect tally_of(tab) == [0, 8, 0, 19]
 }

@@ -1,6 +1,6 @@
 import test_tabs { css }
 import ../rules/samples { new_island, parcel_of }
-import ../visits { visit }
+import ../visits { save_text_in, visit }
 
 with test_tabs
 
@@ -46,10 +46,10 @@ test "each source of pollen says what it could bring, with the best first" {
 
 test "a cross that's given up changes nothing" {
   tab = visit(new_island())
-  saved = tab.stored(:unsent, "seed-barrel")
+  saved = save_text_in(tab)
   tab.click("Cross bed 1")
   tab.press("escape")
-  expect tab.count(css("dialog")) == 0 and tab.stored(:unsent, "seed-barrel") == saved
+  expect tab.count(css("dialog")) == 0 and save_text_in(tab) == saved
 }
 
 test "a seed goes in the bed that was chosen, and its new forms are announced when it blooms" {

@@ -1,23 +1,14 @@
 import json
 import test_tabs { BrowserTab, TestFile, css, open_tab }
 import ../rules/samples { flame, gannet, new_island, save_from_day_5 }
-import ../visits { leave, open_code, open_list_from, save_of, visit }
+import ../visits {
+  click_each, leave, open_code, open_list_from, restore, save_a_copy, save_of, save_text_in,
+  second_tab, store_save, visit,
+}
 
 with test_tabs
 
 const refusal = "That file isn’t a whole copy of an island, so nothing has changed."
-
-fn save_a_copy(tab: BrowserTab) -> TestFile {
-  tab.click("How to play")
-  tab.click("Save a copy")
-  tab.click("Close")
-  tab.downloads().last() else panic("nothing was downloaded")
-}
-
-fn restore(tab: BrowserTab, contents: [u8]) {
-  tab.add_file("chosen.json", "application/json", contents)
-  tab.type("Restore a copy", "chosen.json")
-}
 
 test "a copy is one file, which is named for the island and its day" {
   var here = new_island()
@@ -32,9 +23,7 @@ test "a copy is restored on the first screen of another browser, with no questio
   set_time_limit(120s)
   ours = visit(new_island())
   open_code(ours, flame)
-  for label in ["To the garden", "Cross bed 1", "Use pollen from No. 2", "Sleep", "Jetty"] {
-    ours.click(label)
-  }
+  click_each(ours, ["To the garden", "Cross bed 1", "Use pollen from No. 2", "Sleep", "Jetty"])
 
   file = save_a_copy(ours)
 
@@ -70,7 +59,7 @@ test "restoring over an island asks first, and merges nothing" {
   tab = visit(new_island())
   file = save_a_copy(tab)
   open_code(tab, flame)
-  for label in ["To the garden", "Sleep", "Sleep", "How to play"] { tab.click(label) }
+  click_each(tab, ["To the garden", "Sleep", "Sleep", "How to play"])
   restore(tab, file.body)
   expect tab.has_text(css("dialog.confirm"), "Replace Far Kettle Skerry on day 3?")
   expect tab.has_text(css("dialog.confirm"), "The copy is of Far Kettle Skerry on day 1.")
@@ -105,7 +94,7 @@ test "a file that isn't a whole and honest copy is refused, and nothing changes"
   expect with_a_new_gene != good
 
   tab = visit(here)
-  saved = tab.stored(:unsent, "seed-barrel")
+  saved = save_text_in(tab)
   tab.click("How to play")
   picture: List<u8> = [0x89, 'P', 'N', 'G', 13, 10, 26, 10, 0, 0, 0, 13]
   texts: List<Text> = ["", good[..good.size / 2], "\{}", "\{\"island\":null}", with_a_new_gene]
@@ -116,7 +105,7 @@ test "a file that isn't a whole and honest copy is refused, and nothing changes"
   }
 
   tab.reload()
-  expect tab.stored(:unsent, "seed-barrel") == saved and tab.texts(css(".day")) == ["Day 2"]
+  expect save_text_in(tab) == saved and tab.texts(css(".day")) == ["Day 2"]
 }
 
 test "on a phone, five bad files leave one refusal, which goes when a good one is chosen" {
@@ -140,7 +129,7 @@ test "the first screen refuses a bad file too, and How to play doesn't repeat th
   tab = open_tab("/")
   restore(tab, "bad file")
   expect tab.texts(css(".bad-copy")) == [refusal]
-  for label in ["Settle here", "How to play"] { tab.click(label) }
+  click_each(tab, ["Settle here", "How to play"])
   expect tab.count(css(".bad-copy")) == 0
 }
 
@@ -159,7 +148,7 @@ test "a refusal of an opened code goes when an earlier copy is restored" {
 
 test "a yes doesn't carry over to an island that another tab has settled or restored" {
   set_time_limit(120s)
-  (first, second) = (visit(new_island()), open_tab("/", browser: "ours"))
+  (first, second) = (visit(new_island()), second_tab())
   first.click("How to play")
   answer = each("Restore", "Leave")
   if answer == "Restore" {
@@ -178,9 +167,9 @@ test "a yes doesn't carry over to an island that another tab has settled or rest
     second.click("Restore")
   }
 
-  saved = second.stored(:unsent, "seed-barrel")
+  saved = save_text_in(second)
   first.click(answer)
-  expect first.stored(:unsent, "seed-barrel") == saved
+  expect save_text_in(first) == saved
   if answer == "Restore" {
     expect first.has_text(css(".toast"), "the copy wasn’t restored")
   }
@@ -188,7 +177,7 @@ test "a yes doesn't carry over to an island that another tab has settled or rest
 
 test "a yes still holds if another tab has only played on" {
   set_time_limit(120s)
-  (first, second) = (visit(new_island()), open_tab("/", browser: "ours"))
+  (first, second) = (visit(new_island()), second_tab())
   first.click("How to play")
   restore(first, backup.write(gannet()))
   second.click("Sleep")
@@ -200,9 +189,9 @@ test "a yes still holds if another tab has only played on" {
 
 test "the first screen asks too, if another tab has just settled" {
   tab = open_tab("/")
-  tab.store(:unsent, "seed-barrel", save_of(new_island()), is_heard: false)
+  store_save(tab, save_of(new_island()), is_heard: false)
   restore(tab, backup.write(gannet()))
   expect tab.has_text(css("dialog.confirm"), "Replace Far Kettle Skerry on day 1?")
   tab.click("Cancel")
-  expect tab.stored(:unsent, "seed-barrel") == save_of(new_island())
+  expect save_text_in(tab) == save_of(new_island())
 }

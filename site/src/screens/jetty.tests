@@ -1,6 +1,6 @@
 import test_tabs { css, open_tab }
 import ../rules/samples { new_island, parcel_of }
-import ../visits { visit }
+import ../visits { save_text_in, second_tab, visit }
 
 with test_tabs
 
@@ -81,14 +81,14 @@ test "a trade isn't made if another tab changes the offer while the player is be
   here.pollinate(0, 0)
   here.sleep()
   _ = here.harvest(0, [0, 0, 0])
-  (first, second) = (visit(here), open_tab("/", browser: "ours"))
+  (first, second) = (visit(here), second_tab())
   for tab in [first, second] { tab.click("Jetty") }
   first.click("Trade No. 5")
   second.click(each("Trade No. 8", "Sleep"))
-  saved = second.stored(:unsent, "seed-barrel")
+  saved = save_text_in(second)
   first.click("Trade it anyway")
   expect first.is_visible("Things have changed, so that trade wasn’t made.")
-  expect first.stored(:unsent, "seed-barrel") == saved
+  expect save_text_in(first) == saved
 }
 
 test "a sailor leaves on the night that they said" {

@@ -2,7 +2,10 @@ import test_tabs { BrowserTab, css, open_tab }
 import ../rules/backup
 import ../rules/island { Island }
 import ../rules/samples { flame, gannet, new_island, parcel_in, parcel_of, wild_3 }
-import ../visits { forms_that_are, open_code, open_list_from, rows_of, save_of, tally_of, visit }
+import ../visits {
+  click_each, forms_that_are, open_code, open_list_from, post_and_close, question_on,
+  replace_unheard, restore, rows_of, save_a_copy, save_of, second_tab, store_save, tally_of, visit,
+}
 
 with test_tabs
 
@@ -16,8 +19,8 @@ fn at_the_barrel(here: Island) -> BrowserTab {
   tab
 }
 
-fn second_tab() -> BrowserTab {
-  tab = open_tab("/", browser: "ours")
+fn second_tab_at_the_barrel() -> BrowserTab {
+  tab = second_tab()
   tab.click("Barrel")
   tab
 }
@@ -38,18 +41,11 @@ fn with_seeds_opened(count: Int) -> Island {
   here
 }
 
-fn post(tab: BrowserTab, label: Str) {
-  tab.click(label)
-  tab.click("Close")
-}
-
 fn codes_in(tab: BrowserTab) -> List<Text> { tab.texts(css(".logbook .code")) }
 
 fn column_of(tab: BrowserTab, number: Int) -> List<Text> {
   tab.texts(css(".logbook td:nth-child({number})"))
 }
-
-fn question_in(tab: BrowserTab) -> Text { tab.texts(css("dialog.confirm p")).join(" ") }
 
 fn passport_4(tab: BrowserTab) -> List<Text> {
   tab.click(css(`.outgoing [aria-label="Passport No. 4"]`))
@@ -58,14 +54,9 @@ fn passport_4(tab: BrowserTab) -> List<Text> {
   shown
 }
 
-fn restore(tab: BrowserTab, written: [u8]) {
-  tab.add_file("copy.json", "application/json", written)
-  tab.type("Restore a copy", "copy.json")
-}
-
 test "rows go at once, and stay gone after a reload, in another tab and in a copy" {
   set_time_limit(120s)
-  (tab, other) = (at_the_barrel(with_three_rows()), second_tab())
+  (tab, other) = (at_the_barrel(with_three_rows()), second_tab_at_the_barrel())
   passport = passport_4(tab)
   for label in ["Remove posted pollen {pollen_1}", "Remove opened seed {flame}"] {
     tab.click(label)
@@ -78,9 +69,8 @@ test "rows go at once, and stay gone after a reload, in another tab and in a cop
   tab.click("Barrel")
   expect codes_in(tab) == [wild_3]
 
-  for label in ["How to play", "Save a copy"] { tab.click(label) }
   phone = open_tab("/", browser: "phone")
-  restore(phone, tab.downloads()[0].body)
+  restore(phone, save_a_copy(tab).body)
   open_code(phone, flame)
   expect codes_in(phone) == [wild_3]
   expect phone.texts(css("#refusal"))
@@ -91,9 +81,9 @@ test "a seed that was posted from the tin goes only after a yes, and its code st
   set_time_limit(120s)
   tab = visit(new_island())
   open_code(tab, flame)
-  for label in ["Close", "Post seed No. 4", "Post it anyway", "Close"] { tab.click(label) }
+  click_each(tab, ["Close", "Post seed No. 4", "Post it anyway", "Close"])
   tab.click("Remove posted seed {forwarded}")
-  expect question_in(tab).contains(forwarded)
+  expect question_on(tab).contains(forwarded)
   tab.click("Cancel")
   expect codes_in(tab) == [flame, forwarded]
   tab.click("Remove posted seed {forwarded}")
@@ -112,9 +102,9 @@ test "a seed that was posted from the tin goes only after a yes, and its code st
 test "posting again brings a removed row back, with its code and today's day" {
   set_time_limit(120s)
   tab = at_the_barrel(new_island())
-  for label in ["Post pollen from No. 1", "Post seed No. 3"] { post(tab, label) }
-  for label in ["Remove posted pollen {pollen_1}", "Sleep", "Sleep"] { tab.click(label) }
-  for label in ["Post pollen from No. 1", "Post seed No. 3"] { post(tab, label) }
+  for label in ["Post pollen from No. 1", "Post seed No. 3"] { _ = post_and_close(tab, label) }
+  click_each(tab, ["Remove posted pollen {pollen_1}", "Sleep", "Sleep"])
+  for label in ["Post pollen from No. 1", "Post seed No. 3"] { _ = post_and_close(tab, label) }
   expect codes_in(tab) == [pollen_1, wild_3] and column_of(tab, 5) == ["3", "1"]
 }
 
@@ -123,7 +113,7 @@ test "when its last page empties, the log shows the one before, in the same orde
   tab = visit(with_seeds_opened(26))
   tab.click("Chart")
   chart = tab.texts(css("main"))
-  for label in ["Barrel", "Flower", "Next page"] { tab.click(label) }
+  click_each(tab, ["Barrel", "Flower", "Next page"])
   tab.resize(390, 800)
   last = column_of(tab, 1)
   expect last.size == 1 and not tab.overflows_horizontally(css("html"))
@@ -136,7 +126,7 @@ test "when its last page empties, the log shows the one before, in the same orde
   expect not tab.overflows_horizontally(css(".logbook :has(> table)"))
 
   // It doesn't go back to the second page once there is one again.
-  post(tab, "Post pollen from No. 1")
+  _ = post_and_close(tab, "Post pollen from No. 1")
   expect column_of(tab, 1) == (flowers + ["Veined Orchid Round"]).sorted()[..25]
   tab.click("Garden")
   expect tab.texts(css(".seeds h2 small")) == ["26 seeds"]
@@ -150,7 +140,7 @@ const copy_with_three_rows: Str = embed "../older_copy.json"
 test "a copy from before rows could be removed has them all, and a keyboard removes each" {
   set_time_limit(120s)
   tab = open_tab("/")
-  restore(tab, copy_with_three_rows.bytes)
+  restore(tab, copy_with_three_rows)
   tab.click("Barrel")
   expect codes_in(tab) == [flame, wild_3, pollen_1]
 
@@ -169,7 +159,7 @@ test "a removed row's forms are no longer marked sent, and the log says so first
   tab = visit(new_island())
   open_list_from(tab, gannet())
   expect not tab.is_visible(marks_warning)
-  for label in ["Post seed No. 3", "Post seed No. 1"] { post(tab, label) }
+  for label in ["Post seed No. 3", "Post seed No. 1"] { _ = post_and_close(tab, label) }
   expect tally_of(tab) == [7, 1, 0, 19] and tab.is_visible(marks_warning)
   tab.click("Remove posted seed {wild_3}")
   expect forms_that_are(tab, "ready") == ["Heart petal", "Coral color", "Tendril leaf"]
@@ -180,17 +170,16 @@ test "a question stays while another tab pushes its row onto the next page" {
   set_time_limit(120s)
   var here = with_seeds_opened(24)
   _ = here.post_seed(3)
-  (tab, other) = (at_the_barrel(here), second_tab())
+  (tab, other) = (at_the_barrel(here), second_tab_at_the_barrel())
   tab.click(css(".logbook tr:last-child .remove"))
-  post(other, "Post pollen from No. 1")
+  _ = post_and_close(other, "Post pollen from No. 1")
   tab.click(css("dialog button", text: "Remove"))
   expect codes_in(tab).size == 25 and column_of(tab, 2)[23..] == ["Opened seed", "Posted pollen"]
 }
 
 test "a row isn't removed from an island that has replaced the one on the screen" {
   tab = at_the_barrel(with_three_rows())
-  saved = save_of(with_three_rows()).replace(`{"island"`, `{"landing":7,"island"`)
-  tab.store(:unsent, "seed-barrel", saved, is_heard: false)
+  replace_unheard(tab, with_three_rows())
   tab.click("Remove opened seed {flame}")
   expect codes_in(tab) == [flame, wild_3, pollen_1]
 }
@@ -220,11 +209,11 @@ test "clearing the log says what will go, and waits for a yes" {
   set_time_limit(120s)
   tab = at_the_barrel(with_four_rows())
   tab.press_in("Clear the log", "enter")
-  expect question_in(tab)
+  expect question_on(tab)
     == "4 rows will go, including 1 seed posted from your tin. Such a seed exists only as its code, so send that first."
   tab.click("Cancel")
   expect codes_in(tab) == [flame, forwarded, wild_3, pollen_1] and tab.is_focused("Clear the log")
-  for label in ["Clear the log", "Clear"] { tab.click(label) }
+  click_each(tab, ["Clear the log", "Clear"])
   expect tab.is_visible("Nothing in the log.") and not tab.is_visible("Clear the log")
   expect tab.is_focused(css(".logbook"))
 }
@@ -233,9 +222,9 @@ test "clearing takes the rows on every page, and warns of the marks that go with
   set_time_limit(120s)
   tab = visit(with_seeds_opened(26))
   open_list_from(tab, gannet())
-  post(tab, "Post seed No. 3")
+  _ = post_and_close(tab, "Post seed No. 3")
   tab.click("Clear the log")
-  expect question_in(tab)
+  expect question_on(tab)
     == "27 rows will go, and none is a seed posted from your tin. {marks_warning}"
   expect tally_of(tab)[0] == 6
   tab.click("Clear")
@@ -247,11 +236,11 @@ test "a row that another tab adds while it asks stays, heard of or not" {
   tab = at_the_barrel(with_four_rows())
   tab.click("Clear the log")
   if each("heard", "unheard") == "heard" {
-    post(second_tab(), "Post seed No. 1")
+    _ = post_and_close(second_tab_at_the_barrel(), "Post seed No. 1")
   } else {
     var later = with_four_rows()
     _ = later.post_seed(0)
-    tab.store(:unsent, "seed-barrel", save_of(later), is_heard: false)
+    store_save(tab, save_of(later), is_heard: false)
   }
 
   tab.click("Clear")
@@ -260,20 +249,20 @@ test "a row that another tab adds while it asks stays, heard of or not" {
 
 test "so does one that it removes and posts again, on the same day" {
   set_time_limit(120s)
-  (tab, other) = (at_the_barrel(with_four_rows()), second_tab())
+  (tab, other) = (at_the_barrel(with_four_rows()), second_tab_at_the_barrel())
   tab.click("Clear the log")
   other.click("Remove posted pollen {pollen_1}")
-  post(other, "Post pollen from No. 1")
+  _ = post_and_close(other, "Post pollen from No. 1")
   tab.click("Clear")
   expect codes_in(tab) == [pollen_1]
 }
 
 test "a yes removes nothing from a copy that another tab has restored meanwhile" {
   set_time_limit(120s)
-  (tab, other) = (at_the_barrel(with_four_rows()), second_tab())
+  (tab, other) = (at_the_barrel(with_four_rows()), second_tab_at_the_barrel())
   tab.click(each("Clear the log", "Remove posted seed {forwarded}"))
   other.click("How to play")
-  restore(other, backup.write(with_four_rows()).bytes)
+  restore(other, backup.write(with_four_rows()))
   other.click("Restore")
   tab.click(css("dialog .danger"))
   expect codes_in(tab) == [flame, forwarded, wild_3, pollen_1]

@@ -2,7 +2,7 @@ import random
 import test_tabs { BrowserTab, css, open_tab }
 import ../rules/code
 import ../rules/samples { flame, gannet, new_island, parcel_in, parcel_of }
-import ../visits { open_code, saved_in, visit }
+import ../visits { click_each, open_code, save_text_in, saved_in, second_tab, visit }
 
 with test_tabs
 
@@ -39,15 +39,15 @@ test "a code gives nothing the second time, however it's spelled, even after a r
   tab.click("Sow No. 4")
   tab.click("Sleep")
   tab.reload()
-  saved = tab.stored(:unsent, "seed-barrel")
+  saved = save_text_in(tab)
   open_code(tab, each(flame, " spem 3925594j3pa9 ", "https://example.com/#SPEM-3925-594J-3PA9"))
   expect tab.texts(css("#refusal"))
     == ["You opened this parcel on day 2, and there’s nothing left in it."]
-  expect tab.stored(:unsent, "seed-barrel") == saved
+  expect save_text_in(tab) == saved
 }
 
 test "two tabs of one island can't both open a code" {
-  (first, second) = (visit(new_island()), open_tab("/", browser: "ours"))
+  (first, second) = (visit(new_island()), second_tab())
   for tab in [first, second] {
     tab.click("Barrel")
     tab.type("A friend’s code", flame)
@@ -79,7 +79,7 @@ test "a mistyped character is marked, and the code opens once it's mended" {
 test "part of a code opens nothing, and nor do two codes or links that are pasted together" {
   set_time_limit(120s)
   tab = visit(new_island())
-  saved = tab.stored(:unsent, "seed-barrel")
+  saved = save_text_in(tab)
   tab.click("Barrel")
   for text in [
     "SPEM-3925-594J",
@@ -90,7 +90,7 @@ test "part of a code opens nothing, and nor do two codes or links that are paste
     expect tab.texts(css("#refusal")) == [wrong_length]
   }
 
-  expect tab.stored(:unsent, "seed-barrel") == saved
+  expect save_text_in(tab) == saved
 }
 
 test "a code opens after a mail program has touched it, and only once" {
@@ -186,7 +186,7 @@ test "following a link with two codes marks the # between them" {
 test "if several links are waiting, the first screen goes by the last, and then none opens" {
   tab = open_tab("/#https://example.org/#{flame}#W4J3-222C-HCDH-GGH8-35A")
   expect tab.has_text(css(".alert"), "A friend has sent you a want list.")
-  for label in ["Settle here", "Open"] { tab.click(label) }
+  click_each(tab, ["Settle here", "Open"])
   expect tab.texts(css("#refusal")) == [wrong_length]
 }
 
@@ -272,7 +272,7 @@ test "a touched code that's also wrong opens nothing, and the right character is
 test "a letter that codes never use isn't taken for the one that it looks like" {
   set_time_limit(120s)
   tab = friends_tab()
-  saved = tab.stored(:unsent, "seed-barrel")
+  saved = save_text_in(tab)
 
   // This is the third code in rules/sent_codes.tests. The last stand-in for its Q is Cyrillic.
   for wrong in ["0", "1", "I", "L", "O", "Ԛ"] {
@@ -280,7 +280,7 @@ test "a letter that codes never use isn't taken for the one that it looks like" 
     expect tab.texts(css(".proofread mark")) == [wrong]
   }
 
-  expect tab.stored(:unsent, "seed-barrel") == saved
+  expect save_text_in(tab) == saved
   open_code(tab, "S48C-GM34-8X4B-QM2X")
   expect tab.texts(css(".postcard .eyebrow")) == ["seed from Far Turtle Light"]
 }

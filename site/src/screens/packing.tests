@@ -3,7 +3,10 @@ import ../rules/backup
 import ../rules/parcel { Kind }
 import ../rules/samples { asked_by_gannet, flame, gannet, hidden_flames, new_island, parcel_of }
 import ../rules/wants { WantList }
-import ../visits { leave, rows_of, save_of, tally_of, visit }
+import ../visits {
+  click_each, leave, restore, rows_of, save_of, save_text_in, second_tab, store_save, tally_of,
+  visit,
+}
 
 with test_tabs
 
@@ -33,11 +36,11 @@ test "a bundle holds back what's only in a last seed, until that blooms" {
     "Held back: Flame petal, Peacock marking, Simple crown, Starfish eye, Whiskers eye and Blade leaf.",
   ]
   tab.click("Cancel")
-  expect tab.stored(:unsent, "seed-barrel") == save_of(asked_by_gannet([flame]))
+  expect save_text_in(tab) == save_of(asked_by_gannet([flame]))
 
-  for label in ["Garden", "Sow No. 4", "Sleep", "Water bed 4", "Sleep", "Barrel", "Pack a bundle"] {
-    tab.click(label)
-  }
+  click_each(tab, [
+    "Garden", "Sow No. 4", "Sleep", "Water bed 4", "Sleep", "Barrel", "Pack a bundle",
+  ])
 
   expect preview(tab)
     == ["No. 4 · Pollen", "No. 3 · Wild seed", "No. 1 · Wild seed", "No seed will leave your tin."]
@@ -71,7 +74,7 @@ test "a bundle takes one of two seeds with the Flame, even if another tab has pl
   var slept = asked_by_gannet(hidden_flames)
   slept.sleep()
   if meanwhile != "nothing" {
-    tab.store(:unsent, "seed-barrel", save_of(slept), is_heard: meanwhile == "heard")
+    store_save(tab, save_of(slept), is_heard: meanwhile == "heard")
   }
 
   tab.click("Post 3 parcels")
@@ -87,18 +90,18 @@ test "a yes posts nothing if another tab has posted the other Flame, heard of or
   tab = pack_on(asked_by_gannet(hidden_flames))
   is_heard = each(true, false)
   other = if is_heard {
-    open_tab("/", browser: "ours")
+    second_tab()
   } else {
     visit(asked_by_gannet(hidden_flames), browser: "apart")
   }
 
-  for label in ["Passport No. 5", "Post seed No. 5"] { other.click(label) }
-  saved = other.stored(:unsent, "seed-barrel") else panic("it has posted")
-  if not is_heard { tab.store(:unsent, "seed-barrel", saved, is_heard: false) }
+  click_each(other, ["Passport No. 5", "Post seed No. 5"])
+  saved = save_text_in(other) else panic("it has posted")
+  if not is_heard { store_save(tab, saved, is_heard: false) }
 
   tab.click("Post 3 parcels")
   expect tab.texts(css(".toast")) == [nothing_posted] and tab.count(css("dialog")) == 0
-  expect tab.stored(:unsent, "seed-barrel") == saved and rows_of(tab)[0] == "seed 4"
+  expect save_text_in(tab) == saved and rows_of(tab)[0] == "seed 4"
   tab.click("Pack a bundle")
   expect preview(tab) == [
     "No. 3 · Wild seed",
@@ -111,14 +114,13 @@ test "a yes posts nothing if another tab has posted the other Flame, heard of or
 
 test "nor if it has left, restored the very same island, taken the list down or sent the bundle" {
   set_time_limit(120s)
-  (tab, other) = (pack_on(asked_by_gannet(hidden_flames)), open_tab("/", browser: "ours"))
+  (tab, other) = (pack_on(asked_by_gannet(hidden_flames)), second_tab())
   deed = each("leaves", "restores", "takes down", "sends")
   if deed == "leaves" {
     leave(other)
   } else if deed == "restores" {
     other.click("How to play")
-    other.add_file("copy.json", "application/json", backup.write(asked_by_gannet(hidden_flames)))
-    other.type("Restore a copy", "copy.json")
+    restore(other, backup.write(asked_by_gannet(hidden_flames)))
     other.click("Restore")
   } else {
     other.click("Barrel")
@@ -127,10 +129,9 @@ test "nor if it has left, restored the very same island, taken the list down or 
     if deed == "sends" { other.click("Post 3 parcels") }
   }
 
-  saved = other.stored(:unsent, "seed-barrel")
+  saved = save_text_in(other)
   tab.click("Post 3 parcels")
-  expect tab.texts(css(".toast")) == [nothing_posted]
-    and tab.stored(:unsent, "seed-barrel") == saved
+  expect tab.texts(css(".toast")) == [nothing_posted] and save_text_in(tab) == saved
 }
 
 test "with nothing to pack, it says why" {

@@ -1,6 +1,6 @@
 import test_tabs { BrowserTab, css, role }
 import ../rules/samples { new_island, parcel_of }
-import ../visits { open_code, visit }
+import ../visits { click_each, open_code, visit }
 
 with test_tabs
 
@@ -83,16 +83,14 @@ test "generations stop at 30, for a gift and for its seeds, which wait for an em
   set_time_limit(120s)
   tab = visit(new_island())
   open_code(tab, "SPEM-392Z-594J-3J9Z")
-  for label in ["To the garden", "Passport No. 4"] { tab.click(label) }
+  click_each(tab, ["To the garden", "Passport No. 4"])
   expect tab.texts(css(".provenance")) == ["From Far Kettle Skerry · Generation 30 or later"]
-  for label in ["Close", "Sow No. 4", "Sleep", "Water bed 4", "Sleep"] { tab.click(label) }
+  click_each(tab, ["Close", "Sow No. 4", "Sleep", "Water bed 4", "Sleep"])
   for _ in 0..4 { tab.click("Sow No. 1") }
-  for label in ["Cross bed 1", "Use pollen from No. 4", "Sleep", "Harvest bed 1"] {
-    tab.click(label)
-  }
+  click_each(tab, ["Cross bed 1", "Use pollen from No. 4", "Sleep", "Harvest bed 1"])
 
   expect tab.texts(css(".packet button")) == ["No empty bed"; 3]
-  for label in ["Close", "Passport No. 5"] { tab.click(label) }
+  click_each(tab, ["Close", "Passport No. 5"])
   expect tab.texts(css(".provenance")) == ["Bred here · Generation 30 or later"]
 }
 

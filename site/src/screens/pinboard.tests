@@ -1,6 +1,8 @@
 import test_tabs { BrowserTab, css, open_tab }
 import ../rules/samples { flame, gannet, kettles_list, new_island, otter, parcel_of }
-import ../visits { forms_that_are, open_code, open_list_from, tally_of, visit }
+import ../visits {
+  click_each, forms_that_are, open_code, open_list_from, save_text_in, tally_of, visit,
+}
 
 with test_tabs
 
@@ -34,18 +36,18 @@ test "a list that's opened or followed is pinned and chosen, and brings nothing 
 test "a list's link waits for a new player, and isn't called a parcel" {
   tab = open_tab("/#{kettles_list}")
   expect tab.has_text(css(".alert"), "A friend has sent you a want list.")
-  for label in ["Settle here", "Open"] { tab.click(label) }
+  click_each(tab, ["Settle here", "Open"])
   expect heading(tab)[0] == "Far Kettle Skerry"
 }
 
 test "an island's own list is refused, and a mistyped one is proofread" {
   tab = visit(new_island())
-  saved = tab.stored(:unsent, "seed-barrel")
+  saved = save_text_in(tab)
   open_code(tab, kettles_list)
   expect tab.texts(css("#refusal")) == ["This is your own island’s want list. Send it to a friend."]
   open_code(tab, kettles_list.replace("D", "E"))
   expect tab.texts(css(".proofread mark")) == ["E"]
-  expect tab.stored(:unsent, "seed-barrel") == saved
+  expect save_text_in(tab) == saved
 }
 
 test "a list from the last day that a code can hold says so, and is pinned once" {
@@ -67,7 +69,7 @@ test "each form is ready, not ready or not here" {
   open_code(tab, flame)
   tab.click("Close")
   expect tally_of(tab) == [0, 14, 0, 13]
-  for label in ["Garden", "Sow No. 4", "Barrel"] { tab.click(label) }
+  click_each(tab, ["Garden", "Sow No. 4", "Barrel"])
   expect forms_that_are(tab, "not-ready") == [
     "Flame petal", "Peacock marking", "Simple crown", "Starfish eye", "Whiskers eye", "Blade leaf",
   ]

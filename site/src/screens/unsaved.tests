@@ -2,7 +2,7 @@ import random
 import test_tabs { BrowserTab, css, open_tab }
 import ../rules/backup
 import ../rules/samples { flame, new_island }
-import ../visits { leave, open_code, saved_in, visit }
+import ../visits { click_each, leave, open_code, save_text_in, saved_in, second_tab, visit }
 import ../rules/island { Island }
 
 with test_tabs
@@ -79,7 +79,7 @@ test "a long tin can still be scrolled to its end once the warning has come" {
 test "a popup warns too, and so does the first screen if leaving wasn't saved" {
   tab = visit(new_island())
   tab.set_storage_full(true)
-  for label in ["Passport No. 1", "Post seed No. 1"] { tab.click(label) }
+  click_each(tab, ["Passport No. 1", "Post seed No. 1"])
   expect tab.texts(css("dialog .unsaved p")) == [warning]
   tab.click("Close")
   leave(tab)
@@ -90,15 +90,15 @@ test "a popup warns too, and so does the first screen if leaving wasn't saved" {
 
 test "if another tab saves meanwhile, this one keeps its play and its warning, and undoes nothing" {
   set_time_limit(120s)
-  (tab, other) = (visit(new_island()), open_tab("/", browser: "ours"))
+  (tab, other) = (visit(new_island()), second_tab())
   tab.set_storage_full(true)
   tab.click("Sleep")
   tab.set_storage_full(false)
   other.click("Sow No. 1")
-  saved = other.stored(:unsent, "seed-barrel")
+  saved = save_text_in(other)
   tab.click("Sleep")
   expect tab.texts(css(".day")) == ["Day 3"] and warnings_on(tab) == [warning]
-  expect tab.stored(:unsent, "seed-barrel") == saved and warnings_on(other).is_empty()
+  expect save_text_in(tab) == saved and warnings_on(other).is_empty()
 }
 
 type Step = fill_storage | make_room | sleep | sow | post_pollen | cancel_leaving
@@ -116,20 +116,12 @@ fn take_step(tab: BrowserTab, edit here: Island, step: Step) {
       tab.click("Sow No. 1")
     }
     :post_pollen => {
-      for label in ["Bed 1: Veined Orchid Round", "Post pollen from No. 1", "Close"] {
-        tab.click(label)
-      }
+      click_each(tab, ["Bed 1: Veined Orchid Round", "Post pollen from No. 1", "Close"])
 
       _ = here.post_pollen(0)
     }
-    :cancel_leaving => for label in [
-      "How to play",
-      "Leave this island for good",
-      "Cancel",
-      "Close",
-    ] {
-      tab.click(label)
-    }
+    :cancel_leaving =>
+      click_each(tab, ["How to play", "Leave this island for good", "Cancel", "Close"])
   }
 }
 

@@ -10,7 +10,10 @@ import ../rules/register { Id }
 import ../rules/samples {
   heart_hiding_flame, island_with, list_from, new_island, parcel_of, round_hiding_flame,
 }
-import ../visits { open_code, save_of, saved_in, visit }
+import ../visits {
+  click_each, open_code, question_on, replace_unheard, restore, save_a_copy, save_of, saved_in,
+  second_tab, store_save, visit,
+}
 
 with test_tabs
 
@@ -27,12 +30,6 @@ fn island_growing(codes: [Str]) -> Island {
   here.sleep()
   here
 }
-
-fn click_each(tab: BrowserTab, labels: [Str]) {
-  for label in labels { tab.click(label) }
-}
-
-fn question_on(tab: BrowserTab) -> Text { tab.texts(css("dialog.confirm p")).join(" ") }
 
 test "digging up the last plant with a form asks, though its pollen is in a pod" {
   set_time_limit(120s)
@@ -105,7 +102,7 @@ fn island_with_two_flames() -> Island {
 
 test "a yes asks again if another tab has posted the other Flame meanwhile" {
   set_time_limit(120s)
-  (tab, other) = (visit(island_with_two_flames()), open_tab("/", browser: "ours"))
+  (tab, other) = (visit(island_with_two_flames()), second_tab())
   (screen, button, yes) = each(
     ("Barrel", "Post seed No. 5", "Post it anyway"),
     ("Passport No. 5", "Scatter", "Scatter anyway"),
@@ -124,7 +121,7 @@ test "a yes asks again if another tab has posted the other Flame meanwhile" {
 }
 
 test "a yes holds if another tab has only slept" {
-  (tab, other) = (visit(island_with_two_flames()), open_tab("/", browser: "ours"))
+  (tab, other) = (visit(island_with_two_flames()), second_tab())
   click_each(tab, ["Barrel", "Post seed No. 5"])
   other.click("Sleep")
   tab.click("Post it anyway")
@@ -133,8 +130,8 @@ test "a yes holds if another tab has only slept" {
 
 test "a yes does nothing, and asks nothing more, if another tab has restored the very same island" {
   set_time_limit(120s)
-  (tab, other) = (visit(island_with_two_flames()), open_tab("/", browser: "ours"))
-  click_each(tab, ["How to play", "Save a copy", "Close"])
+  (tab, other) = (visit(island_with_two_flames()), second_tab())
+  file = save_a_copy(tab)
   (screen, button, yes) = each(
     ("Barrel", "Post seed No. 5", "Post it anyway"),
     ("Passport No. 5", "Scatter", "Scatter anyway"),
@@ -142,8 +139,7 @@ test "a yes does nothing, and asks nothing more, if another tab has restored the
   click_each(tab, [screen, button])
   expect question_on(tab) == midnight
   other.click("How to play")
-  other.add_file("copy.json", "application/json", tab.downloads()[0].body)
-  other.type("Restore a copy", "copy.json")
+  restore(other, file.body)
   other.click("Restore")
   tab.click(yes)
   expect tab.count(css("dialog")) == 0
@@ -152,10 +148,7 @@ test "a yes does nothing, and asks nothing more, if another tab has restored the
 
 test "a yes to losing a form holds though the pollen that was to be left has gone" {
   set_time_limit(120s)
-  (tab, other) = (
-    visit(island_with([round_hiding_flame, "PHE7-7274-2EHM-XFT9"])),
-    open_tab("/", browser: "ours"),
-  )
+  (tab, other) = (visit(island_with([round_hiding_flame, "PHE7-7274-2EHM-XFT9"])), second_tab())
   click_each(tab, ["Barrel", "Post seed No. 4"])
   expect question_on(tab) == only_pollen_left
   for bed in 1..=3 {
@@ -174,7 +167,7 @@ test "a yes to losing a form holds though the pollen that was to be left has gon
 
 test "a yes to digging up asks again if a pod has been set meanwhile" {
   set_time_limit(120s)
-  (tab, other) = (visit(island_growing([heart_hiding_flame])), open_tab("/", browser: "ours"))
+  (tab, other) = (visit(island_growing([heart_hiding_flame])), second_tab())
   click_each(tab, [css("#bed-4 > .plain"), "Dig up"])
   expect question_on(tab) == "It’s the island’s only source of Flame petal."
   click_each(other, ["Cross bed 4", "Use pollen from No. 1"])
@@ -190,7 +183,7 @@ test "a yes to one pod isn't a yes to the next, from other pollen" {
   var here = new_island()
   here.pollinate(0, 1)
   here.sleep()
-  (tab, other) = (visit(here), open_tab("/", browser: "ours"))
+  (tab, other) = (visit(here), second_tab())
   click_each(tab, [css("#bed-1 > .plain"), "Dig up"])
   click_each(other, ["Harvest bed 1", "Close", "Cross bed 1", "Use pollen from No. 3"])
   tab.click("Dig up anyway")
@@ -200,7 +193,7 @@ test "a yes to one pod isn't a yes to the next, from other pollen" {
 
 test "but it holds for the next pod from the same pollen" {
   set_time_limit(120s)
-  (tab, other) = (visit(new_island()), open_tab("/", browser: "ours"))
+  (tab, other) = (visit(new_island()), second_tab())
   click_each(tab, [
     "Cross bed 1",
     "Use pollen from No. 2",
@@ -221,8 +214,7 @@ test "a trade on an island that's been replaced is reported, unless a question w
   tab = visit(here)
   tab.click("Jetty")
   if is_asked { tab.click("Trade No. 5") }
-  saved = save_of(here).replace(`{"island"`, `{"landing":7,"island"`)
-  tab.store(:unsent, "seed-barrel", saved, is_heard: false)
+  replace_unheard(tab, here)
   tab.click(if is_asked { "Trade it anyway" } else { "Trade No. 5" })
   expect tab.is_visible("Things have changed, so that trade wasn’t made.") == not is_asked
   expect question_on(tab) == "" and saved_in(tab) == here
@@ -245,7 +237,7 @@ test "a yes to a trade asks again if it now costs more, and holds if it costs le
     _ = here.open(parcel_of(:seed, "00 55 22 22 00 22", [0]))
   }
 
-  tab.store(:unsent, "seed-barrel", save_of(here))
+  store_save(tab, save_of(here))
   tab.click("Trade it anyway")
   expect question_on(tab) == if costs_more { flame_and_midnight } else { "" }
   expect saved_in(tab).tin.has(4) == costs_more
@@ -256,7 +248,7 @@ test "a tab that hasn't heard that the other Flame has gone still asks" {
   tab = visit(here)
   tab.click("Passport No. 4")
   here.scatter([4])
-  tab.store(:unsent, "seed-barrel", save_of(here), is_heard: false)
+  store_save(tab, save_of(here), is_heard: false)
   tab.click(each("Post seed No. 4", "Scatter"))
   expect question_on(tab) == "It’s the island’s only source of Flame petal."
     and saved_in(tab) == here
@@ -268,7 +260,7 @@ test "a double click on one yes doesn't answer the next question too" {
   tab = visit(here)
   click_each(tab, ["Barrel", "Post seed No. 5"])
   here.scatter([3])
-  tab.store(:unsent, "seed-barrel", save_of(here))
+  store_save(tab, save_of(here))
   tab.double_click("Post it anyway")
   expect question_on(tab) == flame_and_midnight and saved_in(tab) == here
 }
