@@ -1,8 +1,7 @@
-import test_tabs { BrowserTab, css, open_tab }
+import test_tabs { css, open_tab }
 import ./rules/samples { flame, new_island, parcel_of }
 import ./visits {
-  click_each, leave, open_code, replace_unheard, save_of, save_text_in, second_tab, storage_key,
-  store_save, visit,
+  leave_and_settle_again, open_code, save_of, second_tab, storage_key, store_save, visit,
 }
 
 with test_tabs
@@ -26,21 +25,6 @@ test "a save that can't be read is reported, and kept" {
   expect tab.has_text(css(".alert"), "can’t be read")
   tab.click("Settle here")
   expect tab.stored(:unsent, "{storage_key}.unread") == "\{broken"
-}
-
-test "an island is left only if the player says yes" {
-  tab = visit(new_island())
-  tab.click("Barrel")
-  tab.type("A friend’s code", "SPEM")
-  tab.click("How to play")
-  tab.click("Leave this island for good")
-  tab.click("Cancel")
-  expect tab.texts(css("h1")) == ["Far Kettle Skerry"]
-  tab.click("Leave this island for good")
-  tab.click("Leave")
-  expect tab.count(css(".alert")) == 0
-  tab.reload()
-  expect tab.is_visible("Settle here")
 }
 
 test "every screen fits a phone" {
@@ -85,44 +69,6 @@ test "a popup closes when another tab leaves the island" {
   expect first.count(css("dialog")) == 0 and first.texts(css("h1")) == second.texts(css("h1"))
 }
 
-fn leave_and_settle_again(tab: BrowserTab) {
-  leave(tab)
-  tab.click("Settle here")
-}
-
-test "a yes to leaving one island doesn't erase the next, which another tab has settled" {
-  (first, second) = (visit(new_island()), second_tab())
-  first.click("How to play")
-  first.click("Leave this island for good")
-  leave_and_settle_again(second)
-  saved = save_text_in(second)
-  first.click("Leave")
-  expect save_text_in(first) == saved
-}
-
-test "nor does it take the player from the barrel, or clear what they've typed" {
-  tab = visit(new_island())
-  tab.click("Barrel")
-  tab.type("A friend’s code", "SPEM")
-  click_each(tab, ["How to play", "Leave this island for good"])
-  replace_unheard(tab, new_island())
-  tab.click("Leave")
-  expect tab.value("A friend’s code") == "SPEM"
-}
-
-test "a yes to scattering one island's seeds doesn't scatter a gift on the next" {
-  var here = new_island()
-  here.pollinate(0, 0)
-  here.sleep()
-  _ = here.harvest(0, [0, 0, 0])
-  (first, second) = (visit(here), second_tab())
-  first.click("Scatter 3 spare seeds")
-  leave_and_settle_again(second)
-  open_code(second, flame)
-  first.click("Scatter")
-  expect first.texts(css(".seeds h2 small")) == ["1 seed"]
-}
-
 test "settling just after another tab has settled keeps that tab's island" {
   tab = open_tab("/")
   expect tab.texts(css(".landfall h2")) != ["Far Kettle Skerry"]
@@ -140,21 +86,4 @@ test "an island that sleeps on day 100 is there on day 101" {
   expect tab.texts(css("h1, .day")) == ["Far Kettle Skerry", "Day 101"]
   tab.reload()
   expect tab.texts(css("h1, .day")) == ["Far Kettle Skerry", "Day 101"]
-}
-
-test "a yes to leaving doesn't erase an island that this tab hasn't heard of yet" {
-  set_time_limit(120s)
-  tab = visit(new_island())
-  tab.click("How to play")
-  tab.click("Leave this island for good")
-  saved = save_from_another_browser()
-  store_save(tab, saved, is_heard: false)
-  tab.click("Leave")
-  expect save_text_in(tab) == saved
-}
-
-fn save_from_another_browser() -> Text {
-  tab = open_tab("/", browser: "theirs")
-  tab.click("Settle here")
-  save_text_in(tab) else panic("it has just settled")
 }

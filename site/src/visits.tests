@@ -47,6 +47,11 @@ pub fn leave(tab: BrowserTab) {
   tab.click("Leave")
 }
 
+pub fn leave_and_settle_again(tab: BrowserTab) {
+  leave(tab)
+  tab.click("Settle here")
+}
+
 pub fn save_a_copy(tab: BrowserTab) -> TestFile {
   click_each(tab, ["How to play", "Save a copy", "Close"])
   tab.downloads().last() else panic("nothing was downloaded")

@@ -69,6 +69,24 @@ pub fn asked_by_gannet(codes: [Str]) -> Island {
   here
 }
 
+// No. 4 is foreign pollen, Nos. 5 to 7 are its seeds on No. 1, and Nos. 8 to 10 are the seeds of
+// No. 2 by No. 5.
+pub fn island_with_a_family() -> Island {
+  var here = new_island()
+  _ = here.open(parcel_of(:pollen, "11 35 22 22 00 22", [0, 29790]))
+  here.pollinate(0, 3)
+  here.sleep()
+  _ = here.harvest(0, [0, 0, 0])
+  here.sow(3, 4)
+  here.sleep()
+  here.water(3)
+  here.sleep()
+  here.pollinate(1, 4)
+  here.sleep()
+  _ = here.harvest(1, [2, 0, 0])
+  here
+}
+
 // Little Gannet Isle, on its first day.
 pub fn gannet() -> Island { Island(Isle.numbered(0)) }
 

@@ -1,5 +1,5 @@
 import json
-import test_tabs { BrowserTab, TestFile, css, open_tab }
+import test_tabs { css, open_tab }
 import ../rules/samples { flame, gannet, new_island, save_from_day_5 }
 import ../visits {
   click_each, leave, open_code, open_list_from, restore, save_a_copy, save_of, save_text_in,

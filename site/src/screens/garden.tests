@@ -23,24 +23,6 @@ test "nothing can be sown once the beds are full" {
   expect tab.is_disabled("Sow No. 1") and tab.has_text(css(".tin"), "Every bed is full.")
 }
 
-test "a tin of hundreds of seeds draws only those in view, and can be scattered" {
-  set_time_limit(120s)
-  var here = new_island()
-  for _ in 0..100 {
-    here.pollinate(0, 0)
-    here.sleep()
-    _ = here.harvest(0, [0, 0, 0])
-  }
-
-  tab = visit(here)
-  expect tab.bounding_box(css(".tin")).height < 1000.0 and tab.count(css(".seeds .specimen")) < 60
-  tab.scroll_by(css(".tin"), 0, 100_000)
-  expect tab.is_visible("Sow No. 4")
-  tab.click("Scatter 300 spare seeds")
-  tab.click("Scatter")
-  expect tab.texts(css(".seeds h2 small")) == ["0 seeds"]
-}
-
 test "a plant is drawn with the form of each gene that it shows" {
   var here = new_island()
   _ = here.open(parcel_of(:seed, "45 35 45 35 25 15", [0]))
@@ -53,15 +35,4 @@ test "a plant is drawn with the form of each gene that it shows" {
   expect tab.count(css("#bed-4 use[href='#eye-pearls']")) == 1
   expect tab.count(css("#bed-4 use[href='#leaf-paddle']")) == 2
   expect [1, 2, 3, 4].map(bed => tab.count(css("#bed-{bed} .promise"))) == [0, 0, 1, 1]
-}
-
-test "the tin has seeds that show a new form first, then those that hide one, and then the rest" {
-  var here = new_island()
-  for petals in ["55", "05", "00"] {
-    _ = here.open(parcel_of(:seed, "{petals} 44 22 22 00 22", [0]))
-  }
-
-  tab = visit(here)
-  expect tab.texts(css(".seeds li small"))
-    == [4, 5, 6].map(n => "No. {n} · From Little Gannet Isle")
 }

@@ -1,4 +1,4 @@
-import test_tabs { css, open_tab }
+import test_tabs { css }
 import ../rules/samples { new_island, parcel_of }
 import ../visits { save_text_in, second_tab, visit }
 

@@ -1,6 +1,7 @@
 import test_tabs { BrowserTab, css, open_tab }
 import ../rules/backup
 import ../rules/island { Island }
+import ../rules/parcel
 import ../rules/samples { flame, gannet, new_island, parcel_in, parcel_of, wild_3 }
 import ../visits {
   click_each, forms_that_are, open_code, open_list_from, post_and_close, question_on,
@@ -52,6 +53,49 @@ fn passport_4(tab: BrowserTab) -> List<Text> {
   shown = tab.texts(css("dialog"))
   tab.click("Close")
   shown
+}
+
+test "the log lists what has come and gone, with the latest first" {
+  tab = visit(gannet())
+  open_code(tab, flame)
+  tab.click("Close")
+  tab.click("Sleep")
+  tab.click("Post seed No. 4")
+  tab.click("Post it anyway")
+  written = tab.texts(css(".code.written"))[0]
+  tab.click("Close")
+  expect tab.texts(css(".logbook td")) == [
+    "Freckled Coral Flame", "Posted seed", "Little Gannet Isle", written, "2", "Remove",
+    "Freckled Coral Flame", "Opened seed", "Far Kettle Skerry", flame, "1", "Remove",
+  ]
+}
+
+test "a posted seed's code can be copied from the log, with only a keyboard" {
+  var here = new_island()
+  _ = here.post_seed(2)
+  tab = visit(here)
+  tab.click("Barrel")
+  tab.focus(css(".logbook .thumbnail"))
+  tab.press("tab")
+  tab.press("enter")
+  expect tab.copied() == tab.texts(css(".logbook .code"))[0]
+}
+
+test "every kind of row in the log copies its own code" {
+  set_time_limit(120s)
+  var here = new_island()
+  for kind in parcel.Kind.all { _ = here.open(parcel_of(kind, "55 44 22 22 00 22", [0, 1])) }
+  _ = here.post_seed(0)
+  _ = here.open(here.post_pollen(1) else panic("it's in flower"))
+  tab = visit(here)
+  tab.click("Barrel")
+  codes = tab.texts(css(".logbook .code"))
+  expect codes.size == 5
+  tab.focus(css(".logbook tbody tr:first-child .thumbnail"))
+  for written in codes {
+    for key in ["tab", "enter", "tab", "tab"] { tab.press(key) }
+    expect tab.copied() == written
+  }
 }
 
 test "rows go at once, and stay gone after a reload, in another tab and in a copy" {

@@ -343,21 +343,6 @@ test "following a link keeps the rest of the page's address" {
   expect tab.address().starts_with("/?from=mail") and not tab.address().contains("SPEM")
 }
 
-test "the log lists what has come and gone, with the latest first" {
-  tab = friends_tab()
-  open_code(tab, flame)
-  tab.click("Close")
-  tab.click("Sleep")
-  tab.click("Post seed No. 4")
-  tab.click("Post it anyway")
-  forwarded = tab.texts(css(".code.written"))[0]
-  tab.click("Close")
-  expect tab.texts(css(".logbook td")) == [
-    "Freckled Coral Flame", "Posted seed", "Little Gannet Isle", forwarded, "2", "Remove",
-    "Freckled Coral Flame", "Opened seed", "Far Kettle Skerry", flame, "1", "Remove",
-  ]
-}
-
 test "a code that names an island twice has the right stamp for each stop" {
   tab = visit(new_island())
   open_code(tab, code.write(parcel_of(:seed, "55 44 22 22 00 22", [0, 29790, 0])))

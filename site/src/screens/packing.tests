@@ -1,4 +1,4 @@
-import test_tabs { BrowserTab, css, open_tab }
+import test_tabs { BrowserTab, css }
 import ../rules/backup
 import ../rules/parcel { Kind }
 import ../rules/samples { asked_by_gannet, flame, gannet, hidden_flames, new_island, parcel_of }

@@ -1,26 +1,8 @@
 import test_tabs { BrowserTab, css, role }
-import ../rules/samples { new_island, parcel_of }
+import ../rules/samples { island_with_a_family, new_island, parcel_of }
 import ../visits { click_each, open_code, visit }
 
 with test_tabs
-
-// No. 4 is foreign pollen, Nos. 5 to 7 are its seeds on No. 1, and Nos. 8 to 10 are the seeds of
-// No. 2 by No. 5.
-fn island_with_a_family() -> Island {
-  var here = new_island()
-  _ = here.open(parcel_of(:pollen, "11 35 22 22 00 22", [0, 29790]))
-  here.pollinate(0, 3)
-  here.sleep()
-  _ = here.harvest(0, [0, 0, 0])
-  here.sow(3, 4)
-  here.sleep()
-  here.water(3)
-  here.sleep()
-  here.pollinate(1, 4)
-  here.sleep()
-  _ = here.harvest(1, [2, 0, 0])
-  here
-}
 
 fn stamps(tab: BrowserTab) -> List<Text> { tab.texts(css("dialog .stamp .middle")) }
 
@@ -92,77 +74,4 @@ test "generations stop at 30, for a gift and for its seeds, which wait for an em
   expect tab.texts(css(".packet button")) == ["No empty bed"; 3]
   click_each(tab, ["Close", "Passport No. 5"])
   expect tab.texts(css(".provenance")) == ["Bred here · Generation 30 or later"]
-}
-
-test "digging up asks first only if something would be lost" {
-  var here = new_island()
-  _ = here.open(parcel_of(:seed, "55 44 22 22 00 22", [1]))
-  here.sow(3, 3)
-  here.pollinate(1, 1)
-  tab = visit(here)
-  tab.click("Bed 1: Veined Orchid Round")
-  tab.click("Dig up")
-  expect tab.is_visible("Sow bed 1")
-
-  tab.click("Bed 2: Veined Coral Heart")
-  tab.click("Dig up")
-  expect tab.is_visible("Its pod will be lost.")
-  tab.click("Cancel")
-  tab.click("Close")
-  expect tab.texts(css("#bed-2")) == ["Setting seed"]
-
-  tab.click("Bed 4: Veined Orchid Flame")
-  tab.click("Dig up")
-  expect tab.is_visible("It’s the island’s only source of Flame petal.")
-  tab.click("Dig up anyway")
-  expect tab.is_visible("Sow bed 4")
-}
-
-test "scattering the spare seeds keeps those that the herbarium needs" {
-  tab = visit(island_with_a_family())
-  tab.click("Scatter 2 spare seeds")
-  tab.click("Scatter")
-  expect tab.texts(css(".seeds li small"))
-    == ["No. 8 · Bred here", "No. 7 · Bred here", "No. 6 · Bred here"]
-}
-
-test "digging up names a form that only the plant's pod has" {
-  // The jar's last pinch is in bed 1.
-  var here = new_island()
-  jar = here.open(parcel_of(:pollen, "55 44 22 22 00 22", [1])) else panic("it's new")
-  for bed in 0..3 { here.pollinate(bed, jar) }
-  for bed in 1..3 { here.dig_up(bed, bed) }
-  tab = visit(here)
-  tab.click("Bed 1: Veined Orchid Round")
-  tab.click("Dig up")
-  expect tab.is_visible("Its pod will be lost. It’s the island’s only source of Flame petal.")
-}
-
-test "a plant isn't called the only source of a form if its pollen is in another's pod" {
-  var here = new_island()
-  here.sow(3, here.open(parcel_of(:seed, "05 44 22 22 00 22", [1])) else panic("it's new"))
-  here.sleep()
-  here.water(3)
-  here.sleep()
-  here.pollinate(0, 3)
-  tab = visit(here)
-  tab.click("Bed 4: Veined Orchid Round")
-  tab.click("Dig up")
-  expect tab.is_visible(
-    "It’s the last plant or seed with Flame petal. Only pollen would be left, and its seeds might not inherit that."
-  )
-}
-
-test "scattering a seed tells the forms that no jar has from those that one does" {
-  var here = new_island()
-  _ = here.open(parcel_of(:pollen, "55 44 22 22 00 22", [1]))
-  _ = here.open(parcel_of(:seed, "55 45 22 22 00 22", [1]))
-  tab = visit(here)
-  tab.click("Passport No. 5")
-  tab.click("Scatter")
-  expect tab.is_visible(
-    "It’s the island’s only source of Midnight color. It’s the last plant or seed with Flame petal. Only pollen would be left, and its seeds might not inherit that."
-  )
-  tab.click("Cancel")
-  expect tab.texts(css(".seeds h2 small")) == ["1 seed"]
 }

@@ -1,5 +1,4 @@
 import test_tabs { css }
-import ../rules/parcel
 import ../rules/samples { new_island, parcel_of }
 import ../visits { visit }
 
@@ -33,32 +32,4 @@ test "a seed that's posted leaves the tin, after a warning if it's the only one 
   tab.click("Post it anyway")
   expect tab.texts(css(".seeds h2 small")) == ["0 seeds"]
   expect tab.texts(css(".postcard .stamp .middle")) == ["Gannet", "Kettle"]
-}
-
-test "a posted seed's code can be copied from the log, with only a keyboard" {
-  var here = new_island()
-  _ = here.post_seed(2)
-  tab = visit(here)
-  tab.click("Barrel")
-  tab.focus(css(".logbook .thumbnail"))
-  tab.press("tab")
-  tab.press("enter")
-  expect tab.copied() == tab.texts(css(".logbook .code"))[0]
-}
-
-test "every kind of row in the log copies its own code" {
-  set_time_limit(120s)
-  var here = new_island()
-  for kind in parcel.Kind.all { _ = here.open(parcel_of(kind, "55 44 22 22 00 22", [0, 1])) }
-  _ = here.post_seed(0)
-  _ = here.open(here.post_pollen(1) else panic("it's in flower"))
-  tab = visit(here)
-  tab.click("Barrel")
-  codes = tab.texts(css(".logbook .code"))
-  expect codes.size == 5
-  tab.focus(css(".logbook tbody tr:first-child .thumbnail"))
-  for written in codes {
-    for key in ["tab", "enter", "tab", "tab"] { tab.press(key) }
-    expect tab.copied() == written
-  }
 }

@@ -1,5 +1,5 @@
 import random
-import test_tabs { BrowserTab, css, open_tab }
+import test_tabs { BrowserTab, css }
 import ../rules/backup
 import ../rules/samples { flame, new_island }
 import ../visits { click_each, leave, open_code, save_text_in, saved_in, second_tab, visit }

@@ -1,5 +1,5 @@
 import random
-import test_tabs { BrowserTab, css, open_tab }
+import test_tabs { BrowserTab, css }
 import ../rules/code
 import ../rules/forms { gene_name }
 import ../rules/genes { Gene }
@@ -29,6 +29,71 @@ fn island_growing(codes: [Str]) -> Island {
   here.water(3)
   here.sleep()
   here
+}
+
+test "digging up asks first only if something would be lost" {
+  var here = new_island()
+  _ = here.open(parcel_of(:seed, "55 44 22 22 00 22", [1]))
+  here.sow(3, 3)
+  here.pollinate(1, 1)
+  tab = visit(here)
+  tab.click("Bed 1: Veined Orchid Round")
+  tab.click("Dig up")
+  expect tab.is_visible("Sow bed 1")
+
+  tab.click("Bed 2: Veined Coral Heart")
+  tab.click("Dig up")
+  expect tab.is_visible("Its pod will be lost.")
+  tab.click("Cancel")
+  tab.click("Close")
+  expect tab.texts(css("#bed-2")) == ["Setting seed"]
+
+  tab.click("Bed 4: Veined Orchid Flame")
+  tab.click("Dig up")
+  expect tab.is_visible("It’s the island’s only source of Flame petal.")
+  tab.click("Dig up anyway")
+  expect tab.is_visible("Sow bed 4")
+}
+
+test "digging up names a form that only the plant's pod has" {
+  // The jar's last pinch is in bed 1.
+  var here = new_island()
+  jar = here.open(parcel_of(:pollen, "55 44 22 22 00 22", [1])) else panic("it's new")
+  for bed in 0..3 { here.pollinate(bed, jar) }
+  for bed in 1..3 { here.dig_up(bed, bed) }
+  tab = visit(here)
+  tab.click("Bed 1: Veined Orchid Round")
+  tab.click("Dig up")
+  expect tab.is_visible("Its pod will be lost. It’s the island’s only source of Flame petal.")
+}
+
+test "a plant isn't called the only source of a form if its pollen is in another's pod" {
+  var here = new_island()
+  here.sow(3, here.open(parcel_of(:seed, "05 44 22 22 00 22", [1])) else panic("it's new"))
+  here.sleep()
+  here.water(3)
+  here.sleep()
+  here.pollinate(0, 3)
+  tab = visit(here)
+  tab.click("Bed 4: Veined Orchid Round")
+  tab.click("Dig up")
+  expect tab.is_visible(
+    "It’s the last plant or seed with Flame petal. Only pollen would be left, and its seeds might not inherit that."
+  )
+}
+
+test "scattering a seed tells the forms that no jar has from those that one does" {
+  var here = new_island()
+  _ = here.open(parcel_of(:pollen, "55 44 22 22 00 22", [1]))
+  _ = here.open(parcel_of(:seed, "55 45 22 22 00 22", [1]))
+  tab = visit(here)
+  tab.click("Passport No. 5")
+  tab.click("Scatter")
+  expect tab.is_visible(
+    "It’s the island’s only source of Midnight color. It’s the last plant or seed with Flame petal. Only pollen would be left, and its seeds might not inherit that."
+  )
+  tab.click("Cancel")
+  expect tab.texts(css(".seeds h2 small")) == ["1 seed"]
 }
 
 test "digging up the last plant with a form asks, though its pollen is in a pod" {
