@@ -1,22 +1,15 @@
 #!/usr/bin/env node
 // Kills a real browser two seconds after a move, and looks at what the page then comes back to.
-import { readFileSync } from "node:fs";
 import { setTimeout as sleep } from "node:timers/promises";
 import { start } from "./support/chromium.mjs";
+import { readSample, sleepUntil } from "./support/steps.mjs";
 
-const olderSave = readFileSync(new URL("../site/src/older_save.json", import.meta.url), "utf8");
+const olderSave = readSample("older_save.json");
 
 async function openCode(tab) {
   await tab.click("Barrel");
   await tab.type("#code", "SPEM-3925-594J-3PA9");
   await tab.click("Open");
-}
-
-async function sleepUntil(tab, first, last) {
-  for (let day = first + 1; day <= last; day++) {
-    await tab.click("Sleep");
-    await tab.shows(".day", `Day ${day}`);
-  }
 }
 
 async function crash(browser, profile) {

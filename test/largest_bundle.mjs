@@ -1,10 +1,10 @@
 #!/usr/bin/env node
 // Packs a bundle in the built site, on an island that nearly fills the browser's storage.
 import assert from "node:assert/strict";
-import { readFileSync } from "node:fs";
 import { start } from "./support/chromium.mjs";
+import { readSample, timed } from "./support/steps.mjs";
 
-const save = JSON.parse(readFileSync(new URL("../site/src/older_save.json", import.meta.url), "utf8"));
+const save = JSON.parse(readSample("older_save.json"));
 const { island } = save;
 const { passports } = island.register;
 const [wild] = passports;
@@ -38,12 +38,6 @@ for (const gene of [[4, 1], [4, 2], [4, 3], [4, 4], [4, 5], [5, 0], [5, 1], [5, 
 island.board = {
   pins: Array.from({ length: 30 }, (_, last) => ({ list: { isle: friend(last), day: 1, ticks: Array(36).fill(true) } })),
 };
-
-async function timed(what, step) {
-  const began = Date.now();
-  await step();
-  console.log(`${what}: ${Date.now() - began} ms`);
-}
 
 const browser = await start("largest");
 const tab = await browser.open();

@@ -1,10 +1,10 @@
 #!/usr/bin/env node
 // Tidies the log in the built site, on an island whose log nearly fills the browser's storage.
 import assert from "node:assert/strict";
-import { readFileSync } from "node:fs";
 import { start } from "./support/chromium.mjs";
+import { readSample, timed } from "./support/steps.mjs";
 
-const save = JSON.parse(readFileSync(new URL("../site/src/older_copy.json", import.meta.url), "utf8"));
+const save = JSON.parse(readSample("older_copy.json"));
 const { opened, posted, register } = save.island;
 const [flame] = opened.entries;
 const count = 5_500;
@@ -14,12 +14,6 @@ for (let i = 0; i < count; i++) {
   const parcel = { ...flame.parcel, serial: i % 961, generation: 10 + Math.floor(i / 961) };
   const passport = register.passports.push(register.passports[flame.passport]) - 1;
   for (const ledger of [opened, posted]) ledger.entries.push({ parcel, passport, day: 1 });
-}
-
-async function timed(what, step) {
-  const began = Date.now();
-  await step();
-  console.log(`${what}: ${Date.now() - began} ms`);
 }
 
 const browser = await start("largest");

@@ -2,13 +2,9 @@
 // Plays the built site in a browser whose storage really is full, and in one that blocks it.
 import assert from "node:assert/strict";
 import { start } from "./support/chromium.mjs";
+import { sleepUntil } from "./support/steps.mjs";
 
 const isWarning = (tab) => tab.run(`!!document.querySelector(".unsaved")`);
-
-async function sleepUntil(tab, day) {
-  await tab.click("Sleep");
-  await tab.shows(".day", `Day ${day}`);
-}
 
 const browser = await start("unsaved");
 const full = await browser.open();
@@ -23,10 +19,10 @@ await full.run(`
 `);
 assert.equal(await isWarning(full), false);
 await full.click("Sow No. 1");
-await sleepUntil(full, 2);
+await sleepUntil(full, 1, 2);
 assert.equal(await isWarning(full), true);
 await full.run(`localStorage.removeItem("filler")`);
-await sleepUntil(full, 3);
+await sleepUntil(full, 2, 3);
 assert.equal(await isWarning(full), false);
 await (await browser.open()).shows(".day", "Day 3");
 
@@ -40,7 +36,7 @@ await blocked.send("Page.addScriptToEvaluateOnNewDocument", {
 await blocked.send("Page.navigate", { url: await blocked.run("location.origin") });
 await blocked.click("Settle here");
 for (const day of [2, 3]) {
-  await sleepUntil(blocked, day);
+  await sleepUntil(blocked, day - 1, day);
   assert.equal(await isWarning(blocked), true);
 }
 
