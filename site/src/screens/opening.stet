@@ -1,11 +1,11 @@
 // Opening a friend's code.
 import router
-import unicode
 import widgets/toasts
 import ../game
 import ../navigation
 import ../rules/code { Mistake }
 import ../rules/island { Island }
+import ../rules/links
 import ../rules/parcel { Parcel }
 import ../rules/register { Id }
 import ../rules/wants { WantList }
@@ -15,6 +15,7 @@ import ./postcard { Postcard }
 
 type Refusal =
   | mistake(Mistake)
+  | several_links
   | opened_before(Parcel)
   | own_list(WantList)
   | earlier_list(WantList)
@@ -24,7 +25,7 @@ var draft = ""
 var refusal: Refusal? = none
 
 pub live has_draft = not @draft.is_empty()
-pub live is_draft_a_want_list = is_want_list(@draft)
+pub live is_draft_a_want_list = links.ends_with_a_want_list(@draft)
 
 // A link to the page may end with # and a code. It's filled in, and the player opens it. Until then
 // it stays in the address, so that a reload doesn't lose it.
@@ -48,36 +49,12 @@ pub fn edit_draft(text: Str) {
   forget_link()
 }
 
-// A whole link may be pasted in place of its code. Its escapes are read as the router reads them.
-fn code_in(text: Str) -> Text {
-  trimmed = unicode.trim(text)
-  if not trimmed.lower_ascii().starts_with("http") { return trimmed }
-  fragment = trimmed.cut_last('#').1 else return trimmed
-  unicode.trim(fragment.percent_decode_lenient().utf8_lossy())
-}
-
-// `code_in` would take the last of them, and the player might think that all had been opened.
-fn has_several_links(text: Str) -> Bool { text.bytes.count(byte => byte == '#') > 1 }
-
-fn is_want_list(text: Str) -> Bool {
-  mail = code.read(code_in(text)) catch _ { return false }
-  mail is :want_list(_)
-}
-
 fn open_draft() {
-  if has_several_links(@draft) {
-    @refusal = :mistake(:wrong_length)
-    return
-  }
-
-  mail = code.read(code_in(@draft)) catch mistake {
-    @refusal = :mistake(mistake)
-    return
-  }
-
-  match mail {
-    :parcel(arrival) => open_parcel(arrival)
-    :want_list(list) => pin_list(list)
+  match links.read(@draft) {
+    :mail(:parcel(arrival)) => open_parcel(arrival)
+    :mail(:want_list(list)) => pin_list(list)
+    :mistake(mistake) => @refusal = :mistake(mistake)
+    :several_links => @refusal = :several_links
   }
 }
 
@@ -119,7 +96,7 @@ pub view CodeForm(here: Island) {
         autocomplete="off"
         autocapitalize="characters"
         spellcheck="false"
-        aria-invalid={@refusal is some(:mistake(_))}
+        aria-invalid={@refusal is some(:mistake(_) | :several_links)}
         aria-describedby="refusal"
         value={@draft}
         on.input={edit_draft(value)}
@@ -130,7 +107,7 @@ pub view CodeForm(here: Island) {
       if @refusal is some(refusal) and explain(here, refusal) is some(reason) {
         <p>{reason}</p>
         if refusal is :mistake(:stray(position) | :mistyped(some(position))) {
-          <Proofread text={code_in(@draft)} suspect={position}/>
+          <Proofread text={links.code_in(@draft)} suspect={position}/>
         }
       }
     </div>
@@ -156,7 +133,7 @@ fn explain(here: Island, refusal: Refusal) -> Text? {
     }
     :mistake(:blank) => "Type or paste a code first."
     :mistake(:stray(_)) => "The marked character can’t be right. Codes have only letters and digits, and never 0, 1, I, L or O."
-    :mistake(:wrong_length) =>
+    :mistake(:wrong_length) | :several_links =>
       "This code is too short or too long. Check that it’s whole, and open one at a time."
     :mistake(:mistyped(some(_))) => "Something is mistyped. Look again at the marked character."
     :mistake(:mistyped(none)) => "More than one character is wrong. Check the whole code."

@@ -1,7 +1,7 @@
 import random
 import test_tabs { BrowserTab, css, open_tab }
 import ../rules/code
-import ../rules/samples { flame, gannet, new_island, parcel_in, parcel_of }
+import ../rules/samples { flame, gannet, kettles_list, new_island, parcel_in, parcel_of }
 import ../visits { click_each, open_code, save_text_in, saved_in, second_tab, visit }
 
 with test_tabs
@@ -184,7 +184,7 @@ test "following a link with two codes marks the # between them" {
 }
 
 test "if several links are waiting, the first screen goes by the last, and then none opens" {
-  tab = open_tab("/#https://example.org/#{flame}#W4J3-222C-HCDH-GGH8-35A")
+  tab = open_tab("/#https://example.org/#{flame}#{kettles_list}")
   expect tab.has_text(css(".alert"), "A friend has sent you a want list.")
   click_each(tab, ["Settle here", "Open"])
   expect tab.texts(css("#refusal")) == [wrong_length]
