@@ -104,8 +104,8 @@ pub fn pin(list: WantList) -> Pinning? { play(here => here.pin(list)) }
 pub fn take_down(list: WantList) { _ = play(here => here.take_down(list)) }
 
 // Returns none if the sailor won't make this trade.
-pub fn trade(payment: Id, wanted: Parcel, agreed: Consent) -> Id? {
-  try give_up(here => here.trade(payment, wanted), agreed)
+pub fn trade(payment: Id, offered: Parcel, agreed: Consent) -> Id? {
+  try give_up(here => here.trade(payment, offered), agreed)
 }
 
 fn luck() -> Luck { Random.below(genes.luck_count) }

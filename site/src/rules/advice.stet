@@ -78,8 +78,8 @@ fn cross_worth_making(here: Island, growing: [Plant]) -> Step? {
   if growing.any(plant => plant.mate() is not none) { return none }
   in_beds = genomes_of(here, growing)
   for jar in here.jars {
-    wanted = here.herbarium.wanted_in(here.genome(jar.id))
-    if wanted.any(gene => not gene.is_in(in_beds)) { return :use_jar(jar.id) }
+    needed = here.herbarium.needed_in(here.genome(jar.id))
+    if needed.any(gene => not gene.is_in(in_beds)) { return :use_jar(jar.id) }
   }
 
   if not is_offer_useful(here) or here.visit.wish is not none { return none }

@@ -50,22 +50,22 @@ fn Chart.add_mark(edit self, isle: Isle, next_stop: Size) -> Size {
     (near.y.atan2(near.x) + F64(isle.first - 15) / 20.0, 1.0)
   }
 
-  wanted = Point {
+  aim = Point {
     x: near.x + heading.cos() * reach * berth_width,
     y: near.y + heading.sin() * reach * berth_height,
   }
 
-  @marks.push(Mark { isle, at: @free_berth_near(wanted) })
+  @marks.push(Mark { isle, at: @free_berth_near(aim) })
   @marks.size - 1
 }
 
-fn Chart.free_berth_near(self, wanted: Point) -> Point {
+fn Chart.free_berth_near(self, aim: Point) -> Point {
   // This many rings hold several berths for every island.
   rings = 3 + F64(@marks.size).sqrt().to_int_clamped(0, 1000)
   taken = Set.of(@marks.map(mark => mark.at.bits()))
   berths_within(rings)
       .filter(berth => not taken.has(berth.bits()))
-      .min_by(berth => berth.distance_to(wanted))
+      .min_by(berth => berth.distance_to(aim))
     else panic("there are more berths than islands")
 }
 

@@ -61,7 +61,7 @@ pub fn Herbarium.contributors(self) -> List<Id> {
 }
 
 // Returns the genes of this genome, shown or hidden, whose forms haven't been pressed.
-pub fn Herbarium.wanted_in(self, genome: Genome) -> List<Gene> {
+pub fn Herbarium.needed_in(self, genome: Genome) -> List<Gene> {
   genome.genes().filter(gene => not @has(gene))
 }
 

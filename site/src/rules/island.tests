@@ -56,7 +56,7 @@ test "only a flower gives or takes pollen" {
 
 test "a hidden form is pressed when it blooms, and stays when the plant is dug up" {
   var island = new_island()
-  [rare] = island.herbarium.wanted_in(island.genome(2)) else panic("one wild gene is hidden")
+  [rare] = island.herbarium.needed_in(island.genome(2)) else panic("one wild gene is hidden")
   seeds = breed(edit island, 2, 2, 4095)
   island.sow(3, seeds[0])
   island.sleep()
@@ -116,8 +116,8 @@ test "a sailor stays three days, takes a home-bred seed, and then has a wish" {
   expect island.trade(0, offer) is none and island.trade(gift, offer) is none
 
   seeds = breed(edit island, 0, 1, 0)
-  wanted = island.offer() else panic("there's cargo")
-  expect island.trade(seeds[0], wanted) == 7 and island.trade(seeds[1], wanted) is none
+  offered = island.offer() else panic("there's cargo")
+  expect island.trade(seeds[0], offered) == 7 and island.trade(seeds[1], offered) is none
   expect island.tin == [gift, seeds[1], seeds[2], 7] and island.visit.cargo.size == 2
   wish = island.visit.wish else panic("there's a wish after a trade")
   expect wish.feature == :color and island.herbarium.has(wish)

@@ -8,10 +8,10 @@ import ./register { Id }
 pub data News { shown: List<Gene>, hidden: List<Gene> }
 
 pub fn news_in(genome: Genome, collection: Herbarium) -> News {
-  wanted = collection.wanted_in(genome)
+  needed = collection.needed_in(genome)
   News {
-    shown: wanted.filter(gene => genome.shows(gene)),
-    hidden: wanted.filter(gene => not genome.shows(gene)),
+    shown: needed.filter(gene => genome.shows(gene)),
+    hidden: needed.filter(gene => not genome.shows(gene)),
   }
 }
 
@@ -43,7 +43,7 @@ pub fn spare_seeds(here: Island) -> List<Id> {
 
   here.tin.filter(
     seed => here.passport(seed).origin is :bred(_, _)
-      and here.herbarium.wanted_in(here.genome(seed)).is_empty()
+      and here.herbarium.needed_in(here.genome(seed)).is_empty()
   )
 }
 

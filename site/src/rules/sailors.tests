@@ -38,12 +38,12 @@ test "a gene that's lacking is offered even if it's hidden, and has been pressed
   expect choose_offer([known], held, collection) == known
 }
 
-test "of two genes that are lacking, the one that the herbarium wants is offered" {
-  (pressed, wanted) =
+test "of two genes that are lacking, the one that the herbarium needs is offered" {
+  (pressed, needed) =
     (parcel_of(:seed, "55 00 00 00 00 00", [1]), parcel_of(:seed, "44 00 00 00 00 00", [1]))
   var collection = Herbarium()
   collection.press(0, pressed.genome, 1)
   held = [genome("00 00 00 00 00 00")]
-  expect choose_offer([pressed, wanted], held, collection) == wanted
-  expect choose_offer([wanted, pressed], held, collection) == wanted
+  expect choose_offer([pressed, needed], held, collection) == needed
+  expect choose_offer([needed, pressed], held, collection) == needed
 }

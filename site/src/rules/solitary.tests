@@ -7,7 +7,7 @@ import ./samples { new_island }
 
 fn worth(here: Island, id: Id) -> Int {
   genome = here.genome(id)
-  here.herbarium.wanted_in(genome).sum(gene => if genome.shows(gene) { 3 } else { 1 })
+  here.herbarium.needed_in(genome).sum(gene => if genome.shows(gene) { 3 } else { 1 })
 }
 
 fn trade_spare_seeds(edit here: Island) {

@@ -34,8 +34,8 @@ pub fn WantList.forms(self) -> List<Gene> {
 // Returns none if there's nothing to ask for.
 pub fn list_of(here: Island) -> WantList? {
   claim match result {
-    some(list) => every gene: Gene { list.has(gene) == is_needed(here, gene) }
-    none => every gene: Gene { not is_needed(here, gene) }
+    some(list) => every gene: Gene { list.has(gene) == is_wanted(here, gene) }
+    none => every gene: Gene { not is_wanted(here, gene) }
   }
 
   claim if result is some(list) {
@@ -45,15 +45,15 @@ pub fn list_of(here: Island) -> WantList? {
   }
 
   held = here.genomes_including_pollen()
-  needed = genes.all_genes().filter(gene => not here.herbarium.has(gene) and not gene.is_in(held))
-  if needed.is_empty() { return none }
+  wanted = genes.all_genes().filter(gene => not here.herbarium.has(gene) and not gene.is_in(held))
+  if wanted.is_empty() { return none }
 
   var ticks = [false; gene_count]
-  for gene in needed { ticks[gene.place()] = true }
+  for gene in wanted { ticks[gene.place()] = true }
   WantList { isle: here.home(), day: min(here.day, last_day), ticks }
 }
 
-spec fn is_needed(here: Island, gene: Gene) -> Bool {
+spec fn is_wanted(here: Island, gene: Gene) -> Bool {
   not here.has_gene(gene) and not here.herbarium.has(gene)
 }
 

@@ -77,7 +77,7 @@ view Growing(here: Island, bed: Bed, plant: Plant) {
     on.click={navigation.show(:passport(plant.id, bed))}
   >
     <PlantedBed look={look_of(@genome)} stage={plant.stage}/>
-    if not here.herbarium.wanted_in(@genome).is_empty() {
+    if not here.herbarium.needed_in(@genome).is_empty() {
       <span class="promise" title="It has a form that your herbarium needs">"✦"</span>
     }
   </button>

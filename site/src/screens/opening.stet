@@ -168,10 +168,10 @@ pub view Arrived(here: Island, arrival: Parcel, id: Id) {
 }
 
 fn what_it_brings(here: Island, id: Id) -> Text {
-  wanted = here.herbarium.wanted_in(here.genome(id))
-  if wanted.is_empty() {
+  needed = here.herbarium.needed_in(here.genome(id))
+  if needed.is_empty() {
     return "Your herbarium already has every form that it carries."
   }
 
-  "It carries {wanted.size.with_noun("form", "forms")} that your herbarium needs: {words.list_genes(wanted)}."
+  "It carries {needed.size.with_noun("form", "forms")} that your herbarium needs: {words.list_genes(needed)}."
 }

@@ -115,18 +115,18 @@ test "a yes posts nothing if another tab has posted the other Flame, heard of or
 test "nor if it has left, restored the very same island, taken the list down or sent the bundle" {
   set_time_limit(120s)
   (tab, other) = (pack_on(asked_by_gannet(hidden_flames)), second_tab())
-  deed = each("leaves", "restores", "takes down", "sends")
-  if deed == "leaves" {
+  meanwhile = each("leaves", "restores", "takes down", "sends")
+  if meanwhile == "leaves" {
     leave(other)
-  } else if deed == "restores" {
+  } else if meanwhile == "restores" {
     other.click("How to play")
     restore(other, backup.write(asked_by_gannet(hidden_flames)))
     other.click("Restore")
   } else {
     other.click("Barrel")
     other.type("Friend", "Little Gannet Isle")
-    other.click(if deed == "sends" { "Pack a bundle" } else { "Take down" })
-    if deed == "sends" { other.click("Post 3 parcels") }
+    other.click(if meanwhile == "sends" { "Pack a bundle" } else { "Take down" })
+    if meanwhile == "sends" { other.click("Post 3 parcels") }
   }
 
   saved = save_text_in(other)

@@ -31,21 +31,22 @@ pub fn Island.would_sailor_take(self, seed: Id) -> Bool {
 }
 
 // Swaps a seed from the tin for the one that's on offer, and returns the new seed.
-pub fn Island.trade(edit self, payment: Id, wanted: Parcel) -> Id? {
-  claim (result is not none) == ((old self).offer() == wanted and (old self).is_fair_price(payment))
+pub fn Island.trade(edit self, payment: Id, offered: Parcel) -> Id? {
+  claim (result is not none)
+    == ((old self).offer() == offered and (old self).is_fair_price(payment))
   claim match result {
-    some(id) => @genome(id) == wanted.genome and @tin.has(id) and not @tin.has(payment)
+    some(id) => @genome(id) == offered.genome and @tin.has(id) and not @tin.has(payment)
     none => identical(self, old self)
   }
 
-  claim if result is some(id) { @is_passport_for(id, wanted) }
+  claim if result is some(id) { @is_passport_for(id, offered) }
 
   // It's one seed for one, and the sailor doesn't have that seed to trade again.
   claim if result is some(id) {
     id == old @register.size()
       and @register.size() == id + 1
       and @tin == (old @tin).filter(seed => seed != payment) + [id]
-      and @visit.cargo == (old @visit.cargo).filter(seed => seed != wanted)
+      and @visit.cargo == (old @visit.cargo).filter(seed => seed != offered)
   }
 
   // The first trade leads to a wish for a color, and the next to a wish for a petal.
@@ -53,12 +54,12 @@ pub fn Island.trade(edit self, payment: Id, wanted: Parcel) -> Id? {
     @is_wish_for(if old @visit.wish is none { :color } else { :petal }, @visit.wish)
   }
 
-  if @offer() != wanted or not @would_sailor_take(payment) { return none }
+  if @offer() != offered or not @would_sailor_take(payment) { return none }
   @tin.retain(seed => seed != payment)
-  id = @register.admit(wanted)
+  id = @register.admit(offered)
   @tin.push(id)
-  @visit.cargo.retain(seed => seed != wanted)
-  @visit.wish = @next_wish(wanted.serial)
+  @visit.cargo.retain(seed => seed != offered)
+  @visit.wish = @next_wish(offered.serial)
   id
 }
 
