@@ -94,8 +94,8 @@ pub fn tally_of(tab: BrowserTab) -> List<Int> {
   ["sent", "ready", "not-ready", "not-here"].map(standing => forms_that_are(tab, standing).size)
 }
 
-// Returns the barrel's rows, as "seed 3" or "pollen 1".
-pub fn rows_of(tab: BrowserTab) -> List<Text> {
+// Returns what the barrel lists for posting, as "seed 3" or "pollen 1".
+pub fn postables_on(tab: BrowserTab) -> List<Text> {
   kinds = tab.texts(css(".outgoing .specimen > button.small"))
   numbers = tab.texts(css(".outgoing .specimen small"))
   List.filled_by(kinds.size, i => "{kinds[i].cut(' ').1 else ""} {numbers[i].words().list()[1]}")

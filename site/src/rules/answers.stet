@@ -79,34 +79,34 @@ fn standing_of(gene: Gene, pin: Pin, to_hand: [Genome], held: [Genome]) -> Stand
 }
 
 // Something to post, and the forms that it carries and a friend still wants.
-pub data Row { key item: Postable, shown: List<Gene>, hidden: List<Gene> }
+pub data Answer { key item: Postable, shown: List<Gene>, hidden: List<Gene> }
 
 // Returns all that's worth posting to this friend, with the best first.
-pub fn rows(here: Island, pin: Pin) -> List<Row> {
+pub fn best_first(here: Island, pin: Pin) -> List<Answer> {
   claim every item: Postable {
-    result.any(row => row.item == item)
+    result.any(answer => answer.item == item)
       == (can_post(here, item)
         and any gene: Gene { here.genome(item.id).carries(gene) and pin.still_wants(gene) })
   }
 
-  claim every row in result {
+  claim every answer in result {
     every gene: Gene {
-      genome = here.genome(row.item.id)
+      genome = here.genome(answer.item.id)
       is_wanted = genome.carries(gene) and pin.still_wants(gene)
-      row.shown.has(gene) == (is_wanted and genome.shows(gene))
-        and row.hidden.has(gene) == (is_wanted and not genome.shows(gene))
+      answer.shown.has(gene) == (is_wanted and genome.shows(gene))
+        and answer.hidden.has(gene) == (is_wanted and not genome.shows(gene))
     }
   }
 
   postables(here)
-    .map(item => row_for(item, here.genome(item.id), pin))
-    .filter(row => row.shown.size + row.hidden.size > 0)
+    .map(item => answer_with(item, here.genome(item.id), pin))
+    .filter(answer => answer.shown.size + answer.hidden.size > 0)
     .sorted_by(
-      row => (-row.shown.size - row.hidden.size, -row.shown.size, cost_of(row.item), row.item.id)
+      it => (-it.shown.size - it.hidden.size, -it.shown.size, cost_of(it.item), it.item.id)
     )
 }
 
-fn row_for(item: Postable, genome: Genome, pin: Pin) -> Row {
+fn answer_with(item: Postable, genome: Genome, pin: Pin) -> Answer {
   claim result.item == item and every gene: Gene {
     is_wanted = genome.carries(gene) and pin.still_wants(gene)
     result.shown.has(gene) == (is_wanted and genome.shows(gene))
@@ -117,7 +117,7 @@ fn row_for(item: Postable, genome: Genome, pin: Pin) -> Row {
     == any gene: Gene { genome.carries(gene) and pin.still_wants(gene) }
 
   wanted = genome.genes().filter(gene => pin.still_wants(gene))
-  Row {
+  Answer {
     item,
     shown: wanted.filter(gene => genome.shows(gene)),
     hidden: wanted.filter(gene => not genome.shows(gene)),

@@ -1,5 +1,5 @@
 // Answering a whole want list at once.
-import ./answers { Row }
+import ./answers { Answer }
 import ./genes { Gene }
 import ./island { Island, Postable }
 import ./isles { Isle }
@@ -7,7 +7,7 @@ import ./losses
 import ./parcel { Parcel }
 import ./register { Id }
 
-pub data Packed { row: Row, parcel: Parcel }
+pub data Packed { answer: Answer, parcel: Parcel }
 
 // The forms that are held back are ready, but only in seeds that the island can't spare.
 pub data Bundle { friend: Isle, contents: List<Packed>, held_back: List<Gene> }
@@ -60,20 +60,20 @@ fn pack(edit here: Island, friend: Isle) -> Bundle {
   claim every gene in result.held_back { is_only_in_last_seeds(here, gene) }
 
   var contents = List<Packed>()
-  while next_row(here, friend) is some(row) {
+  while next_answer(here, friend) is some(answer) {
     invariant is_posted(friend, contents, old here, here) and keeps_every_need(old here, here)
     invariant every gene: Gene {
       is_ready(here, friend, gene)
         == (is_ready(old here, friend, gene) and not carries(contents, gene))
     }
 
-    contents.push(Packed { row, parcel: post_row(edit here, row.item, friend) })
+    contents.push(Packed { answer, parcel: post_answer(edit here, answer.item, friend) })
   }
 
   Bundle { friend, contents, held_back: ready_forms(here, friend) }
 }
 
-fn post_row(edit here: Island, item: Postable, friend: Isle) -> Parcel {
+fn post_answer(edit here: Island, item: Postable, friend: Isle) -> Parcel {
   proved require can_spare(here, item) and here.board.find(friend) is not none
   claim every other: Parcel {
     is_marked(here, friend, other) == (other == result or is_marked(old here, friend, other))
@@ -85,7 +85,18 @@ fn post_row(edit here: Island, item: Postable, friend: Isle) -> Parcel {
       == (is_ready(old here, friend, gene) and not result.genome.carries(gene))
   }
 
-  answers.post(edit here, item, friend) else panic("every row can be posted")
+  spec before = here
+  sent = answers.post(edit here, item, friend) else panic("every answer can be posted")
+
+  // The same plants and seeds are left as after the scattering that `can_spare` tried.
+  prove identical(here.beds, before.beds) and identical(here.register, before.register)
+  prove every id: Id {
+    here.tin.has(id) == (before.tin.has(id) and not (item.kind == :seed and id == item.id))
+  }
+
+  prove every gene: Gene { not here.has_lost_last(gene, before) }
+
+  sent
 }
 
 fn can_spare(here: Island, item: Postable) -> Bool {
@@ -99,9 +110,9 @@ fn can_spare(here: Island, item: Postable) -> Bool {
 }
 
 // The seeds that were taken earlier have left the tin, so this one is judged together with them.
-fn next_row(here: Island, friend: Isle) -> Row? {
-  claim if result is some(row) {
-    can_spare(here, row.item) and here.board.find(friend) is not none
+fn next_answer(here: Island, friend: Isle) -> Answer? {
+  claim if result is some(answer) {
+    can_spare(here, answer.item) and here.board.find(friend) is not none
   }
 
   claim if result is none {
@@ -110,7 +121,8 @@ fn next_row(here: Island, friend: Isle) -> Row? {
     }
   }
 
-  answers.rows(here, try here.board.find(friend)).first_where(row => can_spare(here, row.item))
+  answers.best_first(here, try here.board.find(friend))
+    .first_where(answer => can_spare(here, answer.item))
 }
 
 fn ready_forms(here: Island, friend: Isle) -> List<Gene> {
@@ -161,9 +173,9 @@ spec fn is_ready(here: Island, friend: Isle, gene: Gene) -> Bool {
 // the tin.
 pub spec fn is_posted(friend: Isle, contents: [Packed], before: Island, after: Island) -> Bool {
   (every packed in contents {
-    packed.parcel.kind == packed.row.item.kind
-      and packed.row.item.id < before.register.size()
-      and packed.parcel.genome == before.register.passports[packed.row.item.id].genome
+    packed.parcel.kind == packed.answer.item.kind
+      and packed.answer.item.id < before.register.size()
+      and packed.parcel.genome == before.register.passports[packed.answer.item.id].genome
       and after.posted.has_row_for(packed.parcel)
       and is_marked(after, friend, packed.parcel)
   })
@@ -178,7 +190,7 @@ pub spec fn is_posted(friend: Isle, contents: [Packed], before: Island, after: I
     and every seed: Id {
       after.tin.has(seed)
         == (before.tin.has(seed)
-          and not contents.any(it => it.row.item == Postable { kind: :seed, id: seed }))
+          and not contents.any(it => it.answer.item == Postable { kind: :seed, id: seed }))
     }
 }
 

@@ -7,7 +7,7 @@ import ./wants
 
 fn summary(here: Island) -> Text {
   bundle = bundle_for(here, gannet().home())
-  rows = bundle.contents.map(it => "{it.row.item.kind.name} {it.row.item.id + 1}")
+  rows = bundle.contents.map(it => "{it.answer.item.kind.name} {it.answer.item.id + 1}")
   "{rows.join(", ")} / {bundle.held_back.map(gene => "{form_name(gene)}").join(", ")}"
 }
 
@@ -41,7 +41,7 @@ test "of two seeds that hide the Flame, a bundle takes one, and not once the oth
 // A slow reading of the ticket. A choice's rank is 0 for wild seed, 1 for pollen and 2 for the tin.
 data Choice { rank: Int, id: Id }
 
-fn slow_rows(here: Island, wanted: [Gene]) -> List<Choice> {
+fn slow_answers(here: Island, wanted: [Gene]) -> List<Choice> {
   var choices = List<Choice>()
   for id in 0..here.register.size() {
     if not wanted.any(gene => here.genome(id).carries(gene)) { continue }
@@ -64,12 +64,12 @@ fn loses_nothing_without(here: Island, seeds: [Id]) -> Bool {
   genes.all_genes().all(gene => has.has(gene) or not had.has(gene) or here.herbarium.has(gene))
 }
 
-fn choice_of(row: Row) -> Choice {
-  id = row.item.id
-  Choice { id, rank: if row.item.kind == :pollen { 1 } else if id < 3 { 0 } else { 2 } }
+fn choice_of(answer: Answer) -> Choice {
+  id = answer.item.id
+  Choice { id, rank: if answer.item.kind == :pollen { 1 } else if id < 3 { 0 } else { 2 } }
 }
 
-test "the rows and the bundle agree with a slow reading of the rules" (
+test "the answers and the bundle agree with a slow reading of the rules" (
   home: Isle,
   gifts: [Parcel; 8],
   later: List<Move>,
@@ -91,9 +91,9 @@ test "the rows and the bundle agree with a slow reading of the rules" (
   list = wants.WantList { isle: Isle { ..home, last: (home.last + 1) % 31 }, day: 1, ticks }
   _ = here.pin(list)
   var wanted = list.forms(), taken = List<Choice>(), gone = List<Id>()
-  expect answers.rows(here, here.board.pins[0]).map(choice_of) == slow_rows(here, wanted)
+  expect answers.best_first(here, here.board.pins[0]).map(choice_of) == slow_answers(here, wanted)
 
-  while slow_rows(here, wanted)
+  while slow_answers(here, wanted)
         .first_where(it => it.rank < 2 or loses_nothing_without(here, gone + [it.id]))
       is some(top) {
     taken.push(top)
@@ -102,8 +102,8 @@ test "the rows and the bundle agree with a slow reading of the rules" (
   }
 
   bundle = bundle_for(here, list.isle)
-  expect bundle.contents.map(it => choice_of(it.row)) == taken
-  expect bundle.held_back == wanted.filter(gene => not slow_rows(here, [gene]).is_empty())
+  expect bundle.contents.map(it => choice_of(it.answer)) == taken
+  expect bundle.held_back == wanted.filter(gene => not slow_answers(here, [gene]).is_empty())
 
   tin = here.tin.filter(seed => not gone.has(seed))
   expect post(edit here, bundle) and here.tin == tin

@@ -36,11 +36,11 @@ pub spec fn Ledger.remembers(self, earlier: Ledger) -> Bool {
 }
 
 pub spec fn Ledger.keeps_rows_of(self, earlier: Ledger) -> Bool {
-  earlier.rows().is_prefix_of(@rows())
+  earlier.entries_in_log().is_prefix_of(@entries_in_log())
 }
 
-// Returns what's in the log, with the latest last.
-pub fn Ledger.rows(self) -> List<Entry> { @entries.filter(entry => not entry.is_removed) }
+// The latest comes last.
+pub fn Ledger.entries_in_log(self) -> List<Entry> { @entries.filter(entry => not entry.is_removed) }
 
 pub fn Ledger.find(self, parcel: Parcel) -> Entry? {
   @entries.first_where(entry => entry.parcel == parcel)
@@ -54,7 +54,7 @@ pub fn Ledger.has(self, parcel: Parcel) -> Bool {
 }
 
 pub fn Ledger.has_row_for(self, parcel: Parcel) -> Bool {
-  claim result == any row in @rows() { row.parcel == parcel }
+  claim result == any entry in @entries_in_log() { entry.parcel == parcel }
 
   @entries.any(entry => entry.parcel == parcel and not entry.is_removed)
 }
@@ -68,8 +68,9 @@ pub fn Ledger.is_anothers(self, parcel: Parcel, passport: Id) -> Bool {
 pub fn Ledger.enter(edit self, parcel: Parcel, passport: Id, day: Int) {
   claim match (old self).find(parcel) {
     none => @entries == old @entries + [Entry { parcel, passport, day }]
-    some(was) if was.is_removed => @rows()
-      == (old self).rows() + [Entry { ..was, day, is_removed: false, returns: was.returns + 1 }]
+    some(was) if was.is_removed => @entries_in_log()
+      == (old self).entries_in_log()
+        + [Entry { ..was, day, is_removed: false, returns: was.returns + 1 }]
     else => identical(self, old self)
   }
 
@@ -88,14 +89,14 @@ pub fn Ledger.enter(edit self, parcel: Parcel, passport: Id, day: Int) {
   @entries.push(Entry { ..was, day, is_removed: false, returns: was.returns + 1 })
 }
 
-pub fn Ledger.remove(edit self, rows: [Entry]) {
-  claim @rows() == (old self).rows().filter(row => not rows.has(row))
+pub fn Ledger.remove(edit self, going: [Entry]) {
+  claim @entries_in_log() == (old self).entries_in_log().filter(it => not going.has(it))
 
-  chosen = Set.of(rows)
+  chosen = Set.of(going)
   var entries = List<Entry>()
   for at, entry in @entries {
     invariant entries.filter(it => not it.is_removed)
-      == @entries[..at].filter(it => not it.is_removed).filter(row => not rows.has(row))
+      == @entries[..at].filter(it => not it.is_removed).filter(it => not going.has(it))
 
     entries.push(Entry { ..entry, is_removed: entry.is_removed or chosen.has(entry) })
   }

@@ -54,19 +54,19 @@ view Outgoing(here: Island, chosen: Pin?) {
 }
 
 view Answers(here: Island, pin: Pin) {
-  live rows = answers.rows(here, pin)
+  live best_first = answers.best_first(here, pin)
   live friend = pin.list.isle
 
   <header><h3>"For {@friend.name()}"</h3><PackButton friend={@friend}/></header>
   <ul class="specimens" tabindex="-1">
-    for row in @rows row_height 96 {
-      <Specimen here={here} id={row.item.id} has_passport>
-        view labels() { <WantedForms row={row}/> }
-        <PostButton item={row.item} friend={@friend} class="small"/>
+    for answer in @best_first row_height 96 {
+      <Specimen here={here} id={answer.item.id} has_passport>
+        view labels() { <WantedForms answer={answer}/> }
+        <PostButton item={answer.item} friend={@friend} class="small"/>
       </Specimen>
     }
   </ul>
-  if @rows.is_empty() {
+  if @best_first.is_empty() {
     <p>"Nothing that you could post has a form that they still want."</p>
   }
 }

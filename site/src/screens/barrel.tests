@@ -4,7 +4,7 @@ import ../rules/samples {
   flame, gannet, list_from, new_island, otter, parcel_in, parcel_of, wild_3,
 }
 import ../visits {
-  click_each, forms_that_are, open_code, open_list_from, post_and_close, restore, rows_of,
+  click_each, forms_that_are, open_code, open_list_from, post_and_close, postables_on, restore,
   save_a_copy, save_text_in, tally_of, visit,
 }
 
@@ -14,24 +14,24 @@ test "with no friend chosen, the barrel lists pollen, the tin and wild seed, wit
   tab = visit(new_island())
   open_code(tab, flame)
   tab.click("Close")
-  expect rows_of(tab)
+  expect postables_on(tab)
     == ["pollen 1", "pollen 2", "pollen 3", "seed 4", "seed 1", "seed 2", "seed 3"]
   expect tab.texts(css(".outgoing .label.new")).has("New: Flame petal")
-  expect post_and_close(tab, "Post seed No. 3") == wild_3 and rows_of(tab).has("seed 3")
+  expect post_and_close(tab, "Post seed No. 3") == wild_3 and postables_on(tab).has("seed 3")
 }
 
-test "posting a row marks its forms for that friend alone, and that lasts" {
+test "posting an answer marks its forms for that friend alone, and that lasts" {
   set_time_limit(120s)
   tab = visit(new_island())
   open_list_from(tab, gannet())
-  expect rows_of(tab) == ["seed 3", "pollen 3", "seed 1", "seed 2", "pollen 1", "pollen 2"]
+  expect postables_on(tab) == ["seed 3", "pollen 3", "seed 1", "seed 2", "pollen 1", "pollen 2"]
   expect tab.texts(css(".outgoing .label"))[..6] == [
     "Shows Heart petal", "Shows Orchid color", "Shows Veined marking", "Shows Wheel crown",
     "Shows Button eye", "Hides Tendril leaf",
   ]
   expect tab.count(css(".outgoing .label.new, .outgoing .label.hides")) == 0
   expect post_and_close(tab, "Post seed No. 3") == wild_3
-  expect rows_of(tab) == ["seed 1", "seed 2", "pollen 1", "pollen 2"]
+  expect postables_on(tab) == ["seed 1", "seed 2", "pollen 1", "pollen 2"]
   tab.click(css(".sent .form:last-child button"))
   expect tab.copied() == wild_3
   open_list_from(tab, otter())
@@ -81,13 +81,13 @@ test "marks outlast the same list, but not a later one, which shuts out the earl
   expect tally_of(tab) == [0, 8, 0, 19] and tab.count(css(".logbook .code")) == 2
 }
 
-test "a row warns of an only source, and marks nothing unless it's posted" {
+test "an answer warns of an only source, and marks nothing unless it's posted" {
   set_time_limit(120s)
   tab = visit(new_island())
   open_code(tab, flame)
   tab.click("Close")
   open_list_from(tab, gannet())
-  expect rows_of(tab)[0] == "seed 4"
+  expect postables_on(tab)[0] == "seed 4"
   expect tab.count(in_row("Freckled Coral Flame", css(".label.wanted"))) == 8
   tab.click("Post seed No. 4")
   expect tab.has_text(css("dialog.confirm"), "It’s the island’s only source of Flame petal")

@@ -11,16 +11,16 @@ import ./questions
 import ./sharing { LoggedCode }
 import ./specimen { PassportButton }
 
-// `at` is its position in the island's log.
-data Row { at: Size, day: Int, event: Text, flower: Text, sender: Text, code: Text, passport: Id }
-Row is fields.Fields
+// What the table shows of a row. `at` is that row's position in the island's log.
+data Cells { at: Size, day: Int, event: Text, flower: Text, sender: Text, code: Text, passport: Id }
+Cells is fields.Fields
 
-fn row_for(at: Size, logged: LogRow) -> Row {
-  entry = logged.entry
-  Row {
+fn cells_of(at: Size, row: LogRow) -> Cells {
+  entry = row.entry
+  Cells {
     at,
     day: entry.day,
-    event: "{logged.deed.label} {entry.parcel.kind.name}",
+    event: "{row.deed.label} {entry.parcel.kind.name}",
     flower: flower_name(entry.parcel.genome),
     sender: entry.parcel.sender().name(),
     code: code.write(entry.parcel),
@@ -67,7 +67,7 @@ fn what_will_go(rows: [LogRow]) -> Text {
 
 pub view Logbook(here: Island) {
   live log = here.log()
-  live rows = List.filled_by(@log.size, at => row_for(at, @log[at]))
+  live all_cells = List.filled_by(@log.size, at => cells_of(at, @log[at]))
   live columns = [
     data_table.column("flower", "Flower"),
     data_table.column("event", "Parcel"),
@@ -77,18 +77,18 @@ pub view Logbook(here: Island) {
     data_table.actions_column("Tidying", width: 104),
   ]
   live table =
-    data_table.table(@rows, row => "{row.event} {row.code}", @columns, default_sort: "-day")
+    data_table.table(@all_cells, it => "{it.event} {it.code}", @columns, default_sort: "-day")
 
   // Counts from the top of the first page, in the table's order.
-  fn place_of(row: Row) -> Int? {
-    @table.offset + try @table.page.find_where(it => it.record.at == row.at)
+  fn place_of(cells: Cells) -> Int? {
+    @table.offset + try @table.page.find_where(it => it.record.at == cells.at)
   }
 
   // The log asks, and not the row, which another tab's move may push off this page meanwhile.
-  action remove_row(logged: LogRow, place: Int) {
+  action remove_row(row: LogRow, place: Int) {
     skip if running
 
-    if not await remove(logged) { return }
+    if not await remove(row) { return }
     left = (game.current else return).log().size
     Window.focus(if left == 0 { "logbook" } else { "remove-{min(place, left - 1)}" })
   }
@@ -106,26 +106,26 @@ pub view Logbook(here: Island) {
     </header>
     if has_marks(here) { <p class="aside">{marks_warning}</p> }
     <data_table.Table table={@table} label="The barrel’s log" empty="Nothing in the log.">
-      view cell(row, field) {
+      view cell(cells, field) {
         match field {
           "flower" => <span class="logged">
-            <PassportButton here={here} id={row.passport}/>{row.flower}
+            <PassportButton here={here} id={cells.passport}/>{cells.flower}
           </span>
-          "code" => <LoggedCode written={row.code}/>
+          "code" => <LoggedCode written={cells.code}/>
           "actions" => {
-            place = place_of(row) else return
+            place = place_of(cells) else return
             // The focus moves on to the next row's button, which a held key mustn't press too.
             <button
               id="remove-{place}"
               class="small remove"
-              aria-label="Remove {row.event.lower_ascii()} {row.code}"
+              aria-label="Remove {cells.event.lower_ascii()} {cells.code}"
               on.keydown.enter={if event.repeat { event.prevent_default() }}
-              on.click={remove_row(@log[row.at], place)}
+              on.click={remove_row(@log[cells.at], place)}
             >
               "Remove"
             </button>
           }
-          else => "{@table.cell_text(row, field)}"
+          else => "{@table.cell_text(cells, field)}"
         }
       }
     </data_table.Table>

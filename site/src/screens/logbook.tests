@@ -4,8 +4,8 @@ import ../rules/island { Island }
 import ../rules/parcel
 import ../rules/samples { flame, gannet, new_island, parcel_in, parcel_of, wild_3 }
 import ../visits {
-  click_each, forms_that_are, open_code, open_list_from, post_and_close, question_on,
-  replace_unheard, restore, rows_of, save_a_copy, save_of, second_tab, store_save, tally_of, visit,
+  click_each, forms_that_are, open_code, open_list_from, post_and_close, postables_on, question_on,
+  replace_unheard, restore, save_a_copy, save_of, second_tab, store_save, tally_of, visit,
 }
 
 with test_tabs
@@ -108,7 +108,7 @@ test "rows go at once, and stay gone after a reload, in another tab and in a cop
   }
 
   expect codes_in(tab) == [wild_3] and codes_in(other) == [wild_3]
-  expect rows_of(tab).has("seed 4") and passport_4(tab) == passport
+  expect postables_on(tab).has("seed 4") and passport_4(tab) == passport
   tab.reload()
   tab.click("Barrel")
   expect codes_in(tab) == [wild_3]

@@ -58,8 +58,8 @@ pub view BundleQuestion() {
       <HeldBack bundle={bundle}/>
     } else {
       <ul class="specimens">
-        for packed in bundle.contents key packed.row.item {
-          <Item here={here} packed={packed}><WantedForms row={packed.row}/></Item>
+        for packed in bundle.contents key packed.answer.item {
+          <Item here={here} packed={packed}><WantedForms answer={packed.answer}/></Item>
         }
       </ul>
       <p class="leaving">{what_leaves_the_tin(bundle)}</p>
@@ -90,7 +90,7 @@ fn why_empty(here: Island, bundle: Bundle) -> Text {
 }
 
 fn what_leaves_the_tin(bundle: Bundle) -> Text {
-  seeds = bundle.contents.map(packed => packed.row.item).filter(item => item.is_in_tin())
+  seeds = bundle.contents.map(packed => packed.answer.item).filter(item => item.is_in_tin())
   if seeds.is_empty() { return "No seed will leave your tin." }
   "{words.list(seeds.map(seed => words.number_of(seed.id)))} will leave your tin."
 }
@@ -105,7 +105,7 @@ view HeldBack(bundle: Bundle) {
 }
 
 view Item(here: Island, packed: Packed, children: view()) {
-  live item = packed.row.item
+  live item = packed.answer.item
 
   <Specimen here={here} id={@item.id} note={words.source_of(@item)}>
     view labels() { children() }
@@ -117,7 +117,7 @@ pub view Bundled(here: Island, bundle: Bundle) {
     <p class="aside">"Send these to {bundle.friend.name()}, who opens them one at a time."</p>
     <CopyLinks codes={bundle.contents.map(packed => code.write(packed.parcel))}/>
     <ul class="specimens">
-      for packed in bundle.contents key packed.row.item {
+      for packed in bundle.contents key packed.answer.item {
         <Item here={here} packed={packed}><LoggedCode written={code.write(packed.parcel)}/></Item>
       }
     </ul>

@@ -4,7 +4,7 @@ import ../rules/parcel { Kind }
 import ../rules/samples { asked_by_gannet, flame, gannet, hidden_flames, new_island, parcel_of }
 import ../rules/wants { WantList }
 import ../visits {
-  click_each, leave, restore, rows_of, save_of, save_text_in, second_tab, store_save, tally_of,
+  click_each, leave, postables_on, restore, save_of, save_text_in, second_tab, store_save, tally_of,
   visit,
 }
 
@@ -53,7 +53,7 @@ test "a bundle holds back what's only in a last seed, until that blooms" {
   expect links.all(link => link.starts_with("http")) and tab.is_visible("Copied 3 links.")
   tab.click("Close")
   expect tab.texts(css(".logbook .code")).sorted() == (codes + ["{flame}"]).sorted()
-  expect tally_of(tab) == [14, 0, 0, 13] and rows_of(tab).is_empty()
+  expect tally_of(tab) == [14, 0, 0, 13] and postables_on(tab).is_empty()
   tab.click("Pack a bundle")
   expect tab.texts(css(".packing p"))
     == ["There’s nothing to pack. None of the forms that they still want is on your island."]
@@ -62,7 +62,7 @@ test "a bundle holds back what's only in a last seed, until that blooms" {
 test "a bundle takes one of two seeds with the Flame, even if another tab has played on" {
   set_time_limit(120s)
   tab = pack_on(asked_by_gannet(hidden_flames))
-  expect rows_of(tab)[..3] == ["seed 4", "seed 5", "seed 3"]
+  expect postables_on(tab)[..3] == ["seed 4", "seed 5", "seed 3"]
   expect preview(tab) == [
     "No. 4 · Seed from the tin",
     "No. 1 · Wild seed",
@@ -101,7 +101,7 @@ test "a yes posts nothing if another tab has posted the other Flame, heard of or
 
   tab.click("Post 3 parcels")
   expect tab.texts(css(".toast")) == [nothing_posted] and tab.count(css("dialog")) == 0
-  expect save_text_in(tab) == saved and rows_of(tab)[0] == "seed 4"
+  expect save_text_in(tab) == saved and postables_on(tab)[0] == "seed 4"
   tab.click("Pack a bundle")
   expect preview(tab) == [
     "No. 3 · Wild seed",

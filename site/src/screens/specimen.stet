@@ -1,7 +1,7 @@
 // A plant, a seed or a jar of pollen, as a row of a list.
 import ../art/flower { Bloom }
 import ../navigation
-import ../rules/answers { Row }
+import ../rules/answers { Answer }
 import ../rules/forms { flower_name, gene_name }
 import ../rules/genes { Genome }
 import ../rules/herbarium { Herbarium }
@@ -59,10 +59,12 @@ pub view NewForms(genome: Genome, collection: Herbarium) {
 }
 
 // A friend's forms aren't gold, as that's for the ones that this island needs.
-pub view WantedForms(row: Row) {
+pub view WantedForms(answer: Answer) {
   <div class="labels">
-    for gene in row.shown key gene { <span class="label wanted">"Shows {gene_name(gene)}"</span> }
-    for gene in row.hidden key gene {
+    for gene in answer.shown key gene {
+      <span class="label wanted">"Shows {gene_name(gene)}"</span>
+    }
+    for gene in answer.hidden key gene {
       <span class="label wanted unseen">"Hides {gene_name(gene)}"</span>
     }
   </div>

@@ -17,12 +17,16 @@ pub fn LogRow.is_seed_from_tin(self) -> Bool {
 pub fn Island.log(self) -> List<LogRow> {
   claim every row: LogRow { result.has(row) == @is_in_log(row) }
 
-  @opened.rows().reversed().map(entry => LogRow { deed: :opened, entry })
-    + @posted.rows().reversed().map(entry => LogRow { deed: :posted, entry })
+  @opened.entries_in_log().reversed().map(entry => LogRow { deed: :opened, entry })
+    + @posted.entries_in_log().reversed().map(entry => LogRow { deed: :posted, entry })
 }
 
 pub spec fn Island.is_in_log(self, row: LogRow) -> Bool {
-  if row.deed == :opened { @opened.rows().has(row.entry) } else { @posted.rows().has(row.entry) }
+  if row.deed == :opened {
+    @opened.entries_in_log().has(row.entry)
+  } else {
+    @posted.entries_in_log().has(row.entry)
+  }
 }
 
 // A mark needs its parcel to be in the log, so a posted row takes its marks with it.
