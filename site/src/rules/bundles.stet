@@ -99,6 +99,8 @@ fn post_answer(edit here: Island, item: Postable, friend: Isle) -> Parcel {
   sent
 }
 
+// Posting a seed costs what scattering it does, as both just take it from the tin. This tries the
+// scattering, on a copy, since that needn't pack a parcel or search the log.
 fn can_spare(here: Island, item: Postable) -> Bool {
   claim result
     or (item.kind == :seed and item.id >= register.wild_count and is_last_source(here, item.id))

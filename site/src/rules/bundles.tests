@@ -38,7 +38,8 @@ test "of two seeds that hide the Flame, a bundle takes one, and not once the oth
   expect summary(here) == "seed 3, seed 1, seed 2 / Flame"
 }
 
-// A slow reading of the ticket. A choice's rank is 0 for wild seed, 1 for pollen and 2 for the tin.
+// A slow model of the barrel's answers and of packing them. A choice's rank is 0 for wild seed, 1
+// for pollen and 2 for the tin.
 data Choice { rank: Int, id: Id }
 
 fn slow_answers(here: Island, wanted: [Gene]) -> List<Choice> {

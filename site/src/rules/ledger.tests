@@ -44,7 +44,7 @@ test "a removed row takes its own marks off every list, and no others" {
   expect here.board.pins.map(pin => pin.sent) == [[kept], [again]]
 }
 
-// A slow reading of the ticket, in which the log is a plain list and a removed row is gone. Each
+// A slow model, in which the log is a plain list and a removed row is gone. Each
 // line has a number of its own, and a question is about the numbers that there were when it came.
 data Line { number: Int, deed: Deed, written: Text, day: Int }
 
