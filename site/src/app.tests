@@ -1,7 +1,8 @@
 import test_tabs { css, open_tab }
 import ./rules/samples { flame, new_island, parcel_of }
 import ./visits {
-  leave_and_settle_again, open_code, save_of, second_tab, storage_key, store_save, visit,
+  click_each, leave_and_settle_again, open_code, save_of, second_tab, storage_key, store_save,
+  visit,
 }
 
 with test_tabs
@@ -15,6 +16,26 @@ test "a player sails on to another island, settles, and is still there after a r
   tab.click("Settle here")
   tab.reload()
   expect tab.texts(css("h1")) == second
+}
+
+test "the first swap in README.md goes as it says" {
+  set_time_limit(120s)
+  tab = open_tab("/")
+  for _ in 0..each(0, 1, 2) { tab.click("Sail on") }
+  tab.click("Settle here")
+  open_code(tab, flame)
+  expect tab.texts(css(".postcard .eyebrow, .postcard h3"))
+    == ["seed from Far Kettle Skerry", "Freckled Coral Flame"]
+  click_each(tab, ["To the garden", "Sow No. 4", "Sleep", "Water bed 4", "Sleep"])
+  expect tab.has_text(css(".toast"), "Pressed for the herbarium")
+  click_each(tab, ["Bed 4: Freckled Coral Flame", "Post pollen from No. 4"])
+  expect tab.texts(css(".code.written"))[0].starts_with("PPEM-3925-254J")
+  tab.click("Copy link")
+
+  friend = visit(new_island(), browser: "theirs")
+  open_code(friend, tab.copied() else "")
+  expect friend.texts(css("dialog h2, .postcard h3"))
+    == ["There’s a jar of pollen for you", "Freckled Coral Flame"]
 }
 
 test "a save that can't be read is reported, and kept" {

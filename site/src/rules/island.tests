@@ -81,6 +81,23 @@ test "a seed's code gives a friend the same genes, once" {
   expect theirs.open(samples.parcel_in(written.lower_ascii())) is none and theirs == before
 }
 
+test "the first swap in README.md works on every new island" {
+  set_time_limit(240s)
+  gift = samples.parcel_in(samples.flame)
+  for number in 0..isles.isle_count {
+    var island = Island(Isle.numbered(number))
+    pressed = island.herbarium.pressings.size
+    expect island.open(gift) == 3 and island.empty_bed() == 3
+    island.sow(3, 3)
+    island.sleep()
+    island.water(3)
+    island.sleep()
+    expect island.herbarium.pressings.size > pressed
+    sent = island.post_pollen(3) else panic("it's in flower")
+    expect code.write(sent).starts_with("PPEM-3925-254J")
+  }
+}
+
 test "twin seeds have codes of their own, and a flower's pollen always has the same one" {
   var island = new_island()
   _ = breed(edit island, 0, 1, 0)
